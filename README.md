@@ -1,0 +1,3 @@
+# unify
+
+A Stet package that combines partial descriptions (open, typed feature structures).
