@@ -1,0 +1,140 @@
+// The tree of kinds, and the features that each kind requires.
+
+import ./names
+
+// Declares one kind. Each pair in `requires` is a feature, and the kind that its value has to be.
+pub data Declaration { name: Text, parent: Text = "any", requires: List<(Text, Text)> = [] }
+
+pub type BadDeclaration =
+  | bad_name(Text)
+  | declared_twice(Text)
+  | unknown_kind(Text)
+  | circular(Text)
+  | required_twice(Requirement)
+  | not_narrower(Requirement)
+
+pub data Requirement { kind: Text, feature: Text }
+
+BadDeclaration is Shown {
+  fn text(self) -> Text {
+    match self {
+      :bad_name(name) => "\"{name}\" isn't a valid name"
+      :declared_twice(kind) => "there is already a kind named {kind}"
+      :unknown_kind(kind) => "there is no kind named {kind}"
+      :circular(kind) => "the ancestors of {kind} go round in a circle"
+      :required_twice(it) => "{it.kind} requires {it.feature} twice"
+      :not_narrower(it) => "{it.kind} can only narrow the kind of {it.feature} that it inherits"
+    }
+  }
+}
+
+// A declared kind, or one particular text. Each text is a kind of its own, just below `text`.
+pub data Kind { id: Size, text: Text? = none }
+
+pub const any_id: Size = 0
+pub const text_id: Size = 1
+
+// `requires` has only what the kind declares itself, and not what it inherits.
+type Entry { name: Text, parent: Size, requires: Map<Text, Size> = Map() }
+
+// A kind's id is its position in `entries`, where parents come before their children.
+pub type Hierarchy { entries: List<Entry>, ids: Map<Text, Size> }
+
+pub fn Hierarchy.new(declarations: [Declaration]) -> Hierarchy fails BadDeclaration {
+  check_names(declarations)
+  var tree = arrange(declarations)
+  for declaration in declarations { tree.add_requirements(declaration) }
+  tree.check_requirements()
+  tree
+}
+
+fn check_names(declarations: [Declaration]) fails BadDeclaration {
+  var declared = Set<Text>.of(["any", "text"])
+  for Declaration { name, requires, .. } in declarations {
+    if not names.is_name(name) { fail :bad_name(name) }
+    if not declared.add(name) { fail :declared_twice(name) }
+    for (feature, _) in requires {
+      if not names.is_name(feature) { fail :bad_name(feature) }
+    }
+  }
+
+  for declaration in declarations {
+    if not declared.has(declaration.parent) { fail :unknown_kind(declaration.parent) }
+  }
+}
+
+// Numbers the kinds from the top down, so that they can be declared in any order.
+fn arrange(declarations: [Declaration]) -> Hierarchy fails BadDeclaration {
+  var children = Map<Text, List<Text>>()
+  for declaration in declarations {
+    children.get_or_insert(declaration.parent, []).push(declaration.name)
+  }
+
+  var entries: List<Entry> = [
+    Entry { name: "any", parent: any_id },
+    Entry { name: "text", parent: any_id },
+  ]
+
+  for parent in 0..declarations.size + 2 {
+    if parent >= entries.size { break }
+    below = children.swap_remove(entries[parent].name) else continue
+    for name in below.sorted() { entries.push(Entry { name, parent }) }
+  }
+
+  // Every parent was declared, so only a circle can keep a kind from being reached.
+  if not children.is_empty() { fail :circular(children.key_at(0)) }
+
+  var ids = Map<Text, Size>()
+  for id, entry in entries { ids[entry.name] = id }
+  Hierarchy { entries, ids }
+}
+
+fn Hierarchy.add_requirements(edit self, declaration: Declaration) fails BadDeclaration {
+  id = @ids[declaration.name]
+  for (feature, kind) in declaration.requires.sorted() {
+    value = @ids.get(kind) else fail :unknown_kind(kind)
+    if @entries[id].requires.put(feature, value) is not none {
+      fail :required_twice(Requirement { kind: declaration.name, feature })
+    }
+  }
+}
+
+// If a kind could widen what it inherits, narrowing a value could take a fact away from it.
+fn Hierarchy.check_requirements(self) fails BadDeclaration {
+  for entry in @entries {
+    for feature, value in entry.requires {
+      if @required(entry.parent, feature) is some(inherited) and not @descends(value, inherited) {
+        fail :not_narrower(Requirement { kind: entry.name, feature })
+      }
+    }
+  }
+}
+
+pub fn Hierarchy.find(self, name: Str) -> Kind? { Kind { id: try @ids.get(name) } }
+
+pub fn Hierarchy.name(self, id: Size) -> Str { @entries[id].name }
+
+fn Hierarchy.parent(self, id: Size) -> Size { @entries[id].parent }
+
+// Whether a declared kind is `ancestor`, or is somewhere below it.
+fn Hierarchy.descends(self, id: Size, ancestor: Size) -> Bool {
+  var at = id
+  while at > ancestor { at = @parent(at) }
+  at == ancestor
+}
+
+// Whether every value of one kind is also of the kind `general`.
+pub fn Hierarchy.is_a(self, kind: Kind, general: Kind) -> Bool {
+  if general.text is none { @descends(kind.id, general.id) } else { kind == general }
+}
+
+// The kind that a feature's value has to be, if this kind or one above it requires the feature.
+pub fn Hierarchy.required(self, id: Size, feature: Str) -> Size? {
+  var at = id
+  while at != any_id {
+    if @entries[at].requires.get(feature) is some(value) { return value }
+    at = @parent(at)
+  }
+
+  none
+}

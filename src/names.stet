@@ -1,0 +1,16 @@
+// How the name of a kind or a feature is spelled.
+
+// Everything outside ASCII counts, so that a name can be in any script.
+pub fn is_name_char(c: Char) -> Bool {
+  c is 'a'..='z' | 'A'..='Z' | '0'..='9' | '_' | '-' | '+' or Int(c) > 0x7f
+}
+
+pub fn is_name(text: Str) -> Bool { not text.is_empty() and text.char_list().all(is_name_char) }
+
+test is_name {
+  "3rd-person" => true
+  "número"     => true
+  ""           => false
+  "a.b"        => false
+  "two words"  => false
+}
