@@ -1,0 +1,28 @@
+test "a declaration can name several kinds, a parent and required features" {
+  text = """
+    engine;  // Its parent is any.
+    car, van < vehicle [engine: engine, name: text,];
+    vehicle [];
+    """
+
+  requires: List<(Text, Text)> = [("engine", "engine"), ("name", "text")]
+  expect read_declarations(text) == [
+    Declaration { name: "engine" },
+    Declaration { name: "car", parent: "vehicle", requires },
+    Declaration { name: "van", parent: "vehicle", requires },
+    Declaration { name: "vehicle" },
+  ]
+}
+
+fn declaration_error(text: Str) -> Text {
+  _ = read_declarations(text) catch e { return "{e.line}:{e.column} {e.message}" }
+  "no error"
+}
+
+test declaration_error {
+  ""               => "no error"
+  "a b;"           => "1:3 expected `;`"
+  "a;\nb <;"       => "2:4 expected a kind"
+  "a [f: b g: c];" => "1:9 expected `,` or `]`"
+  "a [f: b,"       => "1:9 expected a feature or `]`"
+}
