@@ -114,6 +114,11 @@ pub fn Hierarchy.find(self, name: Str) -> Kind? { Kind { id: try @ids.get(name) 
 
 pub fn Hierarchy.name(self, id: Size) -> Str { @entries[id].name }
 
+// A kind as it's written: its name, or a text in quotes.
+pub fn Hierarchy.label(self, kind: Kind) -> Text {
+  if kind.text is some(text) { names.quoted(text) } else { @name(kind.id) }
+}
+
 fn Hierarchy.parent(self, id: Size) -> Size { @entries[id].parent }
 
 // Whether a declared kind is `ancestor`, or is somewhere below it.

@@ -7,6 +7,11 @@ pub fn is_name_char(c: Char) -> Bool {
 
 pub fn is_name(text: Str) -> Bool { not text.is_empty() and text.char_list().all(is_name_char) }
 
+// Quotes a text, which tells it from the name of a kind.
+pub fn quoted(text: Str) -> Text { `"` + text.replace(`\`, `\\`).replace(`"`, `\"`) + `"` }
+
+expect quoted(`a "b" \`) == `"a \"b\" \\"`
+
 test is_name {
   "3rd-person" => true
   "número"     => true
