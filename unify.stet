@@ -6,7 +6,7 @@ import scan
 import ./src/hierarchy { Hierarchy }
 import ./src/notation
 import ./src/solver { Draft }
-import ./src/structure { Node }
+import ./src/structure { Node, root }
 
 pub type Declaration = hierarchy.Declaration
 pub type BadDeclaration = hierarchy.BadDeclaration
@@ -15,11 +15,13 @@ pub type Clash = solver.Clash
 pub type ParseError = scan.ParseError
 
 // A tree of kinds. Its root is `any`, and it always has `text`. It's cheap to copy.
-pub type Kinds { tree: Frozen<Hierarchy> }
+// Descriptions can only be combined or compared if their kinds have the same declarations.
+pub type Kinds { tree: Frozen<Hierarchy>, fingerprint: [u8; 32] }
 
 // Declares the kinds, in any order.
 pub fn Kinds.new(declarations: [Declaration]) -> Kinds fails BadDeclaration {
-  Kinds { tree: Frozen.of(Hierarchy.new(declarations)) }
+  tree = Hierarchy.new(declarations)
+  Kinds { fingerprint: tree.fingerprint(), tree: Frozen.of(tree) }
 }
 
 // Reads declarations such as `engine; car, van < vehicle [engine: engine];`.
@@ -43,4 +45,20 @@ pub fn Kinds.describe(self, text: Str) -> Description fails ParseError | Clash {
 
 fn Kinds.solve(self, draft: Draft) -> Description fails Clash {
   Description { kinds: self, nodes: solver.solve(@tree.value, draft).nodes }
+}
+
+// Whether two descriptions can be used together. Comparing the trees would take as long as most
+// unifications do, so this compares their fingerprints.
+pub fn Description.has_same_kinds(self, other: Description) -> Bool {
+  @kinds.fingerprint == other.kinds.fingerprint
+}
+
+// Returns the least specific description that satisfies both, or fails with a path where they
+// clash.
+pub fn Description.unify(self, other: Description) -> Description fails Clash {
+  require @has_same_kinds(other)
+
+  var draft = Draft { nodes: @nodes }
+  draft.add_structure(root, other.nodes)
+  @kinds.solve(draft)
 }

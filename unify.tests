@@ -69,3 +69,67 @@ test "any text can be written and read back" (text: Text) {
   written = "[word: {names.quoted(text)}]"
   expect reprinted(written) == written
 }
+
+fn outcome(one: Str, other: Str) -> Text {
+  "{describe(one).unify(describe(other))}" catch Clash(clash) { "clash at '{clash.path}'" }
+}
+
+// The result, which has to be the same in either order.
+fn unified(one: Str, other: Str) -> Text {
+  expect outcome(one, other) == outcome(other, one)
+  outcome(one, other)
+}
+
+test "unifying keeps the features of both, and the narrower of two kinds" {
+  expect unified("car [body: red]", "van [trim: black]") == "van [body: red, trim: black]"
+  expect unified("any", "car [body: red]") == "car [body: red]"
+  expect unified("[name: text]", `[name: "Comet"]`) == `[name: "Comet"]`
+}
+
+test "a new fact spreads through every path that shares its value" {
+  expect unified("[a: #1, b: #1]", "[b: red]") == "[a: #1 red, b: #1]"
+  expect unified("[a: #1, b: #1, c: [x: red]]", "[a: [y: black], b: #1, c: #1]")
+    == "[a: #1 [x: red, y: black], b: #1, c: #1]"
+}
+
+test "values that are only alike stay separate" {
+  expect unified("[a: red]", "[b: red]") == "[a: red, b: red]"
+}
+
+test "a narrower kind narrows the features that it requires" {
+  expect unified("car [engine: #1, spare: #1]", "roadster")
+    == "roadster [engine: #1 petrol, spare: #1]"
+
+  expect unified("car", "[engine: [power: any]]") == "car [engine: engine [power: size]]"
+}
+
+test "sharing can make a cycle, and cycles unify" {
+  expect unified("[a: #1, b: [c: #1]]", "[a: #1, b: #1]") == "[a: #1 [c: #1], b: #1]"
+  expect unified("#1 [n: [n: #1]]", "#1 [n: [n: [n: #1]]]") == "#1 [n: #1]"
+}
+
+test "a clash is found at the root, at a feature, through sharing and through a requirement" {
+  expect unified("van", "roadster") == "clash at ''"
+  expect unified("[engine: [power: small]]", "[engine: [power: large]]")
+    == "clash at 'engine.power'"
+
+  expect unified("[a: #1, b: #1]", "[a: red, b: black]") == "clash at 'a'"
+  expect unified("roadster", "[engine: electric]") == "clash at 'engine'"
+  expect unified(`[name: "Comet"]`, `[name: "comet"]`) == "clash at 'name'"
+}
+
+test "a clash leaves both inputs as they were" {
+  one = describe("[a: #1, b: #1, z: red]")
+  other = describe("[a: small, c: van, z: black]")
+  expect one.unify(other) fails Clash { path: "z", one: "red", other: "black" }
+  expect "{one}" == "[a: #1, b: #1, z: red]" and "{other}" == "[a: small, c: van, z: black]"
+}
+
+test "descriptions go together only if their kinds were declared alike" {
+  one = Kinds.parse("a [f: a, g: b]; b < a;").describe("a")
+  reordered = Kinds.parse("b < a; a [g: b, f: a];").describe("b")
+  expect "{one.unify(reordered)}" == "b"
+
+  different = Kinds.parse(each("a [f: a, g: b]; b;", "a [f: b, g: b]; b < a;", "a; b < a;"))
+  expect not one.has_same_kinds(different.describe("a"))
+}

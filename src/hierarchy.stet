@@ -1,5 +1,6 @@
 // The tree of kinds, and the features that each kind requires.
 
+import sha256
 import ./names
 
 // Declares one kind. Each pair in `requires` is a feature, and the kind that its value has to be.
@@ -108,6 +109,17 @@ fn Hierarchy.check_requirements(self) fails BadDeclaration {
       }
     }
   }
+}
+
+// Two hierarchies have the same fingerprint if they were given the same declarations, in any order.
+pub fn Hierarchy.fingerprint(self) -> [u8; 32] {
+  var hash = sha256.Sha256.new()
+  for entry in @entries {
+    hash.add(";{entry.name}<{entry.parent}")
+    for feature, value in entry.requires { hash.add(",{feature}:{value}") }
+  }
+
+  hash.digest()
 }
 
 pub fn Hierarchy.find(self, name: Str) -> Kind? { Kind { id: try @ids.get(name) } }
