@@ -4,9 +4,10 @@ pub module
 
 import scan
 import ./src/hierarchy { Hierarchy }
+import ./src/names
 import ./src/notation
 import ./src/solver { Draft }
-import ./src/structure { Node, root }
+import ./src/structure { Node, Place, root }
 
 pub type Declaration = hierarchy.Declaration
 pub type BadDeclaration = hierarchy.BadDeclaration
@@ -61,4 +62,36 @@ pub fn Description.unify(self, other: Description) -> Description fails Clash {
   var draft = Draft { nodes: @nodes }
   draft.add_structure(root, other.nodes)
   @kinds.solve(draft)
+}
+
+// The name of the kind at a path, or none if the description doesn't have that path. A path is its
+// features joined by dots, as in "engine.power", and "" is the whole description. A feature that's
+// required is there even if nobody mentioned it.
+pub fn Description.kind_at(self, path: Str) -> Text? {
+  @kinds.tree.name((try @locate(path)).kind.id)
+}
+
+// The text at a path, if its value is one particular text.
+pub fn Description.text_at(self, path: Str) -> Text? { (try @locate(path)).kind.text }
+
+// The features of the value at a path, stated or required, in alphabetical order.
+pub fn Description.features_at(self, path: Str) -> List<Text>? {
+  place = try @locate(path)
+  var features = @kinds.tree.required_features(place.kind.id)
+  if place.implied.is_empty() { features.extend(@nodes[place.node].arcs.keys()) }
+  features.keys().sorted()
+}
+
+// Whether two paths lead to one value, and not just to values that are alike.
+pub fn Description.shares(self, path: Str, other_path: Str) -> Bool {
+  @locate(path) is some(place) and @locate(other_path) == place
+}
+
+// The description of the value at a path. It no longer shares anything with the rest.
+pub fn Description.at(self, path: Str) -> Description? {
+  Description { kinds: @kinds, nodes: structure.part_at(@nodes, try @locate(path)) }
+}
+
+fn Description.locate(self, path: Str) -> Place? {
+  structure.locate(@kinds.tree.value, @nodes, names.features_of(path))
 }

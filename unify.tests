@@ -133,3 +133,53 @@ test "descriptions go together only if their kinds were declared alike" {
   different = Kinds.parse(each("a [f: a, g: b]; b;", "a [f: b, g: b]; b < a;", "a; b < a;"))
   expect not one.has_same_kinds(different.describe("a"))
 }
+
+const two_cars = `[a: #1 roadster [name: "Comet"], b: #1, c: van [body: red], owner: person]`
+
+fn kind_at(path: Str) -> Text? { describe(two_cars).kind_at(path) }
+
+test kind_at {
+  ""                           => "any"
+  "b"                          => "roadster"
+  "b.name"                     => "text"
+  "c.body"                     => "red"
+  "a.engine"                   => "petrol"
+  "a.engine.power"             => "size"
+  "owner.mother.mother.mother" => "person"
+  "c.engine.tank"              => none
+  "a.engine.name"              => none
+  "a..name"                    => none
+  "a."                         => none
+}
+
+test "only a particular text can be read" {
+  expect describe(two_cars).text_at("b.name") == "Comet"
+  expect describe(two_cars).text_at(each("b", "b.body", "nowhere")) is none
+}
+
+test "a value's features are those that are stated and those that are required" {
+  both = describe(two_cars)
+  expect both.features_at("a") is some(["body", "engine", "name"])
+  expect both.features_at("a.engine") is some(["power", "tank"])
+  expect both.features_at("c.body") is some([]) and both.features_at("d") is none
+}
+
+fn shares(path: Str, other: Str) -> Bool { describe(two_cars).shares(path, other) }
+
+test shares {
+  "a", "b"                              => true
+  "a.engine.tank", "b.engine.tank"      => true
+  "a.engine.tank", "b.engine.power"     => false
+  "a.engine.power", "c.engine.power"    => false
+  "owner.mother", "owner.mother.mother" => false
+  "nowhere", "nowhere"                  => false
+}
+
+fn part(text: Str, path: Str) -> Text? { "{try describe(text).at(path)}" }
+
+test part {
+  "[a: [x: #1, y: #1, z: #2 red], b: #2]", "a" => "[x: #1, y: #1, z: red]"
+  "#1 [a: red [up: #1]]", "a"                  => "#1 red [up: [a: #1]]"
+  "roadster [body: red]", "engine"             => "petrol"
+  "roadster", "wings"                          => none
+}

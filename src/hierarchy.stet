@@ -155,3 +155,14 @@ pub fn Hierarchy.required(self, id: Size, feature: Str) -> Size? {
 
   none
 }
+
+// Every feature that a kind requires, whether it declares it or inherits it.
+pub fn Hierarchy.required_features(self, id: Size) -> Set<Text> {
+  var features = Set<Text>(), at = id
+  while at != any_id {
+    features.extend(@entries[at].requires.keys())
+    at = @parent(at)
+  }
+
+  features
+}

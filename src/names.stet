@@ -1,4 +1,4 @@
-// How the name of a kind or a feature is spelled.
+// How names, paths and texts are spelled.
 
 // Everything outside ASCII counts, so that a name can be in any script.
 pub fn is_name_char(c: Char) -> Bool {
@@ -6,6 +6,11 @@ pub fn is_name_char(c: Char) -> Bool {
 }
 
 pub fn is_name(text: Str) -> Bool { not text.is_empty() and text.char_list().all(is_name_char) }
+
+// The features of a path such as "subject.number". The empty path has none.
+pub fn features_of(path: Str) -> List<Str> {
+  if path.is_empty() { [] } else { path.split('.').list() }
+}
 
 // Quotes a text, which tells it from the name of a kind.
 pub fn quoted(text: Str) -> Text { `"` + text.replace(`\`, `\\`).replace(`"`, `\"`) + `"` }

@@ -38,6 +38,40 @@ fn consequences(tree: Hierarchy, nodes: [Node], node: Size, kind: Kind) -> Map<S
   narrowed
 }
 
+// Where a path ends: the last stored node on it, and the implied features that follow. Two paths
+// share a value just when they end at equal places.
+pub data Place { node: Size, implied: List<Text>, kind: Kind }
+
+pub fn locate(tree: Hierarchy, nodes: [Node], path: [Str]) -> Place? {
+  var place = Place { node: root, implied: [], kind: nodes[root].kind }
+  for feature in path {
+    if place.implied.is_empty() and nodes[place.node].arcs.get(feature) is some(value) {
+      place.node = value
+      place.kind = nodes[value].kind
+    } else {
+      place.kind = Kind { id: try tree.required(place.kind.id, feature) }
+      place.implied.push(feature)
+    }
+  }
+
+  place
+}
+
+// Copies out all that can be reached from a place, as a structure of its own.
+pub fn part_at(nodes: [Node], place: Place) -> List<Node> {
+  if not place.implied.is_empty() { return [Node { kind: place.kind }] }
+
+  // A node's position in `found` is its number in the part.
+  var found = Map<Size, Bool>.of_pairs([(place.node, true)]), part = List<Node>()
+  while part.size < found.size {
+    var node = copy nodes[found.key_at(part.size)]
+    for _, edit value in node.arcs { value = found.position_or_insert(value, true) }
+    part.push(node)
+  }
+
+  part
+}
+
 // Returns the features that lead from the root to a node by the shortest way.
 pub fn path_to(nodes: [Node], goal: Size) -> List<Text> {
   // Each node that has been found, with the node and the feature that it was found from.
