@@ -3,7 +3,7 @@
 pub module
 
 import scan
-import ./src/hierarchy { Hierarchy }
+import ./src/hierarchy { Hierarchy, Kind, text_id }
 import ./src/names
 import ./src/notation
 import ./src/solver { Draft }
@@ -44,6 +44,9 @@ pub fn Kinds.describe(self, text: Str) -> Description fails ParseError | Clash {
   @solve(notation.read_description(@tree.value, text))
 }
 
+// The description that says nothing, and so covers every other.
+pub fn Kinds.anything(self) -> Description { Description { kinds: self, nodes: Draft.new().nodes } }
+
 fn Kinds.solve(self, draft: Draft) -> Description fails Clash {
   Description { kinds: self, nodes: solver.solve(@tree.value, draft).nodes }
 }
@@ -62,6 +65,70 @@ pub fn Description.unify(self, other: Description) -> Description fails Clash {
   var draft = Draft { nodes: @nodes }
   draft.add_structure(root, other.nodes)
   @kinds.solve(draft)
+}
+
+// Something that's true of the value at a path. Each case has the path first.
+pub type Fact = kind(Text, Text) | text(Text, Text) | shared(Text, Text) | part(Text, Description)
+
+pub type BadFact = bad_path(Text) | unknown_kind(Text)
+
+BadFact is Shown {
+  fn text(self) -> Text {
+    match self {
+      :bad_path(path) => "{names.quoted(path)} isn't a valid path"
+      :unknown_kind(kind) => "there is no kind named {kind}"
+    }
+  }
+}
+
+// Adds facts, and the paths that they mention. This is how to build a description from data.
+pub fn Description.with_facts(self, facts: [Fact]) -> Description fails BadFact | Clash {
+  require every fact in facts {
+    if fact is :part(_, part) { @has_same_kinds(part) }
+  }
+
+  var draft = Draft { nodes: @nodes }
+  for fact in facts { @add_fact(edit draft, fact) }
+  @kinds.solve(draft)
+}
+
+// Says that the value at a path is of a kind.
+pub fn Description.narrow(self, path: Str, kind: Str) -> Description fails BadFact | Clash {
+  @with_facts([:kind(path, kind)])
+}
+
+// Says that two paths lead to one value.
+pub fn Description.share(self, path: Str, other_path: Str) -> Description fails BadFact | Clash {
+  @with_facts([:shared(path, other_path)])
+}
+
+// Unifies the value at a path with another description.
+pub fn Description.unify_at(self, path: Str, part: Description) -> Description
+    fails BadFact | Clash {
+  @with_facts([:part(path, part)])
+}
+
+fn Description.add_fact(self, edit draft: Draft, fact: Fact) fails BadFact {
+  match fact {
+    :kind(path, name) => {
+      kind = @kinds.tree.find(name) else fail :unknown_kind(name)
+      draft.add_kind(reach(edit draft, path), kind)
+    }
+    :text(path, text) => draft.add_kind(reach(edit draft, path), Kind { id: text_id, text })
+    :shared(path, other) => draft.shared.push((reach(edit draft, path), reach(edit draft, other)))
+    :part(path, part) => draft.add_structure(reach(edit draft, path), part.nodes)
+  }
+}
+
+// Returns the node at a path, adding whatever part of the path is new.
+fn reach(edit draft: Draft, path: Str) -> Size fails BadFact {
+  var node = root
+  for feature in names.features_of(path) {
+    if not names.is_name(feature) { fail :bad_path(path) }
+    node = draft.value_of(node, feature)
+  }
+
+  node
 }
 
 // The name of the kind at a path, or none if the description doesn't have that path. A path is its

@@ -183,3 +183,40 @@ test part {
   "roadster [body: red]", "engine"             => "petrol"
   "roadster", "wings"                          => none
 }
+
+test "a description can be built from facts" {
+  built = cars().anything().with_facts([
+    :kind("", "car"),
+    :shared("trim", "body"),
+    :kind("trim", "red"),
+    :text("owner.name", `Kim "]`),
+    :part("engine", describe("diesel [power: #1, tank: #1]")),
+  ])
+
+  expect "{built}"
+    == `car [body: #1 red, engine: diesel [power: #2 size, tank: #2], owner: [name: "Kim \"]"], trim: #1]`
+}
+
+test "narrowing one path narrows every path that shares it" {
+  matching = describe("car").share("body", "seats.color")
+  expect matching.kind_at("seats.color") == "color"
+  expect matching.narrow("seats.color", "red").kind_at("body") == "red"
+  expect matching.narrow("seats.color", "large") fails Clash { path: "body", .. }
+}
+
+test "a part can be unified at a path, and a clash names the whole path" {
+  expect "{describe("van").unify_at("engine", describe("[power: large]"))}"
+    == "van [engine: engine [power: large]]"
+
+  expect describe("van").unify_at("engine", describe("[power: red]")) fails Clash {
+    path: "engine.power",
+    ..,
+  }
+}
+
+test "a fact needs a valid path and a declared kind" {
+  path = each("a..b", ".", "a.", "a b", "a: red")
+  expect describe("car").narrow(path, "red") fails BadFact.bad_path(_)
+  expect describe("car").share("body", path) fails BadFact.bad_path(_)
+  expect describe("car").narrow("body", "blue") fails BadFact.unknown_kind("blue")
+}
