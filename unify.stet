@@ -67,6 +67,22 @@ pub fn Description.unify(self, other: Description) -> Description fails Clash {
   @kinds.solve(draft)
 }
 
+// Whether this description is at least as general as the other (it "subsumes" it): the other has
+// all of its facts and sharings.
+pub fn Description.covers(self, other: Description) -> Bool {
+  require @has_same_kinds(other)
+
+  structure.covers(@kinds.tree.value, @nodes, other.nodes)
+}
+
+// Whether two descriptions say the same thing. They may still print differently, if only one of
+// them spells out a feature that's required anyway.
+pub fn Description.is_equivalent(self, other: Description) -> Bool {
+  require @has_same_kinds(other)
+
+  @covers(other) and other.covers(self)
+}
+
 // Something that's true of the value at a path. Each case has the path first.
 pub type Fact = kind(Text, Text) | text(Text, Text) | shared(Text, Text) | part(Text, Description)
 

@@ -220,3 +220,35 @@ test "a fact needs a valid path and a declared kind" {
   expect describe("car").share("body", path) fails BadFact.bad_path(_)
   expect describe("car").narrow("body", "blue") fails BadFact.unknown_kind("blue")
 }
+
+type Relation = equivalent | more_general | more_specific | unrelated
+
+fn relation(one: Str, other: Str) -> Relation {
+  a = describe(one)
+  b = describe(other)
+  expect a.is_equivalent(b) == (a.covers(b) and b.covers(a))
+  match (a.covers(b), b.covers(a)) {
+    (true, true) => :equivalent
+    (true, false) => :more_general
+    (false, true) => :more_specific
+    (false, false) => :unrelated
+  }
+}
+
+test relation {
+  "any", "van [body: red]"                             => :more_general
+  "van", "car"                                         => :more_specific
+  "van", "roadster"                                    => :unrelated
+  "[a: any]", "any"                                    => :more_specific
+  "[a: red]", "[b: red]"                               => :unrelated
+  "[a: text]", `[a: "x"]`                              => :more_general
+  "[a: red, b: red]", "[a: #1 red, b: #1]"             => :more_general
+  "[a: red, b: red]", "[a: #1, b: #1]"                 => :unrelated
+  "car", "car [engine: [power: size]]"                 => :equivalent
+  "[engine: combustion [tank: size]]", "roadster"      => :more_general
+  "[engine: [tank: #1, power: #1]]", "roadster"        => :unrelated
+  "[a: [body: #1], b: [body: #1]]", "[a: #1 car, b: #1]" => :more_general
+  "[a: [body: #1], b: [body: #1]]", "[a: car, b: car]" => :unrelated
+  "person", "#1 person [mother: #1]"                   => :more_general
+  "#1 [n: [n: #1]]", "#1 [n: #1]"                      => :more_general
+}

@@ -1,11 +1,11 @@
-// A description as a graph: a list of nodes, whose first is the root. Paths share a value when they
-// lead to the same node, and may form a cycle.
+// A description as a graph: a list of nodes, whose first is the root and leads to all the others.
+// Paths share a value when they lead to the same node, and may form a cycle.
 //
 // A feature that a kind requires needn't be stored. If it isn't, it's implied: its value has the
 // required kind, and is shared with nothing. That lets a kind require itself, as a person has a
 // mother who is a person.
 
-import ./hierarchy { Hierarchy, Kind }
+import ./hierarchy { Hierarchy, Kind, any_id }
 
 pub data Node { kind: Kind, arcs: Map<Text, Size> = Map() }
 
@@ -36,6 +36,39 @@ fn consequences(tree: Hierarchy, nodes: [Node], node: Size, kind: Kind) -> Map<S
   }
 
   narrowed
+}
+
+// Returns the node of a feature's value. If the feature was implied or absent, it's stored now.
+pub fn value_of(tree: Hierarchy, edit nodes: List<Node>, node: Size, feature: Str) -> Size {
+  if nodes[node].arcs.get(feature) is some(value) { return value }
+  value = nodes.size
+  id = tree.required(nodes[node].kind.id, feature) else any_id
+  nodes.push(Node { kind: Kind { id } })
+  nodes[node].arcs[feature] = value
+  value
+}
+
+// Whether `specific` has every path of `general`, with a kind that's at least as narrow, and every
+// sharing. What `general` only implies needs no test, since a narrower kind implies it too.
+pub fn covers(tree: Hierarchy, general: [Node], take specific: List<Node>) -> Bool {
+  // Each node of `general` that has been found, and the one node of `specific` that it stands for.
+  var image = Map<Size, Size>.of_pairs([(root, root)])
+  for next in 0..general.size {
+    node = general[image.key_at(next)]
+    twin = image.value_at(next)
+    if not tree.is_a(specific[twin].kind, node.kind) { return false }
+    for feature, value in node.arcs {
+      if not has_feature(tree, specific[twin], feature) { return false }
+      twin_value = value_of(tree, edit specific, twin, feature)
+      if image.get_or_insert(value, twin_value) != twin_value { return false }
+    }
+  }
+
+  true
+}
+
+fn has_feature(tree: Hierarchy, node: Node, feature: Str) -> Bool {
+  node.arcs.has(feature) or tree.required(node.kind.id, feature) is not none
 }
 
 // Where a path ends: the last stored node on it, and the implied features that follow. Two paths
