@@ -3,6 +3,7 @@
 pub module
 
 import scan
+import ./src/defaults as fitting
 import ./src/hierarchy { Hierarchy, Kind, text_id }
 import ./src/names
 import ./src/notation
@@ -65,6 +66,15 @@ pub fn Description.unify(self, other: Description) -> Description fails Clash {
   var draft = Draft { nodes: @nodes }
   draft.add_structure(root, other.nodes)
   @kinds.solve(draft)
+}
+
+// Adds each fact and sharing of `defaults` that fits, and leaves out the rest. Where two defaults
+// compete, sharing comes before kinds, then shorter paths, then the alphabet. To choose the order
+// yourself, apply the stronger defaults first.
+pub fn Description.with_defaults(self, defaults: Description) -> Description {
+  require @has_same_kinds(defaults)
+
+  Description { kinds: @kinds, nodes: fitting.apply(@kinds.tree.value, @nodes, defaults.nodes) }
 }
 
 // Whether this description is at least as general as the other (it "subsumes" it): the other has

@@ -252,3 +252,52 @@ test relation {
   "person", "#1 person [mother: #1]"                   => :more_general
   "#1 [n: [n: #1]]", "#1 [n: #1]"                      => :more_general
 }
+
+fn defaulted(stated: Str, defaults: Str) -> Text {
+  "{describe(stated).with_defaults(describe(defaults))}"
+}
+
+test "a default fills what's open, and leaves what's stated" {
+  expect defaulted("car [body: red]", "van [body: white, trim: black]")
+    == "van [body: red, trim: black]"
+  expect defaulted(`[a: "x"]`, `[a: "y", b: "y"]`) == `[a: "x", b: "y"]`
+}
+
+test "a default can't override a stated fact through sharing or a requirement" {
+  expect defaulted("[a: #1 red, b: #1]", "[b: black]") == "[a: #1 red, b: #1]"
+  expect defaulted("roadster", "[engine: diesel]") == "roadster [engine: petrol]"
+}
+
+test "a default kind that doesn't fit gives way to the nearest that does" {
+  expect defaulted("[engine: diesel]", "roadster") == "car [engine: diesel]"
+}
+
+test "a default feature goes with the kind that brings it in" {
+  standard = "petrol [power: small, tank: large]"
+  expect defaulted("electric", standard) == "electric [power: small]"
+  expect defaulted("diesel", standard) == "diesel [power: small, tank: large]"
+}
+
+test "a stated value spreads to the paths that share it by default, whichever has it" {
+  matching = "[a: #1 white, b: #1]"
+  expect defaulted(each("[a: red]", "[b: red]"), matching) == "[a: #1 red, b: #1]"
+}
+
+test "paths that can't share a default still each get what fits of it" {
+  expect defaulted("[a: van, b: roadster]", "[a: #1 car [body: red], b: #1, c: #1]")
+    == "[a: #1 van [body: #2 red], b: roadster [body: #2], c: #1]"
+
+  expect defaulted("[a: [x: red], b: [x: black]]", "[a: #1 [y: white], b: #1]")
+    == "[a: [x: red, y: #1 white], b: [x: black, y: #1]]"
+}
+
+test "of two defaults that compete, the shorter path wins, and then the first in the alphabet" {
+  expect defaulted("[a: [x: #1], b: #1]", "[a: [x: red], b: black]") == "[a: [x: #1 black], b: #1]"
+  expect defaulted("[a: #1, b: #1]", "[b: red, a: black]") == "[a: #1 black, b: #1]"
+}
+
+test "a cycle of defaults ends, even on kinds that require each other forever" {
+  kinds = Kinds.parse("day [next: night]; night [next: day];")
+  result = kinds.describe("day").with_defaults(kinds.describe("#1 [next: #1]"))
+  expect "{result}" == "#1 day [next: night [next: #1]]"
+}

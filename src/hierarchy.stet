@@ -145,6 +145,22 @@ pub fn Hierarchy.is_a(self, kind: Kind, general: Kind) -> Bool {
   if general.text is none { @descends(kind.id, general.id) } else { kind == general }
 }
 
+// Whether one value can be of both kinds. In a tree, that takes one of them being below the other.
+pub fn Hierarchy.are_compatible(self, kind: Kind, other: Kind) -> Bool {
+  @is_a(kind, other) or @is_a(other, kind)
+}
+
+// A kind and each one above it, nearest first, without `any`.
+pub fn Hierarchy.lineage(self, kind: Kind) -> List<Kind> {
+  var kinds: List<Kind> = if kind.text is none { [] } else { [kind] }, at = kind.id
+  while at != any_id {
+    kinds.push(Kind { id: at })
+    at = @parent(at)
+  }
+
+  kinds
+}
+
 // The kind that a feature's value has to be, if this kind or one above it requires the feature.
 pub fn Hierarchy.required(self, id: Size, feature: Str) -> Size? {
   var at = id
@@ -165,4 +181,15 @@ pub fn Hierarchy.required_features(self, id: Size) -> Set<Text> {
   }
 
   features
+}
+
+// The most general kind, at or above this one, that requires a feature. It's `any` if none does.
+pub fn Hierarchy.introducer(self, id: Size, feature: Str) -> Size {
+  var found = any_id, at = id
+  while at != any_id {
+    if @entries[at].requires.has(feature) { found = at }
+    at = @parent(at)
+  }
+
+  found
 }

@@ -1,0 +1,79 @@
+// Adds each fact of a default description that fits a stated one. It only ever adds, so a fact that
+// doesn't fit once can't fit later, and one try is enough.
+
+import ./hierarchy { Hierarchy, Kind }
+import ./solver { Draft }
+import ./structure { Node, root }
+
+// A node of the defaults, and a node of the result that it applies to. A default that's shared
+// applies to several nodes, if the stated facts keep its paths apart.
+data Placement { source: Size, node: Size }
+
+// `placed` lists the positions in `placements` of each node of the defaults.
+type Fitting { nodes: List<Node>, placements: List<Placement> = [], placed: List<List<Size>> }
+
+// Sharing comes first, so that a stated value spreads to the paths that share it by default before
+// they're given a default kind of their own.
+pub fn apply(tree: Hierarchy, stated: [Node], defaults: [Node]) -> List<Node> {
+  var fitting = Fitting { nodes: stated, placed: List.filled(defaults.size, List<Size>()) }
+  fitting.place(tree, root, root)
+
+  // This ends even if the defaults have a cycle. A new node gets a placement only if no earlier one
+  // can take its kind, and that happens once at most for each kind and default node.
+  var next = 0
+  while next < fitting.placements.size {
+    fitting.add_features(tree, next, defaults[fitting.placements[next].source])
+    next += 1
+  }
+
+  var nodes = take fitting.nodes
+  for Placement { source, node } in fitting.placements {
+    add_kind(tree, edit nodes, node, defaults[source].kind)
+  }
+
+  nodes
+}
+
+fn Fitting.add_features(edit self, tree: Hierarchy, placement: Size, source: Node) {
+  for (feature, value) in structure.sorted_arcs(source) {
+    node = @placements[placement].node
+
+    // A feature goes with the kind that brings it in, or an electric engine would get a fuel tank.
+    owner = Kind { id: tree.introducer(source.kind.id, feature) }
+    structure.narrow(tree, edit @nodes, node, owner) catch _ { continue }
+    @place(tree, value, structure.value_of(tree, edit @nodes, node, feature))
+  }
+}
+
+// Merges a node with the first that has the same default and can be one with it. If none can, the
+// node gets that default for itself.
+fn Fitting.place(edit self, tree: Hierarchy, source: Size, node: Size) {
+  for i in 0..@placed[source].size {
+    if @try_sharing(tree, @placements[@placed[source][i]].node, node) { return }
+  }
+
+  @placed[source].push(@placements.size)
+  @placements.push(Placement { source, node })
+}
+
+fn Fitting.try_sharing(edit self, tree: Hierarchy, one: Size, other: Size) -> Bool {
+  // These two tests only save the time of solving the whole structure.
+  if one == other { return true }
+  if not tree.are_compatible(@nodes[one].kind, @nodes[other].kind) { return false }
+
+  solution = solver.solve(tree, Draft { nodes: @nodes, shared: [(one, other)] }) catch _ {
+    return false
+  }
+
+  for edit placement in @placements { placement.node = solution.image[placement.node] }
+  @nodes = solution.nodes
+  true
+}
+
+// Narrows a node to a kind, or else to the nearest one above it that fits.
+fn add_kind(tree: Hierarchy, edit nodes: List<Node>, node: Size, kind: Kind) {
+  for candidate in tree.lineage(kind) {
+    structure.narrow(tree, edit nodes, node, candidate) catch _ { continue }
+    return
+  }
+}
