@@ -112,3 +112,51 @@ test "what's printed reads back, and a part can be put back where it came from" 
     }
   }
 }
+
+test "defaults keep every stated fact, invent none, and leave out only what clashes" (seed: u64) {
+  var rng = random.new(seed)
+  kinds = model.kinds()
+  for _ in 0..5 {
+    stated = draw_consistent(edit rng)
+    defaults = draw_consistent(edit rng)
+    result = build(kinds, stated).with_defaults(build(kinds, defaults))
+    expect stated.all(it => says(result, it))
+    expect result.with_defaults(build(kinds, defaults)).is_equivalent(result)
+
+    both = Model.of(stated + defaults)
+    expect all_statements().filter(it => says(result, it) and not both.holds(it)) == []
+    if both.is_consistent() { expect_same(result, both) }
+
+    for default in single_defaults(defaults) {
+      if not default.all(it => says(result, it)) {
+        expect result.unify(build(kinds, default)) fails Clash { .. }
+      }
+    }
+  }
+}
+
+// Each fact about the paths that the defaults spell out, with the kinds that bring in its features.
+fn single_defaults(defaults: [Statement]) -> List<List<Statement>> {
+  all = Model.of(defaults)
+  spelled_out =
+    Model.of(defaults.map(it => if it is :kind(path, _) { :kind(path, "any") } else { it }))
+  all_statements().filter(it => all.holds(it)).filter_map(it => match it {
+    :kind(path, _) if spelled_out.holds(:kind(path, "any")) => [it] + introducers(all, path)
+    :same(path, other) if spelled_out.holds(it) =>
+      [it] + introducers(all, path) + introducers(all, other)
+    else => none
+  })
+}
+
+fn introducers(defaults: Model, path: Str) -> List<Statement> {
+  if path.is_empty() { return [] }
+  (before, after) = path.cut_last('.')
+  (above, feature) = if after is some(last) { (before, last) } else { ("", path) }
+
+  // In `kind_names`, a kind comes before those below it.
+  introducer = model.kind_names.first_where(kind => {
+    defaults.holds(:kind(above, kind)) and model.requirement(kind, feature) is not none
+  })
+
+  introducers(defaults, above) + [:kind(above, introducer else "any")]
+}
