@@ -1,0 +1,77 @@
+// Runs each operation on descriptions that are very deep, very wide or heavily shared, and prints
+// how long it took. Recursion would overflow the stack on these, and quadratic work would hang.
+import unify { Clash, Declaration, Description, Fact, Kinds }
+
+const size = 200_000
+
+data Wrong { what: Text }
+
+fn check<E>(what: Str, holds: fn() -> Bool fails E) {
+  start = Clock.monotonic()
+  if not holds() { fail Wrong { what } }
+  Console.print("{what}: {(Clock.monotonic() - start).ms()} ms")
+}
+
+fn chain(length: Int, end: Str) -> Text { "[next: ".repeat(length) + end + "]".repeat(length) }
+
+fn check_deep(kinds: Kinds) {
+  text = chain(size, "red")
+  red = kinds.describe(text)
+  check("deep: read and print", () => "{kinds.describe(text)}" == text)
+  check("deep: narrow and cover", () => red.covers(red.narrow("", "link")))
+  check("deep: take a part", () => red.at("next")?.kind_at("next") == "any")
+  check("deep: fold into a cycle", () => "{red.share("", "next")}" == "#1 red [next: #1]")
+
+  black = kinds.describe(chain(size, "black"))
+  check("deep: defaults", () => red.with_defaults(black).is_equivalent(red))
+  check("deep: clash", () => {
+    _ = red.unify(black) catch Clash(clash) { return clash.path.count("next") == size }
+    false
+  })
+}
+
+fn check_wide(kinds: Kinds) {
+  apart = kinds.anything().with_facts(List.filled_by(size, i => Fact.kind("f{i}.g{i}", "red")))
+  linked =
+    kinds.anything().with_facts(List.filled_by(size - 1, i => Fact.shared("f{i}", "f{i + 1}")))
+  check("wide: unify", () => apart.unify(apart).kind_at("f7.g7") == "red")
+  check("wide: merge all", () => apart.unify(linked).features_at("f7")?.size == size)
+  check("wide: defaults", () => kinds.anything().with_defaults(apart).is_equivalent(apart))
+}
+
+// It has 2^levels paths.
+fn ladder(kinds: Kinds, levels: Int) -> Description {
+  var text = ""
+  for i in 0..levels { text.add("[left: #{i} ") }
+  for i in reverse 0..levels { text.add(", right: #{i}]") }
+  kinds.describe(text)
+}
+
+fn check_shared(kinds: Kinds) {
+  tall = ladder(kinds, size)
+  check("shared: unify and cover", () => tall.covers(tall.unify(tall)))
+
+  // Each sharing in the defaults takes a pass over the whole description.
+  short = ladder(kinds, 2_000)
+  check("shared: defaults", () => short.is_equivalent(kinds.anything().with_defaults(short)))
+}
+
+fn check_many_kinds() {
+  declarations = List.filled_by(size, i => {
+    Declaration {
+      name: "k{i}",
+      parent: if i == 0 { "any" } else { "k{i / 2}" },
+      requires: [("f{i}", "k{i}")],
+    }
+  })
+
+  check("many kinds", () => Kinds.new(declarations).describe("k9").kind_at("f4.f2") == "k2")
+}
+
+fn main() {
+  kinds = Kinds.parse("link [next: link]; red, black < link;")
+  check_deep(kinds)
+  check_wide(kinds)
+  check_shared(kinds)
+  check_many_kinds()
+}
