@@ -1,5 +1,7 @@
 // The tree of kinds, and the features that each kind requires.
 
+part proofs/hierarchy
+
 import sha256
 import ./names
 
@@ -38,15 +40,21 @@ pub const text_id: Size = 1
 // `requires` has only what the kind declares itself, and not what it inherits.
 type Entry { name: Text, parent: Size, requires: Map<Text, Size> = Map() }
 
-// A kind's id is its position in `entries`, where parents come before their children.
+// A kind's id is its position in `entries`.
 pub type Hierarchy { entries: List<Entry>, ids: Map<Text, Size> }
+  claim parents_come_first(@entries)
+  claim only_narrows(@entries)
 
 pub fn Hierarchy.new(declarations: [Declaration]) -> Hierarchy fails BadDeclaration {
   check_names(declarations)
-  var tree = arrange(declarations)
-  for declaration in declarations { tree.add_requirements(declaration) }
-  tree.check_requirements()
-  tree
+  var entries = arrange(declarations), ids = Map<Text, Size>()
+  for id, entry in entries { ids[entry.name] = id }
+  for declaration in declarations {
+    entries[ids[declaration.name]].requires = resolve_requirements(declaration, ids)
+  }
+
+  check_requirements(entries)
+  Hierarchy { entries, ids }
 }
 
 fn check_names(declarations: [Declaration]) fails BadDeclaration {
@@ -65,7 +73,9 @@ fn check_names(declarations: [Declaration]) fails BadDeclaration {
 }
 
 // Numbers the kinds from the top down, so that they can be declared in any order.
-fn arrange(declarations: [Declaration]) -> Hierarchy fails BadDeclaration {
+fn arrange(declarations: [Declaration]) -> List<Entry> fails BadDeclaration {
+  claim if succeeds { parents_come_first(result) }
+
   var children = Map<Text, List<Text>>()
   for declaration in declarations {
     children.get_or_insert(declaration.parent, []).push(declaration.name)
@@ -84,31 +94,65 @@ fn arrange(declarations: [Declaration]) -> Hierarchy fails BadDeclaration {
 
   // Every parent was declared, so only a circle can keep a kind from being reached.
   if not children.is_empty() { fail :circular(children.key_at(0)) }
-
-  var ids = Map<Text, Size>()
-  for id, entry in entries { ids[entry.name] = id }
-  Hierarchy { entries, ids }
+  entries
 }
 
-fn Hierarchy.add_requirements(edit self, declaration: Declaration) fails BadDeclaration {
-  id = @ids[declaration.name]
+fn resolve_requirements(declaration: Declaration, ids: Map<Text, Size>) -> Map<Text, Size>
+    fails BadDeclaration {
+  var requires = Map<Text, Size>()
   for (feature, kind) in declaration.requires.sorted() {
-    value = @ids.get(kind) else fail :unknown_kind(kind)
-    if @entries[id].requires.put(feature, value) is not none {
+    value = ids.get(kind) else fail :unknown_kind(kind)
+    if requires.put(feature, value) is not none {
       fail :required_twice(Requirement { kind: declaration.name, feature })
     }
   }
+
+  requires
 }
 
 // If a kind could widen what it inherits, narrowing a value could take a fact away from it.
-fn Hierarchy.check_requirements(self) fails BadDeclaration {
-  for entry in @entries {
+fn check_requirements(entries: [Entry]) fails BadDeclaration {
+  proved require parents_come_first(entries)
+  claim succeeds == only_narrows(entries)
+
+  for entry in entries {
     for feature, value in entry.requires {
-      if @required(entry.parent, feature) is some(inherited) and not @descends(value, inherited) {
+      inherited = find_requirement(entries, entry.parent, feature) else continue
+      if not descends(entries, value, inherited) {
         fail :not_narrower(Requirement { kind: entry.name, feature })
       }
     }
   }
+}
+
+// Whether a declared kind is `ancestor`, or is somewhere below it.
+fn descends(entries: [Entry], id: Size, ancestor: Size) -> Bool {
+  proved require parents_come_first(entries)
+  claim result == is_under(entries, id, ancestor)
+
+  var at = id
+  while at > ancestor {
+    invariant is_under(entries, at, ancestor) == is_under(entries, id, ancestor)
+
+    at = entries[at].parent
+  }
+
+  at == ancestor
+}
+
+fn find_requirement(entries: [Entry], id: Size, feature: Str) -> Size? {
+  proved require parents_come_first(entries)
+  claim result == nearest_requirement(entries, id, feature)
+
+  var at = id
+  while at != any_id {
+    invariant nearest_requirement(entries, at, feature) == nearest_requirement(entries, id, feature)
+
+    if entries[at].requires.get(feature) is some(value) { return value }
+    at = entries[at].parent
+  }
+
+  none
 }
 
 // Two hierarchies have the same fingerprint if they were given the same declarations, in any order.
@@ -133,16 +177,11 @@ pub fn Hierarchy.label(self, kind: Kind) -> Text {
 
 fn Hierarchy.parent(self, id: Size) -> Size { @entries[id].parent }
 
-// Whether a declared kind is `ancestor`, or is somewhere below it.
-fn Hierarchy.descends(self, id: Size, ancestor: Size) -> Bool {
-  var at = id
-  while at > ancestor { at = @parent(at) }
-  at == ancestor
-}
-
 // Whether every value of one kind is also of the kind `general`.
 pub fn Hierarchy.is_a(self, kind: Kind, general: Kind) -> Bool {
-  if general.text is none { @descends(kind.id, general.id) } else { kind == general }
+  claim result == @is_within(kind, general)
+
+  if general.text is none { descends(@entries, kind.id, general.id) } else { kind == general }
 }
 
 // Whether one value can be of both kinds. In a tree, that takes one of them being below the other.
@@ -163,13 +202,9 @@ pub fn Hierarchy.lineage(self, kind: Kind) -> List<Kind> {
 
 // The kind that a feature's value has to be, if this kind or one above it requires the feature.
 pub fn Hierarchy.required(self, id: Size, feature: Str) -> Size? {
-  var at = id
-  while at != any_id {
-    if @entries[at].requires.get(feature) is some(value) { return value }
-    at = @parent(at)
-  }
+  claim result == @requirement(id, feature)
 
-  none
+  find_requirement(@entries, id, feature)
 }
 
 // Every feature that a kind requires, whether it declares it or inherits it.
@@ -192,4 +227,47 @@ pub fn Hierarchy.introducer(self, id: Size, feature: Str) -> Size {
   }
 
   found
+}
+
+// The claims are written in terms of these definitions, which are never compiled.
+
+pub spec fn Hierarchy.is_within(self, kind: Kind, general: Kind) -> Bool {
+  if general.text is none { is_under(@entries, kind.id, general.id) } else { kind == general }
+}
+
+pub spec fn Hierarchy.requirement(self, id: Size, feature: Str) -> Size? {
+  nearest_requirement(@entries, id, feature)
+}
+
+spec fn parents_come_first(entries: [Entry]) -> Bool {
+  every id in 1..entries.size { entries[id].parent < id }
+}
+
+spec fn only_narrows(entries: [Entry]) -> Bool {
+  every entry in entries {
+    every feature, value in entry.requires {
+      if nearest_requirement(entries, entry.parent, feature) is some(inherited) {
+        is_under(entries, value, inherited)
+      }
+    }
+  }
+}
+
+spec fn parent_of(entries: [Entry], id: Size) -> Size {
+  if id < entries.size and entries[id].parent < id { entries[id].parent } else { any_id }
+}
+
+spec fn is_under(entries: [Entry], id: Size, ancestor: Size) -> Bool {
+  decreases id
+  claim if result { ancestor <= id }
+
+  id == ancestor or (id != any_id and is_under(entries, parent_of(entries, id), ancestor))
+}
+
+spec fn nearest_requirement(entries: [Entry], id: Size, feature: Str) -> Size? {
+  decreases id
+
+  if id == any_id { return none }
+  if id < entries.size and entries[id].requires.get(feature) is some(value) { return value }
+  nearest_requirement(entries, parent_of(entries, id), feature)
 }

@@ -1,0 +1,75 @@
+// The laws of a tree of kinds, which the proofs about structures rest on.
+part of hierarchy
+
+pub proof fn everything_is_any(tree: Hierarchy, kind: Kind) {
+  claim tree.is_within(kind, Kind { id: any_id })
+
+  under_root(tree.entries, kind.id)
+}
+
+pub proof fn within_is_transitive(tree: Hierarchy, a: Kind, b: Kind, c: Kind) {
+  about tree.is_within(a, b), tree.is_within(b, c)
+  claim if tree.is_within(a, b) and tree.is_within(b, c) { tree.is_within(a, c) }
+
+  under_is_transitive(tree.entries, a.id, b.id, c.id)
+}
+
+// This is why two kinds clash unless one is within the other.
+pub proof fn ancestors_are_in_line(tree: Hierarchy, kind: Kind, a: Kind, b: Kind) {
+  claim if tree.is_within(kind, a) and tree.is_within(kind, b) {
+    tree.is_within(a, b) or tree.is_within(b, a)
+  }
+
+  under_in_line(tree.entries, kind.id, a.id, b.id)
+}
+
+// A kind requires all that a more general one does, and at least as narrowly.
+pub proof fn requirements_are_inherited(tree: Hierarchy, kind: Kind, general: Kind, feature: Str) {
+  claim if tree.is_within(kind, general) and tree.requirement(general.id, feature) is some(wide) {
+    tree.requirement(kind.id, feature) is some(narrow)
+      and tree.is_within(Kind { id: narrow }, Kind { id: wide })
+  }
+
+  under_inherits(tree.entries, kind.id, general.id, feature)
+}
+
+proof fn under_root(entries: [Entry], id: Size) {
+  decreases id
+  claim is_under(entries, id, any_id)
+
+  if id != any_id { under_root(entries, parent_of(entries, id)) }
+}
+
+proof fn under_is_transitive(entries: [Entry], a: Size, b: Size, c: Size) {
+  decreases a
+  claim if is_under(entries, a, b) and is_under(entries, b, c) { is_under(entries, a, c) }
+
+  if a != any_id { under_is_transitive(entries, parent_of(entries, a), b, c) }
+}
+
+proof fn under_in_line(entries: [Entry], id: Size, a: Size, b: Size) {
+  decreases id
+  claim if is_under(entries, id, a) and is_under(entries, id, b) {
+    is_under(entries, a, b) or is_under(entries, b, a)
+  }
+
+  if id != any_id { under_in_line(entries, parent_of(entries, id), a, b) }
+}
+
+proof fn under_inherits(entries: [Entry], id: Size, general: Size, feature: Str) {
+  require parents_come_first(entries), only_narrows(entries)
+  decreases id
+  claim if is_under(entries, id, general)
+      and nearest_requirement(entries, general, feature) is some(wide) {
+    nearest_requirement(entries, id, feature) is some(narrow) and is_under(entries, narrow, wide)
+  }
+
+  if id == any_id { return }
+  parent = parent_of(entries, id)
+  under_inherits(entries, parent, general, feature)
+  own = nearest_requirement(entries, id, feature) else return
+  inherited = nearest_requirement(entries, parent, feature) else return
+  wide = nearest_requirement(entries, general, feature) else return
+  prove is_under(entries, own, inherited)
+  under_is_transitive(entries, own, inherited, wide)
+}
