@@ -5,6 +5,7 @@ pub module
 import scan
 import ./src/defaults as fitting
 import ./src/hierarchy { Hierarchy, Kind, text_id }
+import ./src/meaning
 import ./src/names
 import ./src/notation
 import ./src/solver { Draft }
@@ -33,6 +34,8 @@ pub fn Kinds.parse(text: Str) -> Kinds fails ParseError | BadDeclaration {
 
 // What's known about something. No call changes a description: each returns a new one.
 pub type Description { kinds: Kinds, nodes: List<Node> }
+  // Every feature's value is of the kind that its owner requires.
+  claim meaning.is_valid(@kinds.tree.value, @nodes)
 
 // A description prints on one line, in the form that `describe` reads.
 Description is Shown {
@@ -63,7 +66,7 @@ pub fn Description.has_same_kinds(self, other: Description) -> Bool {
 pub fn Description.unify(self, other: Description) -> Description fails Clash {
   require @has_same_kinds(other)
 
-  var draft = Draft { nodes: @nodes }
+  var draft = Draft.of(@nodes)
   draft.add_structure(root, other.nodes)
   @kinds.solve(draft)
 }
@@ -113,7 +116,7 @@ pub fn Description.with_facts(self, facts: [Fact]) -> Description fails BadFact 
     if fact is :part(_, part) { @has_same_kinds(part) }
   }
 
-  var draft = Draft { nodes: @nodes }
+  var draft = Draft.of(@nodes)
   for fact in facts { @add_fact(edit draft, fact) }
   @kinds.solve(draft)
 }
@@ -141,7 +144,7 @@ fn Description.add_fact(self, edit draft: Draft, fact: Fact) fails BadFact {
       draft.add_kind(reach(edit draft, path), kind)
     }
     :text(path, text) => draft.add_kind(reach(edit draft, path), Kind { id: text_id, text })
-    :shared(path, other) => draft.shared.push((reach(edit draft, path), reach(edit draft, other)))
+    :shared(path, other) => draft.share(reach(edit draft, path), reach(edit draft, other))
     :part(path, part) => draft.add_structure(reach(edit draft, path), part.nodes)
   }
 }

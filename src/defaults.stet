@@ -2,6 +2,7 @@
 // doesn't fit once can't fit later, and one try is enough.
 
 import ./hierarchy { Hierarchy, Kind }
+import ./meaning { is_valid }
 import ./solver { Draft }
 import ./structure { Node, root }
 
@@ -15,6 +16,9 @@ type Fitting { nodes: List<Node>, placements: List<Placement> = [], placed: List
 // Sharing comes first, so that a stated value spreads to the paths that share it by default before
 // they're given a default kind of their own.
 pub fn apply(tree: Hierarchy, stated: [Node], defaults: [Node]) -> List<Node> {
+  proved require is_valid(tree, stated)
+  claim is_valid(tree, result)
+
   var fitting = Fitting { nodes: stated, placed: List.filled(defaults.size, List<Size>()) }
   fitting.place(tree, root, root)
 
@@ -22,12 +26,16 @@ pub fn apply(tree: Hierarchy, stated: [Node], defaults: [Node]) -> List<Node> {
   // can take its kind, and that happens once at most for each kind and default node.
   var next = 0
   while next < fitting.placements.size {
+    invariant is_valid(tree, fitting.nodes)
+
     fitting.add_features(tree, next, defaults[fitting.placements[next].source])
     next += 1
   }
 
   var nodes = take fitting.nodes
   for Placement { source, node } in fitting.placements {
+    invariant is_valid(tree, nodes)
+
     add_kind(tree, edit nodes, node, defaults[source].kind)
   }
 
@@ -35,7 +43,12 @@ pub fn apply(tree: Hierarchy, stated: [Node], defaults: [Node]) -> List<Node> {
 }
 
 fn Fitting.add_features(edit self, tree: Hierarchy, placement: Size, source: Node) {
+  proved require is_valid(tree, @nodes)
+  claim is_valid(tree, @nodes)
+
   for (feature, value) in structure.sorted_arcs(source) {
+    invariant is_valid(tree, @nodes)
+
     node = @placements[placement].node
 
     // A feature goes with the kind that brings it in, or an electric engine would get a fuel tank.
@@ -48,7 +61,12 @@ fn Fitting.add_features(edit self, tree: Hierarchy, placement: Size, source: Nod
 // Merges a node with the first that has the same default and can be one with it. If none can, the
 // node gets that default for itself.
 fn Fitting.place(edit self, tree: Hierarchy, source: Size, node: Size) {
+  proved require is_valid(tree, @nodes)
+  claim is_valid(tree, @nodes)
+
   for i in 0..@placed[source].size {
+    invariant is_valid(tree, @nodes)
+
     if @try_sharing(tree, @placements[@placed[source][i]].node, node) { return }
   }
 
@@ -57,14 +75,16 @@ fn Fitting.place(edit self, tree: Hierarchy, source: Size, node: Size) {
 }
 
 fn Fitting.try_sharing(edit self, tree: Hierarchy, one: Size, other: Size) -> Bool {
+  proved require is_valid(tree, @nodes)
+  claim is_valid(tree, @nodes)
+
   // These two tests only save the time of solving the whole structure.
   if one == other { return true }
   if not tree.are_compatible(@nodes[one].kind, @nodes[other].kind) { return false }
 
-  solution = solver.solve(tree, Draft { nodes: @nodes, shared: [(one, other)] }) catch _ {
-    return false
-  }
-
+  var draft = Draft.of(@nodes)
+  draft.share(one, other)
+  solution = solver.solve(tree, draft) catch _ { return false }
   for edit placement in @placements { placement.node = solution.image[placement.node] }
   @nodes = solution.nodes
   true
@@ -72,7 +92,12 @@ fn Fitting.try_sharing(edit self, tree: Hierarchy, one: Size, other: Size) -> Bo
 
 // Narrows a node to a kind, or else to the nearest one above it that fits.
 fn add_kind(tree: Hierarchy, edit nodes: List<Node>, node: Size, kind: Kind) {
+  proved require is_valid(tree, nodes)
+  claim is_valid(tree, nodes)
+
   for candidate in tree.lineage(kind) {
+    invariant is_valid(tree, nodes)
+
     structure.narrow(tree, edit nodes, node, candidate) catch _ { continue }
     return
   }

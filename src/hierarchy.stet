@@ -232,10 +232,18 @@ pub fn Hierarchy.introducer(self, id: Size, feature: Str) -> Size {
 // The claims are written in terms of these definitions, which are never compiled.
 
 pub spec fn Hierarchy.is_within(self, kind: Kind, general: Kind) -> Bool {
+  opaque
+
+  claim if kind == general { result }
+
   if general.text is none { is_under(@entries, kind.id, general.id) } else { kind == general }
 }
 
 pub spec fn Hierarchy.requirement(self, id: Size, feature: Str) -> Size? {
+  opaque
+
+  claim if id == any_id { result is none }
+
   nearest_requirement(@entries, id, feature)
 }
 

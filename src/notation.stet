@@ -94,7 +94,7 @@ fn read_head(
 ) -> Bool fails ParseError {
   is_tagged = input.eat_token("#")
   if is_tagged {
-    draft.shared.push((tags.get_or_insert(read_name(edit input, "a tag"), node), node))
+    draft.share(tags.get_or_insert(read_name(edit input, "a tag"), node), node)
   }
 
   kind = read_kind(tree, edit input) else return is_tagged

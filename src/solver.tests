@@ -15,16 +15,13 @@ fn Draft.say(edit self, path: Str, kind: Str) {
   @add_kind(@at(path), numbers().find(kind) else panic("the test declares {kind}"))
 }
 
-fn Draft.share(edit self, path: Str, other: Str) {
-  pair = (@at(path), @at(other))
-  @shared.push(pair)
-}
+fn Draft.link(edit self, path: Str, other: Str) { @share(@at(path), @at(other)) }
 
 test "merging two nodes merges the features that they both have" {
   var draft = Draft.new()
   draft.say("a", "noun")
   draft.say("b.number", "many")
-  draft.share("a", "b")
+  draft.link("a", "b")
   first = draft.at("a.number")
   second = draft.at("b.number")
 
@@ -36,7 +33,7 @@ test "merging two nodes merges the features that they both have" {
 test "a chain that's shared with its own tail folds into one node" {
   var draft = Draft.new()
   _ = draft.at("next.next.next.next")
-  draft.shared.push((root, 1))
+  draft.share(root, 1)
   nodes = solve(numbers(), draft).nodes
   expect nodes.size == 1 and nodes[root].arcs.get("next") == root
 }
@@ -46,7 +43,7 @@ test "a clash names its path and both kinds" {
   draft.say("a.number", "one")
   draft.say("b.number", "many")
   expect solve(numbers(), draft) succeeds
-  draft.share("a", "b")
+  draft.link("a", "b")
   expect solve(numbers(), draft) fails Clash { path: "a.number", one: "one", other: "many" }
 }
 

@@ -5,7 +5,10 @@
 // required kind, and is shared with nothing. That lets a kind require itself, as a person has a
 // mother who is a person.
 
+part proofs/structure
+
 import ./hierarchy { Hierarchy, Kind, any_id }
+import ./meaning { allows, is_valid, only_narrowed }
 
 pub data Node { kind: Kind, arcs: Map<Text, Size> = Map() }
 
@@ -16,20 +19,86 @@ pub data Conflict { node: Size, kind: Kind, demanded: Kind }
 
 // Makes a node at least as specific as `kind`, and passes what that requires on to its features.
 pub fn narrow(tree: Hierarchy, edit nodes: List<Node>, node: Size, kind: Kind) fails Conflict {
+  require node < nodes.size
+  proved require is_valid(tree, nodes)
+
+  claim if fails { identical(nodes, old nodes) }
+  claim if succeeds { tree.is_within(nodes[node].kind, kind) }
+  claim only_narrowed(tree, old nodes, nodes)
+  claim is_valid(tree, nodes)
+
+  // It neither fails nor narrows more than it has to.
+  claim every to: List<Node>, image: List<Size> {
+    if allows(tree, old nodes, to, image) and tree.is_within(to[image[node]].kind, kind) {
+      succeeds and allows(tree, nodes, to, image)
+    }
+  }
+
   if tree.is_a(nodes[node].kind, kind) { return }
-  for at, narrowed in consequences(tree, nodes, node, kind) { nodes[at].kind = narrowed }
+  narrowed = consequences(tree, nodes, node, kind)
+  for at, new_kind in narrowed {
+    invariant nodes.size == (old nodes).size
+    invariant every i in 0..nodes.size {
+      identical(nodes[i].arcs, (old nodes)[i].arcs)
+        and nodes[i].kind
+          == if _rest.has(i) { (old nodes)[i].kind } else { kind_after(old nodes, narrowed, i) }
+    }
+
+    nodes[at].kind = new_kind
+  }
 }
 
 // Works out every new kind before any is stored, so that a conflict changes nothing.
 fn consequences(tree: Hierarchy, nodes: [Node], node: Size, kind: Kind) -> Map<Size, Kind>
     fails Conflict {
+  proved require node < nodes.size, is_valid(tree, nodes)
+
+  claim if succeeds {
+    tree.is_within(kind_after(nodes, result, node), kind)
+      and requirements_are_due(tree, nodes, result, [])
+      and every at in 0..nodes.size {
+        tree.is_within(kind_after(nodes, result, at), nodes[at].kind)
+      }
+  }
+
+  claim every to: List<Node>, image: List<Size> {
+    if allows(tree, nodes, to, image) and is_met(tree, node, kind, to, image) {
+      succeeds
+        and every at in 0..nodes.size { is_met(tree, at, kind_after(nodes, result, at), to, image) }
+    }
+  }
+
   var narrowed = Map<Size, Kind>(), demands: List<(Size, Kind)> = [(node, kind)]
   while demands.pop() is some((at, demanded)) {
+    invariant every demand in demands { demand.0 < nodes.size }
+    invariant is_due(tree, nodes, narrowed, demands, node, kind)
+    invariant requirements_are_due(tree, nodes, narrowed, demands)
+    invariant every i in 0..nodes.size {
+      tree.is_within(kind_after(nodes, narrowed, i), nodes[i].kind)
+    }
+
+    invariant every to: List<Node>, image: List<Size> {
+      if allows(tree, nodes, to, image) and is_met(tree, node, kind, to, image) {
+        are_met(tree, demands, to, image) and every i in 0..nodes.size {
+          is_met(tree, i, kind_after(nodes, narrowed, i), to, image)
+        }
+      }
+    }
+
     current = narrowed.get(at) else nodes[at].kind
     if tree.is_a(current, demanded) { continue }
     if not tree.is_a(demanded, current) { fail Conflict { node: at, kind: current, demanded } }
-    for feature, value in nodes[at].arcs {
-      if tree.required(demanded.id, feature) is some(id) { demands.push((value, Kind { id })) }
+    spec before = demands
+    add_demands(tree, nodes[at].arcs, demanded, edit demands)
+    prove every to: List<Node>, image: List<Size> {
+      if allows(tree, nodes, to, image) and is_met(tree, node, kind, to, image) {
+        are_met(tree, demands, to, image)
+      }
+    } by {
+      prove are_met(tree, before, to, image)
+      prove every demand in demands { is_met(tree, demand.0, demand.1, to, image) } by {
+        required_is_met(tree, nodes, at, demanded, demand, to, image)
+      }
     }
 
     narrowed[at] = demanded
@@ -38,8 +107,31 @@ fn consequences(tree: Hierarchy, nodes: [Node], node: Size, kind: Kind) -> Map<S
   narrowed
 }
 
+// Adds what a kind requires of the values of some features.
+fn add_demands(
+  tree: Hierarchy,
+  arcs: Map<Text, Size>,
+  kind: Kind,
+  edit demands: List<(Size, Kind)>,
+) {
+  claim every demand in old demands { demands.has(demand) }
+  claim every feature, value in arcs {
+    if tree.requirement(kind.id, feature) is some(id) { demands.has((value, Kind { id })) }
+  }
+
+  claim every demand in demands {
+    (old demands).has(demand) or is_required(tree, arcs, kind, demand)
+  }
+
+  for feature, value in arcs {
+    if tree.required(kind.id, feature) is some(id) { demands.push((value, Kind { id })) }
+  }
+}
+
 // Returns the node of a feature's value. If the feature was implied or absent, it's stored now.
 pub fn value_of(tree: Hierarchy, edit nodes: List<Node>, node: Size, feature: Str) -> Size {
+  claim if is_valid(tree, old nodes) { is_valid(tree, nodes) }
+
   if nodes[node].arcs.get(feature) is some(value) { return value }
   value = nodes.size
   id = tree.required(nodes[node].kind.id, feature) else any_id
@@ -92,13 +184,28 @@ pub fn locate(tree: Hierarchy, nodes: [Node], path: [Str]) -> Place? {
 
 // Copies out all that can be reached from a place, as a structure of its own.
 pub fn part_at(nodes: [Node], place: Place) -> List<Node> {
+  claim every tree: Hierarchy {
+    if is_valid(tree, nodes) { is_valid(tree, result) }
+  }
+
   if not place.implied.is_empty() { return [Node { kind: place.kind }] }
 
   // A node's position in `found` is its number in the part.
   var found = Map<Size, Bool>.of_pairs([(place.node, true)]), part = List<Node>()
   while part.size < found.size {
-    var node = copy nodes[found.key_at(part.size)]
-    for _, edit value in node.arcs { value = found.position_or_insert(value, true) }
+    invariant found.size > 0 and part.size <= found.size
+    invariant every at, node in part { is_renumbered(nodes, found.keys(), at, node) }
+
+    original = nodes[found.key_at(part.size)]
+    var node = Node { kind: original.kind }
+    spec before = found.keys()
+    for feature, value in original.arcs {
+      invariant before.is_prefix_of(found.keys())
+        and is_renumbered(nodes, found.keys(), part.size, node)
+
+      node.arcs[feature] = found.position_or_insert(value, true)
+    }
+
     part.push(node)
   }
 

@@ -16,6 +16,7 @@ pub proof fn within_is_transitive(tree: Hierarchy, a: Kind, b: Kind, c: Kind) {
 
 // This is why two kinds clash unless one is within the other.
 pub proof fn ancestors_are_in_line(tree: Hierarchy, kind: Kind, a: Kind, b: Kind) {
+  about tree.is_within(kind, a), tree.is_within(kind, b)
   claim if tree.is_within(kind, a) and tree.is_within(kind, b) {
     tree.is_within(a, b) or tree.is_within(b, a)
   }

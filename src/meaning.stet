@@ -1,0 +1,62 @@
+// The definitions that the claims about structures are written in. None of them is compiled, and
+// none calls the code that it's used to judge.
+
+import ./hierarchy { Hierarchy, Kind }
+import ./structure { Node }
+
+pub spec fn is_valid(tree: Hierarchy, nodes: [Node]) -> Bool {
+  is_closed(nodes) and meets_requirements(tree, nodes)
+}
+
+// There's a root, and every arc leads to a node.
+pub spec fn is_closed(nodes: [Node]) -> Bool {
+  nodes.size > 0 and every node in nodes { stays_below(node.arcs, nodes.size) }
+}
+
+pub spec fn stays_below(arcs: Map<Text, Size>, size: Int) -> Bool {
+  every _, value in arcs { value < size }
+}
+
+// Each stored feature's value is of the kind that its owner requires.
+pub spec fn meets_requirements(tree: Hierarchy, nodes: [Node]) -> Bool {
+  every node in nodes {
+    every feature, value in node.arcs {
+      if tree.requirement(node.kind.id, feature) is some(id) {
+        value < nodes.size and tree.is_within(nodes[value].kind, Kind { id })
+      }
+    }
+  }
+}
+
+// `image` gives each node of `from` a node of `to`, which has all of its features, leading to the
+// images of their values. A node has just one image, so whatever `from` shares, `to` shares.
+pub spec fn keeps_arcs(from: [Node], to: [Node], image: [Size]) -> Bool {
+  image.size == from.size and every at in 0..from.size {
+    image[at] < to.size and carries(from[at].arcs, to[image[at]].arcs, image)
+  }
+}
+
+pub spec fn carries(from: Map<Text, Size>, to: Map<Text, Size>, image: [Size]) -> Bool {
+  every feature, value in from { value < image.size and to.get(feature) == image[value] }
+}
+
+// Each node's image is of that node's kind.
+pub spec fn keeps_kinds(tree: Hierarchy, from: [Node], to: [Node], image: [Size]) -> Bool {
+  image.size == from.size and every at in 0..from.size {
+    image[at] < to.size and tree.is_within(to[image[at]].kind, from[at].kind)
+  }
+}
+
+// The nodes and the arcs are the same, and each kind is at least as narrow.
+pub spec fn only_narrowed(tree: Hierarchy, before: [Node], after: [Node]) -> Bool {
+  after.size == before.size and every at in 0..before.size {
+    identical(after[at].arcs, before[at].arcs) and tree.is_within(after[at].kind, before[at].kind)
+  }
+}
+
+// `to` is a valid structure that has everything in `from`.
+pub spec fn allows(tree: Hierarchy, from: [Node], to: [Node], image: [Size]) -> Bool {
+  meets_requirements(tree, to)
+    and keeps_arcs(from, to, image)
+    and keeps_kinds(tree, from, to, image)
+}

@@ -1,0 +1,86 @@
+// Terms and lemmas for the invariants in structure.stet.
+part of structure
+
+spec fn kind_after(nodes: [Node], narrowed: Map<Size, Kind>, at: Size) -> Kind {
+  narrowed.get(at) else nodes.get(at)?.kind else Kind { id: any_id }
+}
+
+// The node is of the kind already, or is still on the list to become so.
+spec fn is_due(
+  tree: Hierarchy,
+  nodes: [Node],
+  narrowed: Map<Size, Kind>,
+  demands: [(Size, Kind)],
+  at: Size,
+  kind: Kind,
+) -> Bool {
+  tree.is_within(kind_after(nodes, narrowed, at), kind) or demands.has((at, kind))
+}
+
+spec fn requirements_are_due(
+  tree: Hierarchy,
+  nodes: [Node],
+  narrowed: Map<Size, Kind>,
+  demands: [(Size, Kind)],
+) -> Bool {
+  every at in 0..nodes.size {
+    every feature, value in nodes[at].arcs {
+      if tree.requirement(kind_after(nodes, narrowed, at).id, feature) is some(id) {
+        is_due(tree, nodes, narrowed, demands, value, Kind { id })
+      }
+    }
+  }
+}
+
+// `to` has each of these kinds, at the image of its node.
+spec fn are_met(tree: Hierarchy, demands: [(Size, Kind)], to: [Node], image: [Size]) -> Bool {
+  every demand in demands { is_met(tree, demand.0, demand.1, to, image) }
+}
+
+spec fn is_met(tree: Hierarchy, at: Size, kind: Kind, to: [Node], image: [Size]) -> Bool {
+  at < image.size and image[at] < to.size and tree.is_within(to[image[at]].kind, kind)
+}
+
+spec fn is_required(
+  tree: Hierarchy,
+  arcs: Map<Text, Size>,
+  kind: Kind,
+  demand: (Size, Kind),
+) -> Bool {
+  any feature, value in arcs {
+    tree.requirement(kind.id, feature) is some(id) and demand == (value, Kind { id })
+  }
+}
+
+proof fn required_is_met(
+  tree: Hierarchy,
+  nodes: [Node],
+  at: Size,
+  kind: Kind,
+  demand: (Size, Kind),
+  to: [Node],
+  image: [Size],
+) {
+  require at < nodes.size, allows(tree, nodes, to, image), is_met(tree, at, kind, to, image)
+  claim if is_required(tree, nodes[at].arcs, kind, demand) {
+    is_met(tree, demand.0, demand.1, to, image)
+  }
+
+  prove every feature, value in nodes[at].arcs {
+    if tree.requirement(kind.id, feature) is some(id) {
+      is_met(tree, value, Kind { id }, to, image)
+    }
+  } by {
+    hierarchy.requirements_are_inherited(tree, to[image[at]].kind, kind, feature)
+    prove to[image[at]].arcs.get(feature) == image[value]
+  }
+}
+
+// `copied` has the kind of the node `originals[at]`, and only arcs that match that node's.
+spec fn is_renumbered(nodes: [Node], originals: [Size], at: Int, copied: Node) -> Bool {
+  nodes.get(originals.get(at) else nodes.size) is some(original)
+    and copied.kind == original.kind
+    and every feature, value in copied.arcs {
+      value < originals.size and original.arcs.get(feature) == originals[value]
+    }
+}
