@@ -4,10 +4,15 @@
 // Kinds never make two paths share a value, so it takes two passes. The first merges nodes, and
 // can't fail. The second gives each merged node the kinds of all the nodes that went into it.
 
+part proofs/solver
+
 import graph { UnionFind }
 import ./hierarchy { Hierarchy, Kind, any_id }
-import ./meaning { is_closed, is_valid, stays_below }
-import ./structure { Node }
+import ./meaning {
+  allows, carries, is_closed, is_valid, keeps_arcs, keeps_kinds, meets_requirements, only_narrowed,
+  stays_below,
+}
+import ./structure { Node, root }
 
 // Nodes whose kinds needn't agree with what their parents require, and pairs of them that have to
 // become one. The first node is the root.
@@ -89,12 +94,82 @@ fn shifted(take node: Node, offset: Size) -> Node {
   node
 }
 
+// `to` has every arc, sharing and kind of the draft.
+pub spec fn Draft.is_satisfied(self, tree: Hierarchy, to: [Node], image: [Size]) -> Bool {
+  @has_shape(to, image) and keeps_kinds(tree, @nodes, to, image)
+}
+
+pub spec fn Draft.has_shape(self, to: [Node], image: [Size]) -> Bool {
+  keeps_arcs(@nodes, to, image) and agree(@shared, image)
+}
+
 pub fn solve(tree: Hierarchy, draft: Draft) -> Solution fails Clash {
-  claim if succeeds { is_valid(tree, result.nodes) }
+  claim if succeeds {
+    is_valid(tree, result.nodes)
+      and draft.is_satisfied(tree, result.nodes, result.image)
+      and result.image[root] == root
+  }
+
+  // If any valid structure satisfies the draft, there's a solution, and that structure has all of
+  // it.
+  claim every to: List<Node>, image: List<Size> {
+    if meets_requirements(tree, to) and draft.is_satisfied(tree, to, image) {
+      succeeds and any back: List<Size> {
+        allows(tree, result.nodes, to, back) and back[root] == image[root]
+      }
+    }
+  }
 
   var solution = renumber(merge(draft))
-  for at, node in draft.nodes {
-    invariant is_valid(tree, solution.nodes)
+  spec shape = solution
+  prove draft.has_shape(shape.nodes, shape.image)
+  prove every to: List<Node>, image: List<Size> {
+    if meets_requirements(tree, to) and draft.is_satisfied(tree, to, image) {
+      any back: List<Size> {
+        leads_back(tree, draft.nodes, shape, to, back) and back[root] == image[root]
+      }
+    }
+  } by {
+    prove draft.has_shape(to, image)
+    prove every back: List<Size> {
+      if factors(shape, to, image, back) {
+        leads_back(tree, draft.nodes, shape, to, back) and back[root] == image[root]
+      }
+    } by {
+      prove every node in to { tree.is_within(node.kind, Kind { id: any_id }) } by {
+        hierarchy.everything_is_any(tree, node.kind)
+      }
+    }
+  }
+
+  add_kinds(tree, draft.nodes, edit solution)
+  solution
+}
+
+fn add_kinds(tree: Hierarchy, drafted: [Node], edit solution: Solution) fails Clash {
+  proved require is_valid(tree, solution.nodes), solution.image.size == drafted.size
+  claim is_valid(tree, solution.nodes) and solution.image == (old solution).image
+  claim only_narrowed(tree, (old solution).nodes, solution.nodes)
+  claim if succeeds { keeps_kinds(tree, drafted, solution.nodes, solution.image) }
+  claim every to: List<Node>, back: List<Size> {
+    if leads_back(tree, drafted, old solution, to, back) {
+      succeeds and allows(tree, solution.nodes, to, back)
+    }
+  }
+
+  for at, node in drafted {
+    invariant is_valid(tree, solution.nodes) and solution.image == (old solution).image
+    invariant only_narrowed(tree, (old solution).nodes, solution.nodes)
+    invariant every i in 0..at {
+      solution.image[i] < solution.nodes.size
+        and tree.is_within(solution.nodes[solution.image[i]].kind, drafted[i].kind)
+    }
+
+    invariant every to: List<Node>, back: List<Size> {
+      if leads_back(tree, drafted, old solution, to, back) {
+        allows(tree, solution.nodes, to, back)
+      }
+    }
 
     structure.narrow(tree, edit solution.nodes, solution.image[at], node.kind) catch conflict {
       fail Clash {
@@ -104,8 +179,6 @@ pub fn solve(tree: Hierarchy, draft: Draft) -> Solution fails Clash {
       }
     }
   }
-
-  solution
 }
 
 // Sets of nodes that are being merged. The smallest node of each set holds the set's arcs.
@@ -114,7 +187,10 @@ type Merger { sets: UnionFind, arcs: List<Map<Text, Size>>, pending: List<(Size,
 
 // Merges each shared pair, and then the values of the features that they both have, and so on.
 fn merge(draft: Draft) -> Merger {
-  claim result.arcs.size == draft.nodes.size
+  claim result.is_sound() and result.pending.is_empty()
+  claim every to: List<Node>, image: List<Size> {
+    result.has_shape(to, image) == draft.has_shape(to, image)
+  }
 
   var merger = Merger {
     sets: UnionFind.new(),
@@ -122,60 +198,148 @@ fn merge(draft: Draft) -> Merger {
     pending: draft.shared,
   }
 
-  while merger.pending.pop() is some((left, right)) { merger.join(left, right) }
+  while merger.pending.pop() is some((left, right)) {
+    invariant merger.is_sound()
+    invariant every to: List<Node>, image: List<Size> {
+      merger.has_shape(to, image) == draft.has_shape(to, image)
+    }
+
+    merger.join(left, right)
+  }
+
   merger
 }
 
 fn Merger.join(edit self, left: Size, right: Size) {
+  proved require @is_sound(), left < @arcs.size, right < @arcs.size
+  claim @is_sound()
+  claim every to: List<Node>, image: List<Size> {
+    @has_shape(to, image) == ((old self).has_shape(to, image) and image[left] == image[right])
+  }
+
   one = @sets.find(left)
   other = @sets.find(right)
   if not @sets.union(one, other) { return }
 
-  kept = min(one, other)
-  var moved = replace(edit @arcs[max(one, other)], Map())
+  moved = replace(edit @arcs[max(one, other)], Map())
+  combine(edit @arcs[min(one, other)], moved, edit @pending)
+}
+
+// Moves arcs into another map. If both have a feature, its two values have to be merged.
+fn combine(
+  edit arcs: Map<Text, Size>,
+  take moved: Map<Text, Size>,
+  edit pending: List<(Size, Size)>,
+) {
+  claim every size: Size {
+    if stays_below(old arcs, size)
+        and stays_below(old moved, size)
+        and are_below(old pending, size) {
+      stays_below(arcs, size) and are_below(pending, size)
+    }
+  }
+
+  claim every to: Map<Text, Size>, image: List<Size> {
+    (carries(arcs, to, image) and agree(pending, image))
+      == (carries(old arcs, to, image)
+        and carries(old moved, to, image)
+        and agree(old pending, image))
+  }
 
   // Moving the smaller map keeps a long run of merges from taking quadratic time.
-  if moved.size > @arcs[kept].size { swap(edit moved, edit @arcs[kept]) }
+  if moved.size > arcs.size { swap(edit moved, edit arcs) }
+  spec kept = arcs
   for feature, value in moved {
-    if @arcs[kept].get(feature) is some(existing) {
-      @pending.push((existing, value))
+    invariant every name, target in kept { arcs.get(name) == target }
+    invariant every name, target in arcs {
+      kept.get(name) == target or (moved.get(name) == target and not _rest.has(name))
+    }
+
+    invariant every pair in old pending { pending.has(pair) }
+    invariant every pair in pending {
+      (old pending).has(pair)
+        or any name, target in moved { pair.1 == target and kept.get(name) == pair.0 }
+    }
+
+    invariant every name, target in moved {
+      _rest.has(name)
+        or (arcs.get(name) is some(held) and (held == target or pending.has((held, target))))
+    }
+
+    if arcs.get(feature) is some(existing) {
+      pending.push((existing, value))
     } else {
-      @arcs[kept][feature] = value
+      arcs[feature] = value
     }
   }
 }
 
 // Makes one node of each set, with no kind yet. They keep their order, so the root stays first.
 fn renumber(take merger: Merger) -> Solution {
-  claim if (old merger).arcs.size > 0 { is_closed(result.nodes) }
+  spec merged = old merger
+  proved require merger.is_sound(), merger.pending.is_empty()
+  claim is_closed(result.nodes)
+    and merged.has_shape(result.nodes, result.image)
+    and result.image[root] == root
   claim every node in result.nodes { node.kind == Kind { id: any_id } }
-
-  var nodes = List<Node>(), image = List<Size>()
-  for at, smallest in merger.sets.labels(merger.arcs.size) {
-    if smallest == at {
-      image.push(nodes.size)
-      nodes.push(Node { kind: Kind { id: any_id }, arcs: replace(edit merger.arcs[at], Map()) })
-    } else {
-      image.push(image[smallest])
+  claim every to: List<Node>, image: List<Size> {
+    if merged.has_shape(to, image) {
+      any back: List<Size> { factors(result, to, image, back) }
     }
   }
 
-  for edit node in nodes { redirect(edit node.arcs, image) }
-  Solution { nodes, image }
+  (leaders, numbers) = number_sets(merger)
+  var arcs = take merger.arcs, nodes = List<Node>()
+  for number, leader in leaders {
+    invariant nodes.size == number and arcs.size == merged.arcs.size
+    invariant every later in leaders[number..] { identical(arcs[later], merged.arcs[later]) }
+    invariant every i, node in nodes {
+      node.kind == Kind { id: any_id }
+        and is_redirected(merged.arcs[leaders[i]], node.arcs, numbers)
+    }
+
+    moved = replace(edit arcs[leader], Map())
+    nodes.push(Node { kind: Kind { id: any_id }, arcs: redirected(moved, numbers) })
+  }
+
+  solution = Solution { nodes, image: numbers }
+  prove every to: List<Node>, image: List<Size> {
+    if merged.has_shape(to, image) {
+      any back: List<Size> { factors(solution, to, image, back) }
+    }
+  } by {
+    prove factors(solution, to, image, leaders.map(leader => image[leader]))
+  }
+
+  solution
 }
 
-fn redirect(edit arcs: Map<Text, Size>, image: [Size]) {
-  claim every feature, value in old arcs {
-    value < image.size and arcs.get(feature) == image[value]
+// Returns the smallest node of each set, and the number of each node's set.
+fn number_sets(merger: Merger) -> (List<Size>, List<Size>) {
+  proved require merger.is_sound()
+  claim merger.is_numbered(result.0, result.1)
+    and result.1.size == merger.arcs.size
+    and result.1[root] == root
+
+  var leaders = List<Size>(), numbers = List<Size>()
+  for at, smallest in merger.sets.labels(merger.arcs.size) {
+    invariant numbers.size == at and merger.is_numbered(leaders, numbers)
+    invariant if at == 0 { leaders.is_empty() } else { numbers[root] == root }
+
+    if smallest == at {
+      numbers.push(leaders.size)
+      leaders.push(at)
+    } else {
+      numbers.push(numbers[smallest])
+    }
   }
 
-  claim every feature, value in arcs {
-    (old arcs).get(feature) is some(was) and image.get(was) == value
-  }
+  (leaders, numbers)
+}
+
+fn redirected(take arcs: Map<Text, Size>, image: [Size]) -> Map<Text, Size> {
+  claim is_redirected(old arcs, result, image)
 
   for _, edit value in arcs { value = image[value] }
-}
-
-spec fn are_below(pairs: [(Size, Size)], size: Int) -> Bool {
-  every pair in pairs { pair.0 < size and pair.1 < size }
+  arcs
 }
