@@ -66,9 +66,16 @@ pub fn Description.has_same_kinds(self, other: Description) -> Bool {
 pub fn Description.unify(self, other: Description) -> Description fails Clash {
   require @has_same_kinds(other)
 
-  var draft = Draft.of(@nodes)
-  draft.add_structure(root, other.nodes)
-  @kinds.solve(draft)
+  // Nothing is lost.
+  claim if succeeds { @is_kept_in(result) }
+  claim if succeeds and @has_identical_kinds(other) { other.is_kept_in(result) }
+
+  // Nothing is invented, and it doesn't fail if any description has everything in both.
+  claim every both: Description {
+    if @is_kept_in(both) and other.is_kept_in(both) { succeeds and result.is_kept_in(both) }
+  }
+
+  Description { kinds: @kinds, nodes: solver.unify(@kinds.tree.value, @nodes, other.nodes) }
 }
 
 // Adds each fact and sharing of `defaults` that fits, and leaves out the rest. Where two defaults
@@ -190,4 +197,15 @@ pub fn Description.at(self, path: Str) -> Description? {
 
 fn Description.locate(self, path: Str) -> Place? {
   structure.locate(@kinds.tree.value, @nodes, names.features_of(path))
+}
+
+// The claims are written in terms of these definitions, which are never compiled.
+
+// The other description spells out every path, kind and sharing that this one does.
+pub spec fn Description.is_kept_in(self, other: Description) -> Bool {
+  @has_identical_kinds(other) and meaning.embeds(@kinds.tree.value, @nodes, other.nodes)
+}
+
+pub spec fn Description.has_identical_kinds(self, other: Description) -> Bool {
+  identical(@kinds, other.kinds)
 }

@@ -2,7 +2,7 @@
 // none calls the code that it's used to judge.
 
 import ./hierarchy { Hierarchy, Kind }
-import ./structure { Node }
+import ./structure { Node, root }
 
 pub spec fn is_valid(tree: Hierarchy, nodes: [Node]) -> Bool {
   is_closed(nodes) and meets_requirements(tree, nodes)
@@ -59,4 +59,13 @@ pub spec fn allows(tree: Hierarchy, from: [Node], to: [Node], image: [Size]) -> 
   meets_requirements(tree, to)
     and keeps_arcs(from, to, image)
     and keeps_kinds(tree, from, to, image)
+}
+
+// `to` stores every path of `from`, with a kind that's at least as narrow, and has every sharing.
+pub spec fn embeds(tree: Hierarchy, from: [Node], to: [Node]) -> Bool {
+  any image: List<Size> { is_embedding(tree, from, to, image) }
+}
+
+pub spec fn is_embedding(tree: Hierarchy, from: [Node], to: [Node], image: [Size]) -> Bool {
+  keeps_arcs(from, to, image) and keeps_kinds(tree, from, to, image) and image.get(root) == root
 }

@@ -9,8 +9,8 @@ part proofs/solver
 import graph { UnionFind }
 import ./hierarchy { Hierarchy, Kind, any_id }
 import ./meaning {
-  allows, carries, is_closed, is_valid, keeps_arcs, keeps_kinds, meets_requirements, only_narrowed,
-  stays_below,
+  allows, carries, embeds, is_embedding, is_closed, is_valid, keeps_arcs, keeps_kinds,
+  meets_requirements, only_narrowed, stays_below,
 }
 import ./structure { Node, root }
 
@@ -74,21 +74,20 @@ pub fn Draft.add_kind(edit self, node: Size, take kind: Kind) {
 pub fn Draft.add_structure(edit self, node: Size, nodes: [Node]) {
   require node < @nodes.size
   proved require is_closed(nodes)
+  claim @shared == old @shared + [(node, old @nodes.size)]
+  claim is_appended(old @nodes, nodes, @nodes)
 
   offset = @nodes.size
   @shared.push((node, offset))
   for at, added in nodes {
-    invariant @nodes.size == offset + at
-    invariant every done in @nodes { stays_below(done.arcs, offset + nodes.size) }
+    invariant is_appended(old @nodes, nodes[..at], @nodes)
 
     @nodes.push(shifted(added, offset))
   }
 }
 
 fn shifted(take node: Node, offset: Size) -> Node {
-  claim result.kind == (old node).kind
-  claim every feature, value in (old node).arcs { result.arcs.get(feature) == value + offset }
-  claim every feature, value in result.arcs { (old node).arcs.get(feature) == value - offset }
+  claim is_shifted(old node, offset, result)
 
   for _, edit value in node.arcs { value += offset }
   node
@@ -101,6 +100,32 @@ pub spec fn Draft.is_satisfied(self, tree: Hierarchy, to: [Node], image: [Size])
 
 pub spec fn Draft.has_shape(self, to: [Node], image: [Size]) -> Bool {
   keeps_arcs(@nodes, to, image) and agree(@shared, image)
+}
+
+// Returns the least specific structure that has everything in two others.
+pub fn unify(tree: Hierarchy, one: [Node], other: [Node]) -> List<Node> fails Clash {
+  proved require is_closed(one), is_closed(other)
+  claim if succeeds {
+    is_valid(tree, result) and embeds(tree, one, result) and embeds(tree, other, result)
+  }
+
+  claim every to: List<Node> {
+    if meets_requirements(tree, to) and embeds(tree, one, to) and embeds(tree, other, to) {
+      succeeds and embeds(tree, result, to)
+    }
+  }
+
+  var draft = Draft.of(one)
+  draft.add_structure(root, other)
+  prove every to: List<Node> {
+    (embeds(tree, one, to) and embeds(tree, other, to)) == is_rooted_in(tree, draft, to)
+  } by {
+    satisfying_both(tree, one, other, draft, to)
+  }
+
+  solution = solve(tree, draft)
+  prove is_rooted_in(tree, draft, solution.nodes)
+  solution.nodes
 }
 
 pub fn solve(tree: Hierarchy, draft: Draft) -> Solution fails Clash {

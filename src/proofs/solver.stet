@@ -61,3 +61,69 @@ spec fn is_redirected(before: Map<Text, Size>, after: Map<Text, Size>, image: [S
     before.get(feature) is some(was) and image.get(was) == value
   }
 }
+
+spec fn is_shifted(before: Node, offset: Int, after: Node) -> Bool {
+  after.kind == before.kind
+    and (every feature, value in before.arcs {
+      after.arcs.get(feature) is some(moved) and moved == value + offset
+    })
+    and every feature, moved in after.arcs {
+      before.arcs.get(feature) is some(value) and moved == value + offset
+    }
+}
+
+spec fn is_appended(first: [Node], second: [Node], both: [Node]) -> Bool {
+  both.size == first.size + second.size
+    and (every at in 0..first.size { identical(both[at], first[at]) })
+    and every at in 0..second.size { is_shifted(second[at], first.size, both[first.size + at]) }
+}
+
+spec fn is_rooted_in(tree: Hierarchy, draft: Draft, to: [Node]) -> Bool {
+  any image: List<Size> { draft.is_satisfied(tree, to, image) and image[root] == root }
+}
+
+// To satisfy the draft that `unify` makes is to have everything in both inputs.
+proof fn satisfying_both(tree: Hierarchy, one: [Node], other: [Node], draft: Draft, to: [Node]) {
+  require is_closed(one), is_closed(other), is_appended(one, other, draft.nodes)
+  require draft.shared == [(root, one.size)]
+  claim (embeds(tree, one, to) and embeds(tree, other, to)) == is_rooted_in(tree, draft, to)
+
+  prove every image: List<Size> {
+    if draft.is_satisfied(tree, to, image) and image[root] == root {
+      embeds(tree, one, to) and embeds(tree, other, to)
+    }
+  } by {
+    splitting_an_image(tree, one, other, draft.nodes, to, image)
+    prove is_embedding(tree, one, to, image[..one.size])
+    prove is_embedding(tree, other, to, image[one.size..])
+  }
+
+  prove every first: List<Size>, second: List<Size> {
+    if is_embedding(tree, one, to, first) and is_embedding(tree, other, to, second) {
+      is_rooted_in(tree, draft, to)
+    }
+  } by {
+    splitting_an_image(tree, one, other, draft.nodes, to, first + second)
+    prove draft.is_satisfied(tree, to, first + second)
+  }
+}
+
+proof fn splitting_an_image(
+  tree: Hierarchy,
+  one: [Node],
+  other: [Node],
+  both: [Node],
+  to: [Node],
+  image: [Size],
+) {
+  require is_closed(one), is_closed(other), is_appended(one, other, both), image.size == both.size
+
+  spec first = image[..one.size]
+  spec second = image[one.size..]
+  claim keeps_arcs(both, to, image)
+    == (keeps_arcs(one, to, first) and keeps_arcs(other, to, second))
+  claim keeps_kinds(tree, both, to, image)
+    == (keeps_kinds(tree, one, to, first) and keeps_kinds(tree, other, to, second))
+
+  prove every at in one.size..both.size { is_shifted(other[at - one.size], one.size, both[at]) }
+}
