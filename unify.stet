@@ -84,6 +84,9 @@ pub fn Description.unify(self, other: Description) -> Description fails Clash {
 pub fn Description.with_defaults(self, defaults: Description) -> Description {
   require @has_same_kinds(defaults)
 
+  // A default never overrides a stated fact.
+  claim @is_kept_in(result)
+
   Description { kinds: @kinds, nodes: fitting.apply(@kinds.tree.value, @nodes, defaults.nodes) }
 }
 

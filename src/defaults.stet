@@ -2,7 +2,7 @@
 // doesn't fit once can't fit later, and one try is enough.
 
 import ./hierarchy { Hierarchy, Kind }
-import ./meaning { is_valid }
+import ./meaning { embeds, growing_embeds, is_valid }
 import ./solver { Draft }
 import ./structure { Node, root }
 
@@ -17,7 +17,7 @@ type Fitting { nodes: List<Node>, placements: List<Placement> = [], placed: List
 // they're given a default kind of their own.
 pub fn apply(tree: Hierarchy, stated: [Node], defaults: [Node]) -> List<Node> {
   proved require is_valid(tree, stated)
-  claim is_valid(tree, result)
+  claim builds_on(tree, stated, result)
 
   var fitting = Fitting { nodes: stated, placed: List.filled(defaults.size, List<Size>()) }
   fitting.place(tree, root, root)
@@ -26,7 +26,7 @@ pub fn apply(tree: Hierarchy, stated: [Node], defaults: [Node]) -> List<Node> {
   // can take its kind, and that happens once at most for each kind and default node.
   var next = 0
   while next < fitting.placements.size {
-    invariant is_valid(tree, fitting.nodes)
+    invariant builds_on(tree, stated, fitting.nodes)
 
     fitting.add_features(tree, next, defaults[fitting.placements[next].source])
     next += 1
@@ -34,7 +34,7 @@ pub fn apply(tree: Hierarchy, stated: [Node], defaults: [Node]) -> List<Node> {
 
   var nodes = take fitting.nodes
   for Placement { source, node } in fitting.placements {
-    invariant is_valid(tree, nodes)
+    invariant builds_on(tree, stated, nodes)
 
     add_kind(tree, edit nodes, node, defaults[source].kind)
   }
@@ -44,17 +44,21 @@ pub fn apply(tree: Hierarchy, stated: [Node], defaults: [Node]) -> List<Node> {
 
 fn Fitting.add_features(edit self, tree: Hierarchy, placement: Size, source: Node) {
   proved require is_valid(tree, @nodes)
-  claim is_valid(tree, @nodes)
+  claim builds_on(tree, old @nodes, @nodes)
 
+  proof growing_embeds(tree, @nodes, @nodes)
   for (feature, value) in structure.sorted_arcs(source) {
-    invariant is_valid(tree, @nodes)
+    invariant builds_on(tree, old @nodes, @nodes)
 
     node = @placements[placement].node
 
     // A feature goes with the kind that brings it in, or an electric engine would get a fuel tank.
     owner = Kind { id: tree.introducer(source.kind.id, feature) }
+    spec before = @nodes
     structure.narrow(tree, edit @nodes, node, owner) catch _ { continue }
-    @place(tree, value, structure.value_of(tree, edit @nodes, node, feature))
+    target = structure.value_of(tree, edit @nodes, node, feature)
+    proof growing_embeds(tree, before, @nodes)
+    @place(tree, value, target)
   }
 }
 
@@ -62,10 +66,11 @@ fn Fitting.add_features(edit self, tree: Hierarchy, placement: Size, source: Nod
 // node gets that default for itself.
 fn Fitting.place(edit self, tree: Hierarchy, source: Size, node: Size) {
   proved require is_valid(tree, @nodes)
-  claim is_valid(tree, @nodes)
+  claim builds_on(tree, old @nodes, @nodes)
 
+  proof growing_embeds(tree, @nodes, @nodes)
   for i in 0..@placed[source].size {
-    invariant is_valid(tree, @nodes)
+    invariant builds_on(tree, old @nodes, @nodes)
 
     if @try_sharing(tree, @placements[@placed[source][i]].node, node) { return }
   }
@@ -76,7 +81,9 @@ fn Fitting.place(edit self, tree: Hierarchy, source: Size, node: Size) {
 
 fn Fitting.try_sharing(edit self, tree: Hierarchy, one: Size, other: Size) -> Bool {
   proved require is_valid(tree, @nodes)
-  claim is_valid(tree, @nodes)
+  claim builds_on(tree, old @nodes, @nodes)
+
+  proof growing_embeds(tree, @nodes, @nodes)
 
   // These two tests only save the time of solving the whole structure.
   if one == other { return true }
@@ -85,6 +92,7 @@ fn Fitting.try_sharing(edit self, tree: Hierarchy, one: Size, other: Size) -> Bo
   var draft = Draft.of(@nodes)
   draft.share(one, other)
   solution = solver.solve(tree, draft) catch _ { return false }
+  prove meaning.is_embedding(tree, @nodes, solution.nodes, solution.image)
   for edit placement in @placements { placement.node = solution.image[placement.node] }
   @nodes = solution.nodes
   true
@@ -93,12 +101,18 @@ fn Fitting.try_sharing(edit self, tree: Hierarchy, one: Size, other: Size) -> Bo
 // Narrows a node to a kind, or else to the nearest one above it that fits.
 fn add_kind(tree: Hierarchy, edit nodes: List<Node>, node: Size, kind: Kind) {
   proved require is_valid(tree, nodes)
-  claim is_valid(tree, nodes)
+  claim builds_on(tree, old nodes, nodes)
 
+  proof growing_embeds(tree, nodes, nodes)
   for candidate in tree.lineage(kind) {
-    invariant is_valid(tree, nodes)
+    invariant identical(nodes, old nodes)
 
     structure.narrow(tree, edit nodes, node, candidate) catch _ { continue }
+    proof growing_embeds(tree, old nodes, nodes)
     return
   }
+}
+
+spec fn builds_on(tree: Hierarchy, before: [Node], after: [Node]) -> Bool {
+  is_valid(tree, after) and embeds(tree, before, after)
 }

@@ -1,6 +1,8 @@
 // The definitions that the claims about structures are written in. None of them is compiled, and
 // none calls the code that it's used to judge.
 
+part proofs/meaning
+
 import ./hierarchy { Hierarchy, Kind }
 import ./structure { Node, root }
 
@@ -68,4 +70,12 @@ pub spec fn embeds(tree: Hierarchy, from: [Node], to: [Node]) -> Bool {
 
 pub spec fn is_embedding(tree: Hierarchy, from: [Node], to: [Node], image: [Size]) -> Bool {
   keeps_arcs(from, to, image) and keeps_kinds(tree, from, to, image) and image.get(root) == root
+}
+
+// Each node is where it was, with all the arcs that it had and a kind that's at least as narrow.
+pub spec fn only_grew(tree: Hierarchy, before: [Node], after: [Node]) -> Bool {
+  after.size >= before.size and every at in 0..before.size {
+    tree.is_within(after[at].kind, before[at].kind)
+      and every feature, value in before[at].arcs { after[at].arcs.get(feature) == value }
+  }
 }

@@ -8,7 +8,7 @@
 part proofs/structure
 
 import ./hierarchy { Hierarchy, Kind, any_id }
-import ./meaning { allows, is_valid, only_narrowed }
+import ./meaning { allows, is_valid, only_grew, only_narrowed }
 
 pub data Node { kind: Kind, arcs: Map<Text, Size> = Map() }
 
@@ -131,6 +131,7 @@ fn add_demands(
 // Returns the node of a feature's value. If the feature was implied or absent, it's stored now.
 pub fn value_of(tree: Hierarchy, edit nodes: List<Node>, node: Size, feature: Str) -> Size {
   claim if is_valid(tree, old nodes) { is_valid(tree, nodes) }
+  claim only_grew(tree, old nodes, nodes)
 
   if nodes[node].arcs.get(feature) is some(value) { return value }
   value = nodes.size
