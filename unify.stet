@@ -2,6 +2,8 @@
 
 pub module
 
+part src/proofs/unify
+
 import scan
 import ./src/defaults as fitting
 import ./src/hierarchy { Hierarchy, Kind, text_id }

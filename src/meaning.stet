@@ -79,3 +79,19 @@ pub spec fn only_grew(tree: Hierarchy, before: [Node], after: [Node]) -> Bool {
       and every feature, value in before[at].arcs { after[at].arcs.get(feature) == value }
   }
 }
+
+// Where a path ends: the last stored node on it, the implied features after that, and their kind.
+pub spec data End { node: Size, implied: List<Text>, kind: Kind }
+
+// What a structure says about a path from one of its nodes.
+pub spec fn follow(tree: Hierarchy, nodes: [Node], start: Size, path: [Str]) -> End? {
+  feature = path.last()
+    else return End { node: start, implied: [], kind: (try nodes.get(start)).kind }
+  end = try follow(tree, nodes, start, path[..path.size - 1])
+  if end.implied.is_empty() and (try nodes.get(end.node)).arcs.get(feature) is some(value) {
+    return End { node: value, implied: [], kind: (try nodes.get(value)).kind }
+  }
+
+  id = try tree.requirement(end.kind.id, feature)
+  End { node: end.node, implied: end.implied + [feature], kind: Kind { id } }
+}

@@ -8,7 +8,7 @@
 part proofs/structure
 
 import ./hierarchy { Hierarchy, Kind, any_id }
-import ./meaning { allows, is_valid, only_grew, only_narrowed }
+import ./meaning { End, allows, follow, is_valid, only_grew, only_narrowed }
 
 pub data Node { kind: Kind, arcs: Map<Text, Size> = Map() }
 
@@ -169,8 +169,17 @@ fn has_feature(tree: Hierarchy, node: Node, feature: Str) -> Bool {
 pub data Place { node: Size, implied: List<Text>, kind: Kind }
 
 pub fn locate(tree: Hierarchy, nodes: [Node], path: [Str]) -> Place? {
+  claim match (result, follow(tree, nodes, root, path)) {
+    (some(place), some(end)) => place.is_at(end)
+    (none, none) => true
+    else => false
+  }
+
   var place = Place { node: root, implied: [], kind: nodes[root].kind }
-  for feature in path {
+  for done, feature in path {
+    invariant follow(tree, nodes, root, path[..done]) is some(end) and place.is_at(end)
+
+    proof lost_path_stays_lost(tree, nodes, path, done + 1)
     if place.implied.is_empty() and nodes[place.node].arcs.get(feature) is some(value) {
       place.node = value
       place.kind = nodes[value].kind

@@ -84,3 +84,19 @@ spec fn is_renumbered(nodes: [Node], originals: [Size], at: Int, copied: Node) -
       value < originals.size and original.arcs.get(feature) == originals[value]
     }
 }
+
+spec fn Place.is_at(self, end: End) -> Bool {
+  @node == end.node and @implied == end.implied and @kind == end.kind
+}
+
+proof fn lost_path_stays_lost(tree: Hierarchy, nodes: [Node], path: [Str], size: Int) {
+  require 0 <= size <= path.size
+  decreases path.size
+  claim if follow(tree, nodes, root, path[..size]) is none {
+    follow(tree, nodes, root, path) is none
+  }
+
+  if size < path.size {
+    lost_path_stays_lost(tree, nodes, path[..path.size - 1], size)
+  }
+}

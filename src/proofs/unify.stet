@@ -1,0 +1,41 @@
+// What `is_kept_in` means for the calls that read a description.
+part of unify
+
+pub proof fn kept_facts_can_be_read(before: Description, after: Description, path: Str) {
+  require before.is_kept_in(after)
+  claim if before.locate(path) returns some(was) and after.locate(path) returns found {
+    found is some(now) and before.kinds.tree.is_within(now.kind, was.kind)
+  }
+
+  claim if before.kind_at(path) returns some(_) and after.kind_at(path) returns kind {
+    kind is not none
+  }
+
+  claim if before.text_at(path) returns some(text) and after.text_at(path) returns found {
+    found == text
+  }
+
+  features = names.features_of(path)
+  meaning.embeds_keeps_paths(before.kinds.tree.value, before.nodes, after.nodes, features, features)
+}
+
+pub proof fn kept_sharing_can_be_read(
+  before: Description,
+  after: Description,
+  path: Str,
+  other_path: Str,
+) {
+  require before.is_kept_in(after)
+  claim if before.shares(path, other_path) returns true
+      and after.shares(path, other_path) returns is_shared {
+    is_shared
+  }
+
+  meaning.embeds_keeps_paths(
+    before.kinds.tree.value,
+    before.nodes,
+    after.nodes,
+    names.features_of(path),
+    names.features_of(other_path),
+  )
+}
