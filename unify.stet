@@ -54,6 +54,10 @@ pub fn Kinds.describe(self, text: Str) -> Description fails ParseError | Clash {
 pub fn Kinds.anything(self) -> Description { Description { kinds: self, nodes: Draft.new().nodes } }
 
 fn Kinds.solve(self, draft: Draft) -> Description fails Clash {
+  claim if succeeds {
+    identical(result.kinds, self) and meaning.embeds(@tree.value, draft.nodes, result.nodes)
+  }
+
   Description { kinds: self, nodes: solver.solve(@tree.value, draft).nodes }
 }
 
@@ -128,8 +132,16 @@ pub fn Description.with_facts(self, facts: [Fact]) -> Description fails BadFact 
     if fact is :part(_, part) { @has_same_kinds(part) }
   }
 
+  claim if succeeds { @is_kept_in(result) }
+
   var draft = Draft.of(@nodes)
-  for fact in facts { @add_fact(edit draft, fact) }
+  for fact in facts {
+    invariant meaning.only_grew(@kinds.tree.value, @nodes, draft.nodes)
+
+    @add_fact(edit draft, fact)
+  }
+
+  proof meaning.growing_embeds(@kinds.tree.value, @nodes, draft.nodes)
   @kinds.solve(draft)
 }
 
@@ -150,6 +162,8 @@ pub fn Description.unify_at(self, path: Str, part: Description) -> Description
 }
 
 fn Description.add_fact(self, edit draft: Draft, fact: Fact) fails BadFact {
+  claim meaning.only_grew(@kinds.tree.value, (old draft).nodes, draft.nodes)
+
   match fact {
     :kind(path, name) => {
       kind = @kinds.tree.find(name) else fail :unknown_kind(name)
@@ -163,8 +177,12 @@ fn Description.add_fact(self, edit draft: Draft, fact: Fact) fails BadFact {
 
 // Returns the node at a path, adding whatever part of the path is new.
 fn reach(edit draft: Draft, path: Str) -> Size fails BadFact {
+  claim every tree: Hierarchy { meaning.only_grew(tree, (old draft).nodes, draft.nodes) }
+
   var node = root
   for feature in names.features_of(path) {
+    invariant every tree: Hierarchy { meaning.only_grew(tree, (old draft).nodes, draft.nodes) }
+
     if not names.is_name(feature) { fail :bad_path(path) }
     node = draft.value_of(node, feature)
   }

@@ -10,7 +10,7 @@ import graph { UnionFind }
 import ./hierarchy { Hierarchy, Kind, any_id }
 import ./meaning {
   allows, carries, embeds, is_embedding, is_closed, is_valid, keeps_arcs, keeps_kinds,
-  meets_requirements, only_narrowed, stays_below,
+  meets_requirements, only_grew, only_narrowed, stays_below,
 }
 import ./structure { Node, root }
 
@@ -53,6 +53,8 @@ pub fn Draft.share(edit self, node: Size, other: Size) {
 
 // Returns the node of a feature's value, which is added if it's new.
 pub fn Draft.value_of(edit self, node: Size, feature: Str) -> Size {
+  claim every tree: Hierarchy { only_grew(tree, old @nodes, @nodes) }
+
   if @nodes[node].arcs.get(feature) is some(value) { return value }
   value = @nodes.size
   @nodes.push(Node { kind: Kind { id: any_id } })
@@ -62,7 +64,9 @@ pub fn Draft.value_of(edit self, node: Size, feature: Str) -> Size {
 
 // Says that a node is of a kind, as well as any that it was given before.
 pub fn Draft.add_kind(edit self, node: Size, take kind: Kind) {
-  if @nodes[node].kind.id == any_id {
+  claim every tree: Hierarchy { only_grew(tree, old @nodes, @nodes) }
+
+  if @nodes[node].kind == (Kind { id: any_id }) {
     @nodes[node].kind = kind
   } else {
     @shared.push((node, @nodes.size))
@@ -76,6 +80,7 @@ pub fn Draft.add_structure(edit self, node: Size, nodes: [Node]) {
   proved require is_closed(nodes)
   claim @shared == old @shared + [(node, old @nodes.size)]
   claim is_appended(old @nodes, nodes, @nodes)
+  claim every tree: Hierarchy { only_grew(tree, old @nodes, @nodes) }
 
   offset = @nodes.size
   @shared.push((node, offset))

@@ -2,6 +2,7 @@
 part of hierarchy
 
 pub proof fn everything_is_any(tree: Hierarchy, kind: Kind) {
+  about tree.is_within(kind, Kind { id: any_id })
   claim tree.is_within(kind, Kind { id: any_id })
 
   under_root(tree.entries, kind.id)
