@@ -135,11 +135,7 @@ pub fn Description.with_facts(self, facts: [Fact]) -> Description fails BadFact 
   claim if succeeds { @is_kept_in(result) }
 
   var draft = Draft.of(@nodes)
-  for fact in facts {
-    invariant meaning.only_grew(@kinds.tree.value, @nodes, draft.nodes)
-
-    @add_fact(edit draft, fact)
-  }
+  for fact in facts { @add_fact(edit draft, fact) }
 
   proof meaning.growing_embeds(@kinds.tree.value, @nodes, draft.nodes)
   @kinds.solve(draft)
@@ -181,8 +177,6 @@ fn reach(edit draft: Draft, path: Str) -> Size fails BadFact {
 
   var node = root
   for feature in names.features_of(path) {
-    invariant every tree: Hierarchy { meaning.only_grew(tree, (old draft).nodes, draft.nodes) }
-
     if not names.is_name(feature) { fail :bad_path(path) }
     node = draft.value_of(node, feature)
   }

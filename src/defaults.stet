@@ -26,8 +26,6 @@ pub fn apply(tree: Hierarchy, stated: [Node], defaults: [Node]) -> List<Node> {
   // can take its kind, and that happens once at most for each kind and default node.
   var next = 0
   while next < fitting.placements.size {
-    invariant builds_on(tree, stated, fitting.nodes)
-
     fitting.add_features(tree, next, defaults[fitting.placements[next].source])
     next += 1
   }
@@ -46,10 +44,7 @@ fn Fitting.add_features(edit self, tree: Hierarchy, placement: Size, source: Nod
   proved require is_valid(tree, @nodes)
   claim builds_on(tree, old @nodes, @nodes)
 
-  proof growing_embeds(tree, @nodes, @nodes)
   for (feature, value) in structure.sorted_arcs(source) {
-    invariant builds_on(tree, old @nodes, @nodes)
-
     node = @placements[placement].node
 
     // A feature goes with the kind that brings it in, or an electric engine would get a fuel tank.
@@ -70,8 +65,6 @@ fn Fitting.place(edit self, tree: Hierarchy, source: Size, node: Size) {
 
   proof growing_embeds(tree, @nodes, @nodes)
   for i in 0..@placed[source].size {
-    invariant builds_on(tree, old @nodes, @nodes)
-
     if @try_sharing(tree, @placements[@placed[source][i]].node, node) { return }
   }
 
@@ -92,6 +85,8 @@ fn Fitting.try_sharing(edit self, tree: Hierarchy, one: Size, other: Size) -> Bo
   var draft = Draft.of(@nodes)
   draft.share(one, other)
   solution = solver.solve(tree, draft) catch _ { return false }
+
+  // The solution's image shows that the merged structure has all that this one had.
   prove meaning.is_embedding(tree, @nodes, solution.nodes, solution.image)
   for edit placement in @placements { placement.node = solution.image[placement.node] }
   @nodes = solution.nodes
@@ -103,10 +98,7 @@ fn add_kind(tree: Hierarchy, edit nodes: List<Node>, node: Size, kind: Kind) {
   proved require is_valid(tree, nodes)
   claim builds_on(tree, old nodes, nodes)
 
-  proof growing_embeds(tree, nodes, nodes)
   for candidate in tree.lineage(kind) {
-    invariant identical(nodes, old nodes)
-
     structure.narrow(tree, edit nodes, node, candidate) catch _ { continue }
     proof growing_embeds(tree, old nodes, nodes)
     return

@@ -131,11 +131,7 @@ fn descends(entries: [Entry], id: Size, ancestor: Size) -> Bool {
   claim result == is_under(entries, id, ancestor)
 
   var at = id
-  while at > ancestor {
-    invariant is_under(entries, at, ancestor) == is_under(entries, id, ancestor)
-
-    at = entries[at].parent
-  }
+  while at > ancestor { at = entries[at].parent }
 
   at == ancestor
 }
@@ -146,8 +142,6 @@ fn find_requirement(entries: [Entry], id: Size, feature: Str) -> Size? {
 
   var at = id
   while at != any_id {
-    invariant nearest_requirement(entries, at, feature) == nearest_requirement(entries, id, feature)
-
     if entries[at].requires.get(feature) is some(value) { return value }
     at = entries[at].parent
   }

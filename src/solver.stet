@@ -129,7 +129,6 @@ pub fn unify(tree: Hierarchy, one: [Node], other: [Node]) -> List<Node> fails Cl
   }
 
   solution = solve(tree, draft)
-  prove is_rooted_in(tree, draft, solution.nodes)
   solution.nodes
 }
 
@@ -151,26 +150,6 @@ pub fn solve(tree: Hierarchy, draft: Draft) -> Solution fails Clash {
   }
 
   var solution = renumber(merge(draft))
-  spec shape = solution
-  prove draft.has_shape(shape.nodes, shape.image)
-  prove every to: List<Node>, image: List<Size> {
-    if meets_requirements(tree, to) and draft.is_satisfied(tree, to, image) {
-      any back: List<Size> {
-        leads_back(tree, draft.nodes, shape, to, back) and back[root] == image[root]
-      }
-    }
-  } by {
-    prove draft.has_shape(to, image)
-    prove every back: List<Size> {
-      if factors(shape, to, image, back) {
-        leads_back(tree, draft.nodes, shape, to, back) and back[root] == image[root]
-      }
-    } by {
-      prove every node in to { tree.is_within(node.kind, Kind { id: any_id }) } by {
-        hierarchy.everything_is_any(tree, node.kind)
-      }
-    }
-  }
 
   add_kinds(tree, draft.nodes, edit solution)
   solution
@@ -188,8 +167,6 @@ fn add_kinds(tree: Hierarchy, drafted: [Node], edit solution: Solution) fails Cl
   }
 
   for at, node in drafted {
-    invariant is_valid(tree, solution.nodes) and solution.image == (old solution).image
-    invariant only_narrowed(tree, (old solution).nodes, solution.nodes)
     invariant every i in 0..at {
       solution.image[i] < solution.nodes.size
         and tree.is_within(solution.nodes[solution.image[i]].kind, drafted[i].kind)
@@ -229,7 +206,6 @@ fn merge(draft: Draft) -> Merger {
   }
 
   while merger.pending.pop() is some((left, right)) {
-    invariant merger.is_sound()
     invariant every to: List<Node>, image: List<Size> {
       merger.has_shape(to, image) == draft.has_shape(to, image)
     }
@@ -285,7 +261,6 @@ fn combine(
       kept.get(name) == target or (moved.get(name) == target and not _rest.has(name))
     }
 
-    invariant every pair in old pending { pending.has(pair) }
     invariant every pair in pending {
       (old pending).has(pair)
         or any name, target in moved { pair.1 == target and kept.get(name) == pair.0 }

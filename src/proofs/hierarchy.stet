@@ -72,6 +72,5 @@ proof fn under_inherits(entries: [Entry], id: Size, general: Size, feature: Str)
   own = nearest_requirement(entries, id, feature) else return
   inherited = nearest_requirement(entries, parent, feature) else return
   wide = nearest_requirement(entries, general, feature) else return
-  prove is_under(entries, own, inherited)
   under_is_transitive(entries, own, inherited, wide)
 }

@@ -41,7 +41,6 @@ pub proof fn embeds_keeps_paths(
     if is_embedding(tree, from, to, image) { is_kept }
   } by {
     embedding_keeps_path(tree, from, to, image, path)
-    embedding_keeps_path(tree, from, to, image, other)
   }
 }
 

@@ -94,8 +94,10 @@ proof fn satisfying_both(tree: Hierarchy, one: [Node], other: [Node], draft: Dra
     }
   } by {
     splitting_an_image(tree, one, other, draft.nodes, to, image)
+
+    // Each input's image is its own part of the draft's.
     prove is_embedding(tree, one, to, image[..one.size])
-    prove is_embedding(tree, other, to, image[one.size..])
+      and is_embedding(tree, other, to, image[one.size..])
   }
 
   prove every first: List<Size>, second: List<Size> {
@@ -124,6 +126,4 @@ proof fn splitting_an_image(
     == (keeps_arcs(one, to, first) and keeps_arcs(other, to, second))
   claim keeps_kinds(tree, both, to, image)
     == (keeps_kinds(tree, one, to, first) and keeps_kinds(tree, other, to, second))
-
-  prove every at in one.size..both.size { is_shifted(other[at - one.size], one.size, both[at]) }
 }

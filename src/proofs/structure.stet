@@ -72,7 +72,6 @@ proof fn required_is_met(
     }
   } by {
     hierarchy.requirements_are_inherited(tree, to[image[at]].kind, kind, feature)
-    prove to[image[at]].arcs.get(feature) == image[value]
   }
 }
 
