@@ -291,6 +291,11 @@ test "paths that can't share a default still each get what fits of it" {
     == "[a: [x: red, y: #1 white], b: [x: black, y: #1]]"
 }
 
+test "a default sharing is left out even if its clash only shows once everything is merged" {
+  stated = "[a: [x: #1, y: #1], b: [x: red, y: black]]"
+  expect defaulted(stated, "[a: #1, b: #1]") == stated
+}
+
 test "of two defaults that compete, the shorter path wins, and then the first in the alphabet" {
   expect defaulted("[a: [x: #1], b: #1]", "[a: [x: red], b: black]") == "[a: [x: #1 black], b: #1]"
   expect defaulted("[a: #1, b: #1]", "[b: red, a: black]") == "[a: #1 black, b: #1]"

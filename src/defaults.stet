@@ -80,7 +80,7 @@ fn Fitting.try_sharing(edit self, tree: Hierarchy, one: Size, other: Size) -> Bo
 
   // These two tests only save the time of solving the whole structure.
   if one == other { return true }
-  if not tree.are_compatible(@nodes[one].kind, @nodes[other].kind) { return false }
+  if plainly_clash(tree, @nodes, one, other) { return false }
 
   var draft = Draft.of(@nodes)
   draft.share(one, other)
@@ -91,6 +91,25 @@ fn Fitting.try_sharing(edit self, tree: Hierarchy, one: Size, other: Size) -> Bo
   for edit placement in @placements { placement.node = solution.image[placement.node] }
   @nodes = solution.nodes
   true
+}
+
+// Looks for one path that leads from two nodes to kinds that can't be combined. It may miss a
+// clash, but never reports a false one.
+fn plainly_clash(tree: Hierarchy, nodes: [Node], one: Size, other: Size) -> Bool {
+  var twins = Map<Size, Size>.of_pairs([(one, other)])
+  for next in 0..nodes.size {
+    if next == twins.size { break }
+    node = nodes[twins.key_at(next)]
+    twin = nodes[twins.value_at(next)]
+    if not tree.are_compatible(node.kind, twin.kind) { return true }
+    for feature, value in node.arcs {
+      if not twins.has(value) and twin.arcs.get(feature) is some(twin_value) {
+        twins[value] = twin_value
+      }
+    }
+  }
+
+  false
 }
 
 // Narrows a node to a kind, or else to the nearest one above it that fits.

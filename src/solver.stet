@@ -150,7 +150,6 @@ pub fn solve(tree: Hierarchy, draft: Draft) -> Solution fails Clash {
   }
 
   var solution = renumber(merge(draft))
-
   add_kinds(tree, draft.nodes, edit solution)
   solution
 }

@@ -56,6 +56,14 @@ fn check_shared(kinds: Kinds) {
   check("shared: defaults", () => short.is_equivalent(kinds.anything().with_defaults(short)))
 }
 
+// The defaults want all the items to be one, and each pair differs below its top.
+fn check_stubborn(kinds: Kinds) {
+  count = 1_000
+  named = kinds.anything().with_facts(List.filled_by(count, i => Fact.text("f{i}.name", "{i}")))
+  as_one = kinds.anything().with_facts(List.filled_by(count, i => Fact.shared("f0", "f{i}")))
+  check("unshareable: defaults", () => named.with_defaults(as_one).is_equivalent(named))
+}
+
 fn check_many_kinds() {
   declarations = List.filled_by(size, i => {
     Declaration {
@@ -73,5 +81,6 @@ fn main() {
   check_deep(kinds)
   check_wide(kinds)
   check_shared(kinds)
+  check_stubborn(kinds)
   check_many_kinds()
 }
