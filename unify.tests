@@ -306,3 +306,22 @@ test "a cycle of defaults ends, even on kinds that require each other forever" {
   result = kinds.describe("day").with_defaults(kinds.describe("#1 [next: #1]"))
   expect "{result}" == "#1 day [next: night [next: #1]]"
 }
+
+fn declaration_message(text: Str) -> Text {
+  _ = Kinds.parse(text) catch BadDeclaration(e) { return "{e}" }
+  "no error"
+}
+
+test declaration_message {
+  "a; a;"                     => "there is already a kind named a"
+  "a < b;"                    => "there is no kind named b"
+  "a < a;"                    => "the ancestors of a go round in a circle"
+  "a [f: a, f: a];"           => "a requires f twice"
+  "a [f: a]; b < a [f: any];" => "b can only narrow the kind of f that it inherits"
+}
+
+test "a bad name or fact can be shown to a person" {
+  expect "{BadDeclaration.bad_name("a b")}" == `"a b" isn't a valid name`
+  expect "{BadFact.bad_path("a..b")}" == `"a..b" isn't a valid path`
+  expect "{BadFact.unknown_kind("blue")}" == "there is no kind named blue"
+}
