@@ -17,3 +17,21 @@
 5. Every value has the features that its kind requires, of the kinds that it requires.
 6. A default never overrides a stated fact, and one that fits is never left out.
 7. One description covers another just when the other has all of its facts and sharings.
+
+## Other rules
+- Two values that are only alike aren't shared, even if they're the same text.
+- A clash's path is the shortest to the value that conflicts, and then the first in the alphabet. If
+  that value is shared, it may not be the path that the caller named.
+- If there are several clashes, only one is reported, and the two orders may report different ones.
+- A feature that's written twice in a description has one value, which satisfies both.
+- A tag only has meaning within one text. Printing numbers the tags afresh, and sorts the features.
+- Printing leaves out required features that nobody has mentioned, so equivalent descriptions can
+  print differently.
+- A kind that's declared below `text` clashes with every quoted text.
+- A default kind that doesn't fit gives way to the nearest kind above it that does.
+- A default feature that its kind requires goes with the most general kind that requires it. That
+  kind is applied along with the feature, ahead of any sharing below it, and if it doesn't fit, the
+  feature is left out. Any other default feature applies whatever the kind.
+- A required feature that the defaults don't spell out comes only with the kind that requires it.
+- If paths can't share a default value, each still gets what fits of it, and their own features are
+  shared where they can be.
