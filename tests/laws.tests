@@ -1,79 +1,82 @@
 // Compares the package with the model, and tries the laws of unification, on drawn descriptions.
+// Where a test has several, each gets its own `Kinds`, which were declared in different orders.
 import random
-import unify { Clash, Description, Kinds }
-import ./model { Model, Statement, all_statements, build, draw_statements, says }
+import unify { Clash, Description }
+import ./model { Model, draw_consistent }
+import ./worlds { Origin, Statement, World, build, joined, split_last }
 
-fn draw_consistent(edit rng: random.Rng) -> List<Statement> {
-  loop {
-    statements = draw_statements(edit rng)
-    if Model.of(statements).is_consistent() { return statements }
-  }
+fn draw_description(world: World, edit rng: random.Rng) -> Description {
+  build(world.declare(edit rng), draw_consistent(world, edit rng))
 }
 
 fn unified(one: Description, other: Description) -> Description? {
   one.unify(other) catch _ { return none }
 }
 
-fn expect_same(description: Description, expected: Model) {
-  expect expected.is_consistent()
-  expect all_statements().filter(it => says(description, it) != expected.holds(it)) == []
+fn expect_same(world: World, description: Description, expected: Model) {
+  expect expected.is_consistent(world)
+  expect world.all_statements().filter(it => world.says(description, it) != expected.holds(it))
+    == []
 }
 
 // The path really has to be of both kinds, and no value can be.
-fn expect_real(clash: Clash, expected: Model) {
+fn expect_real(world: World, clash: Clash, model: Model) {
+  expected = model.watching(world, clash.path)
   expect expected.holds(:kind(clash.path, clash.one))
     and expected.holds(:kind(clash.path, clash.other))
-  expect not model.is_below(clash.one, clash.other) and not model.is_below(clash.other, clash.one)
-}
-
-fn expect_unifies_as_model(kinds: Kinds, one: [Statement], other: [Statement]) {
-  expected = Model.of(one + other)
-  a = build(kinds, one)
-  b = build(kinds, other)
-  for (first, second) in [(a, b), (b, a)] {
-    both = first.unify(second) catch clash {
-      expect_real(clash, expected)
-      continue
-    }
-
-    expect_same(both, expected)
-  }
+  expect world.clash(clash.one, clash.other)
 }
 
 test "unifying in either order gives just what follows from both, or a real clash" (seed: u64) {
   var rng = random.new(seed)
+  world = World.new(each(Origin.all), edit rng)
   for _ in 0..10 {
-    expect_unifies_as_model(model.kinds(), draw_consistent(edit rng), draw_consistent(edit rng))
+    one = draw_consistent(world, edit rng)
+    other = draw_consistent(world, edit rng)
+    expected = Model.of(world, one + other)
+    a = build(world.declare(edit rng), one)
+    b = build(world.declare(edit rng), other)
+    for (first, second) in [(a, b), (b, a)] {
+      both = first.unify(second) catch clash {
+        expect_real(world, clash, expected)
+        continue
+      }
+
+      expect_same(world, both, expected)
+    }
   }
 }
 
 test "building from facts gives just what follows from them, or a real clash" (seed: u64) {
   var rng = random.new(seed)
+  world = World.new(each(Origin.all), edit rng)
   for _ in 0..10 {
-    statements = draw_statements(edit rng) + draw_statements(edit rng)
-    built = build(model.kinds(), statements) catch Clash(clash) {
-      expect_real(clash, Model.of(statements))
+    statements = world.draw_statements(edit rng) + world.draw_statements(edit rng)
+    built = build(world.declare(edit rng), statements) catch Clash(clash) {
+      expect_real(world, clash, Model.of(world, statements))
       continue
     }
 
-    expect_same(built, Model.of(statements))
+    expect_same(world, built, Model.of(world, statements))
   }
 }
 
 test "one description covers another just when its statements follow from the other's" (seed: u64) {
   var rng = random.new(seed)
-  kinds = model.kinds()
-  statements = draw_consistent(edit rng)
-  expected = Model.of(statements)
-  specific = build(kinds, statements)
-  for statement in all_statements() {
+  world = World.new(each(Origin.all), edit rng)
+  statements = draw_consistent(world, edit rng)
+  expected = Model.of(world, statements)
+  specific = build(world.declare(edit rng), statements)
+  kinds = world.declare(edit rng)
+  for statement in world.all_statements() {
     expect build(kinds, [statement]).covers(specific) == expected.holds(statement)
   }
 
   // Drawn statements seldom all hold, so these start from some that do.
-  true_ones = all_statements().filter(it => expected.holds(it))
+  true_ones = world.all_statements().filter(it => expected.holds(it))
   for _ in 0..10 {
-    general = true_ones.filter(_ => rng.below(3) == 0) + draw_statements(edit rng).first_items(1)
+    general =
+      true_ones.filter(_ => rng.below(3) == 0) + world.draw_statements(edit rng).first_items(1)
     built = build(kinds, general) catch Clash(_) { continue }
     expect built.covers(specific) == general.all(it => expected.holds(it))
   }
@@ -81,11 +84,11 @@ test "one description covers another just when its statements follow from the ot
 
 test "unifying is idempotent, commutative and associative, and both inputs cover it" (seed: u64) {
   var rng = random.new(seed)
-  kinds = model.kinds()
+  world = World.new(each(Origin.all), edit rng)
   for _ in 0..10 {
-    a = build(kinds, draw_consistent(edit rng))
-    b = build(kinds, draw_consistent(edit rng))
-    c = build(kinds, draw_consistent(edit rng))
+    a = draw_description(world, edit rng)
+    b = draw_description(world, edit rng)
+    c = draw_description(world, edit rng)
     expect a.unify(a).is_equivalent(a)
     ab = unified(a, b) else continue
     expect ab.is_equivalent(b.unify(a)) and a.covers(ab) and b.covers(ab)
@@ -100,35 +103,37 @@ test "unifying is idempotent, commutative and associative, and both inputs cover
 
 test "what's printed reads back, and a part can be put back where it came from" (seed: u64) {
   var rng = random.new(seed)
-  kinds = model.kinds()
+  world = World.new(each(Origin.all), edit rng)
+  kinds = world.declare(edit rng)
   for _ in 0..10 {
-    whole = build(kinds, draw_consistent(edit rng))
+    whole = draw_description(world, edit rng)
     read_back = kinds.describe("{whole}")
     expect read_back.is_equivalent(whole) and "{read_back}" == "{whole}"
-    for path in model.paths {
+    for path in world.paths {
       part = whole.at(path) else continue
       expect whole.unify_at(path, part).is_equivalent(whole)
-      expect part.kind_at("f.g") == whole.kind_at("{path}.f.g".trim_prefix("."))
+      expect world.paths.all(rest => part.kind_at(rest) == whole.kind_at(joined(path, rest)))
     }
   }
 }
 
 test "defaults keep every stated fact, invent none, and leave out only what clashes" (seed: u64) {
   var rng = random.new(seed)
-  kinds = model.kinds()
+  world = World.new(each(Origin.all), edit rng)
+  kinds = world.declare(edit rng)
   for _ in 0..5 {
-    stated = draw_consistent(edit rng)
-    defaults = draw_consistent(edit rng)
-    result = build(kinds, stated).with_defaults(build(kinds, defaults))
-    expect stated.all(it => says(result, it))
+    stated = draw_consistent(world, edit rng)
+    defaults = draw_consistent(world, edit rng)
+    result = build(world.declare(edit rng), stated).with_defaults(build(kinds, defaults))
+    expect stated.all(it => world.says(result, it))
     expect result.with_defaults(build(kinds, defaults)).is_equivalent(result)
 
-    both = Model.of(stated + defaults)
-    expect all_statements().filter(it => says(result, it) and not both.holds(it)) == []
-    if both.is_consistent() { expect_same(result, both) }
+    both = Model.of(world, stated + defaults)
+    expect world.all_statements().filter(it => world.says(result, it) and not both.holds(it)) == []
+    if both.is_consistent(world) { expect_same(world, result, both) }
 
-    for default in single_defaults(defaults) {
-      if not default.all(it => says(result, it)) {
+    for default in single_defaults(world, defaults) {
+      if not default.all(it => world.says(result, it)) {
         expect result.unify(build(kinds, default)) fails Clash { .. }
       }
     }
@@ -136,27 +141,25 @@ test "defaults keep every stated fact, invent none, and leave out only what clas
 }
 
 // Each fact about the paths that the defaults spell out, with the kinds that bring in its features.
-fn single_defaults(defaults: [Statement]) -> List<List<Statement>> {
-  all = Model.of(defaults)
+fn single_defaults(world: World, defaults: [Statement]) -> List<List<Statement>> {
+  all = Model.of(world, defaults)
   spelled_out =
-    Model.of(defaults.map(it => if it is :kind(path, _) { :kind(path, "any") } else { it }))
-  all_statements().filter(it => all.holds(it)).filter_map(it => match it {
-    :kind(path, _) if spelled_out.holds(:kind(path, "any")) => [it] + introducers(all, path)
+    Model.of(world, defaults.map(it => if it is :kind(path, _) { :kind(path, "any") } else { it }))
+  world.all_statements().filter(it => all.holds(it)).filter_map(it => match it {
+    :kind(path, _) if spelled_out.holds(:kind(path, "any")) => [it] + introducers(world, all, path)
     :same(path, other) if spelled_out.holds(it) =>
-      [it] + introducers(all, path) + introducers(all, other)
+      [it] + introducers(world, all, path) + introducers(world, all, other)
     else => none
   })
 }
 
-fn introducers(defaults: Model, path: Str) -> List<Statement> {
+fn introducers(world: World, defaults: Model, path: Str) -> List<Statement> {
   if path.is_empty() { return [] }
-  (before, after) = path.cut_last('.')
-  (above, feature) = if after is some(last) { (before, last) } else { ("", path) }
-
-  // In `kind_names`, a kind comes before those below it.
-  introducer = model.kind_names.first_where(kind => {
-    defaults.holds(:kind(above, kind)) and model.requirement(kind, feature) is not none
+  (above, feature) = split_last(path)
+  introducer = world.kinds().first_where(kind => {
+    defaults.holds(:kind(above, kind))
+      and world.requirements.any(it => it.0 == kind and it.1 == feature)
   })
 
-  introducers(defaults, above) + [:kind(above, introducer else "any")]
+  introducers(world, defaults, above) + [:kind(above, introducer else "any")]
 }

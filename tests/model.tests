@@ -1,193 +1,110 @@
 // A slow model, written from the spec, which calls nothing of the package's. A description is just
 // a list of statements about paths, and the model applies every rule until nothing new follows.
 import random
-import unify { Description, Fact, Kinds }
+import ./worlds { Statement, World, split_last }
 
-pub type Statement = kind(Text, Text) | same(Text, Text)
+// `values` gives each path that's being watched a number, which it shares with the paths that have
+// the same value. `kinds` has every kind that a value has to be, or none if it doesn't exist.
+pub type Model { values: Map<Text, Size> = Map(), kinds: List<Set<Text>> = [] }
 
-// `a` requires itself, `a1` narrows what it inherits, and `b1` and `b2` require each other.
-const declarations = """
-  a [f: a]; a1 < a [f: a1, g: b]; a2 < a; a3 < a1 [g: b1];
-  b; b1 < b [g: b2]; b2 < b [g: b1, f: text];
-  """
-
-pub const kind_names: List<Text> = [
-  "any",
-  "a",
-  "a1",
-  "a2",
-  "a3",
-  "b",
-  "b1",
-  "b2",
-  "text",
-  `"x"`,
-  `"y"`,
-]
-
-pub table parent(kind: Str) -> Str? {
-  "any"          => none
-  "a1" or "a2"   => "a"
-  "a3"           => "a1"
-  "b1" or "b2"   => "b"
-  `"x"` or `"y"` => "text"
-  else           => "any"
+pub fn Model.of(world: World, statements: [Statement]) -> Model {
+  var model = Model {}
+  for path in world.paths { model.watch(path) }
+  model.mention("")
+  model.adding(world, statements)
 }
 
-pub table requirement(kind: Str, feature: Str) -> Str? {
-  "a"  | "f" => "a"
-  "a1" | "f" => "a1"
-  "a1" | "g" => "b"
-  "a3" | "g" => "b1"
-  "b1" | "g" => "b2"
-  "b2" | "g" => "b1"
-  "b2" | "f" => "text"
-  _    | _   => none
-}
-
-pub fn is_below(kind: Str, general: Str) -> Bool {
-  kind == general or (parent(kind) is some(above) and is_below(above, general))
-}
-
-// Every path of up to three features. The path at i goes on to those at 2i + 1 and 2i + 2.
-pub const paths: List<Text> = [
-  "", "f", "g", "f.f", "f.g", "g.f", "g.g",
-  "f.f.f", "f.f.g", "f.g.f", "f.g.g", "g.f.f", "g.f.g", "g.g.f", "g.g.g",
-]
-
-const features: List<Text> = ["f", "g"]
-
-fn position(path: Str) -> Size {
-  paths.find_where(it => it == path) else panic("{path} is too long")
-}
-
-// For each path, a number that it shares with the paths that have the same value, and every kind
-// that the value has to be. A path that doesn't exist has no kinds.
-pub type Model { values: List<Int>, kinds: List<Set<Text>> }
-
-pub fn Model.of(statements: [Statement]) -> Model {
-  var model = Model {
-    values: List.filled_by(paths.size, i => i),
-    kinds: List.filled(paths.size, Set<Text>()),
-  }
-
-  model.mention(0)
+pub fn Model.adding(take self, world: World, statements: [Statement]) -> Model {
   for statement in statements {
     match statement {
       :kind(path, kind) => {
-        model.mention(position(path))
-        model.kinds[position(path)].add(kind)
+        @mention(path)
+        @kinds[@values[path]].add(kind)
       }
       :same(path, other) => {
-        model.mention(position(path))
-        model.mention(position(other))
-        model.equate(position(path), position(other))
+        @mention(path)
+        @mention(other)
+        @equate(path, other)
       }
     }
   }
 
   loop {
-    before = copy model
-    model.apply_rules()
-    if model == before { return model }
+    before = copy self
+    @apply_rules(world)
+    if self == before { return self }
   }
 }
 
-fn Model.mention(edit self, at: Size) {
-  @kinds[at].add("any")
-  if at > 0 { @mention((at - 1) / 2) }
+// Works out what follows for one more path, without saying that it exists.
+pub fn Model.watching(take self, world: World, path: Str) -> Model {
+  @watch(path)
+  @adding(world, [])
 }
 
-fn Model.equate(edit self, i: Size, j: Size) {
-  low = min(@values[i], @values[j])
-  high = max(@values[i], @values[j])
-  if low != high {
-    @values = @values.map(value => if value == high { low } else { value })
+fn Model.watch(edit self, path: Str) {
+  if @values.has(path) { return }
+  if not path.is_empty() { @watch(split_last(path).0) }
+  @values[path] = @kinds.size
+  @kinds.push(Set())
+}
+
+fn Model.mention(edit self, path: Str) {
+  @watch(path)
+  @kinds[@values[path]].add("any")
+  if not path.is_empty() { @mention(split_last(path).0) }
+}
+
+fn Model.equate(edit self, path: Str, other: Str) {
+  kept = @values[path]
+  gone = @values[other]
+  if kept == gone { return }
+  @kinds[kept].extend(@kinds[gone].keys())
+  @kinds[gone].clear()
+  for _, edit value in @values {
+    if value == gone { value = kept }
   }
 }
 
-fn Model.apply_rules(edit self) {
-  inner = paths.size / 2
-  for i in 0..paths.size {
-    for kind in @kinds[i].keys() {
-      if parent(kind) is some(above) { @kinds[i].add(above) }
-      for k, feature in features {
-        if i < inner and requirement(kind, feature) is some(value) {
-          @kinds[2 * i + 1 + k].add(value)
-        }
+fn Model.apply_rules(edit self, world: World) {
+  // A value of a kind is of its parent too.
+  for edit kinds in @kinds {
+    for kind in kinds.keys() {
+      if world.parents.get(kind) is some(parent) { kinds.add(parent) }
+    }
+  }
+
+  var first_paths = Map<(Size, Text), Text>()
+  for path in @values.keys()[1..] {
+    (owner, feature) = split_last(path)
+
+    // One value has one value for each feature.
+    @equate(first_paths.get_or_insert((@values[owner], feature), path), path)
+
+    // A value has what its kinds require.
+    for (kind, required, value) in world.requirements {
+      if required == feature and @kinds[@values[owner]].has(kind) {
+        @kinds[@values[path]].add(value)
       }
     }
-
-    for j in 0..paths.size {
-      if i == j or @values[i] != @values[j] { continue }
-      @kinds[j].extend(@kinds[i].keys())
-      if i < inner and j < inner {
-        for k in 1..=2 { @equate(2 * i + k, 2 * j + k) }
-      }
-    }
   }
 }
 
+// The statement's paths have to be watched.
 pub fn Model.holds(self, statement: Statement) -> Bool {
   match statement {
-    :kind(path, kind) => @kinds[position(path)].has(kind)
-    :same(path, other) =>
-      @holds(:kind(path, "any")) and @values[position(path)] == @values[position(other)]
+    :kind(path, kind) => @kinds[@values[path]].has(kind)
+    :same(path, other) => @holds(:kind(path, "any")) and @values[path] == @values[other]
   }
 }
 
-pub fn Model.is_consistent(self) -> Bool {
-  @kinds.all(kinds => kinds.all(a => kinds.all(b => is_below(a, b) or is_below(b, a))))
+pub fn Model.is_consistent(self, world: World) -> Bool {
+  @kinds.all(kinds => kinds.all(a => kinds.all(b => not world.clash(a, b))))
 }
 
-// Everything that can be said about the model's paths, whether or not it's true.
-pub fn all_statements() -> List<Statement> {
-  var statements = List<Statement>()
-  for i, path in paths {
-    for kind in kind_names { statements.push(:kind(path, kind)) }
-    for other in paths[..i] { statements.push(:same(other, path)) }
-  }
-
-  statements
-}
-
-// A few statements. Short paths and general kinds are likelier, so that they overlap and often fit.
-pub fn draw_statements(edit rng: random.Rng) -> List<Statement> {
-  List.filled_by(rng.below(5), _ => {
-    path = draw(edit rng, paths)
-    if rng.below(3) == 0 {
-      :same(path, draw(edit rng, paths))
-    } else {
-      :kind(path, draw(edit rng, kind_names))
-    }
-  })
-}
-
-fn draw(edit rng: random.Rng, choices: [Text]) -> Text {
-  choices[rng.below(min(choices.size, 3 + rng.below(2 * choices.size)))]
-}
-
-// The rest of this file translates between statements and the package.
-
-pub fn kinds() -> Kinds { Kinds.parse(declarations) }
-
-pub fn build(kinds: Kinds, statements: [Statement]) -> Description {
-  kinds.anything().with_facts(statements.map(to_fact))
-}
-
-fn to_fact(statement: Statement) -> Fact {
-  match statement {
-    :kind(path, kind) if kind.starts_with(`"`) => :text(path, kind.trim_chars(`"`))
-    :kind(path, kind) => :kind(path, kind)
-    :same(path, other) => :shared(path, other)
-  }
-}
-
-// Whether the package says that a statement is true of a description.
-pub fn says(description: Description, statement: Statement) -> Bool {
-  match statement {
-    :kind(path, kind) if description.text_at(path) is some(text) => is_below("\"{text}\"", kind)
-    :kind(path, kind) => description.kind_at(path) is some(found) and is_below(found, kind)
-    :same(path, other) => description.shares(path, other)
+pub fn draw_consistent(world: World, edit rng: random.Rng) -> List<Statement> {
+  loop {
+    statements = world.draw_statements(edit rng)
+    if Model.of(world, statements).is_consistent(world) { return statements }
   }
 }
