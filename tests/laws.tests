@@ -143,8 +143,7 @@ test "defaults keep every stated fact, invent none, and leave out only what clas
 // Each fact about the paths that the defaults spell out, with the kinds that bring in its features.
 fn single_defaults(world: World, defaults: [Statement]) -> List<List<Statement>> {
   all = Model.of(world, defaults)
-  spelled_out =
-    Model.of(world, defaults.map(it => if it is :kind(path, _) { :kind(path, "any") } else { it }))
+  spelled_out = Model.of_paths(world, defaults)
   world.all_statements().filter(it => all.holds(it)).filter_map(it => match it {
     :kind(path, _) if spelled_out.holds(:kind(path, "any")) => [it] + introducers(world, all, path)
     :same(path, other) if spelled_out.holds(it) =>
@@ -155,11 +154,6 @@ fn single_defaults(world: World, defaults: [Statement]) -> List<List<Statement>>
 
 fn introducers(world: World, defaults: Model, path: Str) -> List<Statement> {
   if path.is_empty() { return [] }
-  (above, feature) = split_last(path)
-  introducer = world.kinds().first_where(kind => {
-    defaults.holds(:kind(above, kind))
-      and world.requirements.any(it => it.0 == kind and it.1 == feature)
-  })
-
-  introducers(world, defaults, above) + [:kind(above, introducer else "any")]
+  (owner, _) = split_last(path)
+  introducers(world, defaults, owner) + [:kind(owner, defaults.introducer(world, path))]
 }

@@ -14,6 +14,11 @@ pub fn Model.of(world: World, statements: [Statement]) -> Model {
   model.adding(world, statements)
 }
 
+// Has just the paths and sharings that the statements spell out, and none that their kinds require.
+pub fn Model.of_paths(world: World, statements: [Statement]) -> Model {
+  Model.of(world, statements.map(it => if it is :kind(path, _) { :kind(path, "any") } else { it }))
+}
+
 pub fn Model.adding(take self, world: World, statements: [Statement]) -> Model {
   for statement in statements {
     match statement {
@@ -34,6 +39,14 @@ pub fn Model.adding(take self, world: World, statements: [Statement]) -> Model {
     @apply_rules(world)
     if self == before { return self }
   }
+}
+
+// Adds a statement unless it clashes, and returns whether it did.
+pub fn Model.offer(edit self, world: World, statement: Statement) -> Bool {
+  tried = @adding(world, [statement])
+  if not tried.is_consistent(world) { return false }
+  self = tried
+  true
 }
 
 // Works out what follows for one more path, without saying that it exists.
@@ -100,6 +113,14 @@ pub fn Model.holds(self, statement: Statement) -> Bool {
 
 pub fn Model.is_consistent(self, world: World) -> Bool {
   @kinds.all(kinds => kinds.all(a => kinds.all(b => not world.clash(a, b))))
+}
+
+// The most general kind that a path's owner has, and that requires the path's last feature.
+pub fn Model.introducer(self, world: World, path: Str) -> Text {
+  (owner, feature) = split_last(path)
+  world.kinds().first_where(kind => {
+    @holds(:kind(owner, kind)) and world.requirements.any(it => it.0 == kind and it.1 == feature)
+  }) else "any"
 }
 
 pub fn draw_consistent(world: World, edit rng: random.Rng) -> List<Statement> {
