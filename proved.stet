@@ -3,9 +3,11 @@ import ./unify { Description }
 
 // Both orders fail, or each gives a result that has everything in the other's.
 pub fn order_does_not_matter(one: Description, other: Description) -> ProofOnly<Bool> {
-  proved require one.has_identical_kinds(other)
+  require one.has_same_kinds(other)
+  proved require not one.has_colliding_kinds(other)
   claim result
 
+  proof unify.accepted_kinds_are_identical(one, other)
   forward = unified(one, other)
   backward = unified(other, one)
   proof_only(

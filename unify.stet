@@ -22,6 +22,7 @@ pub type ParseError = scan.ParseError
 // A tree of kinds. Its root is `any`, and it always has `text`. It's cheap to copy.
 // Descriptions can only be combined or compared if their kinds have the same declarations.
 pub type Kinds { tree: Frozen<Hierarchy>, fingerprint: [u8; 32] }
+  claim @tree.has_fingerprint(@fingerprint)
 
 // Declares the kinds, in any order.
 pub fn Kinds.new(declarations: [Declaration]) -> Kinds fails BadDeclaration {
@@ -225,4 +226,9 @@ pub spec fn Description.is_kept_in(self, other: Description) -> Bool {
 
 pub spec fn Description.has_identical_kinds(self, other: Description) -> Bool {
   identical(@kinds, other.kinds)
+}
+
+// The one way for `has_same_kinds` to be wrong: two different trees have the same SHA-256 digest.
+pub spec fn Description.has_colliding_kinds(self, other: Description) -> Bool {
+  @kinds.tree.collides_with(other.kinds.tree.value)
 }

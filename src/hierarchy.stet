@@ -2,6 +2,7 @@
 
 part proofs/hierarchy
 
+import json { Json }
 import sha256
 import ./names
 
@@ -38,7 +39,7 @@ pub const any_id: Size = 0
 pub const text_id: Size = 1
 
 // `requires` has only what the kind declares itself, and not what it inherits.
-type Entry { name: Text, parent: Size, requires: Map<Text, Size> = Map() }
+type Entry is Json { name: Text, parent: Size, requires: Map<Text, Size> = Map() }
 
 // A kind's id is its position in `entries`.
 pub type Hierarchy { entries: List<Entry>, ids: Map<Text, Size> }
@@ -151,14 +152,15 @@ fn find_requirement(entries: [Entry], id: Size, feature: Str) -> Size? {
 
 // Two hierarchies have the same fingerprint if they were given the same declarations, in any order.
 pub fn Hierarchy.fingerprint(self) -> [u8; 32] {
-  var hash = sha256.Sha256.new()
-  for entry in @entries {
-    hash.add(";{entry.name}<{entry.parent}")
-    for feature, value in entry.requires { hash.add(",{feature}:{value}") }
-  }
+  claim @has_fingerprint(result)
 
-  hash.digest()
+  sha256.sha256(json.encode(@contents()))
 }
+
+// All that a Hierarchy holds, as its fingerprint encodes it.
+type Contents is Json { entries: List<Entry>, ids: Map<Text, Size> }
+
+fn Hierarchy.contents(self) -> Contents { Contents { entries: @entries, ids: @ids } }
 
 pub fn Hierarchy.find(self, name: Str) -> Kind? { Kind { id: try @ids.get(name) } }
 
@@ -240,6 +242,31 @@ pub spec fn Hierarchy.requirement(self, id: Size, feature: Str) -> Size? {
 
   nearest_requirement(@entries, id, feature)
 }
+
+pub spec fn Hierarchy.has_fingerprint(self, fingerprint: [u8]) -> Bool {
+  opaque
+
+  any encoded: List<u8> {
+    @is_encoded_as(encoded) and sha256.sha256_of(encoded) == fingerprint
+  }
+}
+
+spec fn Hierarchy.is_encoded_as(self, encoded: [u8]) -> Bool { json.spells(encoded, @contents()) }
+
+// The two trees are encoded as different bytes that have one SHA-256 digest. Nobody has ever found
+// such bytes, but no proof can rule them out. The proof also leaves out a tree too large to decode.
+pub spec fn Hierarchy.collides_with(self, other: Hierarchy) -> Bool {
+  opaque
+
+  any mine: List<u8>, theirs: List<u8> {
+    @is_encoded_as(mine)
+      and other.is_encoded_as(theirs)
+      and (mine != theirs or not fits_in_memory(mine))
+      and sha256.sha256_of(mine) == sha256.sha256_of(theirs)
+  }
+}
+
+spec fn fits_in_memory(encoded: [u8]) -> Bool { json.try_decode<Contents>(encoded) returns _ }
 
 spec fn parents_come_first(entries: [Entry]) -> Bool {
   every id in 1..entries.size { entries[id].parent < id }

@@ -1,7 +1,7 @@
 // Compares the package with the model, and tries the laws of unification, on drawn descriptions.
 // Where a test has several, each gets its own `Kinds`, which were declared in different orders.
 import random
-import unify { Clash, Description }
+import unify { BadDeclaration, Clash, Description }
 import ./model { Model, draw_consistent }
 import ./worlds { Origin, Statement, World, build, joined, split_last }
 
@@ -44,6 +44,18 @@ test "unifying in either order gives just what follows from both, or a real clas
 
       expect_same(world, both, expected)
     }
+  }
+}
+
+test "kinds go together just when no kind, parent or requirement differs" (seed: u64) {
+  var rng = random.new(seed)
+  world = World.new(each(Origin.all), edit rng)
+  one = world.declare(edit rng).anything()
+  expect one.has_same_kinds(world.declare(edit rng).anything())
+
+  for changed in world.variations() {
+    kinds = changed.declare(edit rng) catch BadDeclaration(_) { continue }
+    expect one.has_same_kinds(kinds.anything()) == (changed == world)
   }
 }
 

@@ -101,6 +101,29 @@ fn drawn(edit rng: random.Rng) -> World {
   world
 }
 
+// Copies with one declaration edited. An edit may change nothing, or make the tree invalid.
+pub fn World.variations(self) -> List<World> {
+  var worlds = List<World>()
+  for kind in @parents.keys() + ["new"] {
+    if texts.any(it => it.0 == kind) { continue }
+    var moved = self
+    moved.parents[kind] = "any"
+    worlds.push(moved)
+  }
+
+  for i, (kind, feature, value) in @requirements {
+    edits: List<List<(Text, Text, Text)>> = [[], [(kind, "new", value)], [(kind, feature, "any")]]
+    for edited in edits {
+      worlds.push(World {
+        ..self,
+        requirements: @requirements[..i] + edited + @requirements[i + 1..],
+      })
+    }
+  }
+
+  worlds
+}
+
 pub fn joined(path: Str, rest: Str) -> Text { "{path}.{rest}".trim_chars(".") }
 
 // A path without its last feature, and that feature.

@@ -35,6 +35,30 @@ pub proof fn requirements_are_inherited(tree: Hierarchy, kind: Kind, general: Ki
   under_inherits(tree.entries, kind.id, general.id, feature)
 }
 
+// A fingerprint leaves out no part of a tree.
+pub proof fn fingerprint_identifies(one: Hierarchy, other: Hierarchy, fingerprint: [u8]) {
+  require one.has_fingerprint(fingerprint), other.has_fingerprint(fingerprint)
+  claim identical(one, other) or one.collides_with(other)
+
+  prove every encoded: List<u8> {
+    if one.is_encoded_as(encoded) and other.is_encoded_as(encoded) and fits_in_memory(encoded) {
+      identical(one, other)
+    }
+  } by {
+    encoding_identifies(one, other, encoded)
+  }
+}
+
+proof fn encoding_identifies(one: Hierarchy, other: Hierarchy, encoded: [u8]) {
+  require one.is_encoded_as(encoded), other.is_encoded_as(encoded), fits_in_memory(encoded)
+  claim identical(one, other)
+
+  maps_go_by_entries()
+  decoded = json.try_decode<Contents>(encoded)
+  prove json.is_copy(decoded, one.contents()) and json.is_copy(decoded, other.contents())
+  prove identical(one.contents(), other.contents())
+}
+
 proof fn under_root(entries: [Entry], id: Size) {
   decreases id
   claim is_under(entries, id, any_id)

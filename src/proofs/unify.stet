@@ -1,5 +1,17 @@
-// What `is_kept_in` means for the calls that read a description.
+// What the terms in the claims mean for the calls that a user can make.
 part of unify
+
+// So a claim about identical kinds holds for any two descriptions that a call accepts.
+pub proof fn accepted_kinds_are_identical(one: Description, other: Description) {
+  require not one.has_colliding_kinds(other)
+  claim one.has_same_kinds(other) == one.has_identical_kinds(other)
+
+  if one.has_same_kinds(other) {
+    hierarchy.fingerprint_identifies(
+      one.kinds.tree.value, other.kinds.tree.value, one.kinds.fingerprint,
+    )
+  }
+}
 
 pub proof fn kept_facts_can_be_read(before: Description, after: Description, path: Str) {
   require before.is_kept_in(after)
