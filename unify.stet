@@ -101,14 +101,17 @@ pub fn Description.with_defaults(self, defaults: Description) -> Description {
 // all of its facts and sharings.
 pub fn Description.covers(self, other: Description) -> Bool {
   require @has_same_kinds(other)
+  claim if @has_identical_kinds(other) { result == @subsumes(other) }
 
-  structure.covers(@kinds.tree.value, @nodes, other.nodes)
+  var specific = other.nodes
+  structure.covers(@kinds.tree.value, @nodes, edit specific)
 }
 
 // Whether two descriptions say the same thing. They may still print differently, if only one of
 // them spells out a feature that's required anyway.
 pub fn Description.is_equivalent(self, other: Description) -> Bool {
   require @has_same_kinds(other)
+  claim if @has_identical_kinds(other) { result == (@subsumes(other) and other.subsumes(self)) }
 
   @covers(other) and other.covers(self)
 }
@@ -222,6 +225,11 @@ fn Description.locate(self, path: Str) -> Place? {
 // The other description spells out every path, kind and sharing that this one does.
 pub spec fn Description.is_kept_in(self, other: Description) -> Bool {
   @has_identical_kinds(other) and meaning.embeds(@kinds.tree.value, @nodes, other.nodes)
+}
+
+// The other description has every path, kind and sharing that this one does, stated or implied.
+pub spec fn Description.subsumes(self, other: Description) -> Bool {
+  @has_identical_kinds(other) and meaning.subsumes(@kinds.tree.value, @nodes, other.nodes)
 }
 
 pub spec fn Description.has_identical_kinds(self, other: Description) -> Bool {

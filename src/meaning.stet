@@ -95,3 +95,42 @@ pub spec fn follow(tree: Hierarchy, nodes: [Node], start: Size, path: [Str]) -> 
   id = try tree.requirement(end.kind.id, feature)
   End { node: end.node, implied: end.implied + [feature], kind: Kind { id } }
 }
+
+// A path of any length, for an `every` or an `any` to range over.
+pub spec data Route { path: List<Text> }
+
+// `specific` says all that `general` does. Unlike `embeds`, this goes by what a reader finds, so it
+// makes no difference whether a required feature is stored.
+pub spec fn subsumes(tree: Hierarchy, general: [Node], specific: [Node]) -> Bool {
+  opaque
+
+  every one: Route, other: Route { keeps_path(tree, general, specific, one.path, other.path) }
+}
+
+// If `from` has the path, so does `to`, with a kind that's at least as narrow. If `from` shares it
+// with the other path, so does `to`.
+pub spec fn keeps_path(
+  tree: Hierarchy,
+  from: [Node],
+  to: [Node],
+  path: [Str],
+  other: [Str],
+) -> Bool {
+  if follow(tree, from, root, path) is some(end) {
+    follow(tree, to, root, path) is some(kept)
+      and tree.is_within(kept.kind, end.kind)
+      and if follow(tree, from, root, other) == end { follow(tree, to, root, other) == kept }
+  }
+}
+
+// The node that a path leads to, if each of its features is stored.
+pub spec fn walk(nodes: [Node], start: Size, path: [Str]) -> Size? {
+  feature = path.last() else return start
+  owner = try walk(nodes, start, path[..path.size - 1])
+  (try nodes.get(owner)).arcs.get(feature)
+}
+
+// `after` may store some features that `before` only implies, but it says nothing new.
+pub spec fn is_spelled_out(tree: Hierarchy, before: [Node], after: [Node]) -> Bool {
+  is_valid(tree, after) and embeds(tree, before, after) and subsumes(tree, after, before)
+}

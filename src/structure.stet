@@ -5,10 +5,13 @@
 // required kind, and is shared with nothing. That lets a kind require itself, as a person has a
 // mother who is a person.
 
-part proofs/structure
+part proofs/covers, proofs/structure
 
 import ./hierarchy { Hierarchy, Kind, any_id }
-import ./meaning { End, allows, follow, is_valid, only_grew, only_narrowed }
+import ./meaning {
+  End, Route, allows, embeds, follow, is_closed, is_spelled_out, is_valid, only_grew, only_narrowed,
+  subsumes, walk,
+}
 
 pub data Node { kind: Kind, arcs: Map<Text, Size> = Map() }
 
@@ -132,6 +135,8 @@ fn add_demands(
 pub fn value_of(tree: Hierarchy, edit nodes: List<Node>, node: Size, feature: Str) -> Size {
   claim if is_valid(tree, old nodes) { is_valid(tree, nodes) }
   claim only_grew(tree, old nodes, nodes)
+  claim node < nodes.size and nodes[node].arcs.get(feature) == result
+  claim identical(nodes, old nodes) or is_newly_stored(tree, old nodes, nodes, node, feature)
 
   if nodes[node].arcs.get(feature) is some(value) { return value }
   value = nodes.size
@@ -143,20 +148,62 @@ pub fn value_of(tree: Hierarchy, edit nodes: List<Node>, node: Size, feature: St
 
 // Whether `specific` has every path of `general`, with a kind that's at least as narrow, and every
 // sharing. What `general` only implies needs no test, since a narrower kind implies it too.
-pub fn covers(tree: Hierarchy, general: [Node], take specific: List<Node>) -> Bool {
+// Each implied feature that it looks at in `specific` gets stored there.
+pub fn covers(tree: Hierarchy, general: [Node], edit specific: List<Node>) -> Bool {
+  proved require is_closed(general)
+  spec start = old specific
+  claim if is_valid(tree, start) {
+    result == subsumes(tree, general, start)
+      and is_spelled_out(tree, start, specific)
+      and if result { embeds(tree, general, specific) }
+  }
+
   // Each node of `general` that has been found, and the one node of `specific` that it stands for.
   var image = Map<Size, Size>.of_pairs([(root, root)])
+  proof roots_are_twins(tree, general, specific)
   for next in 0..general.size {
+    invariant if is_valid(tree, start) { is_spelled_out(tree, start, specific) }
+    invariant next <= image.size and image.get(root) == root
+    invariant every at, twin in image { are_twins(general, at, specific, twin) }
+    invariant every i in 0..next { is_matched(tree, general, specific, image, image.keys()[i]) }
+
     node = general[image.key_at(next)]
     twin = image.value_at(next)
+    spec at = image.key_at(next)
+    spec found = image.keys()
+    proof twins_agree(tree, start, general, at, specific, twin)
     if not tree.is_a(specific[twin].kind, node.kind) { return false }
     for feature, value in node.arcs {
+      invariant if is_valid(tree, start) { is_spelled_out(tree, start, specific) }
+      invariant found.is_prefix_of(image.keys())
+        and image.get(root) == root
+        and image.get(at) == twin
+      invariant every one, other in image { are_twins(general, one, specific, other) }
+      invariant every i in 0..next { is_matched(tree, general, specific, image, found[i]) }
+      invariant twin < specific.size and tree.is_within(specific[twin].kind, node.kind)
+      invariant every name, target in node.arcs {
+        _rest.has(name) or (image.get(target) is some(it) and specific[twin].arcs.get(name) == it)
+      }
+
+      proof twins_have_feature(tree, start, general, at, specific, twin, feature)
       if not has_feature(tree, specific[twin], feature) { return false }
+      spec before = specific
       twin_value = value_of(tree, edit specific, twin, feature)
+      proof {
+        storing_spells_out(tree, start, before, specific, twin, feature)
+        prove every one, other in image { are_twins(general, one, specific, other) } by {
+          twins_stay(tree, general, one, before, other, specific)
+        }
+
+        values_are_twins(general, at, specific, twin, feature)
+        twins_agree(tree, start, general, value, specific, twin_value)
+      }
+
       if image.get_or_insert(value, twin_value) != twin_value { return false }
     }
   }
 
+  proof matching_embeds(tree, general, specific, image)
   true
 }
 

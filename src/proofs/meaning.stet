@@ -20,25 +20,13 @@ pub proof fn embedding_is_transitive(tree: Hierarchy, a: [Node], b: [Node], c: [
 }
 
 // An embedding only speaks of stored nodes, but it keeps the implied paths too.
-pub proof fn embeds_keeps_paths(
-  tree: Hierarchy,
-  from: [Node],
-  to: [Node],
-  path: [Str],
-  other: [Str],
-) {
+proof fn embeds_keeps_paths(tree: Hierarchy, from: [Node], to: [Node], path: [Str], other: [Str]) {
   require embeds(tree, from, to), meets_requirements(tree, to)
 
-  spec is_kept = if follow(tree, from, root, path) is some(end) {
-    follow(tree, to, root, path) is some(kept)
-      and tree.is_within(kept.kind, end.kind)
-      and if follow(tree, from, root, other) == end { follow(tree, to, root, other) == kept }
-  }
-
-  claim is_kept
+  claim keeps_path(tree, from, to, path, other)
 
   prove every image: List<Size> {
-    if is_embedding(tree, from, to, image) { is_kept }
+    if is_embedding(tree, from, to, image) { keeps_path(tree, from, to, path, other) }
   } by {
     embedding_keeps_path(tree, from, to, image, path)
   }
@@ -71,8 +59,63 @@ proof fn embedding_keeps_path(
   prove (end.implied + [feature])[..end.implied.size] == end.implied
 }
 
-proof fn stored_end_has_its_kind(tree: Hierarchy, nodes: [Node], start: Size, path: [Str]) {
+pub proof fn stored_end_has_its_kind(tree: Hierarchy, nodes: [Node], start: Size, path: [Str]) {
   claim if follow(tree, nodes, start, path) is some(end) and end.implied.is_empty() {
     end.node < nodes.size and end.kind == nodes[end.node].kind
+  }
+}
+
+pub proof fn embedding_subsumes(tree: Hierarchy, from: [Node], to: [Node]) {
+  require embeds(tree, from, to), meets_requirements(tree, to)
+  claim subsumes(tree, from, to)
+
+  prove every one: Route, other: Route { keeps_path(tree, from, to, one.path, other.path) } by {
+    embeds_keeps_paths(tree, from, to, one.path, other.path)
+  }
+}
+
+pub proof fn subsuming_keeps_path(
+  tree: Hierarchy,
+  from: [Node],
+  to: [Node],
+  path: [Str],
+  other: [Str],
+) {
+  require subsumes(tree, from, to)
+  claim keeps_path(tree, from, to, path, other)
+
+  unfold subsumes(tree, from, to)
+  prove keeps_path(tree, from, to, (Route { path }).path, (Route { path: other }).path)
+}
+
+pub proof fn subsuming_is_transitive(tree: Hierarchy, a: [Node], b: [Node], c: [Node]) {
+  about subsumes(tree, a, b), subsumes(tree, b, c)
+  claim if subsumes(tree, a, b) and subsumes(tree, b, c) { subsumes(tree, a, c) }
+
+  if not (subsumes(tree, a, b) and subsumes(tree, b, c)) { return }
+  prove every one: Route, other: Route { keeps_path(tree, a, c, one.path, other.path) } by {
+    subsuming_keeps_path(tree, a, b, one.path, other.path)
+    subsuming_keeps_path(tree, b, c, one.path, other.path)
+  }
+}
+
+pub proof fn walking_is_following(tree: Hierarchy, nodes: [Node], path: [Str]) {
+  require is_closed(nodes)
+  decreases path.size
+  claim if walk(nodes, root, path) is some(node) {
+    node < nodes.size
+      and follow(tree, nodes, root, path) == End { node, implied: [], kind: nodes[node].kind }
+  }
+
+  if path.size > 0 { walking_is_following(tree, nodes, path[..path.size - 1]) }
+}
+
+pub proof fn growing_keeps_walk(tree: Hierarchy, before: [Node], after: [Node], path: [Str]) {
+  require only_grew(tree, before, after)
+  decreases path.size
+  claim if walk(before, root, path) is some(node) { walk(after, root, path) == node }
+
+  if path.size > 0 {
+    growing_keeps_walk(tree, before, after, path[..path.size - 1])
   }
 }

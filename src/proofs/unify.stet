@@ -13,8 +13,18 @@ pub proof fn accepted_kinds_are_identical(one: Description, other: Description) 
   }
 }
 
+// So `covers` is true of whatever is kept, and the next two lemmas apply to it.
+pub proof fn keeping_subsumes(before: Description, after: Description) {
+  about before.is_kept_in(after)
+  claim if before.is_kept_in(after) { before.subsumes(after) }
+
+  if before.is_kept_in(after) {
+    meaning.embedding_subsumes(before.kinds.tree.value, before.nodes, after.nodes)
+  }
+}
+
 pub proof fn kept_facts_can_be_read(before: Description, after: Description, path: Str) {
-  require before.is_kept_in(after)
+  require before.subsumes(after)
   claim if before.locate(path) returns some(was) and after.locate(path) returns found {
     found is some(now) and before.kinds.tree.is_within(now.kind, was.kind)
   }
@@ -28,7 +38,9 @@ pub proof fn kept_facts_can_be_read(before: Description, after: Description, pat
   }
 
   features = names.features_of(path)
-  meaning.embeds_keeps_paths(before.kinds.tree.value, before.nodes, after.nodes, features, features)
+  meaning.subsuming_keeps_path(
+    before.kinds.tree.value, before.nodes, after.nodes, features, features,
+  )
 }
 
 pub proof fn kept_sharing_can_be_read(
@@ -37,13 +49,13 @@ pub proof fn kept_sharing_can_be_read(
   path: Str,
   other_path: Str,
 ) {
-  require before.is_kept_in(after)
+  require before.subsumes(after)
   claim if before.shares(path, other_path) returns true
       and after.shares(path, other_path) returns is_shared {
     is_shared
   }
 
-  meaning.embeds_keeps_paths(
+  meaning.subsuming_keeps_path(
     before.kinds.tree.value,
     before.nodes,
     after.nodes,
