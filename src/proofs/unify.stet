@@ -63,3 +63,14 @@ pub proof fn kept_sharing_can_be_read(
     names.features_of(other_path),
   )
 }
+
+// Stores the implied features that `general` mentions. Only the laws in proved.stet call this, to
+// get from `covers` back to `is_kept_in`.
+internal fn Description.spelling_out(self, general: Description) -> Description {
+  claim @is_kept_in(result) and result.subsumes(self)
+  claim if general.subsumes(self) { general.is_kept_in(result) }
+
+  var nodes = @nodes
+  _ = structure.covers(@kinds.tree.value, general.nodes, edit nodes)
+  Description { kinds: @kinds, nodes }
+}
