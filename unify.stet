@@ -6,12 +6,21 @@ part src/proofs/unify
 
 import scan
 import ./src/defaults as fitting
-import ./src/hierarchy { Hierarchy, Kind, text_id }
+import ./src/hierarchy { text_id }
 import ./src/meaning
 import ./src/names
 import ./src/notation
+import ./src/overlay
 import ./src/solver { Draft }
-import ./src/structure { Node, Place, root }
+import ./src/structure { Place, root }
+
+pub type Node = structure.Node
+
+pub type Overlay = overlay.Overlay
+
+pub type Kind = hierarchy.Kind
+
+pub type Hierarchy = hierarchy.Hierarchy
 
 pub type Declaration = hierarchy.Declaration
 pub type BadDeclaration = hierarchy.BadDeclaration
@@ -80,6 +89,13 @@ pub fn Description.unify(self, other: Description) -> Description fails Clash {
   // Nothing is invented, and it doesn't fail if any description has everything in both.
   claim every both: Description {
     if @is_kept_in(both) and other.is_kept_in(both) { succeeds and result.is_kept_in(both) }
+  }
+
+  // A clash names a path that the two inputs, taken together, give both of its kinds.
+  claim every both: Overlay {
+    if fails clash and @has_identical_kinds(other) and @is_in(both) and other.is_in(both) {
+      clash.is_in(@kinds.tree.value, both)
+    }
   }
 
   Description { kinds: @kinds, nodes: solver.unify(@kinds.tree.value, @nodes, other.nodes) }
@@ -230,6 +246,11 @@ pub spec fn Description.is_kept_in(self, other: Description) -> Bool {
 // The other description has every path, kind and sharing that this one does, stated or implied.
 pub spec fn Description.subsumes(self, other: Description) -> Bool {
   @has_identical_kinds(other) and meaning.subsumes(@kinds.tree.value, @nodes, other.nodes)
+}
+
+// The overlay has every path, kind and sharing that this description does.
+spec fn Description.is_in(self, overlay: Overlay) -> Bool {
+  overlay.has_at(@kinds.tree.value, root, @nodes)
 }
 
 pub spec fn Description.has_identical_kinds(self, other: Description) -> Bool {

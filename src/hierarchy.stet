@@ -168,6 +168,8 @@ pub fn Hierarchy.name(self, id: Size) -> Str { @entries[id].name }
 
 // A kind as it's written: its name, or a text in quotes.
 pub fn Hierarchy.label(self, kind: Kind) -> Text {
+  claim @is_written_as(kind, result)
+
   if kind.text is some(text) { names.quoted(text) } else { @name(kind.id) }
 }
 
@@ -241,6 +243,15 @@ pub spec fn Hierarchy.requirement(self, id: Size, feature: Str) -> Size? {
   claim if id == any_id { result is none }
 
   nearest_requirement(@entries, id, feature)
+}
+
+pub spec fn Hierarchy.is_written_as(self, kind: Kind, label: Str) -> Bool {
+  opaque
+
+  match kind.text {
+    some(text) => if names.quoted(text) returns quoted { label == quoted }
+    none => kind.id < @entries.size and label == @entries[kind.id].name
+  }
 }
 
 pub spec fn Hierarchy.has_fingerprint(self, fingerprint: [u8]) -> Bool {

@@ -9,10 +9,11 @@ part proofs/solver
 import graph { UnionFind }
 import ./hierarchy { Hierarchy, Kind, any_id }
 import ./meaning {
-  allows, carries, embeds, is_embedding, is_closed, is_valid, keeps_arcs, keeps_kinds,
-  meets_requirements, only_grew, only_narrowed, stays_below,
+  Route, allows, carries, embeds, is_embedding, is_closed, is_valid, keeps_arcs, keeps_kinds,
+  meets_requirements, only_grew, only_narrowed, stays_below, walk,
 }
-import ./structure { Node, root }
+import ./overlay { Overlay }
+import ./structure { Conflict, Node, root }
 
 // Nodes whose kinds needn't agree with what their parents require, and pairs of them that have to
 // become one. The first node is the root.
@@ -31,6 +32,19 @@ Clash is Shown {
   fn text(self) -> Text {
     place: Str = if @path.is_empty() { "the whole description" } else { @path }
     "{place} can't be both {@one} and {@other}"
+  }
+}
+
+// In the overlay, the clash's path leads to a value that has both of its kinds, and they conflict.
+pub spec fn Clash.is_in(self, tree: Hierarchy, overlay: Overlay) -> Bool {
+  opaque
+
+  any route: Route, one: Kind, other: Kind {
+    @path == route.path.join(".")
+      and tree.is_written_as(one, @one)
+      and tree.is_written_as(other, @other)
+      and walk(overlay.nodes, root, route.path) is some(node)
+      and overlay.conflicts(tree, node, one, other)
   }
 }
 
@@ -103,6 +117,15 @@ pub spec fn Draft.is_satisfied(self, tree: Hierarchy, to: [Node], image: [Size])
   @has_shape(to, image) and keeps_kinds(tree, @nodes, to, image)
 }
 
+// The overlay has every arc, sharing and kind of the draft.
+pub spec fn Draft.is_in(self, tree: Hierarchy, overlay: Overlay) -> Bool {
+  any image: List<Size> { @maps_into(tree, overlay, image) }
+}
+
+pub spec fn Draft.maps_into(self, tree: Hierarchy, overlay: Overlay, image: [Size]) -> Bool {
+  overlay.allows(tree, @nodes, image) and agree(@shared, image) and image.get(root) == root
+}
+
 pub spec fn Draft.has_shape(self, to: [Node], image: [Size]) -> Bool {
   keeps_arcs(@nodes, to, image) and agree(@shared, image)
 }
@@ -120,12 +143,30 @@ pub fn unify(tree: Hierarchy, one: [Node], other: [Node]) -> List<Node> fails Cl
     }
   }
 
+  claim every overlay: Overlay {
+    if fails clash and overlay.has_at(tree, root, one) and overlay.has_at(tree, root, other) {
+      clash.is_in(tree, overlay)
+    }
+  }
+
   var draft = Draft.of(one)
   draft.add_structure(root, other)
   prove every to: List<Node> {
     (embeds(tree, one, to) and embeds(tree, other, to)) == is_rooted_in(tree, draft, to)
   } by {
     satisfying_both(tree, one, other, draft, to)
+  }
+
+  prove every overlay: Overlay, first: List<Size>, second: List<Size> {
+    if overlay.allows(tree, one, first)
+        and overlay.allows(tree, other, second)
+        and first[root] == root
+        and second[root] == root {
+      draft.is_in(tree, overlay)
+    }
+  } by {
+    splitting_in_overlay(tree, one, other, draft.nodes, overlay, first + second)
+    prove draft.maps_into(tree, overlay, first + second)
   }
 
   solution = solve(tree, draft)
@@ -149,7 +190,24 @@ pub fn solve(tree: Hierarchy, draft: Draft) -> Solution fails Clash {
     }
   }
 
+  // Everything in the solution follows from the draft, and so does a clash.
+  claim every overlay: Overlay {
+    if draft.is_in(tree, overlay) {
+      (if succeeds { overlay.has_at(tree, root, result.nodes) })
+        and if fails clash { clash.is_in(tree, overlay) }
+    }
+  }
+
   var solution = renumber(merge(draft))
+  prove every overlay: Overlay, image: List<Size> {
+    if draft.maps_into(tree, overlay, image) {
+      any back: List<Size> { leads_into(tree, draft.nodes, solution, overlay, back) }
+    }
+  } by {
+    prove draft.has_shape(overlay.nodes, image)
+    factoring_leads_into(tree, draft, solution, overlay, image)
+  }
+
   add_kinds(tree, draft.nodes, edit solution)
   solution
 }
@@ -165,6 +223,12 @@ fn add_kinds(tree: Hierarchy, drafted: [Node], edit solution: Solution) fails Cl
     }
   }
 
+  claim every overlay: Overlay, back: List<Size> {
+    if leads_into(tree, drafted, old solution, overlay, back) {
+      overlay.allows(tree, solution.nodes, back) and if fails clash { clash.is_in(tree, overlay) }
+    }
+  }
+
   for at, node in drafted {
     invariant every i in 0..at {
       solution.image[i] < solution.nodes.size
@@ -177,13 +241,40 @@ fn add_kinds(tree: Hierarchy, drafted: [Node], edit solution: Solution) fails Cl
       }
     }
 
-    structure.narrow(tree, edit solution.nodes, solution.image[at], node.kind) catch conflict {
-      fail Clash {
-        path: structure.path_to(solution.nodes, conflict.node).join("."),
-        one: tree.label(conflict.kind),
-        other: tree.label(conflict.demanded),
+    invariant every overlay: Overlay, back: List<Size> {
+      if leads_into(tree, drafted, old solution, overlay, back) {
+        overlay.allows(tree, solution.nodes, back)
       }
     }
+
+    structure.narrow(tree, edit solution.nodes, solution.image[at], node.kind) catch conflict {
+      fail clash_of(tree, solution.nodes, conflict)
+    }
+  }
+}
+
+fn clash_of(tree: Hierarchy, nodes: [Node], conflict: Conflict) -> Clash {
+  claim every overlay: Overlay, image: List<Size> {
+    if overlay.allows(tree, nodes, image)
+        and image.get(root) == root
+        and conflict.is_in(tree, overlay, image) {
+      result.is_in(tree, overlay)
+    }
+  }
+
+  path = structure.path_to(nodes, conflict.node)
+  prove every overlay: Overlay, image: List<Size> {
+    if overlay.allows(tree, nodes, image) and image.get(root) == root {
+      walk(overlay.nodes, root, (Route { path }).path) == image.get(conflict.node)
+    }
+  } by {
+    meaning.image_keeps_walk(nodes, overlay.nodes, image, path)
+  }
+
+  Clash {
+    path: path.join("."),
+    one: tree.label(conflict.kind),
+    other: tree.label(conflict.demanded),
   }
 }
 

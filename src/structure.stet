@@ -12,6 +12,7 @@ import ./meaning {
   End, Route, allows, embeds, follow, is_closed, is_spelled_out, is_valid, only_grew, only_narrowed,
   subsumes, walk,
 }
+import ./overlay { Overlay, requirement_is_met }
 
 pub data Node { kind: Kind, arcs: Map<Text, Size> = Map() }
 
@@ -19,6 +20,10 @@ pub const root: Size = 0
 
 // A node would have to be of two kinds, and neither is below the other.
 pub data Conflict { node: Size, kind: Kind, demanded: Kind }
+
+pub spec fn Conflict.is_in(self, tree: Hierarchy, overlay: Overlay, image: [Size]) -> Bool {
+  @node < image.size and overlay.conflicts(tree, image[@node], @kind, @demanded)
+}
 
 // Makes a node at least as specific as `kind`, and passes what that requires on to its features.
 pub fn narrow(tree: Hierarchy, edit nodes: List<Node>, node: Size, kind: Kind) fails Conflict {
@@ -34,6 +39,14 @@ pub fn narrow(tree: Hierarchy, edit nodes: List<Node>, node: Size, kind: Kind) f
   claim every to: List<Node>, image: List<Size> {
     if allows(tree, old nodes, to, image) and tree.is_within(to[image[node]].kind, kind) {
       succeeds and allows(tree, nodes, to, image)
+    }
+  }
+
+  // Each new kind follows from the given one, and so do both kinds of a conflict.
+  claim every overlay: Overlay, image: List<Size> {
+    if overlay.allows(tree, old nodes, image) and overlay.has_kind(tree, image[node], kind) {
+      overlay.allows(tree, nodes, image)
+        and if fails conflict { conflict.is_in(tree, overlay, image) }
     }
   }
 
@@ -71,6 +84,13 @@ fn consequences(tree: Hierarchy, nodes: [Node], node: Size, kind: Kind) -> Map<S
     }
   }
 
+  claim every overlay: Overlay, image: List<Size> {
+    if overlay.allows(tree, nodes, image) and overlay.has_kind(tree, image[node], kind) {
+      (if succeeds { has_new_kinds(tree, nodes, result, overlay, image) })
+        and if fails conflict { conflict.is_in(tree, overlay, image) }
+    }
+  }
+
   var narrowed = Map<Size, Kind>(), demands: List<(Size, Kind)> = [(node, kind)]
   while demands.pop() is some((at, demanded)) {
     invariant every demand in demands { demand.0 < nodes.size }
@@ -88,6 +108,13 @@ fn consequences(tree: Hierarchy, nodes: [Node], node: Size, kind: Kind) -> Map<S
       }
     }
 
+    invariant every overlay: Overlay, image: List<Size> {
+      if overlay.allows(tree, nodes, image) and overlay.has_kind(tree, image[node], kind) {
+        has_new_kinds(tree, nodes, narrowed, overlay, image)
+          and has_demands(tree, demands, overlay, image)
+      }
+    }
+
     current = narrowed.get(at) else nodes[at].kind
     if tree.is_a(current, demanded) { continue }
     if not tree.is_a(demanded, current) { fail Conflict { node: at, kind: current, demanded } }
@@ -102,6 +129,14 @@ fn consequences(tree: Hierarchy, nodes: [Node], node: Size, kind: Kind) -> Map<S
       prove every demand in demands { is_met(tree, demand.0, demand.1, to, image) } by {
         required_is_met(tree, nodes, at, demanded, demand, to, image)
       }
+    }
+
+    prove every overlay: Overlay, image: List<Size> {
+      if overlay.allows(tree, nodes, image) and overlay.has_kind(tree, image[node], kind) {
+        has_demands(tree, demands, overlay, image)
+      }
+    } by {
+      new_demands_follow(tree, nodes, at, demanded, overlay, image)
     }
 
     narrowed[at] = demanded
@@ -271,19 +306,28 @@ pub fn part_at(nodes: [Node], place: Place) -> List<Node> {
 
 // Returns the features that lead from the root to a node by the shortest way.
 pub fn path_to(nodes: [Node], goal: Size) -> List<Text> {
+  claim walk(nodes, root, result) == goal
+
   // Each node that has been found, with the node and the feature that it was found from.
   var found = Map<Size, (Size, Text)>.of_pairs([(root, (root, ""))])
   for next in 0..nodes.size {
+    invariant are_found_from(nodes, found)
+
     if found.has(goal) { break }
     node = found.key_at(next)
     for (feature, value) in sorted_arcs(nodes[node]) {
+      invariant are_found_from(nodes, found)
+
       if not found.has(value) { found[value] = (node, feature) }
     }
   }
 
   var path = List<Text>(), at = goal
   while at != root {
+    invariant walk(nodes, at, path.reversed()) == goal
+
     (from, feature) = found[at]
+    proof walk_starts_with(nodes, from, feature, path.reversed())
     path.push(feature)
     at = from
   }
@@ -293,5 +337,7 @@ pub fn path_to(nodes: [Node], goal: Size) -> List<Text> {
 
 // Whatever a user can see goes by this order, so that it doesn't depend on how a node was built.
 pub fn sorted_arcs(node: Node) -> List<(Text, Size)> {
+  claim every arc in result { node.arcs.get(arc.0) == arc.1 }
+
   node.arcs.map((feature, value) => (feature, value)).sorted()
 }

@@ -20,11 +20,32 @@ fn expect_same(world: World, description: Description, expected: Model) {
 }
 
 // The path really has to be of both kinds, and no value can be.
-fn expect_real(world: World, clash: Clash, model: Model) {
-  expected = model.watching(world, clash.path)
+fn expect_real(world: World, clash: Clash, statements: [Statement]) {
+  expected = Model.of(world, statements).watching(world, clash.path)
   expect expected.holds(:kind(clash.path, clash.one))
     and expected.holds(:kind(clash.path, clash.other))
   expect world.clash(clash.one, clash.other)
+  expect first_path_to(world, statements, clash.path) == clash.path
+}
+
+// Of the paths to one value, the shortest, and then the first in the alphabet.
+fn first_path_to(world: World, statements: [Statement], goal: Str) -> Text? {
+  var model = Model.of_paths(world, statements).watching(world, goal)
+  var paths: List<Text> = [""], done = 0
+  while done < paths.size {
+    if model.holds(:same(paths[done], goal)) { return paths[done] }
+    for feature in world.features {
+      path = joined(paths[done], feature)
+      model = model.watching(world, path)
+      if model.holds(:kind(path, "any")) and not paths.any(it => model.holds(:same(it, path))) {
+        paths.push(path)
+      }
+    }
+
+    done += 1
+  }
+
+  none
 }
 
 test "unifying in either order gives just what follows from both, or a real clash" (seed: u64) {
@@ -38,7 +59,7 @@ test "unifying in either order gives just what follows from both, or a real clas
     b = build(world.declare(edit rng), other)
     for (first, second) in [(a, b), (b, a)] {
       both = first.unify(second) catch clash {
-        expect_real(world, clash, expected)
+        expect_real(world, clash, one + other)
         continue
       }
 
@@ -65,7 +86,7 @@ test "building from facts gives just what follows from them, or a real clash" (s
   for _ in 0..10 {
     statements = world.draw_statements(edit rng) + world.draw_statements(edit rng)
     built = build(world.declare(edit rng), statements) catch Clash(clash) {
-      expect_real(world, clash, Model.of(world, statements))
+      expect_real(world, clash, statements)
       continue
     }
 

@@ -119,3 +119,13 @@ pub proof fn growing_keeps_walk(tree: Hierarchy, before: [Node], after: [Node], 
     growing_keeps_walk(tree, before, after, path[..path.size - 1])
   }
 }
+
+pub proof fn image_keeps_walk(from: [Node], to: [Node], image: [Size], path: [Str]) {
+  require keeps_arcs(from, to, image), image.get(root) == root
+  decreases path.size
+  claim if walk(from, root, path) is some(node) {
+    node < image.size and walk(to, root, path) == image[node]
+  }
+
+  if path.size > 0 { image_keeps_walk(from, to, image, path[..path.size - 1]) }
+}

@@ -56,6 +56,23 @@ spec fn leads_back(
     }
 }
 
+// The same, of an overlay.
+spec fn leads_into(
+  tree: Hierarchy,
+  drafted: [Node],
+  solution: Solution,
+  overlay: Overlay,
+  back: [Size],
+) -> Bool {
+  overlay.allows(tree, solution.nodes, back)
+    and back.get(root) == root
+    and drafted.size == solution.image.size
+    and every at in 0..drafted.size {
+      solution.image[at] < back.size
+        and overlay.has_kind(tree, back[solution.image[at]], drafted[at].kind)
+    }
+}
+
 spec fn is_redirected(before: Map<Text, Size>, after: Map<Text, Size>, image: [Size]) -> Bool {
   carries(before, after, image) and every feature, value in after {
     before.get(feature) is some(was) and image.get(was) == value
@@ -126,4 +143,33 @@ proof fn splitting_an_image(
     == (keeps_arcs(one, to, first) and keeps_arcs(other, to, second))
   claim keeps_kinds(tree, both, to, image)
     == (keeps_kinds(tree, one, to, first) and keeps_kinds(tree, other, to, second))
+}
+
+proof fn splitting_in_overlay(
+  tree: Hierarchy,
+  one: [Node],
+  other: [Node],
+  both: [Node],
+  overlay: Overlay,
+  image: [Size],
+) {
+  require is_closed(one), is_closed(other), is_appended(one, other, both), image.size == both.size
+  claim overlay.allows(tree, both, image)
+    == (overlay.allows(tree, one, image[..one.size])
+      and overlay.allows(tree, other, image[one.size..]))
+
+  splitting_an_image(tree, one, other, both, overlay.nodes, image)
+}
+
+proof fn factoring_leads_into(
+  tree: Hierarchy,
+  draft: Draft,
+  solution: Solution,
+  overlay: Overlay,
+  image: [Size],
+) {
+  require draft.maps_into(tree, overlay, image), solution.image.get(root) == root
+  require every node in solution.nodes { node.kind == Kind { id: any_id } }
+  require any back: List<Size> { factors(solution, overlay.nodes, image, back) }
+  claim any back: List<Size> { leads_into(tree, draft.nodes, solution, overlay, back) }
 }

@@ -99,3 +99,65 @@ proof fn lost_path_stays_lost(tree: Hierarchy, nodes: [Node], path: [Str], size:
     lost_path_stays_lost(tree, nodes, path[..path.size - 1], size)
   }
 }
+
+spec fn has_new_kinds(
+  tree: Hierarchy,
+  nodes: [Node],
+  narrowed: Map<Size, Kind>,
+  overlay: Overlay,
+  image: [Size],
+) -> Bool {
+  image.size == nodes.size and every at in 0..nodes.size {
+    overlay.has_kind(tree, image[at], kind_after(nodes, narrowed, at))
+  }
+}
+
+spec fn has_demands(
+  tree: Hierarchy,
+  demands: [(Size, Kind)],
+  overlay: Overlay,
+  image: [Size],
+) -> Bool {
+  every demand in demands {
+    demand.0 < image.size and overlay.has_kind(tree, image[demand.0], demand.1)
+  }
+}
+
+proof fn new_demands_follow(
+  tree: Hierarchy,
+  nodes: [Node],
+  at: Size,
+  kind: Kind,
+  overlay: Overlay,
+  image: [Size],
+) {
+  require at < nodes.size,
+    overlay.allows(tree, nodes, image),
+    overlay.has_kind(tree, image[at], kind)
+  claim every feature, value in nodes[at].arcs {
+    if tree.requirement(kind.id, feature) is some(id) {
+      value < image.size and overlay.has_kind(tree, image[value], Kind { id })
+    }
+  } by {
+    requirement_is_met(tree, overlay, image[at], kind, feature)
+  }
+}
+
+spec fn are_found_from(nodes: [Node], found: Map<Size, (Size, Text)>) -> Bool {
+  every node, arc in found {
+    node == root or (arc.0 < nodes.size and nodes[arc.0].arcs.get(arc.1) == node)
+  }
+}
+
+proof fn walk_starts_with(nodes: [Node], start: Size, feature: Str, rest: [Str]) {
+  require start < nodes.size
+  decreases rest.size
+  claim if nodes[start].arcs.get(feature) is some(next) {
+    walk(nodes, start, [feature] + rest) == walk(nodes, next, rest)
+  }
+
+  if rest.size > 0 {
+    walk_starts_with(nodes, start, feature, rest[..rest.size - 1])
+    prove ([feature] + rest)[..rest.size] == [feature] + rest[..rest.size - 1]
+  }
+}

@@ -1,0 +1,76 @@
+// How the claims say what follows from facts that may contradict each other. No code uses it.
+//
+// No structure has all of such facts, so a claim about every structure that does would say nothing.
+// An overlay lets a value have several kinds at once, and so there's always one that has them all.
+// Something follows from the facts if it's true in every such overlay.
+
+import ./hierarchy { Hierarchy, Kind }
+import ./meaning { keeps_arcs }
+import ./structure { Node, root }
+
+// `extra` gives some of the nodes more kinds than their own.
+pub data Overlay { nodes: List<Node>, extra: List<(Size, Kind)> = [] }
+
+pub spec fn Overlay.has_kind(self, tree: Hierarchy, node: Size, kind: Kind) -> Bool {
+  opaque
+
+  node < @nodes.size
+    and (tree.is_within(@nodes[node].kind, kind)
+      or any it in @extra { it.0 == node and tree.is_within(it.1, kind) })
+}
+
+// Each feature's value has what every kind of its owner requires.
+pub spec fn Overlay.meets_requirements(self, tree: Hierarchy) -> Bool {
+  opaque
+
+  every owner: Size, kind: Kind {
+    if owner < @nodes.size and @has_kind(tree, owner, kind) {
+      every feature, value in @nodes[owner].arcs {
+        if tree.requirement(kind.id, feature) is some(id) { @has_kind(tree, value, Kind { id }) }
+      }
+    }
+  }
+}
+
+// Each node's image has its arcs and its kind.
+pub spec fn Overlay.allows(self, tree: Hierarchy, from: [Node], image: [Size]) -> Bool {
+  @meets_requirements(tree)
+    and keeps_arcs(from, @nodes, image)
+    and every at in 0..from.size { @has_kind(tree, image[at], from[at].kind) }
+}
+
+// It has every path, kind and sharing of a structure, starting from one of its own nodes.
+pub spec fn Overlay.has_at(self, tree: Hierarchy, node: Size, from: [Node]) -> Bool {
+  any image: List<Size> { @allows(tree, from, image) and image.get(root) == node }
+}
+
+// The node has both kinds, and neither is within the other.
+pub spec fn Overlay.conflicts(self, tree: Hierarchy, node: Size, one: Kind, other: Kind) -> Bool {
+  @has_kind(tree, node, one)
+    and @has_kind(tree, node, other)
+    and not tree.is_within(one, other)
+    and not tree.is_within(other, one)
+}
+
+pub proof fn requirement_is_met(
+  tree: Hierarchy,
+  overlay: Overlay,
+  node: Size,
+  kind: Kind,
+  feature: Str,
+) {
+  require overlay.meets_requirements(tree),
+    node < overlay.nodes.size,
+    overlay.has_kind(tree, node, kind)
+  claim if overlay.nodes[node].arcs.get(feature) is some(value)
+      and tree.requirement(kind.id, feature) is some(id) {
+    overlay.has_kind(tree, value, Kind { id })
+  }
+}
+
+pub proof fn every_node_is_any(tree: Hierarchy, overlay: Overlay, node: Size, kind: Kind) {
+  about overlay.has_kind(tree, node, kind)
+  claim if node < overlay.nodes.size and kind == (Kind { id: hierarchy.any_id }) {
+    overlay.has_kind(tree, node, kind)
+  }
+}
