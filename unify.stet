@@ -11,6 +11,7 @@ import ./src/meaning
 import ./src/names
 import ./src/notation
 import ./src/overlay
+import ./src/paths
 import ./src/solver { Draft }
 import ./src/structure { Place, root }
 
@@ -25,6 +26,7 @@ pub type Hierarchy = hierarchy.Hierarchy
 pub type Declaration = hierarchy.Declaration
 pub type BadDeclaration = hierarchy.BadDeclaration
 pub type Requirement = hierarchy.Requirement
+pub type BadFact = paths.BadFact
 pub type Clash = solver.Clash
 pub type ParseError = scan.ParseError
 
@@ -135,17 +137,6 @@ pub fn Description.is_equivalent(self, other: Description) -> Bool {
 // Something that's true of the value at a path. Each case has the path first.
 pub type Fact = kind(Text, Text) | text(Text, Text) | shared(Text, Text) | part(Text, Description)
 
-pub type BadFact = bad_path(Text) | unknown_kind(Text)
-
-BadFact is Shown {
-  fn text(self) -> Text {
-    match self {
-      :bad_path(path) => "{names.quoted(path)} isn't a valid path"
-      :unknown_kind(kind) => "there is no kind named {kind}"
-    }
-  }
-}
-
 // Adds facts, and the paths that they mention. This is how to build a description from data.
 pub fn Description.with_facts(self, facts: [Fact]) -> Description fails BadFact | Clash {
   require every fact in facts {
@@ -155,7 +146,7 @@ pub fn Description.with_facts(self, facts: [Fact]) -> Description fails BadFact 
   claim if succeeds { @is_kept_in(result) }
 
   var draft = Draft.of(@nodes)
-  for fact in facts { @add_fact(edit draft, fact) }
+  for fact in facts { add_fact(@kinds.tree.value, edit draft, fact) }
 
   proof meaning.growing_embeds(@kinds.tree.value, @nodes, draft.nodes)
   @kinds.solve(draft)
@@ -177,31 +168,24 @@ pub fn Description.unify_at(self, path: Str, part: Description) -> Description
   @with_facts([:part(path, part)])
 }
 
-fn Description.add_fact(self, edit draft: Draft, fact: Fact) fails BadFact {
-  claim meaning.only_grew(@kinds.tree.value, (old draft).nodes, draft.nodes)
+fn add_fact(tree: Hierarchy, edit draft: Draft, fact: Fact) fails BadFact {
+  claim meaning.only_grew(tree, (old draft).nodes, draft.nodes)
+  claim succeeds == fact.is_well_formed(tree)
+  claim every overlay: Overlay {
+    if succeeds {
+      draft.is_in(tree, overlay) == ((old draft).is_in(tree, overlay) and fact.is_in(tree, overlay))
+    }
+  }
 
   match fact {
     :kind(path, name) => {
-      kind = @kinds.tree.find(name) else fail :unknown_kind(name)
-      draft.add_kind(reach(edit draft, path), kind)
+      kind = tree.find(name) else fail :unknown_kind(name)
+      paths.add_kind(tree, edit draft, path, kind)
     }
-    :text(path, text) => draft.add_kind(reach(edit draft, path), Kind { id: text_id, text })
-    :shared(path, other) => draft.share(reach(edit draft, path), reach(edit draft, other))
-    :part(path, part) => draft.add_structure(reach(edit draft, path), part.nodes)
+    :text(path, text) => paths.add_kind(tree, edit draft, path, Kind { id: text_id, text })
+    :shared(path, other) => paths.share(tree, edit draft, path, other)
+    :part(path, part) => paths.add_part(tree, edit draft, path, part.nodes)
   }
-}
-
-// Returns the node at a path, adding whatever part of the path is new.
-fn reach(edit draft: Draft, path: Str) -> Size fails BadFact {
-  claim every tree: Hierarchy { meaning.only_grew(tree, (old draft).nodes, draft.nodes) }
-
-  var node = root
-  for feature in names.features_of(path) {
-    if not names.is_name(feature) { fail :bad_path(path) }
-    node = draft.value_of(node, feature)
-  }
-
-  node
 }
 
 // The name of the kind at a path, or none if the description doesn't have that path. A path is its
@@ -260,4 +244,21 @@ pub spec fn Description.has_identical_kinds(self, other: Description) -> Bool {
 // The one way for `has_same_kinds` to be wrong: two different trees have the same SHA-256 digest.
 pub spec fn Description.has_colliding_kinds(self, other: Description) -> Bool {
   @kinds.tree.collides_with(other.kinds.tree.value)
+}
+
+spec fn Fact.is_well_formed(self, tree: Hierarchy) -> Bool {
+  match self {
+    :kind(path, name) => names.is_path(path) and tree.find(name) is not none
+    :text(path, _) | :part(path, _) => names.is_path(path)
+    :shared(path, other) => names.is_path(path) and names.is_path(other)
+  }
+}
+
+spec fn Fact.is_in(self, tree: Hierarchy, overlay: Overlay) -> Bool {
+  match self {
+    :kind(path, name) => tree.find(name) is some(kind) and paths.has_kind(tree, overlay, path, kind)
+    :text(path, text) => paths.has_kind(tree, overlay, path, Kind { id: text_id, text })
+    :shared(path, other) => paths.are_shared(overlay, path, other)
+    :part(path, part) => paths.has_part(tree, overlay, path, part.nodes)
+  }
 }

@@ -12,6 +12,10 @@ pub fn features_of(path: Str) -> List<Str> {
   if path.is_empty() { [] } else { path.split('.').list() }
 }
 
+pub spec fn is_path(path: Str) -> Bool {
+  every feature in features_of(path) { is_name(feature) }
+}
+
 // Quotes a text, which tells it from the name of a kind.
 pub fn quoted(text: Str) -> Text { `"` + text.replace(`\`, `\\`).replace(`"`, `\"`) + `"` }
 

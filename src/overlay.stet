@@ -4,6 +4,8 @@
 // An overlay lets a value have several kinds at once, and so there's always one that has them all.
 // Something follows from the facts if it's true in every such overlay.
 
+part proofs/overlay
+
 import ./hierarchy { Hierarchy, Kind }
 import ./meaning { keeps_arcs }
 import ./structure { Node, root }
@@ -44,33 +46,16 @@ pub spec fn Overlay.has_at(self, tree: Hierarchy, node: Size, from: [Node]) -> B
   any image: List<Size> { @allows(tree, from, image) and image.get(root) == node }
 }
 
+// The node that a path leads to.
+pub spec fn Overlay.node_at(self, path: [Str]) -> Size? {
+  node = try meaning.walk(@nodes, root, path)
+  if node < @nodes.size { node } else { none }
+}
+
 // The node has both kinds, and neither is within the other.
 pub spec fn Overlay.conflicts(self, tree: Hierarchy, node: Size, one: Kind, other: Kind) -> Bool {
   @has_kind(tree, node, one)
     and @has_kind(tree, node, other)
     and not tree.is_within(one, other)
     and not tree.is_within(other, one)
-}
-
-pub proof fn requirement_is_met(
-  tree: Hierarchy,
-  overlay: Overlay,
-  node: Size,
-  kind: Kind,
-  feature: Str,
-) {
-  require overlay.meets_requirements(tree),
-    node < overlay.nodes.size,
-    overlay.has_kind(tree, node, kind)
-  claim if overlay.nodes[node].arcs.get(feature) is some(value)
-      and tree.requirement(kind.id, feature) is some(id) {
-    overlay.has_kind(tree, value, Kind { id })
-  }
-}
-
-pub proof fn every_node_is_any(tree: Hierarchy, overlay: Overlay, node: Size, kind: Kind) {
-  about overlay.has_kind(tree, node, kind)
-  claim if node < overlay.nodes.size and kind == (Kind { id: hierarchy.any_id }) {
-    overlay.has_kind(tree, node, kind)
-  }
 }

@@ -4,7 +4,7 @@
 // Kinds never make two paths share a value, so it takes two passes. The first merges nodes, and
 // can't fail. The second gives each merged node the kinds of all the nodes that went into it.
 
-part proofs/solver
+part proofs/draft, proofs/solver
 
 import graph { UnionFind }
 import ./hierarchy { Hierarchy, Kind, any_id }
@@ -43,7 +43,7 @@ pub spec fn Clash.is_in(self, tree: Hierarchy, overlay: Overlay) -> Bool {
     @path == route.path.join(".")
       and tree.is_written_as(one, @one)
       and tree.is_written_as(other, @other)
-      and walk(overlay.nodes, root, route.path) is some(node)
+      and overlay.node_at(route.path) is some(node)
       and overlay.conflicts(tree, node, one, other)
   }
 }
@@ -61,6 +61,7 @@ pub fn Draft.of(take nodes: List<Node>) -> Draft {
 // Says that two nodes are one.
 pub fn Draft.share(edit self, node: Size, other: Size) {
   require node < @nodes.size, other < @nodes.size
+  claim identical(@nodes, old @nodes) and @shared == old @shared + [(node, other)]
 
   @shared.push((node, other))
 }
@@ -68,6 +69,7 @@ pub fn Draft.share(edit self, node: Size, other: Size) {
 // Returns the node of a feature's value, which is added if it's new.
 pub fn Draft.value_of(edit self, node: Size, feature: Str) -> Size {
   claim every tree: Hierarchy { only_grew(tree, old @nodes, @nodes) }
+  claim is_with_feature(old self, node, feature, self) and @nodes[node].arcs.get(feature) == result
 
   if @nodes[node].arcs.get(feature) is some(value) { return value }
   value = @nodes.size
@@ -79,6 +81,7 @@ pub fn Draft.value_of(edit self, node: Size, feature: Str) -> Size {
 // Says that a node is of a kind, as well as any that it was given before.
 pub fn Draft.add_kind(edit self, node: Size, take kind: Kind) {
   claim every tree: Hierarchy { only_grew(tree, old @nodes, @nodes) }
+  claim is_with_kind(old self, node, kind, self)
 
   if @nodes[node].kind == (Kind { id: any_id }) {
     @nodes[node].kind = kind
