@@ -6,22 +6,14 @@ part src/proofs/unify
 
 import scan
 import ./src/defaults as fitting
-import ./src/hierarchy { text_id }
+import ./src/hierarchy { Hierarchy, Kind, text_id }
 import ./src/meaning
 import ./src/names
 import ./src/notation
-import ./src/overlay
+import ./src/overlay { Overlay }
 import ./src/paths
-import ./src/solver { Draft }
-import ./src/structure { Place, root }
-
-pub type Node = structure.Node
-
-pub type Overlay = overlay.Overlay
-
-pub type Kind = hierarchy.Kind
-
-pub type Hierarchy = hierarchy.Hierarchy
+import ./src/solver { Draft, is_clash_in }
+import ./src/structure { Node, Place, root }
 
 pub type Declaration = hierarchy.Declaration
 pub type BadDeclaration = hierarchy.BadDeclaration
@@ -96,7 +88,7 @@ pub fn Description.unify(self, other: Description) -> Description fails Clash {
   // A clash names a path that the two inputs, taken together, give both of its kinds.
   claim every both: Overlay {
     if fails clash and @has_identical_kinds(other) and @is_in(both) and other.is_in(both) {
-      clash.is_in(@kinds.tree.value, both)
+      is_clash_in(clash, @kinds.tree.value, both)
     }
   }
 

@@ -36,13 +36,13 @@ Clash is Shown {
 }
 
 // In the overlay, the clash's path leads to a value that has both of its kinds, and they conflict.
-pub spec fn Clash.is_in(self, tree: Hierarchy, overlay: Overlay) -> Bool {
+pub spec fn is_clash_in(clash: Clash, tree: Hierarchy, overlay: Overlay) -> Bool {
   opaque
 
   any route: Route, one: Kind, other: Kind {
-    @path == route.path.join(".")
-      and tree.is_written_as(one, @one)
-      and tree.is_written_as(other, @other)
+    clash.path == route.path.join(".")
+      and tree.is_written_as(one, clash.one)
+      and tree.is_written_as(other, clash.other)
       and overlay.node_at(route.path) is some(node)
       and overlay.conflicts(tree, node, one, other)
   }
@@ -148,7 +148,7 @@ pub fn unify(tree: Hierarchy, one: [Node], other: [Node]) -> List<Node> fails Cl
 
   claim every overlay: Overlay {
     if fails clash and overlay.has_at(tree, root, one) and overlay.has_at(tree, root, other) {
-      clash.is_in(tree, overlay)
+      is_clash_in(clash, tree, overlay)
     }
   }
 
@@ -197,7 +197,7 @@ pub fn solve(tree: Hierarchy, draft: Draft) -> Solution fails Clash {
   claim every overlay: Overlay {
     if draft.is_in(tree, overlay) {
       (if succeeds { overlay.has_at(tree, root, result.nodes) })
-        and if fails clash { clash.is_in(tree, overlay) }
+        and if fails clash { is_clash_in(clash, tree, overlay) }
     }
   }
 
@@ -228,7 +228,8 @@ fn add_kinds(tree: Hierarchy, drafted: [Node], edit solution: Solution) fails Cl
 
   claim every overlay: Overlay, back: List<Size> {
     if leads_into(tree, drafted, old solution, overlay, back) {
-      overlay.allows(tree, solution.nodes, back) and if fails clash { clash.is_in(tree, overlay) }
+      overlay.allows(tree, solution.nodes, back)
+        and if fails clash { is_clash_in(clash, tree, overlay) }
     }
   }
 
@@ -261,7 +262,7 @@ fn clash_of(tree: Hierarchy, nodes: [Node], conflict: Conflict) -> Clash {
     if overlay.allows(tree, nodes, image)
         and image.get(root) == root
         and conflict.is_in(tree, overlay, image) {
-      result.is_in(tree, overlay)
+      is_clash_in(result, tree, overlay)
     }
   }
 
