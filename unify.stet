@@ -10,7 +10,7 @@ import ./src/hierarchy { Hierarchy, Kind, text_id }
 import ./src/meaning
 import ./src/names
 import ./src/notation
-import ./src/overlay { Overlay }
+import ./src/overlay { Overlay, having_is_embedding, structure_is_overlay }
 import ./src/paths
 import ./src/solver { Draft, is_clash_in }
 import ./src/structure { Node, Place, root }
@@ -62,7 +62,17 @@ fn Kinds.solve(self, draft: Draft) -> Description fails Clash {
     identical(result.kinds, self) and meaning.embeds(@tree.value, draft.nodes, result.nodes)
   }
 
-  Description { kinds: self, nodes: solver.solve(@tree.value, draft).nodes }
+  claim if succeeds { draft.is_in(@tree.value, result.as_overlay()) }
+  claim every overlay: Overlay {
+    if draft.is_in(@tree.value, overlay) {
+      (if succeeds { result.is_in(overlay) })
+        and if fails clash { is_clash_in(clash, @tree.value, overlay) }
+    }
+  }
+
+  solution = solver.solve(@tree.value, draft)
+  proof solver.solution_has_draft(@tree.value, draft, solution)
+  Description { kinds: self, nodes: solution.nodes }
 }
 
 // Whether two descriptions can be used together. Comparing the trees would take as long as most
@@ -136,9 +146,19 @@ pub fn Description.with_facts(self, facts: [Fact]) -> Description fails BadFact 
   }
 
   claim if succeeds { @is_kept_in(result) }
+  claim if succeeds { result.adds_just(facts, self) }
+  claim if fails Clash(clash) { @clashes_with(facts, clash) }
+  claim (fails BadFact(_)) == not @can_express(facts)
 
   var draft = Draft.of(@nodes)
-  for fact in facts { add_fact(@kinds.tree.value, edit draft, fact) }
+  for done, fact in facts {
+    invariant @can_express(facts[..done])
+    invariant every overlay: Overlay {
+      draft.is_in(@kinds.tree.value, overlay) == @is_in_with(facts[..done], overlay)
+    }
+
+    add_fact(@kinds.tree.value, edit draft, fact)
+  }
 
   proof meaning.growing_embeds(@kinds.tree.value, @nodes, draft.nodes)
   @kinds.solve(draft)
@@ -146,17 +166,32 @@ pub fn Description.with_facts(self, facts: [Fact]) -> Description fails BadFact 
 
 // Says that the value at a path is of a kind.
 pub fn Description.narrow(self, path: Str, kind: Str) -> Description fails BadFact | Clash {
+  spec facts = [Fact.kind(path, kind)]
+  claim if succeeds { result.adds_just(facts, self) }
+  claim if fails Clash(clash) { @clashes_with(facts, clash) }
+  claim (fails BadFact(_)) == not @can_express(facts)
+
   @with_facts([:kind(path, kind)])
 }
 
 // Says that two paths lead to one value.
 pub fn Description.share(self, path: Str, other_path: Str) -> Description fails BadFact | Clash {
+  spec facts = [Fact.shared(path, other_path)]
+  claim if succeeds { result.adds_just(facts, self) }
+  claim if fails Clash(clash) { @clashes_with(facts, clash) }
+  claim (fails BadFact(_)) == not @can_express(facts)
+
   @with_facts([:shared(path, other_path)])
 }
 
 // Unifies the value at a path with another description.
 pub fn Description.unify_at(self, path: Str, part: Description) -> Description
     fails BadFact | Clash {
+  spec facts = [Fact.part(path, part)]
+  claim if succeeds { result.adds_just(facts, self) }
+  claim if fails Clash(clash) { @clashes_with(facts, clash) }
+  claim (fails BadFact(_)) == not @can_express(facts)
+
   @with_facts([:part(path, part)])
 }
 
@@ -236,6 +271,30 @@ pub spec fn Description.has_identical_kinds(self, other: Description) -> Bool {
 // The one way for `has_same_kinds` to be wrong: two different trees have the same SHA-256 digest.
 pub spec fn Description.has_colliding_kinds(self, other: Description) -> Bool {
   @kinds.tree.collides_with(other.kinds.tree.value)
+}
+
+// This description has all of `before` and all of the facts, and only what follows from those.
+spec fn Description.adds_just(self, facts: [Fact], before: Description) -> Bool {
+  before.is_kept_in(self) and before.is_in_with(facts, @as_overlay()) and every overlay: Overlay {
+    if before.is_in_with(facts, overlay) { @is_in(overlay) }
+  }
+}
+
+// It follows from this description and the facts that the clash's path has both of its kinds.
+spec fn Description.clashes_with(self, facts: [Fact], clash: Clash) -> Bool {
+  every overlay: Overlay {
+    if @is_in_with(facts, overlay) { is_clash_in(clash, @kinds.tree.value, overlay) }
+  }
+}
+
+spec fn Description.is_in_with(self, facts: [Fact], overlay: Overlay) -> Bool {
+  @is_in(overlay) and every fact in facts { fact.is_in(@kinds.tree.value, overlay) }
+}
+
+spec fn Description.as_overlay(self) -> Overlay { Overlay { nodes: @nodes } }
+
+spec fn Description.can_express(self, facts: [Fact]) -> Bool {
+  every fact in facts { fact.is_well_formed(@kinds.tree.value) }
 }
 
 spec fn Fact.is_well_formed(self, tree: Hierarchy) -> Bool {

@@ -45,6 +45,7 @@ type Entry is Json { name: Text, parent: Size, requires: Map<Text, Size> = Map()
 pub type Hierarchy { entries: List<Entry>, ids: Map<Text, Size> }
   claim parents_come_first(@entries)
   claim only_narrows(@entries)
+  claim every name, id in @ids { id < @entries.size and @entries[id].name == name }
 
 pub fn Hierarchy.new(declarations: [Declaration]) -> Hierarchy fails BadDeclaration {
   check_names(declarations)
@@ -162,7 +163,11 @@ type Contents is Json { entries: List<Entry>, ids: Map<Text, Size> }
 
 fn Hierarchy.contents(self) -> Contents { Contents { entries: @entries, ids: @ids } }
 
-pub fn Hierarchy.find(self, name: Str) -> Kind? { Kind { id: try @ids.get(name) } }
+pub fn Hierarchy.find(self, name: Str) -> Kind? {
+  claim if result is some(kind) { @is_written_as(kind, name) }
+
+  Kind { id: try @ids.get(name) }
+}
 
 pub fn Hierarchy.name(self, id: Size) -> Str { @entries[id].name }
 

@@ -12,7 +12,7 @@ import ./meaning {
   Route, allows, carries, embeds, is_embedding, is_closed, is_valid, keeps_arcs, keeps_kinds,
   meets_requirements, only_grew, only_narrowed, stays_below, walk,
 }
-import ./overlay { Overlay }
+import ./overlay { Overlay, structure_is_overlay }
 import ./structure { Conflict, Node, root }
 
 // Nodes whose kinds needn't agree with what their parents require, and pairs of them that have to

@@ -1,7 +1,7 @@
 // Compares the package with the model, and tries the laws of unification, on drawn descriptions.
 // Where a test has several, each gets its own `Kinds`, which were declared in different orders.
 import random
-import unify { BadDeclaration, Clash, Description }
+import unify { BadDeclaration, BadFact, Clash, Description }
 import ./model { Model, draw_consistent }
 import ./worlds { Origin, Statement, World, build, joined, split_last }
 
@@ -92,6 +92,49 @@ test "building from facts gives just what follows from them, or a real clash" (s
 
     expect_same(world, built, Model.of(world, statements))
   }
+}
+
+test "narrow and share each add one statement, and unify_at adds a part's below its path" (
+  seed: u64,
+) {
+  var rng = random.new(seed)
+  world = World.new(each(Origin.all), edit rng)
+  stated = draw_consistent(world, edit rng)
+  whole = build(world.declare(edit rng), stated)
+  for statement in world.draw_statements(edit rng) {
+    match statement {
+      :kind(_, kind) if kind.starts_with(`"`) => {}
+      :kind(path, kind) =>
+        expect_follows(world, stated + [statement], () => whole.narrow(path, kind))
+      :same(path, other) =>
+        expect_follows(world, stated + [statement], () => whole.share(path, other))
+    }
+  }
+
+  for _ in 0..5 {
+    path = worlds.draw(edit rng, world.paths)
+    statements = draw_consistent(world, edit rng) + [:kind("", "any")]
+    part = build(world.declare(edit rng), statements)
+    moved = statements.map(it => match it {
+      :kind(rest, kind) => Statement.kind(joined(path, rest), kind)
+      :same(rest, other) => :same(joined(path, rest), joined(path, other))
+    })
+
+    expect_follows(world, stated + moved, () => whole.unify_at(path, part))
+  }
+}
+
+fn expect_follows(
+  world: World,
+  statements: [Statement],
+  call: fn() -> Description fails BadFact | Clash,
+) {
+  result = call() catch Clash(clash) {
+    expect_real(world, clash, statements)
+    return
+  }
+
+  expect_same(world, result, Model.of(world, statements))
 }
 
 test "one description covers another just when its statements follow from the other's" (seed: u64) {

@@ -23,3 +23,38 @@ pub proof fn every_node_is_any(tree: Hierarchy, overlay: Overlay, node: Size, ki
     overlay.has_kind(tree, node, kind)
   }
 }
+
+// A valid structure is an overlay with no extra kinds.
+pub proof fn structure_is_overlay(tree: Hierarchy, overlay: Overlay) {
+  require meaning.is_valid(tree, overlay.nodes), overlay.extra.is_empty()
+  claim overlay.meets_requirements(tree)
+  claim every node: Size, kind: Kind {
+    overlay.has_kind(tree, node, kind)
+      == (node < overlay.nodes.size and tree.is_within(overlay.nodes[node].kind, kind))
+  }
+
+  prove every owner: Size, kind: Kind {
+    if owner < overlay.nodes.size and overlay.has_kind(tree, owner, kind) {
+      every feature, value in overlay.nodes[owner].arcs {
+        if tree.requirement(kind.id, feature) is some(id) {
+          overlay.has_kind(tree, value, Kind { id })
+        }
+      }
+    }
+  } by {
+    prove every feature, value in overlay.nodes[owner].arcs {
+      if tree.requirement(kind.id, feature) is some(id) {
+        overlay.has_kind(tree, value, Kind { id })
+      }
+    } by {
+      hierarchy.requirements_are_inherited(tree, overlay.nodes[owner].kind, kind, feature)
+    }
+  }
+}
+
+pub proof fn having_is_embedding(tree: Hierarchy, from: [Node], overlay: Overlay) {
+  require meaning.is_valid(tree, overlay.nodes), overlay.extra.is_empty()
+  claim overlay.has_at(tree, root, from) == meaning.embeds(tree, from, overlay.nodes)
+
+  structure_is_overlay(tree, overlay)
+}

@@ -173,3 +173,19 @@ proof fn factoring_leads_into(
   require any back: List<Size> { factors(solution, overlay.nodes, image, back) }
   claim any back: List<Size> { leads_into(tree, draft.nodes, solution, overlay, back) }
 }
+
+pub proof fn structure_has_no_clash(tree: Hierarchy, overlay: Overlay) {
+  require is_valid(tree, overlay.nodes), overlay.extra.is_empty()
+  claim every clash: Clash { not is_clash_in(clash, tree, overlay) }
+
+  structure_is_overlay(tree, overlay)
+}
+
+pub proof fn solution_has_draft(tree: Hierarchy, draft: Draft, solution: Solution) {
+  require is_valid(tree, solution.nodes), draft.is_satisfied(tree, solution.nodes, solution.image)
+  require solution.image.get(root) == root
+  claim draft.is_in(tree, Overlay { nodes: solution.nodes })
+
+  structure_is_overlay(tree, Overlay { nodes: solution.nodes })
+  prove draft.maps_into(tree, Overlay { nodes: solution.nodes }, solution.image)
+}

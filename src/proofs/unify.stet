@@ -64,6 +64,43 @@ pub proof fn kept_sharing_can_be_read(
   )
 }
 
+// A description is itself an overlay. So whichever has the inputs of a call has its result too, and
+// shows that the call doesn't clash.
+pub proof fn description_is_an_overlay(one: Description, both: Description) {
+  require one.has_identical_kinds(both)
+  claim one.is_in(both.as_overlay()) == one.is_kept_in(both)
+  claim every clash: Clash {
+    not is_clash_in(clash, both.kinds.tree.value, both.as_overlay())
+  }
+
+  having_is_embedding(both.kinds.tree.value, one.nodes, both.as_overlay())
+  solver.structure_has_no_clash(both.kinds.tree.value, both.as_overlay())
+}
+
+pub proof fn added_fact_can_be_read(after: Description, fact: Fact) {
+  spec tree = after.kinds.tree.value
+
+  require fact.is_in(tree, after.as_overlay())
+
+  claim if fact is :kind(path, name) and after.locate(path) returns found {
+    found is some(place) and tree.find(name) is some(kind) and tree.is_within(place.kind, kind)
+  }
+
+  claim if fact is :text(path, text) and after.text_at(path) returns found { found == text }
+  claim if fact is :shared(path, other) and after.shares(path, other) returns is_shared {
+    is_shared
+  }
+
+  structure_is_overlay(tree, after.as_overlay())
+  if fact is :kind(path, _) | :text(path, _) | :shared(path, _) {
+    meaning.walking_is_following(tree, after.nodes, names.features_of(path))
+  }
+
+  if fact is :shared(_, other) {
+    meaning.walking_is_following(tree, after.nodes, names.features_of(other))
+  }
+}
+
 // Stores the implied features that `general` mentions. Only the laws in proved.stet call this, to
 // get from `covers` back to `is_kept_in`.
 internal fn Description.spelling_out(self, general: Description) -> Description {
