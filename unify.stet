@@ -114,6 +114,13 @@ pub fn Description.with_defaults(self, defaults: Description) -> Description {
   // A default never overrides a stated fact.
   claim @is_kept_in(result)
 
+  // Nothing is invented.
+  claim every both: Overlay {
+    if @has_identical_kinds(defaults) and @is_in(both) and defaults.is_in(both) {
+      result.is_in(both)
+    }
+  }
+
   Description { kinds: @kinds, nodes: fitting.apply(@kinds.tree.value, @nodes, defaults.nodes) }
 }
 

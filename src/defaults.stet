@@ -1,84 +1,139 @@
 // Adds each fact of a default description that fits a stated one. It only ever adds, so a fact that
 // doesn't fit once can't fit later, and one try is enough.
 
+part proofs/defaults
+
 import ./hierarchy { Hierarchy, Kind }
-import ./meaning { embeds, growing_embeds, is_valid }
-import ./solver { Draft }
+import ./meaning { Route, embeds, is_closed, is_embedding, is_valid, only_grew, walk }
+import ./overlay { Overlay, requirement_is_met }
+import ./solver { Draft, Solution }
 import ./structure { Node, root }
 
 // A node of the defaults, and a node of the result that it applies to. A default that's shared
 // applies to several nodes, if the stated facts keep its paths apart.
 data Placement { source: Size, node: Size }
 
-// `placed` lists the positions in `placements` of each node of the defaults.
-type Fitting { nodes: List<Node>, placements: List<Placement> = [], placed: List<List<Size>> }
+// `placed` lists the positions in `placements` of each node of the defaults. `routes` has a path
+// for each placement, which leads to both of its nodes. The proofs go by those, since merging
+// changes a node's number but not its path.
+type Fitting {
+  defaults: [Node],
+  nodes: List<Node>,
+  placements: List<Placement> = [],
+  placed: List<List<Size>>,
+  routes: ProofOnly<List<Route>> = proof_only([]),
+}
 
 // Sharing comes first, so that a stated value spreads to the paths that share it by default before
 // they're given a default kind of their own.
 pub fn apply(tree: Hierarchy, stated: [Node], defaults: [Node]) -> List<Node> {
-  proved require is_valid(tree, stated)
-  claim builds_on(tree, stated, result)
+  proved require is_valid(tree, stated), is_closed(defaults)
+  claim adds_only(tree, defaults, stated, result)
 
-  var fitting = Fitting { nodes: stated, placed: List.filled(defaults.size, List<Size>()) }
-  fitting.place(tree, root, root)
+  var fitting = Fitting {
+    defaults,
+    nodes: stated,
+    placed: List.filled(defaults.size, List<Size>()),
+  }
+
+  fitting.place(tree, root, root, proof_only(Route { path: [] }))
 
   // This ends even if the defaults have a cycle. A new node gets a placement only if no earlier one
   // can take its kind, and that happens once at most for each kind and default node.
   var next = 0
   while next < fitting.placements.size {
-    fitting.add_features(tree, next, defaults[fitting.placements[next].source])
+    invariant fitting.is_sound(tree) and identical(fitting.defaults, defaults)
+    invariant adds_only(tree, defaults, stated, fitting.nodes)
+
+    fitting.add_features(tree, next)
     next += 1
   }
 
-  var nodes = take fitting.nodes
-  for Placement { source, node } in fitting.placements {
-    invariant builds_on(tree, stated, nodes)
+  for placement in 0..next {
+    invariant fitting.is_sound(tree) and identical(fitting.defaults, defaults)
+    invariant adds_only(tree, defaults, stated, fitting.nodes)
+    invariant fitting.routes.size == next
 
-    add_kind(tree, edit nodes, node, defaults[source].kind)
+    fitting.add_kind(tree, placement)
   }
 
-  nodes
+  fitting.nodes
 }
 
-fn Fitting.add_features(edit self, tree: Hierarchy, placement: Size, source: Node) {
-  proved require is_valid(tree, @nodes)
-  claim builds_on(tree, old @nodes, @nodes)
+fn Fitting.add_features(edit self, tree: Hierarchy, placement: Size) {
+  proved require @is_sound(tree), placement < @placements.size
+  claim @follows(tree, old self)
 
+  source = @defaults[@placements[placement].source]
+  proof adding_nothing(tree, @defaults, @nodes)
   for (feature, value) in structure.sorted_arcs(source) {
-    node = @placements[placement].node
+    invariant @follows(tree, old self)
 
-    // A feature goes with the kind that brings it in, or an electric engine would get a fuel tank.
-    owner = Kind { id: tree.introducer(source.kind.id, feature) }
-    spec before = @nodes
-    structure.narrow(tree, edit @nodes, node, owner) catch _ { continue }
-    target = structure.value_of(tree, edit @nodes, node, feature)
-    proof growing_embeds(tree, before, @nodes)
-    @place(tree, value, target)
+    @add_feature(tree, placement, feature, value)
   }
+}
+
+fn Fitting.add_feature(edit self, tree: Hierarchy, placement: Size, feature: Str, value: Size) {
+  proved require @is_sound(tree), placement < @placements.size
+  proved require @defaults[@placements[placement].source].arcs.get(feature) == value
+  claim @follows(tree, old self)
+
+  // A feature goes with the kind that brings it in, or an electric engine would get a fuel tank.
+  Placement { source, node } = @placements[placement]
+  owner = tree.introducer(@defaults[source].kind, feature)
+  if not @try_kind(tree, placement, owner) { return }
+
+  spec before = self
+  spec path = @routes[placement].path
+  target = structure.value_of(tree, edit @nodes, node, feature)
+  proof storing_a_default(
+    tree,
+    @defaults,
+    before.nodes,
+    @nodes,
+    @routes[placement],
+    source,
+    node,
+    feature,
+  )
+  proof growing_stays_sound(tree, before, self)
+  prove (path + [feature])[..path.size] == path
+  @place(tree, value, target, proof_only(Route { path: path + [feature] }))
 }
 
 // Merges a node with the first that has the same default and can be one with it. If none can, the
 // node gets that default for itself.
-fn Fitting.place(edit self, tree: Hierarchy, source: Size, node: Size) {
-  proved require is_valid(tree, @nodes)
-  claim builds_on(tree, old @nodes, @nodes)
+fn Fitting.place(edit self, tree: Hierarchy, source: Size, node: Size, route: ProofOnly<Route>) {
+  proved require @is_sound(tree), @leads_to(route, Placement { source, node })
+  claim @follows(tree, old self)
 
-  proof growing_embeds(tree, @nodes, @nodes)
+  proof adding_nothing(tree, @defaults, @nodes)
   for i in 0..@placed[source].size {
-    if @try_sharing(tree, @placements[@placed[source][i]].node, node) { return }
+    invariant identical(self, old self)
+
+    if @try_sharing(tree, @placed[source][i], node, route) { return }
   }
 
   @placed[source].push(@placements.size)
   @placements.push(Placement { source, node })
+  @routes = proof_only(@routes + [route])
 }
 
-fn Fitting.try_sharing(edit self, tree: Hierarchy, one: Size, other: Size) -> Bool {
-  proved require is_valid(tree, @nodes)
-  claim builds_on(tree, old @nodes, @nodes)
+fn Fitting.try_sharing(
+  edit self,
+  tree: Hierarchy,
+  placement: Size,
+  other: Size,
+  route: ProofOnly<Route>,
+) -> Bool {
+  proved require @is_sound(tree), placement < @placements.size
+  proved require @leads_to(route, Placement { ..@placements[placement], node: other })
+  claim if result { @follows(tree, old self) } else { identical(self, old self) }
 
-  proof growing_embeds(tree, @nodes, @nodes)
+  proof adding_nothing(tree, @defaults, @nodes)
 
   // These two tests only save the time of solving the whole structure.
+  one = @placements[placement].node
   if one == other { return true }
   if plainly_clash(tree, @nodes, one, other) { return false }
 
@@ -87,8 +142,16 @@ fn Fitting.try_sharing(edit self, tree: Hierarchy, one: Size, other: Size) -> Bo
   solution = solver.solve(tree, draft) catch _ { return false }
 
   // The solution's image shows that the merged structure has all that this one had.
-  prove meaning.is_embedding(tree, @nodes, solution.nodes, solution.image)
-  for edit placement in @placements { placement.node = solution.image[placement.node] }
+  prove is_embedding(tree, @nodes, solution.nodes, solution.image)
+  proof sharing_a_default(tree, @defaults, draft, @routes[placement].path, route.path, one, other)
+  prove adds_only(tree, @defaults, @nodes, solution.nodes)
+  prove every i, it in @routes {
+    walk(solution.nodes, root, it.path) == solution.image[@placements[i].node]
+  } by {
+    meaning.image_keeps_walk(@nodes, solution.nodes, solution.image, it.path)
+  }
+
+  for edit it in @placements { it.node = solution.image[it.node] }
   @nodes = solution.nodes
   true
 }
@@ -112,15 +175,48 @@ fn plainly_clash(tree: Hierarchy, nodes: [Node], one: Size, other: Size) -> Bool
   false
 }
 
-// Narrows a node to a kind, or else to the nearest one above it that fits.
-fn add_kind(tree: Hierarchy, edit nodes: List<Node>, node: Size, kind: Kind) {
-  proved require is_valid(tree, nodes)
-  claim builds_on(tree, old nodes, nodes)
+// Narrows a node to its default kind, or else to the nearest one above it that fits.
+fn Fitting.add_kind(edit self, tree: Hierarchy, placement: Size) {
+  proved require @is_sound(tree), placement < @placements.size
+  claim @follows(tree, old self) and @routes == old @routes
 
-  for candidate in tree.lineage(kind) {
-    structure.narrow(tree, edit nodes, node, candidate) catch _ { continue }
-    proof growing_embeds(tree, old nodes, nodes)
-    return
+  proof adding_nothing(tree, @defaults, @nodes)
+  for candidate in tree.lineage(@defaults[@placements[placement].source].kind) {
+    invariant identical(self, old self)
+
+    if @try_kind(tree, placement, candidate) { return }
+  }
+}
+
+fn Fitting.try_kind(edit self, tree: Hierarchy, placement: Size, kind: Kind) -> Bool {
+  proved require @is_sound(tree), placement < @placements.size
+  proved require tree.is_within(@defaults[@placements[placement].source].kind, kind)
+  claim @follows(tree, old self) and @routes == old @routes and @placements == old @placements
+  claim result or identical(self, old self)
+
+  Placement { source, node } = @placements[placement]
+  spec path = @routes[placement].path
+  proof adding_nothing(tree, @defaults, @nodes)
+  structure.narrow(tree, edit @nodes, node, kind) catch _ { return false }
+  proof default_kind_follows(tree, @defaults, old @nodes, path, source, node, kind)
+  proof meaning.growing_embeds(tree, old @nodes, @nodes)
+  proof growing_stays_sound(tree, old self, self)
+  prove adds_only(tree, @defaults, old @nodes, @nodes)
+  true
+}
+
+// The claims are written in terms of these definitions, which are never compiled.
+
+// `after` has all of `before`, and nothing else but what follows from that and the defaults.
+pub spec fn adds_only(tree: Hierarchy, defaults: [Node], before: [Node], after: [Node]) -> Bool {
+  opaque
+
+  claim if result { builds_on(tree, before, after) }
+
+  builds_on(tree, before, after) and every overlay: Overlay {
+    if overlay.has_at(tree, root, before) and overlay.has_at(tree, root, defaults) {
+      overlay.has_at(tree, root, after)
+    }
   }
 }
 

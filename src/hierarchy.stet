@@ -194,9 +194,15 @@ pub fn Hierarchy.are_compatible(self, kind: Kind, other: Kind) -> Bool {
 
 // A kind and each one above it, nearest first, without `any`.
 pub fn Hierarchy.lineage(self, kind: Kind) -> List<Kind> {
+  claim every general in result { @is_within(kind, general) }
+
   var kinds: List<Kind> = if kind.text is none { [] } else { [kind] }, at = kind.id
   while at != any_id {
+    invariant is_under(@entries, kind.id, at)
+    invariant every general in kinds { @is_within(kind, general) }
+
     kinds.push(Kind { id: at })
+    proof under_is_transitive(@entries, kind.id, at, parent_of(@entries, at))
     at = @parent(at)
   }
 
@@ -222,14 +228,20 @@ pub fn Hierarchy.required_features(self, id: Size) -> Set<Text> {
 }
 
 // The most general kind, at or above this one, that requires a feature. It's `any` if none does.
-pub fn Hierarchy.introducer(self, id: Size, feature: Str) -> Size {
-  var found = any_id, at = id
+pub fn Hierarchy.introducer(self, kind: Kind, feature: Str) -> Kind {
+  claim @is_within(kind, result)
+
+  var found = any_id, at = kind.id
+  proof under_root(@entries, kind.id)
   while at != any_id {
+    invariant is_under(@entries, kind.id, at) and is_under(@entries, kind.id, found)
+
     if @entries[at].requires.has(feature) { found = at }
+    proof under_is_transitive(@entries, kind.id, at, parent_of(@entries, at))
     at = @parent(at)
   }
 
-  found
+  Kind { id: found }
 }
 
 // The claims are written in terms of these definitions, which are never compiled.
