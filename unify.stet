@@ -6,6 +6,7 @@ part src/proofs/unify
 
 import scan
 import ./src/defaults as fitting
+import ./src/fit
 import ./src/hierarchy { Hierarchy, Kind, text_id }
 import ./src/meaning
 import ./src/names
@@ -120,6 +121,9 @@ pub fn Description.with_defaults(self, defaults: Description) -> Description {
       result.is_in(both)
     }
   }
+
+  // No default that fits is left out.
+  claim fit.leaves_out_nothing(@kinds.tree.value, defaults.nodes, result.nodes)
 
   Description { kinds: @kinds, nodes: fitting.apply(@kinds.tree.value, @nodes, defaults.nodes) }
 }

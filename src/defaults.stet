@@ -1,10 +1,11 @@
 // Adds each fact of a default description that fits a stated one. It only ever adds, so a fact that
 // doesn't fit once can't fit later, and one try is enough.
 
-part proofs/defaults
+part proofs/defaults, proofs/settled
 
+import ./fit
 import ./hierarchy { Hierarchy, Kind }
-import ./meaning { Route, embeds, is_closed, is_embedding, is_valid, only_grew, walk }
+import ./meaning { Route, builds_on, embeds, is_closed, is_embedding, is_valid, only_grew, walk }
 import ./overlay { Overlay, requirement_is_met }
 import ./solver { Draft, Solution }
 import ./structure { Node, root }
@@ -29,6 +30,7 @@ type Fitting {
 pub fn apply(tree: Hierarchy, stated: [Node], defaults: [Node]) -> List<Node> {
   proved require is_valid(tree, stated), is_closed(defaults)
   claim adds_only(tree, defaults, stated, result)
+  claim fit.leaves_out_nothing(tree, defaults, result)
 
   var fitting = Fitting {
     defaults,
@@ -44,6 +46,9 @@ pub fn apply(tree: Hierarchy, stated: [Node], defaults: [Node]) -> List<Node> {
   while next < fitting.placements.size {
     invariant fitting.is_sound(tree) and identical(fitting.defaults, defaults)
     invariant adds_only(tree, defaults, stated, fitting.nodes)
+    invariant fitting.are_apart(tree) and fitting.has_placed(tree, Route { path: [] })
+    invariant next <= fitting.routes.size
+      and every i in 0..next { fitting.are_features_settled(tree, fitting.routes[i]) }
 
     fitting.add_features(tree, next)
     next += 1
@@ -53,21 +58,32 @@ pub fn apply(tree: Hierarchy, stated: [Node], defaults: [Node]) -> List<Node> {
     invariant fitting.is_sound(tree) and identical(fitting.defaults, defaults)
     invariant adds_only(tree, defaults, stated, fitting.nodes)
     invariant fitting.routes.size == next
+      and fitting.are_apart(tree)
+      and fitting.has_every_feature(tree)
+    invariant every i in 0..placement {
+      are_kinds_settled(tree, defaults, fitting.nodes, fitting.routes[i])
+    }
 
     fitting.add_kind(tree, placement)
   }
 
+  proof settling_leaves_out_nothing(tree, fitting)
   fitting.nodes
 }
 
 fn Fitting.add_features(edit self, tree: Hierarchy, placement: Size) {
   proved require @is_sound(tree), placement < @placements.size
   claim @follows(tree, old self)
+  claim @are_features_settled(tree, (old @routes)[placement])
 
   source = @defaults[@placements[placement].source]
   proof adding_nothing(tree, @defaults, @nodes)
-  for (feature, value) in structure.sorted_arcs(source) {
+  arcs = structure.sorted_arcs(source)
+  for done, (feature, value) in arcs {
     invariant @follows(tree, old self)
+    invariant every i in 0..done {
+      @is_feature_settled(tree, (old @routes)[placement], arcs[i].0)
+    }
 
     @add_feature(tree, placement, feature, value)
   }
@@ -77,6 +93,7 @@ fn Fitting.add_feature(edit self, tree: Hierarchy, placement: Size, feature: Str
   proved require @is_sound(tree), placement < @placements.size
   proved require @defaults[@placements[placement].source].arcs.get(feature) == value
   claim @follows(tree, old self)
+  claim @is_feature_settled(tree, (old @routes)[placement], feature)
 
   // A feature goes with the kind that brings it in, or an electric engine would get a fuel tank.
   Placement { source, node } = @placements[placement]
@@ -84,7 +101,6 @@ fn Fitting.add_feature(edit self, tree: Hierarchy, placement: Size, feature: Str
   if not @try_kind(tree, placement, owner) { return }
 
   spec before = self
-  spec path = @routes[placement].path
   target = structure.value_of(tree, edit @nodes, node, feature)
   proof storing_a_default(
     tree,
@@ -97,8 +113,7 @@ fn Fitting.add_feature(edit self, tree: Hierarchy, placement: Size, feature: Str
     feature,
   )
   proof growing_stays_sound(tree, before, self)
-  prove (path + [feature])[..path.size] == path
-  @place(tree, value, target, proof_only(Route { path: path + [feature] }))
+  @place(tree, value, target, proof_only(@routes[placement].then(feature)))
 }
 
 // Merges a node with the first that has the same default and can be one with it. If none can, the
@@ -106,10 +121,15 @@ fn Fitting.add_feature(edit self, tree: Hierarchy, placement: Size, feature: Str
 fn Fitting.place(edit self, tree: Hierarchy, source: Size, node: Size, route: ProofOnly<Route>) {
   proved require @is_sound(tree), @leads_to(route, Placement { source, node })
   claim @follows(tree, old self)
+  claim @has_placed(tree, route)
 
   proof adding_nothing(tree, @defaults, @nodes)
+  proof sharing_settles(tree, @nodes, route, route, node)
   for i in 0..@placed[source].size {
     invariant identical(self, old self)
+    invariant every k in 0..i {
+      is_sharing_settled(tree, @nodes, @routes[@placed[source][k]], route, false)
+    }
 
     if @try_sharing(tree, @placed[source][i], node, route) { return }
   }
@@ -129,11 +149,17 @@ fn Fitting.try_sharing(
   proved require @is_sound(tree), placement < @placements.size
   proved require @leads_to(route, Placement { ..@placements[placement], node: other })
   claim if result { @follows(tree, old self) } else { identical(self, old self) }
+  claim is_sharing_settled(tree, @nodes, (old @routes)[placement], route, result)
 
   proof adding_nothing(tree, @defaults, @nodes)
 
   // These two tests only save the time of solving the whole structure.
   one = @placements[placement].node
+  proof if one == other {
+    sharing_settles(tree, @nodes, @routes[placement], route, one)
+  }
+
+  proof clash_settles(tree, @nodes, @routes[placement], route, one, other)
   if one == other { return true }
   if plainly_clash(tree, @nodes, one, other) { return false }
 
@@ -151,6 +177,8 @@ fn Fitting.try_sharing(
     meaning.image_keeps_walk(@nodes, solution.nodes, solution.image, it.path)
   }
 
+  proof meaning.image_keeps_walk(@nodes, solution.nodes, solution.image, route.path)
+  proof sharing_settles(tree, solution.nodes, @routes[placement], route, solution.image[one])
   for edit it in @placements { it.node = solution.image[it.node] }
   @nodes = solution.nodes
   true
@@ -159,8 +187,16 @@ fn Fitting.try_sharing(
 // Looks for one path that leads from two nodes to kinds that can't be combined. It may miss a
 // clash, but never reports a false one.
 fn plainly_clash(tree: Hierarchy, nodes: [Node], one: Size, other: Size) -> Bool {
+  claim if result { cannot_merge(tree, nodes, one, other) }
+
   var twins = Map<Size, Size>.of_pairs([(one, other)])
   for next in 0..nodes.size {
+    invariant every more: List<Node>, image: List<Size> {
+      if meaning.allows(tree, nodes, more, image) and image.get(one) == image.get(other) {
+        every left, right in twins { image.get(left) == image.get(right) }
+      }
+    }
+
     if next == twins.size { break }
     node = nodes[twins.key_at(next)]
     twin = nodes[twins.value_at(next)]
@@ -179,24 +215,35 @@ fn plainly_clash(tree: Hierarchy, nodes: [Node], one: Size, other: Size) -> Bool
 fn Fitting.add_kind(edit self, tree: Hierarchy, placement: Size) {
   proved require @is_sound(tree), placement < @placements.size
   claim @follows(tree, old self) and @routes == old @routes
+  claim are_kinds_settled(tree, @defaults, @nodes, (old @routes)[placement])
 
+  spec route = @routes[placement]
   proof adding_nothing(tree, @defaults, @nodes)
-  for candidate in tree.lineage(@defaults[@placements[placement].source].kind) {
+  candidates = tree.lineage(@defaults[@placements[placement].source].kind)
+  for tried, candidate in candidates {
     invariant identical(self, old self)
+    invariant every i in 0..tried { is_kind_settled(tree, @nodes, route, candidates[i]) }
 
-    if @try_kind(tree, placement, candidate) { return }
+    if @try_kind(tree, placement, candidate) { break }
   }
+
+  proof having_settles_kinds(tree, @nodes, route, @placements[placement].node)
 }
 
 fn Fitting.try_kind(edit self, tree: Hierarchy, placement: Size, kind: Kind) -> Bool {
   proved require @is_sound(tree), placement < @placements.size
   proved require tree.is_within(@defaults[@placements[placement].source].kind, kind)
   claim @follows(tree, old self) and @routes == old @routes and @placements == old @placements
-  claim result or identical(self, old self)
+  claim if result {
+    tree.is_within(@nodes[@placements[placement].node].kind, kind)
+  } else {
+    identical(self, old self) and rules_out(tree, @nodes, @routes[placement], kind)
+  }
 
   Placement { source, node } = @placements[placement]
   spec path = @routes[placement].path
   proof adding_nothing(tree, @defaults, @nodes)
+  proof path_goes_with_node(tree, @nodes, @routes[placement], node)
   structure.narrow(tree, edit @nodes, node, kind) catch _ { return false }
   proof default_kind_follows(tree, @defaults, old @nodes, path, source, node, kind)
   proof meaning.growing_embeds(tree, old @nodes, @nodes)
@@ -218,8 +265,4 @@ pub spec fn adds_only(tree: Hierarchy, defaults: [Node], before: [Node], after: 
       overlay.has_at(tree, root, after)
     }
   }
-}
-
-spec fn builds_on(tree: Hierarchy, before: [Node], after: [Node]) -> Bool {
-  is_valid(tree, after) and embeds(tree, before, after)
 }

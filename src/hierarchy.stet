@@ -195,11 +195,28 @@ pub fn Hierarchy.are_compatible(self, kind: Kind, other: Kind) -> Bool {
 // A kind and each one above it, nearest first, without `any`.
 pub fn Hierarchy.lineage(self, kind: Kind) -> List<Kind> {
   claim every general in result { @is_within(kind, general) }
+  claim every general: Kind {
+    if @is_within(kind, general) { general == (Kind { id: any_id }) or result.has(general) }
+  }
+
+  claim every j in 0..result.size {
+    every i in 0..j { @is_within(result[i], result[j]) }
+  }
 
   var kinds: List<Kind> = if kind.text is none { [] } else { [kind] }, at = kind.id
   while at != any_id {
     invariant is_under(@entries, kind.id, at)
-    invariant every general in kinds { @is_within(kind, general) }
+    invariant every general in kinds {
+      @is_within(kind, general) and @is_within(general, Kind { id: at })
+    }
+
+    invariant every general: Kind {
+      if @is_within(kind, general) { @is_within(Kind { id: at }, general) or kinds.has(general) }
+    }
+
+    invariant every j in 0..kinds.size {
+      every i in 0..j { @is_within(kinds[i], kinds[j]) }
+    }
 
     kinds.push(Kind { id: at })
     proof under_is_transitive(@entries, kind.id, at, parent_of(@entries, at))
@@ -230,11 +247,32 @@ pub fn Hierarchy.required_features(self, id: Size) -> Set<Text> {
 // The most general kind, at or above this one, that requires a feature. It's `any` if none does.
 pub fn Hierarchy.introducer(self, kind: Kind, feature: Str) -> Kind {
   claim @is_within(kind, result)
+  claim if @requirement(kind.id, feature) is none { result == Kind { id: any_id } }
+  claim every general: Kind {
+    if @is_within(kind, general) and @requirement(general.id, feature) is not none {
+      @is_within(general, result)
+    }
+  }
 
   var found = any_id, at = kind.id
   proof under_root(@entries, kind.id)
   while at != any_id {
     invariant is_under(@entries, kind.id, at) and is_under(@entries, kind.id, found)
+    invariant if nearest_requirement(@entries, kind.id, feature) is none {
+      found == any_id and nearest_requirement(@entries, at, feature) is none
+    }
+
+    // A kind that requires the feature is still to come, or inherits it from one that is, or is
+    // below what was found.
+    invariant every id: Size {
+      if is_under(@entries, kind.id, id)
+          and nearest_requirement(@entries, id, feature) is not none {
+        is_under(@entries, at, id)
+          or (is_under(@entries, id, at)
+            and (is_under(@entries, id, found)
+              or nearest_requirement(@entries, at, feature) is not none))
+      }
+    }
 
     if @entries[at].requires.has(feature) { found = at }
     proof under_is_transitive(@entries, kind.id, at, parent_of(@entries, at))

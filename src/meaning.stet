@@ -68,6 +68,10 @@ pub spec fn embeds(tree: Hierarchy, from: [Node], to: [Node]) -> Bool {
   any image: List<Size> { is_embedding(tree, from, to, image) }
 }
 
+pub spec fn builds_on(tree: Hierarchy, before: [Node], after: [Node]) -> Bool {
+  is_valid(tree, after) and embeds(tree, before, after)
+}
+
 pub spec fn is_embedding(tree: Hierarchy, from: [Node], to: [Node], image: [Size]) -> Bool {
   keeps_arcs(from, to, image) and keeps_kinds(tree, from, to, image) and image.get(root) == root
 }
@@ -98,6 +102,12 @@ pub spec fn follow(tree: Hierarchy, nodes: [Node], start: Size, path: [Str]) -> 
 
 // A path of any length, for an `every` or an `any` to range over.
 pub spec data Route { path: List<Text> }
+
+pub spec fn Route.then(self, feature: Str) -> Route {
+  claim result.path.last() == feature and result.path[..@path.size] == @path
+
+  Route { path: @path + [feature] }
+}
 
 // `specific` says all that `general` does. Unlike `embeds`, this goes by what a reader finds, so it
 // makes no difference whether a required feature is stored.
@@ -132,5 +142,5 @@ pub spec fn walk(nodes: [Node], start: Size, path: [Str]) -> Size? {
 
 // `after` may store some features that `before` only implies, but it says nothing new.
 pub spec fn is_spelled_out(tree: Hierarchy, before: [Node], after: [Node]) -> Bool {
-  is_valid(tree, after) and embeds(tree, before, after) and subsumes(tree, after, before)
+  builds_on(tree, before, after) and subsumes(tree, after, before)
 }

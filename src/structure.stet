@@ -338,6 +338,7 @@ pub fn path_to(nodes: [Node], goal: Size) -> List<Text> {
 // Whatever a user can see goes by this order, so that it doesn't depend on how a node was built.
 pub fn sorted_arcs(node: Node) -> List<(Text, Size)> {
   claim every arc in result { node.arcs.get(arc.0) == arc.1 }
+  claim every feature, value in node.arcs { result.has((feature, value)) }
 
   node.arcs.map((feature, value) => (feature, value)).sorted()
 }

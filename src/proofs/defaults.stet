@@ -24,6 +24,7 @@ spec fn Fitting.follows(self, tree: Hierarchy, before: Fitting) -> Bool {
     and identical(@defaults, before.defaults)
     and before.routes.is_prefix_of(@routes)
     and adds_only(tree, @defaults, before.nodes, @nodes)
+    and if before.are_apart(tree) { @are_apart(tree) }
 }
 
 proof fn adding_nothing(tree: Hierarchy, defaults: [Node], nodes: [Node]) {

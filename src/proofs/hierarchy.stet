@@ -67,7 +67,10 @@ proof fn under_root(entries: [Entry], id: Size) {
 }
 
 proof fn under_is_transitive(entries: [Entry], a: Size, b: Size, c: Size) {
+  about is_under(entries, a, b), is_under(entries, b, c)
+
   decreases a
+
   claim if is_under(entries, a, b) and is_under(entries, b, c) { is_under(entries, a, c) }
 
   if a != any_id { under_is_transitive(entries, parent_of(entries, a), b, c) }

@@ -1,0 +1,303 @@
+// Terms and lemmas for the proof that no default that fits is left out. Each try settles a default:
+// every structure that builds on the result so far has it, or none does. Later tries can't undo
+// that.
+part of defaults
+
+spec fn rules_out(tree: Hierarchy, nodes: [Node], route: Route, kind: Kind) -> Bool {
+  every more: List<Node> {
+    if builds_on(tree, nodes, more) { not fit.has_kind(tree, more, route, kind) }
+  }
+}
+
+spec fn is_kind_settled(tree: Hierarchy, nodes: [Node], route: Route, kind: Kind) -> Bool {
+  opaque
+
+  rules_out(tree, nodes, route, kind) or every more: List<Node> {
+    if builds_on(tree, nodes, more) { fit.has_kind(tree, more, route, kind) }
+  }
+}
+
+spec fn are_kinds_settled(tree: Hierarchy, defaults: [Node], nodes: [Node], route: Route) -> Bool {
+  every kind: Kind {
+    if fit.has_kind(tree, defaults, route, kind) { is_kind_settled(tree, nodes, route, kind) }
+  }
+}
+
+spec fn is_sharing_settled(
+  tree: Hierarchy,
+  nodes: [Node],
+  one: Route,
+  other: Route,
+  is_shared: Bool,
+) -> Bool {
+  opaque
+
+  every more: List<Node> {
+    if builds_on(tree, nodes, more) { fit.shares(more, one, other) == is_shared }
+  }
+}
+
+// Two placements of one default can never be merged.
+spec fn Fitting.are_apart(self, tree: Hierarchy) -> Bool {
+  every j in 0..@routes.size {
+    every i in 0..j {
+      if fit.shares(@defaults, @routes[i], @routes[j]) {
+        is_sharing_settled(tree, @nodes, @routes[i], @routes[j], false)
+      }
+    }
+  }
+}
+
+// The path leads to both nodes of some placement.
+spec fn is_placed(
+  tree: Hierarchy,
+  defaults: [Node],
+  nodes: [Node],
+  routes: [Route],
+  route: Route,
+) -> Bool {
+  opaque
+
+  any it in routes {
+    fit.shares(defaults, it, route) and is_sharing_settled(tree, nodes, it, route, true)
+  }
+}
+
+spec fn refuses_feature(
+  tree: Hierarchy,
+  defaults: [Node],
+  nodes: [Node],
+  owner: Route,
+  feature: Str,
+) -> Bool {
+  opaque
+
+  every more: List<Node> {
+    if builds_on(tree, nodes, more) { not fit.takes_feature(tree, defaults, more, owner, feature) }
+  }
+}
+
+spec fn Fitting.has_placed(self, tree: Hierarchy, route: Route) -> Bool {
+  is_placed(tree, @defaults, @nodes, @routes, route)
+}
+
+spec fn Fitting.is_feature_settled(self, tree: Hierarchy, owner: Route, feature: Str) -> Bool {
+  @has_placed(tree, owner.then(feature)) or refuses_feature(tree, @defaults, @nodes, owner, feature)
+}
+
+spec fn Fitting.are_features_settled(self, tree: Hierarchy, owner: Route) -> Bool {
+  fit.node_at(@defaults, owner) is some(source)
+    and every feature, _ in source.arcs { @is_feature_settled(tree, owner, feature) }
+}
+
+proof fn kind_stays_settled(
+  tree: Hierarchy,
+  before: [Node],
+  after: [Node],
+  route: Route,
+  kind: Kind,
+) {
+  about is_kind_settled(tree, before, route, kind), embeds(tree, before, after)
+  claim if is_kind_settled(tree, before, route, kind) and embeds(tree, before, after) {
+    is_kind_settled(tree, after, route, kind)
+  }
+}
+
+proof fn sharing_stays_settled(
+  tree: Hierarchy,
+  before: [Node],
+  after: [Node],
+  one: Route,
+  other: Route,
+  is_shared: Bool,
+) {
+  about is_sharing_settled(tree, before, one, other, is_shared), embeds(tree, before, after)
+  claim if is_sharing_settled(tree, before, one, other, is_shared) and embeds(tree, before, after) {
+    is_sharing_settled(tree, after, one, other, is_shared)
+  }
+}
+
+proof fn feature_stays_refused(
+  tree: Hierarchy,
+  defaults: [Node],
+  before: [Node],
+  after: [Node],
+  owner: Route,
+  feature: Str,
+) {
+  about refuses_feature(tree, defaults, before, owner, feature), embeds(tree, before, after)
+  claim if refuses_feature(tree, defaults, before, owner, feature) and embeds(tree, before, after) {
+    refuses_feature(tree, defaults, after, owner, feature)
+  }
+}
+
+proof fn path_stays_placed(
+  tree: Hierarchy,
+  defaults: [Node],
+  before: [Node],
+  after: [Node],
+  earlier: [Route],
+  routes: [Route],
+  route: Route,
+) {
+  about is_placed(tree, defaults, before, earlier, route),
+    is_placed(tree, defaults, after, routes, route)
+  claim if is_placed(tree, defaults, before, earlier, route)
+      and embeds(tree, before, after)
+      and earlier.is_prefix_of(routes) {
+    is_placed(tree, defaults, after, routes, route)
+  }
+}
+
+// This turns what's known of a node's images into what's known of its path.
+proof fn path_goes_with_node(tree: Hierarchy, nodes: [Node], route: Route, node: Size) {
+  require walk(nodes, root, route.path) == node
+  claim every more: List<Node>, image: List<Size> {
+    if is_embedding(tree, nodes, more, image) {
+      node < image.size and walk(more, root, route.path) == image[node]
+    }
+  } by {
+    meaning.image_keeps_walk(nodes, more, image, route.path)
+  }
+}
+
+proof fn having_settles_kinds(tree: Hierarchy, nodes: [Node], route: Route, node: Size) {
+  require walk(nodes, root, route.path) == node, node < nodes.size
+  claim every kind: Kind {
+    if tree.is_within(nodes[node].kind, kind) { is_kind_settled(tree, nodes, route, kind) }
+  }
+
+  path_goes_with_node(tree, nodes, route, node)
+}
+
+proof fn sharing_settles(tree: Hierarchy, nodes: [Node], one: Route, other: Route, node: Size) {
+  require walk(nodes, root, one.path) == node, walk(nodes, root, other.path) == node
+  claim is_sharing_settled(tree, nodes, one, other, true)
+
+  path_goes_with_node(tree, nodes, one, node)
+  path_goes_with_node(tree, nodes, other, node)
+}
+
+spec fn cannot_merge(tree: Hierarchy, nodes: [Node], one: Size, other: Size) -> Bool {
+  every more: List<Node>, image: List<Size> {
+    if meaning.allows(tree, nodes, more, image) { image.get(one) != image.get(other) }
+  }
+}
+
+proof fn clash_settles(
+  tree: Hierarchy,
+  nodes: [Node],
+  route: Route,
+  other_route: Route,
+  one: Size,
+  other: Size,
+) {
+  require walk(nodes, root, route.path) == one, walk(nodes, root, other_route.path) == other
+  claim if cannot_merge(tree, nodes, one, other) {
+    is_sharing_settled(tree, nodes, route, other_route, false)
+  }
+
+  path_goes_with_node(tree, nodes, route, one)
+  path_goes_with_node(tree, nodes, other_route, other)
+}
+
+spec fn Fitting.has_every_feature(self, tree: Hierarchy) -> Bool {
+  @has_placed(tree, Route { path: [] })
+    and every route in @routes { @are_features_settled(tree, route) }
+}
+
+proof fn applying_path_is_placed(tree: Hierarchy, fitting: Fitting, more: [Node], route: Route) {
+  require fitting.has_every_feature(tree), builds_on(tree, fitting.nodes, more)
+  require fit.applies_to(tree, fitting.defaults, more, route)
+  decreases route.path.size
+  claim fitting.has_placed(tree, route)
+
+  feature = route.path.last() else return
+  owner = Route { path: route.path[..route.path.size - 1] }
+  applying_path_is_placed(tree, fitting, more, owner)
+  prove every it in fitting.routes {
+    if fit.shares(fitting.defaults, it, owner)
+        and is_sharing_settled(tree, fitting.nodes, it, owner, true) {
+      fitting.has_placed(tree, route)
+    }
+  } by {
+    prove fit.shares(more, it, owner)
+    prove fit.takes_feature(tree, fitting.defaults, more, it, feature)
+    prove fitting.has_placed(tree, it.then(feature))
+    prove every next in fitting.routes {
+      if is_sharing_settled(tree, fitting.nodes, next, it.then(feature), true) {
+        is_sharing_settled(tree, fitting.nodes, next, route, true)
+      }
+    }
+  }
+}
+
+proof fn settling_leaves_out_nothing(tree: Hierarchy, fitting: Fitting) {
+  spec defaults = fitting.defaults
+  spec nodes = fitting.nodes
+
+  require fitting.has_every_feature(tree), fitting.are_apart(tree), is_valid(tree, nodes)
+  require every route in fitting.routes { are_kinds_settled(tree, defaults, nodes, route) }
+
+  claim fit.leaves_out_nothing(tree, defaults, nodes)
+
+  meaning.growing_embeds(tree, nodes, nodes)
+  prove every more: List<Node>, route: Route {
+    if builds_on(tree, nodes, more) and fit.applies_to(tree, defaults, more, route) {
+      any it in fitting.routes { fitting.stands_for(more, it, route) }
+    }
+  } by {
+    applying_path_is_placed(tree, fitting, more, route)
+  }
+
+  prove every more: List<Node>, route: Route {
+    if builds_on(tree, nodes, more) and fit.applies_to(tree, defaults, more, route) {
+      fit.lacks_nothing_at(tree, defaults, nodes, more, route)
+    }
+  } by {
+    placed_path_has_its_kinds(tree, fitting, more, route)
+    prove every other: Route {
+      if fit.applies_to(tree, defaults, more, other)
+          and fit.shares(defaults, route, other)
+          and fit.shares(more, route, other) {
+        fit.shares(nodes, route, other)
+      }
+    } by {
+      placed_paths_are_shared(tree, fitting, more, route, other)
+    }
+  }
+}
+
+spec fn Fitting.stands_for(self, more: [Node], placed: Route, route: Route) -> Bool {
+  fit.shares(@defaults, placed, route)
+    and fit.shares(@nodes, placed, route)
+    and fit.shares(more, placed, route)
+}
+
+proof fn placed_path_has_its_kinds(tree: Hierarchy, fitting: Fitting, more: [Node], route: Route) {
+  require builds_on(tree, fitting.nodes, fitting.nodes), builds_on(tree, fitting.nodes, more)
+  require any it in fitting.routes {
+    fitting.stands_for(more, it, route)
+      and are_kinds_settled(tree, fitting.defaults, fitting.nodes, it)
+  }
+
+  claim every kind: Kind {
+    if fit.has_kind(tree, fitting.defaults, route, kind) and fit.has_kind(tree, more, route, kind) {
+      fit.has_kind(tree, fitting.nodes, route, kind)
+    }
+  }
+}
+
+proof fn placed_paths_are_shared(
+  tree: Hierarchy,
+  fitting: Fitting,
+  more: [Node],
+  one: Route,
+  other: Route,
+) {
+  require fitting.are_apart(tree), builds_on(tree, fitting.nodes, more)
+  require any it in fitting.routes { fitting.stands_for(more, it, one) }
+  require any it in fitting.routes { fitting.stands_for(more, it, other) }
+  require fit.shares(fitting.defaults, one, other), fit.shares(more, one, other)
+  claim fit.shares(fitting.nodes, one, other)
+}
