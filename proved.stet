@@ -48,6 +48,27 @@ pub fn result_covers_what_the_inputs_do(
   unified(one, other) is some(least) and least.covers(both)
 }
 
+// Defaults that clash with nothing are all applied. This doesn't rest on what it means to fit.
+pub fn defaults_without_a_clash_unify(stated: Description, defaults: Description) -> Bool {
+  require stated.has_same_kinds(defaults)
+  proved require not stated.has_colliding_kinds(defaults)
+  claim result
+
+  proof unify.accepted_kinds_are_identical(stated, defaults)
+  both = unified(stated, defaults) else return true
+  fitted = stated.with_defaults(defaults)
+  proof {
+    unify.description_is_an_overlay(stated, both)
+    unify.description_is_an_overlay(defaults, both)
+    unify.description_is_an_overlay(fitted, both)
+    unify.fitting_defaults_are_kept(defaults, fitted, both)
+  }
+
+  _spelled_out = fitted.spelling_out(defaults)
+  prove both.is_kept_in(_spelled_out)
+  fitted.is_equivalent(both)
+}
+
 fn unified(one: Description, other: Description) -> Description? {
   one.unify(other) catch _ { return none }
 }

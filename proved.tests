@@ -7,5 +7,6 @@ test "the laws return" {
   other = kinds.describe(each("[g: b [f: a]]", "[g: a, h: text]"))
   _ = order_does_not_matter(one, other)
   expect inputs_cover_the_result(one, other)
+  expect defaults_without_a_clash_unify(one, other)
   expect result_covers_what_the_inputs_do(one, other, kinds.describe("a [g: #1 b, h: #1]"))
 }

@@ -123,7 +123,7 @@ pub fn Description.with_defaults(self, defaults: Description) -> Description {
   }
 
   // No default that fits is left out.
-  claim fit.leaves_out_nothing(@kinds.tree.value, defaults.nodes, result.nodes)
+  claim result.leaves_out_nothing_of(defaults)
 
   Description { kinds: @kinds, nodes: fitting.apply(@kinds.tree.value, @nodes, defaults.nodes) }
 }
@@ -282,6 +282,11 @@ pub spec fn Description.has_identical_kinds(self, other: Description) -> Bool {
 // The one way for `has_same_kinds` to be wrong: two different trees have the same SHA-256 digest.
 pub spec fn Description.has_colliding_kinds(self, other: Description) -> Bool {
   @kinds.tree.collides_with(other.kinds.tree.value)
+}
+
+// No more of the defaults' kinds or sharings could be added to this description.
+pub spec fn Description.leaves_out_nothing_of(self, defaults: Description) -> Bool {
+  fit.leaves_out_nothing(@kinds.tree.value, defaults.nodes, @nodes)
 }
 
 // This description has all of `before` and all of the facts, and only what follows from those.

@@ -1,8 +1,10 @@
 // What it means that no default that fits is left out. None of it is compiled, and none of it calls
 // the code that applies defaults.
 
+part proofs/fit
+
 import ./hierarchy { Hierarchy, Kind }
-import ./meaning { Route, builds_on, walk }
+import ./meaning { Route, builds_on, embeds, follow, is_closed, is_valid, walk }
 import ./structure { Node, root }
 
 // Take any valid structure, `more`, that has all of the result. If it has a kind or a sharing of

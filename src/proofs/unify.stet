@@ -101,6 +101,17 @@ pub proof fn added_fact_can_be_read(after: Description, fact: Fact) {
   }
 }
 
+pub proof fn fitting_defaults_are_kept(
+  defaults: Description,
+  fitted: Description,
+  both: Description,
+) {
+  require fitted.leaves_out_nothing_of(defaults), fitted.is_kept_in(both), defaults.is_kept_in(both)
+  claim defaults.subsumes(fitted)
+
+  fit.fitting_defaults_are_kept(fitted.kinds.tree.value, defaults.nodes, fitted.nodes, both.nodes)
+}
+
 // Stores the implied features that `general` mentions. Only the laws in proved.stet call this, to
 // get from `covers` back to `is_kept_in`.
 internal fn Description.spelling_out(self, general: Description) -> Description {
