@@ -64,6 +64,33 @@ fn check_stubborn(kinds: Kinds) {
   check("unshareable: defaults", () => named.with_defaults(as_one).is_equivalent(named))
 }
 
+// Each default sharing that's made takes a pass, so this is quadratic. README.md quotes its times.
+fn check_many_sharings(count: Int) {
+  kinds = Kinds.parse("color; red, white < color; item [body: color];")
+  stated = numbered(kinds, count, i => "item [body: red, name: \"n{i}\"]")
+  defaults = numbered(kinds, count, i => "[body: #p{i} white, trim: #p{i}]")
+  expected = numbered(kinds, count, i => "item [body: #p{i} red, name: \"n{i}\", trim: #p{i}]")
+  check("{count} sharings: defaults", () => stated.with_defaults(defaults).is_equivalent(expected))
+}
+
+// Half of the pairs only clash once they're merged, and each of those takes a pass, so this is
+// cubic. README.md quotes its times.
+fn check_hidden_clashes(kinds: Kinds, count: Int) {
+  stated = numbered(kinds, count, i => {
+    if i % 2 == 0 { "[x: \"a{i}\", y: \"b{i}\"]" } else { "[x: #a{i}, y: #a{i}, z: \"n{i}\"]" }
+  })
+
+  as_one = numbered(kinds, count, _ => "#all")
+  check(
+    "{count} hidden clashes: defaults",
+    () => stated.with_defaults(as_one).is_equivalent(stated),
+  )
+}
+
+fn numbered(kinds: Kinds, count: Int, value: fn(Int) -> Text) -> Description {
+  kinds.describe("[" + List.filled_by(count, i => "f{i}: {value(i)}").join(", ") + "]")
+}
+
 fn check_many_kinds() {
   declarations = List.filled_by(size, i => {
     Declaration {
@@ -82,5 +109,7 @@ fn main() {
   check_wide(kinds)
   check_shared(kinds)
   check_stubborn(kinds)
+  for count in [2_000, 4_000] { check_many_sharings(count) }
+  for count in [200, 400] { check_hidden_clashes(kinds, count) }
   check_many_kinds()
 }
