@@ -64,8 +64,9 @@ pub fn defaults_without_a_clash_unify(stated: Description, defaults: Description
     unify.fitting_defaults_are_kept(defaults, fitted, both)
   }
 
+  // Once it's spelled out, `fitted` has both inputs, and so it has all that `unify` gives.
   _spelled_out = fitted.spelling_out(defaults)
-  prove both.is_kept_in(_spelled_out)
+  prove both.is_kept_in(_spelled_out)  // This is the only use of that call.
   fitted.is_equivalent(both)
 }
 

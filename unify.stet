@@ -11,7 +11,7 @@ import ./src/hierarchy { Hierarchy, Kind, text_id }
 import ./src/meaning
 import ./src/names
 import ./src/notation
-import ./src/overlay { Overlay, having_is_embedding, structure_is_overlay }
+import ./src/overlay { Overlay }
 import ./src/paths
 import ./src/solver { Draft, is_clash_in }
 import ./src/structure { Node, Place, root }

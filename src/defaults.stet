@@ -155,11 +155,6 @@ fn Fitting.try_sharing(
 
   // These two tests only save the time of solving the whole structure.
   one = @placements[placement].node
-  proof if one == other {
-    sharing_settles(tree, @nodes, @routes[placement], route, one)
-  }
-
-  proof clash_settles(tree, @nodes, @routes[placement], route, one, other)
   if one == other { return true }
   if plainly_clash(tree, @nodes, one, other) { return false }
 
@@ -173,8 +168,6 @@ fn Fitting.try_sharing(
   prove adds_only(tree, @defaults, @nodes, solution.nodes)
   prove every i, it in @routes {
     walk(solution.nodes, root, it.path) == solution.image[@placements[i].node]
-  } by {
-    meaning.image_keeps_walk(@nodes, solution.nodes, solution.image, it.path)
   }
 
   proof meaning.image_keeps_walk(@nodes, solution.nodes, solution.image, route.path)
@@ -221,7 +214,6 @@ fn Fitting.add_kind(edit self, tree: Hierarchy, placement: Size) {
   proof adding_nothing(tree, @defaults, @nodes)
   candidates = tree.lineage(@defaults[@placements[placement].source].kind)
   for tried, candidate in candidates {
-    invariant identical(self, old self)
     invariant every i in 0..tried { is_kind_settled(tree, @nodes, route, candidates[i]) }
 
     if @try_kind(tree, placement, candidate) { break }
@@ -243,10 +235,8 @@ fn Fitting.try_kind(edit self, tree: Hierarchy, placement: Size, kind: Kind) -> 
   Placement { source, node } = @placements[placement]
   spec path = @routes[placement].path
   proof adding_nothing(tree, @defaults, @nodes)
-  proof path_goes_with_node(tree, @nodes, @routes[placement], node)
   structure.narrow(tree, edit @nodes, node, kind) catch _ { return false }
   proof default_kind_follows(tree, @defaults, old @nodes, path, source, node, kind)
-  proof meaning.growing_embeds(tree, old @nodes, @nodes)
   proof growing_stays_sound(tree, old self, self)
   prove adds_only(tree, @defaults, old @nodes, @nodes)
   true

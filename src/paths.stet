@@ -87,10 +87,6 @@ fn reach(tree: Hierarchy, edit draft: Draft, path: Str) -> Size fails BadFact {
   var node = root
   for done, feature in features_of(path) {
     invariant done <= features.size and walk(draft.nodes, root, features[..done]) == node
-    invariant every overlay: Overlay {
-      draft.is_in(tree, overlay)
-        == ((old draft).is_in(tree, overlay) and overlay.node_at(features[..done]) is not none)
-    }
 
     if not names.is_name(feature) { fail :bad_path(path) }
     spec before = draft
@@ -98,7 +94,6 @@ fn reach(tree: Hierarchy, edit draft: Draft, path: Str) -> Size fails BadFact {
     node = draft.value_of(node, feature)
     proof solver.adding_a_feature(tree, before, features[..done], owner, feature, draft)
     proof meaning.growing_keeps_walk(tree, before.nodes, draft.nodes, features[..done])
-    prove features[..done] + [feature] == features[..done + 1]
   }
 
   node

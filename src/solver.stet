@@ -169,7 +169,6 @@ pub fn unify(tree: Hierarchy, one: [Node], other: [Node]) -> List<Node> fails Cl
     }
   } by {
     splitting_in_overlay(tree, one, other, draft.nodes, overlay, first + second)
-    prove draft.maps_into(tree, overlay, first + second)
   }
 
   solution = solve(tree, draft)
@@ -206,9 +205,6 @@ pub fn solve(tree: Hierarchy, draft: Draft) -> Solution fails Clash {
     if draft.maps_into(tree, overlay, image) {
       any back: List<Size> { leads_into(tree, draft.nodes, solution, overlay, back) }
     }
-  } by {
-    prove draft.has_shape(overlay.nodes, image)
-    factoring_leads_into(tree, draft, solution, overlay, image)
   }
 
   add_kinds(tree, draft.nodes, edit solution)

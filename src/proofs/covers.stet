@@ -58,11 +58,8 @@ proof fn roots_are_twins(tree: Hierarchy, general: [Node], specific: [Node]) {
   claim are_twins(general, root, specific, root)
   claim if is_valid(tree, specific) { is_spelled_out(tree, specific, specific) }
 
-  prove walk(general, root, (Route { path: [] }).path) == root
-
   if not is_valid(tree, specific) { return }
   meaning.growing_embeds(tree, specific, specific)
-  meaning.embedding_subsumes(tree, specific, specific)
 }
 
 proof fn values_are_twins(general: [Node], node: Size, specific: [Node], twin: Size, feature: Str) {
@@ -134,7 +131,6 @@ proof fn twins_agree(
       has_kind and found == twin
     }
   } by {
-    meaning.subsuming_keeps_path(tree, general, specific, one.path, other.path)
     meaning.walking_is_following(tree, general, one.path)
     meaning.walking_is_following(tree, general, other.path)
     meaning.walking_is_following(tree, specific, one.path)
@@ -165,7 +161,6 @@ proof fn twins_have_feature(
     }
   } by {
     longer = route.path + [feature]
-    prove longer[..route.path.size] == route.path
     meaning.subsuming_keeps_path(tree, general, specific, longer, longer)
     meaning.walking_is_following(tree, general, route.path)
     meaning.walking_is_following(tree, specific, route.path)
@@ -197,10 +192,7 @@ proof fn storing_spells_out(
     meaning.keeps_path(tree, after, before, one.path, other.path)
   } by {
     stored_path_was_implied(tree, before, after, node, feature, one.path)
-    stored_path_was_implied(tree, before, after, node, feature, other.path)
   }
-
-  prove subsumes(tree, after, before)
 }
 
 proof fn stored_path_was_implied(

@@ -72,7 +72,6 @@ proof fn images_meet(
     }
   } by {
     meaning.image_keeps_walk(defaults, overlay.nodes, first, path)
-    meaning.image_keeps_walk(nodes, overlay.nodes, second, path)
   }
 }
 
@@ -148,8 +147,6 @@ proof fn stored_in_overlay(
     overlay.allows(tree, before, image)
   require value < overlay.nodes.size, overlay.nodes[image[node]].arcs.get(feature) == value
   claim overlay.allows(tree, after, image + [value])
-
-  requirement_is_met(tree, overlay, image[node], before[node].kind, feature)
 }
 
 proof fn sharing_a_default(
@@ -170,6 +167,5 @@ proof fn sharing_a_default(
     }
   }
 
-  images_meet(tree, defaults, draft.nodes, path, walk(defaults, root, path) else root, one)
   images_meet(tree, defaults, draft.nodes, other_path, walk(defaults, root, path) else root, other)
 }

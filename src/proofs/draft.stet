@@ -151,13 +151,6 @@ pub proof fn adding_a_sharing(
       == (before.is_in(tree, overlay) and overlay.node_at(path) == overlay.node_at(other_path))
   } by {
     image_is_at_path(tree, before, path, walk(before.nodes, root, path) else root, overlay)
-    image_is_at_path(
-      tree,
-      before,
-      other_path,
-      walk(before.nodes, root, other_path) else root,
-      overlay,
-    )
   }
 }
 

@@ -15,7 +15,6 @@ pub proof fn fitting_defaults_are_kept(
     keeps_stored_path(tree, defaults, fitted, one, other)
   } by {
     embedded_path_applies(tree, defaults, more, one)
-    embedded_path_applies(tree, defaults, more, other)
     embedding_keeps_stored_path(tree, defaults, more, one, other)
   }
 
@@ -51,7 +50,6 @@ proof fn embedding_keeps_stored_path(
     if meaning.is_embedding(tree, from, to, image) { keeps_stored_path(tree, from, to, one, other) }
   } by {
     meaning.image_keeps_walk(from, to, image, one.path)
-    meaning.image_keeps_walk(from, to, image, other.path)
   }
 }
 

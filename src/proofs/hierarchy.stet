@@ -11,8 +11,6 @@ pub proof fn everything_is_any(tree: Hierarchy, kind: Kind) {
 pub proof fn within_is_transitive(tree: Hierarchy, a: Kind, b: Kind, c: Kind) {
   about tree.is_within(a, b), tree.is_within(b, c)
   claim if tree.is_within(a, b) and tree.is_within(b, c) { tree.is_within(a, c) }
-
-  under_is_transitive(tree.entries, a.id, b.id, c.id)
 }
 
 // This is why two kinds clash unless one is within the other.
@@ -96,8 +94,4 @@ proof fn under_inherits(entries: [Entry], id: Size, general: Size, feature: Str)
   if id == any_id { return }
   parent = parent_of(entries, id)
   under_inherits(entries, parent, general, feature)
-  own = nearest_requirement(entries, id, feature) else return
-  inherited = nearest_requirement(entries, parent, feature) else return
-  wide = nearest_requirement(entries, general, feature) else return
-  under_is_transitive(entries, own, inherited, wide)
 }

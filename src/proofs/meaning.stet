@@ -83,20 +83,11 @@ pub proof fn subsuming_keeps_path(
 ) {
   require subsumes(tree, from, to)
   claim keeps_path(tree, from, to, path, other)
-
-  unfold subsumes(tree, from, to)
-  prove keeps_path(tree, from, to, (Route { path }).path, (Route { path: other }).path)
 }
 
 pub proof fn subsuming_is_transitive(tree: Hierarchy, a: [Node], b: [Node], c: [Node]) {
   about subsumes(tree, a, b), subsumes(tree, b, c)
   claim if subsumes(tree, a, b) and subsumes(tree, b, c) { subsumes(tree, a, c) }
-
-  if not (subsumes(tree, a, b) and subsumes(tree, b, c)) { return }
-  prove every one: Route, other: Route { keeps_path(tree, a, c, one.path, other.path) } by {
-    subsuming_keeps_path(tree, a, b, one.path, other.path)
-    subsuming_keeps_path(tree, b, c, one.path, other.path)
-  }
 }
 
 pub proof fn walking_is_following(tree: Hierarchy, nodes: [Node], path: [Str]) {

@@ -51,10 +51,3 @@ pub proof fn structure_is_overlay(tree: Hierarchy, overlay: Overlay) {
     }
   }
 }
-
-pub proof fn having_is_embedding(tree: Hierarchy, from: [Node], overlay: Overlay) {
-  require meaning.is_valid(tree, overlay.nodes), overlay.extra.is_empty()
-  claim overlay.has_at(tree, root, from) == meaning.embeds(tree, from, overlay.nodes)
-
-  structure_is_overlay(tree, overlay)
-}

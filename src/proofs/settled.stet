@@ -175,30 +175,12 @@ proof fn sharing_settles(tree: Hierarchy, nodes: [Node], one: Route, other: Rout
   claim is_sharing_settled(tree, nodes, one, other, true)
 
   path_goes_with_node(tree, nodes, one, node)
-  path_goes_with_node(tree, nodes, other, node)
 }
 
 spec fn cannot_merge(tree: Hierarchy, nodes: [Node], one: Size, other: Size) -> Bool {
   every more: List<Node>, image: List<Size> {
     if meaning.allows(tree, nodes, more, image) { image.get(one) != image.get(other) }
   }
-}
-
-proof fn clash_settles(
-  tree: Hierarchy,
-  nodes: [Node],
-  route: Route,
-  other_route: Route,
-  one: Size,
-  other: Size,
-) {
-  require walk(nodes, root, route.path) == one, walk(nodes, root, other_route.path) == other
-  claim if cannot_merge(tree, nodes, one, other) {
-    is_sharing_settled(tree, nodes, route, other_route, false)
-  }
-
-  path_goes_with_node(tree, nodes, route, one)
-  path_goes_with_node(tree, nodes, other_route, other)
 }
 
 spec fn Fitting.has_every_feature(self, tree: Hierarchy) -> Bool {
@@ -221,7 +203,6 @@ proof fn applying_path_is_placed(tree: Hierarchy, fitting: Fitting, more: [Node]
       fitting.has_placed(tree, route)
     }
   } by {
-    prove fit.shares(more, it, owner)
     prove fit.takes_feature(tree, fitting.defaults, more, it, feature)
     prove fitting.has_placed(tree, it.then(feature))
     prove every next in fitting.routes {
@@ -256,15 +237,6 @@ proof fn settling_leaves_out_nothing(tree: Hierarchy, fitting: Fitting) {
     }
   } by {
     placed_path_has_its_kinds(tree, fitting, more, route)
-    prove every other: Route {
-      if fit.applies_to(tree, defaults, more, other)
-          and fit.shares(defaults, route, other)
-          and fit.shares(more, route, other) {
-        fit.shares(nodes, route, other)
-      }
-    } by {
-      placed_paths_are_shared(tree, fitting, more, route, other)
-    }
   }
 }
 
@@ -286,18 +258,4 @@ proof fn placed_path_has_its_kinds(tree: Hierarchy, fitting: Fitting, more: [Nod
       fit.has_kind(tree, fitting.nodes, route, kind)
     }
   }
-}
-
-proof fn placed_paths_are_shared(
-  tree: Hierarchy,
-  fitting: Fitting,
-  more: [Node],
-  one: Route,
-  other: Route,
-) {
-  require fitting.are_apart(tree), builds_on(tree, fitting.nodes, more)
-  require any it in fitting.routes { fitting.stands_for(more, it, one) }
-  require any it in fitting.routes { fitting.stands_for(more, it, other) }
-  require fit.shares(fitting.defaults, one, other), fit.shares(more, one, other)
-  claim fit.shares(fitting.nodes, one, other)
 }

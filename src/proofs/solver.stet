@@ -157,28 +157,6 @@ proof fn splitting_in_overlay(
   claim overlay.allows(tree, both, image)
     == (overlay.allows(tree, one, image[..one.size])
       and overlay.allows(tree, other, image[one.size..]))
-
-  splitting_an_image(tree, one, other, both, overlay.nodes, image)
-}
-
-proof fn factoring_leads_into(
-  tree: Hierarchy,
-  draft: Draft,
-  solution: Solution,
-  overlay: Overlay,
-  image: [Size],
-) {
-  require draft.maps_into(tree, overlay, image), solution.image.get(root) == root
-  require every node in solution.nodes { node.kind == Kind { id: any_id } }
-  require any back: List<Size> { factors(solution, overlay.nodes, image, back) }
-  claim any back: List<Size> { leads_into(tree, draft.nodes, solution, overlay, back) }
-}
-
-pub proof fn structure_has_no_clash(tree: Hierarchy, overlay: Overlay) {
-  require is_valid(tree, overlay.nodes), overlay.extra.is_empty()
-  claim every clash: Clash { not is_clash_in(clash, tree, overlay) }
-
-  structure_is_overlay(tree, overlay)
 }
 
 pub proof fn solution_has_draft(tree: Hierarchy, draft: Draft, solution: Solution) {
@@ -187,5 +165,4 @@ pub proof fn solution_has_draft(tree: Hierarchy, draft: Draft, solution: Solutio
   claim draft.is_in(tree, Overlay { nodes: solution.nodes })
 
   structure_is_overlay(tree, Overlay { nodes: solution.nodes })
-  prove draft.maps_into(tree, Overlay { nodes: solution.nodes }, solution.image)
 }

@@ -138,8 +138,6 @@ proof fn new_demands_follow(
     if tree.requirement(kind.id, feature) is some(id) {
       value < image.size and overlay.has_kind(tree, image[value], Kind { id })
     }
-  } by {
-    requirement_is_met(tree, overlay, image[at], kind, feature)
   }
 }
 
@@ -158,6 +156,5 @@ proof fn walk_starts_with(nodes: [Node], start: Size, feature: Str, rest: [Str])
 
   if rest.size > 0 {
     walk_starts_with(nodes, start, feature, rest[..rest.size - 1])
-    prove ([feature] + rest)[..rest.size] == [feature] + rest[..rest.size - 1]
   }
 }

@@ -36,11 +36,6 @@ pub proof fn kept_facts_can_be_read(before: Description, after: Description, pat
   claim if before.text_at(path) returns some(text) and after.text_at(path) returns found {
     found == text
   }
-
-  features = names.features_of(path)
-  meaning.subsuming_keeps_path(
-    before.kinds.tree.value, before.nodes, after.nodes, features, features,
-  )
 }
 
 pub proof fn kept_sharing_can_be_read(
@@ -54,14 +49,6 @@ pub proof fn kept_sharing_can_be_read(
       and after.shares(path, other_path) returns is_shared {
     is_shared
   }
-
-  meaning.subsuming_keeps_path(
-    before.kinds.tree.value,
-    before.nodes,
-    after.nodes,
-    names.features_of(path),
-    names.features_of(other_path),
-  )
 }
 
 // A description is itself an overlay. So whichever has the inputs of a call has its result too, and
@@ -72,9 +59,6 @@ pub proof fn description_is_an_overlay(one: Description, both: Description) {
   claim every clash: Clash {
     not is_clash_in(clash, both.kinds.tree.value, both.as_overlay())
   }
-
-  having_is_embedding(both.kinds.tree.value, one.nodes, both.as_overlay())
-  solver.structure_has_no_clash(both.kinds.tree.value, both.as_overlay())
 }
 
 pub proof fn added_fact_can_be_read(after: Description, fact: Fact) {
@@ -91,13 +75,8 @@ pub proof fn added_fact_can_be_read(after: Description, fact: Fact) {
     is_shared
   }
 
-  structure_is_overlay(tree, after.as_overlay())
   if fact is :kind(path, _) | :text(path, _) | :shared(path, _) {
     meaning.walking_is_following(tree, after.nodes, names.features_of(path))
-  }
-
-  if fact is :shared(_, other) {
-    meaning.walking_is_following(tree, after.nodes, names.features_of(other))
   }
 }
 
