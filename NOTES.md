@@ -15,8 +15,10 @@
 3. The order doesn't matter: both orders fail, or they give equivalent results.
 4. A failure leaves the inputs untouched, and names a path where they really conflict.
 5. Every value has the features that its kind requires, of the kinds that it requires.
-6. A default never overrides a stated fact, and one that fits is never left out.
+6. A default never overrides a stated fact, one that fits is never left out, and nothing else is added.
 7. One description covers another just when the other has all of its facts and sharings.
+8. Adding facts adds all of them, and only what follows from them.
+9. Descriptions go together just when their kinds have the same declarations, in any order.
 
 ## Other rules
 - Two values that are only alike aren't shared, even if they're the same text.

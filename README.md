@@ -70,30 +70,78 @@ No call changes a description, so a failure leaves its inputs untouched. A confl
 `BadDeclaration` or a `BadFact`. Combining or comparing descriptions whose kinds were declared
 differently panics. `a.has_same_kinds(b)` tests for that.
 
-Unifying takes time about in proportion to the two descriptions' sizes, times the depth of the tree
-of kinds: about 0.2 s for two of 400,000 values each. `narrow` and `share` copy the description, so
-add many facts with one `with_facts`. `with_defaults` also takes a pass over the description for each
-sharing in the defaults: about 0.2 s for 2,000 of those. Nesting has no limit.
+## Speed
+Nesting has no limit. The times below are from test/large.stet, with `stet build`. They vary with the
+machine, so each range covers the two that we've measured.
+
+Unifying takes time about in proportion to the two descriptions' sizes: about 0.2 s, on the faster
+machine, for two of 400,000 values each. A deep tree of kinds multiplies that by its depth, and at
+worst by the square of it, when a value is narrowed one level at a time. `narrow` and `share` copy the
+description, so add many facts with one `with_facts`.
+
+`with_defaults` is about as fast if the defaults share nothing. **If they share a lot, it's slow.** A
+path with a shared default is tried against each earlier path that has that default, until one fits.
+A try takes a pass over the whole description if it merges two values, and also if their clash only
+shows once they're merged. So the time is the number of those tries times the description's size.
+
+| Stated, for each of n paths | Default | Time | When n doubles |
+|-|-|-|-|
+| `item [body: red, name: "n7"]` | `[body: #p7 white, trim: #p7]` for each | 1 to 2 s for 2,000, and 3.5 to 8 s for 4,000 | 4 times as long |
+| `[x: "a0", y: "b0"]` and `[x: #a1, y: #a1, z: "n1"]` in turn | One value for all the paths | 0.4 to 1 s for 200, and 3 to 8 s for 400 | 8 times as long |
+
+Where items have nothing to do with each other, apply each one's defaults before you put them together.
 
 ## What's proved
-These hold for descriptions made from one `Kinds`, and for calls that don't panic or run forever.
-- The result of `unify` keeps every path, kind and sharing of both inputs.
-- If any description spells out everything in both inputs, then `unify` succeeds, and that
-  description has everything in the result. So nothing is invented, and no clash is false.
-- Both orders of `unify` fail, or each one's result has everything in the other's.
-- `with_defaults` and `with_facts` keep every path, kind and sharing that was stated.
-- A path, a text or a sharing that's kept is still found by `kind_at`, `text_at` and `shares`, even
-  if its features are only there because they're required.
-- In every description, a required feature's value is of the required kind.
+These hold for calls that don't panic or run forever. They cover any descriptions that a call accepts,
+even if their kinds were declared separately: kinds that pass `has_same_kinds` are identical, unless
+two trees have the same SHA-256 digest, or one is too large to decode in memory.
+
+Something *follows* from the inputs if their sharings and their kinds' requirements force it. That
+has a meaning even when they clash, which src/overlay.stet gives.
+
+**Covering**
+- `a.covers(b)` is true just when `b` has every path, kind and sharing of `a`, whether it's stated or
+  only required. `is_equivalent` is true just when that holds both ways.
+- A path, a text or a sharing that `kind_at`, `text_at` or `shares` finds in `a` is then found in `b`.
+
+**Unifying**
+- Both inputs cover the result, so nothing is lost.
+- If both inputs cover some description, then `unify` succeeds, and its result covers that too. So
+  nothing is invented, and no clash is false.
+- Both orders fail, or `is_equivalent` is true of their results.
+- A clash's two kinds conflict, and it follows from the inputs that its path has both.
+
+**Facts** (`with_facts`, `narrow`, `share` and `unify_at`)
+- The result has all that was there, every new fact, and only what follows from those. `text_at` and
+  `shares` find a new text or sharing.
+- A clash is real, as it is for `unify`.
+- They fail with a `BadFact` just when a path is badly spelled, or a kind's name isn't found.
+
+**Defaults**
+- The result keeps every path, kind and sharing that was stated.
+- All of it follows from the stated facts and the defaults.
+- No default that fits is left out: no more of their kinds or sharings could be added without a clash.
+  That's about the paths that the defaults spell out, and a required feature only counts along with a
+  kind that requires it (see NOTES.md).
+- If `unify` would succeed, `with_defaults` gives an equivalent result.
+
+**In every description,** a required feature's value is of the required kind. The types ensure that no
+call changes its inputs.
+
+The claims are in unify.stet, proved.stet and src/proofs/unify.stet. They assume the claims of Stet's
+own libraries, and that two Maps with the same entries in the same order are the same.
 
 ## What's only tested
-These are compared with a slow model on generated descriptions (tests/laws.tests):
-- A clash's path really has to be of both of its kinds.
-- `covers` and `is_equivalent` give the right answer.
-- `with_facts`, `narrow` and `share` add just the facts that they're given, and what follows.
-- Defaults invent nothing, and none that fits is left out.
+The proofs start from a tree of kinds and descriptions that have already been built. These are tried
+on generated trees of up to nine kinds, with up to four features and paths of up to 14 steps, mostly
+against a slow model (tests/). The proved laws are compared with that model too.
+- Which of two competing defaults wins.
+- That a clash's path is the shortest to its value, and then the first in the alphabet.
+- That the tree has the kinds that were declared, and that the same declarations in any order pass
+  `has_same_kinds`.
+- Printing a description and reading it back, splitting a path into its features, and `at`.
 
-Reading declarations into a tree, reading and printing descriptions, `unify_at`, `at`, `features_at`
-and the order of competing defaults have tests of their own. test/large.stet runs the main operations
-on very deep, wide and shared descriptions. That no call hangs is only tested too, and the indexes
-that the compiler doesn't prove are checked at run time.
+The notation, what makes a valid name, quoting, the error messages and `features_at` have tests of
+their own. test/large.stet runs the main operations on very deep, wide and shared descriptions, and
+checks their answers but not their times. That no call hangs is only tested too. That two descriptions
+have the same kinds, and the indexes that the compiler doesn't prove, are checked at run time.
