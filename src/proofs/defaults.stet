@@ -109,7 +109,7 @@ proof fn storing_a_default(
 ) {
   require walk(defaults, root, route.path) == source, walk(before, root, route.path) == node
   require source < defaults.size, defaults[source].arcs.has(feature)
-  require before.size <= 1 << 48,
+  require after.size <= 1 << 48,
     is_valid(tree, before),
     is_valid(tree, after),
     only_grew(tree, before, after)
@@ -146,7 +146,12 @@ proof fn stored_in_overlay(
   require structure.is_newly_stored(tree, before, after, node, feature),
     overlay.allows(tree, before, image)
   require value < overlay.nodes.size, overlay.nodes[image[node]].arcs.get(feature) == value
-  claim overlay.allows(tree, after, image + [value])
+  require image.get(root) == root, after.size <= 1 << 48
+  claim overlay.has_at(tree, root, after)
+
+  // The new node goes to the feature's value, which has the kind that's required of it.
+  requirement_is_met(tree, overlay, image[node], before[node].kind, feature)
+  prove overlay.allows(tree, after, image + [value])
 }
 
 proof fn sharing_a_default(

@@ -203,12 +203,51 @@ proof fn applying_path_is_placed(tree: Hierarchy, fitting: Fitting, more: [Node]
       fitting.has_placed(tree, route)
     }
   } by {
-    prove fit.takes_feature(tree, fitting.defaults, more, it, feature)
-    prove fitting.has_placed(tree, it.then(feature))
-    prove every next in fitting.routes {
-      if is_sharing_settled(tree, fitting.nodes, next, it.then(feature), true) {
-        is_sharing_settled(tree, fitting.nodes, next, route, true)
-      }
+    taken_feature_is_placed(tree, fitting, more, it, owner, feature)
+    values_are_placed_alike(
+      tree, fitting.defaults, fitting.nodes, fitting.routes, it, owner, feature,
+    )
+    prove owner.then(feature) == route  // So the two lemmas are about this path.
+  }
+}
+
+proof fn taken_feature_is_placed(
+  tree: Hierarchy,
+  fitting: Fitting,
+  more: [Node],
+  placed: Route,
+  owner: Route,
+  feature: Str,
+) {
+  require fitting.are_features_settled(tree, placed), builds_on(tree, fitting.nodes, more)
+  require fit.shares(fitting.defaults, placed, owner),
+    is_sharing_settled(tree, fitting.nodes, placed, owner, true)
+  require fit.takes_feature(tree, fitting.defaults, more, owner, feature)
+  claim fitting.has_placed(tree, placed.then(feature))
+
+  // The two paths lead to one value of `more`, which shows that the feature wasn't refused.
+  prove fit.shares(more, placed, owner)
+  prove fit.takes_feature(tree, fitting.defaults, more, placed, feature)
+  prove not refuses_feature(tree, fitting.defaults, fitting.nodes, placed, feature)
+}
+
+proof fn values_are_placed_alike(
+  tree: Hierarchy,
+  defaults: [Node],
+  nodes: [Node],
+  routes: [Route],
+  one: Route,
+  other: Route,
+  feature: Str,
+) {
+  require fit.shares(defaults, one, other), is_sharing_settled(tree, nodes, one, other, true)
+  require is_placed(tree, defaults, nodes, routes, one.then(feature))
+  claim is_placed(tree, defaults, nodes, routes, other.then(feature))
+
+  // The same placement serves both.
+  prove every it in routes {
+    if is_sharing_settled(tree, nodes, it, one.then(feature), true) {
+      is_sharing_settled(tree, nodes, it, other.then(feature), true)
     }
   }
 }
@@ -257,5 +296,14 @@ proof fn placed_path_has_its_kinds(tree: Hierarchy, fitting: Fitting, more: [Nod
     if fit.has_kind(tree, fitting.defaults, route, kind) and fit.has_kind(tree, more, route, kind) {
       fit.has_kind(tree, fitting.nodes, route, kind)
     }
+  }
+
+  // `more` shows that the kind wasn't ruled out, so it was added.
+  prove every it: Route, kind: Kind {
+    if is_kind_settled(tree, fitting.nodes, it, kind) and fit.has_kind(tree, more, it, kind) {
+      fit.has_kind(tree, fitting.nodes, it, kind)
+    }
+  } by {
+    unfold is_kind_settled(tree, fitting.nodes, it, kind)
   }
 }
