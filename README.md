@@ -71,8 +71,8 @@ No call changes a description, so a failure leaves its inputs untouched. A confl
 differently panics. `a.has_same_kinds(b)` tests for that.
 
 ## Speed
-Nesting has no limit. The times below are from test/large.stet, with `stet build`. They vary with the
-machine, so each range covers the two that we've measured.
+Nesting has no limit. The times below are from test/large.stet and slow/defaults.stet, with
+`stet build`. They vary with the machine, so each range covers the two that they were measured on.
 
 Unifying takes time about in proportion to the two descriptions' sizes: about 0.2 s, on the faster
 machine, for two of 400,000 values each. A deep tree of kinds multiplies that by its depth, and at

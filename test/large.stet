@@ -65,7 +65,7 @@ fn check_stubborn(kinds: Kinds) {
 }
 
 // Each default sharing that's made takes a pass, so this is quadratic. README.md quotes its times.
-fn check_many_sharings(count: Int) {
+pub fn check_many_sharings(count: Int) {
   kinds = Kinds.parse("color; red, white < color; item [body: color];")
   stated = numbered(kinds, count, i => "item [body: red, name: \"n{i}\"]")
   defaults = numbered(kinds, count, i => "[body: #p{i} white, trim: #p{i}]")
@@ -75,7 +75,8 @@ fn check_many_sharings(count: Int) {
 
 // Half of the pairs only clash once they're merged, and each of those takes a pass, so this is
 // cubic. README.md quotes its times.
-fn check_hidden_clashes(kinds: Kinds, count: Int) {
+pub fn check_hidden_clashes(count: Int) {
+  kinds = Kinds.parse("")
   stated = numbered(kinds, count, i => {
     if i % 2 == 0 { "[x: \"a{i}\", y: \"b{i}\"]" } else { "[x: #a{i}, y: #a{i}, z: \"n{i}\"]" }
   })
@@ -109,7 +110,7 @@ fn main() {
   check_wide(kinds)
   check_shared(kinds)
   check_stubborn(kinds)
-  for count in [2_000, 4_000] { check_many_sharings(count) }
-  for count in [200, 400] { check_hidden_clashes(kinds, count) }
+  check_many_sharings(2_000)
+  check_hidden_clashes(200)
   check_many_kinds()
 }
