@@ -301,6 +301,21 @@ test "of two defaults that compete, the shorter path wins, and then the first in
   expect defaulted("[a: #1, b: #1]", "[b: red, a: black]") == "[a: #1 black, b: #1]"
 }
 
+test "a default sharing wins over a default kind, even one whose features are spelled out" {
+  standard = "[engine: #1 petrol [tank: large], spec: [engine: #1]]"
+  expect defaulted(each("[engine: electric]", "[spec: [engine: electric]]"), standard)
+    == "[engine: #1 electric, spec: [engine: #1]]"
+}
+
+test "spelling out a default kind's features doesn't put it ahead of an earlier path" {
+  rear = each("petrol", "petrol [tank: size]", "petrol [tank: large]")
+  expect defaulted("[front: #1, rear: #1]", "[front: electric, rear: {rear}]")
+    == "[front: #1 electric, rear: #1]"
+
+  expect defaulted("[axle: [rear: #1], front: #1]", "[axle: [rear: {rear}], front: electric]")
+    == "[axle: [rear: #1 electric], front: #1]"
+}
+
 test "a cycle of defaults ends, even on kinds that require each other forever" {
   kinds = Kinds.parse("day [next: night]; night [next: day];")
   result = kinds.describe("day").with_defaults(kinds.describe("#1 [next: #1]"))
