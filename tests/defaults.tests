@@ -8,8 +8,8 @@ fn defaulted(world: World, stated: [Statement], statements: [Statement]) -> Mode
   var result = Model.of(world, stated), defaults = Model.of(world, statements)
   var spelled_out = Model.of_paths(world, statements)
 
-  // Shorter paths come first, and then the alphabet. A path that has come to share its default with
-  // an earlier one is left off, since it has nothing of its own to add.
+  // Shorter paths come first, and then the alphabet. A path is left off if it can't be there, or
+  // has come to share its default with an earlier one, since it has nothing of its own to add.
   var paths: List<Text> = [""], done = 0
   while done < paths.size {
     owner = paths[done]
@@ -19,26 +19,38 @@ fn defaulted(world: World, stated: [Statement], statements: [Statement]) -> Mode
       spelled_out = spelled_out.watching(world, path)
       if not spelled_out.holds(:kind(path, "any")) { continue }
       defaults = defaults.watching(world, path)
-      if not result.offer(world, :kind(owner, defaults.introducer(world, path))) { continue }
-      result = result.adding(world, [:kind(path, "any")])
 
-      var is_shared = false
+      var is_left_off = false
       for earlier in paths.filter(it => defaults.holds(:same(it, path))) {
-        if result.offer(world, :same(earlier, path)) { is_shared = true }
+        has_earlier = offer_path(world, defaults, edit result, earlier)
+        if not offer_path(world, defaults, edit result, path)
+            or (has_earlier and result.offer(world, :same(earlier, path))) {
+          is_left_off = true
+        }
       }
 
-      if not is_shared { paths.push(path) }
+      if not is_left_off { paths.push(path) }
     }
   }
 
-  // Kinds come after all the sharing.
+  // Kinds come after all the sharing, and so do the features that no sharing needed.
   for path in paths {
+    if not offer_path(world, defaults, edit result, path) { continue }
     for kind in world.kinds().filter(it => defaults.holds(:kind(path, it))) {
       _ = result.offer(world, :kind(path, kind))
     }
   }
 
   result
+}
+
+// Offers each feature of a path along with the kind that brings it in, until one doesn't fit.
+fn offer_path(world: World, defaults: Model, edit result: Model, path: Str) -> Bool {
+  for statement in defaults.bringing_in(world, path) {
+    if not result.offer(world, statement) { return false }
+  }
+
+  true
 }
 
 // Defaults only compete if they have plenty to say about values that the stated facts tie together.
@@ -76,5 +88,25 @@ test "competing defaults win in the order of NOTES.md, however they were written
     result =
       build(world.declare(edit rng), stated).with_defaults(build(world.declare(edit rng), defaults))
     expect world.all_statements().filter(it => world.says(result, it) != expected.holds(it)) == []
+  }
+}
+
+// This takes no order of steps from the code or from `defaulted`.
+test "if the default sharings all fit, no default kind keeps one out" (seed: u64) {
+  var rng = random.new(seed)
+  world = World.new(each(Origin.all), edit rng)
+  kinds = world.declare(edit rng)
+  for _ in 0..10 {
+    stated = draw_crowded(world, edit rng, sharings: rng.below(3), kinds: rng.below(7))
+    defaults = draw_crowded(world, edit rng, sharings: 1 + rng.below(2), kinds: rng.below(9))
+    all = Model.of(world, defaults)
+    sharings = defaults.flat_map(it => match it {
+      :same(path, other) => all.bringing_in(world, path) + all.bringing_in(world, other) + [it]
+      else => []
+    })
+
+    if not Model.of(world, stated + sharings).is_consistent(world) { continue }
+    result = build(kinds, stated).with_defaults(build(kinds, defaults))
+    expect sharings.filter(it => not world.says(result, it)) == []
   }
 }

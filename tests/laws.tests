@@ -3,7 +3,7 @@
 import random
 import unify { BadDeclaration, BadFact, Clash, Description }
 import ./model { Model, draw_consistent }
-import ./worlds { Origin, Statement, World, build, joined, split_last }
+import ./worlds { Origin, Statement, World, build, joined }
 
 fn draw_description(world: World, edit rng: random.Rng) -> Description {
   build(world.declare(edit rng), draw_consistent(world, edit rng))
@@ -221,15 +221,9 @@ fn single_defaults(world: World, defaults: [Statement]) -> List<List<Statement>>
   all = Model.of(world, defaults)
   spelled_out = Model.of_paths(world, defaults)
   world.all_statements().filter(it => all.holds(it)).filter_map(it => match it {
-    :kind(path, _) if spelled_out.holds(:kind(path, "any")) => [it] + introducers(world, all, path)
+    :kind(path, _) if spelled_out.holds(:kind(path, "any")) => [it] + all.bringing_in(world, path)
     :same(path, other) if spelled_out.holds(it) =>
-      [it] + introducers(world, all, path) + introducers(world, all, other)
+      [it] + all.bringing_in(world, path) + all.bringing_in(world, other)
     else => none
   })
-}
-
-fn introducers(world: World, defaults: Model, path: Str) -> List<Statement> {
-  if path.is_empty() { return [] }
-  (owner, _) = split_last(path)
-  introducers(world, defaults, owner) + [:kind(owner, defaults.introducer(world, path))]
 }

@@ -115,8 +115,15 @@ pub fn Model.is_consistent(self, world: World) -> Bool {
   @kinds.all(kinds => kinds.all(a => kinds.all(b => not world.clash(a, b))))
 }
 
+// What it takes to have a path: each of its features, after the kind that brings that feature in.
+pub fn Model.bringing_in(self, world: World, path: Str) -> List<Statement> {
+  if path.is_empty() { return [] }
+  (owner, _) = split_last(path)
+  @bringing_in(world, owner) + [:kind(owner, @introducer(world, path)), :kind(path, "any")]
+}
+
 // The most general kind that a path's owner has, and that requires the path's last feature.
-pub fn Model.introducer(self, world: World, path: Str) -> Text {
+fn Model.introducer(self, world: World, path: Str) -> Text {
   (owner, feature) = split_last(path)
   world.kinds().first_where(kind => {
     @holds(:kind(owner, kind)) and world.requirements.any(it => it.0 == kind and it.1 == feature)
