@@ -31,9 +31,11 @@
   print differently.
 - A kind that's declared below `text` clashes with every quoted text.
 - A default kind that doesn't fit gives way to the nearest kind above it that does.
-- A default feature that its kind requires goes with the most general kind that requires it. That
-  kind is applied along with the feature, ahead of any sharing below it, and if it doesn't fit, the
-  feature is left out. Any other default feature applies whatever the kind.
+- A default sharing takes its turn at the later of its two paths.
+- A default feature that its kind requires goes with the most general kind that requires it. If that
+  kind doesn't fit, the feature is left out. Any other default feature applies whatever the kind.
+- Such a kind waits its turn like any other, unless a default sharing needs the feature on one of its
+  paths. Then it's applied just before that sharing, and stays even if the sharing doesn't fit.
 - A required feature that the defaults don't spell out comes only with the kind that requires it.
 - If paths can't share a default value, each still gets what fits of it, and their own features are
   shared where they can be.

@@ -107,8 +107,9 @@ pub fn Description.unify(self, other: Description) -> Description fails Clash {
 }
 
 // Adds each fact and sharing of `defaults` that fits, and leaves out the rest. Where two defaults
-// compete, sharing comes before kinds, then shorter paths, then the alphabet. To choose the order
-// yourself, apply the stronger defaults first.
+// compete, sharing comes before kinds, then shorter paths, then the alphabet. A sharing brings
+// along the kinds that require the features on its paths. To choose the order yourself, apply the
+// stronger defaults first.
 pub fn Description.with_defaults(self, defaults: Description) -> Description {
   require @has_same_kinds(defaults)
 

@@ -25,6 +25,11 @@ type Fitting {
   routes: ProofOnly<List<Route>> = proof_only([]),
 }
 
+// A path of the defaults, which goes on from the one at the position `owner` by one feature.
+data Step { owner: Size, feature: Text, source: Size, state: StepState = :waiting }
+
+type StepState = waiting | left_out | placed(Size)
+
 // Sharing comes first, so that a stated value spreads to the paths that share it by default before
 // they're given a default kind of their own.
 pub fn apply(tree: Hierarchy, stated: [Node], defaults: [Node]) -> List<Node> {
@@ -38,67 +43,137 @@ pub fn apply(tree: Hierarchy, stated: [Node], defaults: [Node]) -> List<Node> {
     placed: List.filled(defaults.size, List<Size>()),
   }
 
-  fitting.place(tree, root, root, proof_only(Route { path: [] }))
-
-  // This ends even if the defaults have a cycle. A new node gets a placement only if no earlier one
-  // can take its kind, and that happens once at most for each kind and default node.
-  var next = 0
-  while next < fitting.placements.size {
-    invariant fitting.is_sound(tree) and identical(fitting.defaults, defaults)
-    invariant adds_only(tree, defaults, stated, fitting.nodes)
-    invariant fitting.are_apart(tree) and fitting.has_placed(tree, Route { path: [] })
-    invariant next <= fitting.routes.size
-      and every i in 0..next { fitting.are_features_settled(tree, fitting.routes[i]) }
-
-    fitting.add_features(tree, next)
-    next += 1
-  }
-
-  for placement in 0..next {
-    invariant fitting.is_sound(tree) and identical(fitting.defaults, defaults)
-    invariant adds_only(tree, defaults, stated, fitting.nodes)
-    invariant fitting.routes.size == next
-      and fitting.are_apart(tree)
-      and fitting.has_every_feature(tree)
-    invariant every i in 0..placement {
-      are_kinds_settled(tree, defaults, fitting.nodes, fitting.routes[i])
-    }
-
-    fitting.add_kind(tree, placement)
-  }
-
-  proof settling_leaves_out_nothing(tree, fitting)
+  top = fitting.place(tree, root, root, proof_only(Route { path: [] }))
+  fitting.add_sharings(tree, top)
+  fitting.add_kinds(tree, top)
   fitting.nodes
 }
 
-fn Fitting.add_features(edit self, tree: Hierarchy, placement: Size) {
-  proved require @is_sound(tree), placement < @placements.size
+// Goes through the paths in order, and tries to share each with the earlier ones that have its
+// default. Adding a feature may add a kind, so a path waits until a sharing needs it.
+fn Fitting.add_sharings(edit self, tree: Hierarchy, top: Size) {
+  proved require @is_sound(tree)
   claim @follows(tree, old self)
-  claim @are_features_settled(tree, (old @routes)[placement])
+
+  var steps: List<Step> = [Step { owner: 0, feature: "", source: root, state: :placed(top) }]
+  var first_steps = Map<Size, Size>.of_pairs([(root, 0)]), next = 0
+  proof adding_nothing(tree, @defaults, @nodes)
+
+  // This ends even if the defaults have a cycle. A new node gets a placement only if no earlier one
+  // can take its kind, and that happens once at most for each kind and default node.
+  while next < steps.size {
+    invariant @follows(tree, old self)
+
+    for (feature, source) in structure.sorted_arcs(@defaults[steps[next].source]) {
+      invariant @follows(tree, old self)
+
+      step = steps.size
+      steps.push(Step { owner: next, feature, source })
+      first = first_steps.get_or_insert(source, step)
+      if first == step { continue }
+
+      @add_path(tree, edit steps, first)
+      known = @placements.size
+      @add_path(tree, edit steps, step)
+
+      // If it was left out or shared, it has nothing of its own to add.
+      if not (steps[step].state is :placed(placement) and placement >= known) { steps.pop() }
+    }
+
+    next += 1
+  }
+}
+
+// Adds whatever part of a path is still waiting, as far as it fits.
+fn Fitting.add_path(edit self, tree: Hierarchy, edit steps: List<Step>, last: Size) {
+  proved require @is_sound(tree)
+  claim @follows(tree, old self)
+
+  var waiting = List<Size>(), at = last
+  while steps[at].state is :waiting {
+    waiting.push(at)
+    at = steps[at].owner
+  }
+
+  proof adding_nothing(tree, @defaults, @nodes)
+  for _, step in reverse waiting {
+    invariant @follows(tree, old self)
+
+    steps[step].state = :left_out
+    :placed(owner) = steps[steps[step].owner].state else continue
+    placement = @add_feature(tree, owner, steps[step].feature) else continue
+    steps[step].state = :placed(placement)
+  }
+}
+
+// Goes through the paths in order again, and gives each its kind and then its features.
+fn Fitting.add_kinds(edit self, tree: Hierarchy, top: Size) {
+  proved require @is_sound(tree), @are_apart(tree), @is_placed_at(tree, top, Route { path: [] })
+  claim @follows(tree, old self)
+  claim fit.leaves_out_nothing(tree, @defaults, @nodes)
+
+  var found = Set<Size>.of([top]), next = 0
+  proof adding_nothing(tree, @defaults, @nodes)
+  while next < found.size {
+    invariant @follows(tree, old self)
+    invariant every it in found.keys() { it < @routes.size }
+    invariant @has_placed(tree, found.keys(), Route { path: [] })
+    invariant next <= found.size and every i in 0..next {
+      are_kinds_settled(tree, @defaults, @nodes, @routes[found.keys()[i]])
+    }
+
+    invariant every i in 0..next {
+      @are_features_settled(tree, found.keys(), @routes[found.keys()[i]])
+    }
+
+    placement = found.key_at(next)
+    @add_kind(tree, placement)
+    @add_features(tree, placement, edit found)
+    next += 1
+  }
+
+  proof settling_leaves_out_nothing(tree, self, found.keys())
+}
+
+// Adds each feature that fits, and puts the placement of its value in `found`.
+fn Fitting.add_features(edit self, tree: Hierarchy, placement: Size, edit found: Set<Size>) {
+  proved require @is_sound(tree), placement < @placements.size
+  proved require every it in found.keys() { it < @routes.size }
+  claim @follows(tree, old self)
+  claim (old found).keys().is_prefix_of(found.keys())
+  claim every it in found.keys() { it < @routes.size }
+  claim @are_features_settled(tree, found.keys(), (old @routes)[placement])
 
   source = @defaults[@placements[placement].source]
   proof adding_nothing(tree, @defaults, @nodes)
   arcs = structure.sorted_arcs(source)
-  for done, (feature, value) in arcs {
+  for done, (feature, _) in arcs {
     invariant @follows(tree, old self)
+    invariant (old found).keys().is_prefix_of(found.keys())
+    invariant every it in found.keys() { it < @routes.size }
     invariant every i in 0..done {
-      @is_feature_settled(tree, (old @routes)[placement], arcs[i].0)
+      @is_feature_settled(tree, found.keys(), (old @routes)[placement], arcs[i].0)
     }
 
-    @add_feature(tree, placement, feature, value)
+    if @add_feature(tree, placement, feature) is some(value) { found.add(value) }
   }
 }
 
-fn Fitting.add_feature(edit self, tree: Hierarchy, placement: Size, feature: Str, value: Size) {
-  proved require @is_sound(tree), placement < @placements.size
-  proved require @defaults[@placements[placement].source].arcs.get(feature) == value
+// Returns the placement of the feature's value, or none if the feature doesn't fit.
+fn Fitting.add_feature(edit self, tree: Hierarchy, placement: Size, feature: Str) -> Size? {
+  require placement < @placements.size
+  proved require @is_sound(tree)
   claim @follows(tree, old self)
-  claim @is_feature_settled(tree, (old @routes)[placement], feature)
+  claim match result {
+    some(value) => @is_placed_at(tree, value, (old @routes)[placement].then(feature))
+    none => refuses_feature(tree, @defaults, @nodes, (old @routes)[placement], feature)
+  }
 
   // A feature goes with the kind that brings it in, or an electric engine would get a fuel tank.
   Placement { source, node } = @placements[placement]
+  value = @defaults[source].arcs[feature]
   owner = tree.introducer(@defaults[source].kind, feature)
-  if not @try_kind(tree, placement, owner) { return }
+  if not @try_kind(tree, placement, owner) { return none }
 
   spec before = self
   target = structure.value_of(tree, edit @nodes, node, feature)
@@ -117,26 +192,39 @@ fn Fitting.add_feature(edit self, tree: Hierarchy, placement: Size, feature: Str
 }
 
 // Merges a node with the first that has the same default and can be one with it. If none can, the
-// node gets that default for itself.
-fn Fitting.place(edit self, tree: Hierarchy, source: Size, node: Size, route: ProofOnly<Route>) {
+// node gets that default for itself. Returns its placement.
+fn Fitting.place(
+  edit self,
+  tree: Hierarchy,
+  source: Size,
+  node: Size,
+  route: ProofOnly<Route>,
+) -> Size {
   proved require @is_sound(tree), @leads_to(route, Placement { source, node })
   claim @follows(tree, old self)
-  claim @has_placed(tree, route)
+  claim @is_placed_at(tree, result, route)
 
   proof adding_nothing(tree, @defaults, @nodes)
   proof sharing_settles(tree, @nodes, route, route, node)
+
+  // A node that has been placed isn't tried again against those that it couldn't be merged with.
+  if @placed[source].first_where(it => @placements[it].node == node) is some(same) { return same }
+
   for i in 0..@placed[source].size {
     invariant identical(self, old self)
     invariant every k in 0..i {
       is_sharing_settled(tree, @nodes, @routes[@placed[source][k]], route, false)
     }
 
-    if @try_sharing(tree, @placed[source][i], node, route) { return }
+    earlier = @placed[source][i]
+    if @try_sharing(tree, earlier, node, route) { return earlier }
   }
 
-  @placed[source].push(@placements.size)
+  added = @placements.size
+  @placed[source].push(added)
   @placements.push(Placement { source, node })
   @routes = proof_only(@routes + [route])
+  added
 }
 
 fn Fitting.try_sharing(
@@ -153,9 +241,8 @@ fn Fitting.try_sharing(
 
   proof adding_nothing(tree, @defaults, @nodes)
 
-  // These two tests only save the time of solving the whole structure.
+  // This test only saves the time of solving the whole structure.
   one = @placements[placement].node
-  if one == other { return true }
   if plainly_clash(tree, @nodes, one, other) { return false }
 
   var draft = Draft.of(@nodes)

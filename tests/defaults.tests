@@ -91,6 +91,22 @@ test "competing defaults win in the order of NOTES.md, however they were written
   }
 }
 
+// Each sharing, with what it takes to have its paths. One that follows from the rest doesn't count,
+// as "a.f" with "b.f" follows from "a" with "b". It only mentions a feature of a shared value.
+fn sharings_of(world: World, defaults: [Statement]) -> List<Statement> {
+  all = Model.of(world, defaults)
+  var sharings = List<Statement>()
+  for i, statement in defaults {
+    :same(path, other) = statement else continue
+    paths = all.bringing_in(world, path) + all.bringing_in(world, other)
+    if not Model.of(world, sharings + paths + defaults[i + 1..]).holds(statement) {
+      sharings.extend(paths + [statement])
+    }
+  }
+
+  sharings
+}
+
 // This takes no order of steps from the code or from `defaulted`.
 test "if the default sharings all fit, no default kind keeps one out" (seed: u64) {
   var rng = random.new(seed)
@@ -99,12 +115,7 @@ test "if the default sharings all fit, no default kind keeps one out" (seed: u64
   for _ in 0..10 {
     stated = draw_crowded(world, edit rng, sharings: rng.below(3), kinds: rng.below(7))
     defaults = draw_crowded(world, edit rng, sharings: 1 + rng.below(2), kinds: rng.below(9))
-    all = Model.of(world, defaults)
-    sharings = defaults.flat_map(it => match it {
-      :same(path, other) => all.bringing_in(world, path) + all.bringing_in(world, other) + [it]
-      else => []
-    })
-
+    sharings = sharings_of(world, defaults)
     if not Model.of(world, stated + sharings).is_consistent(world) { continue }
     result = build(kinds, stated).with_defaults(build(kinds, defaults))
     expect sharings.filter(it => not world.says(result, it)) == []

@@ -48,19 +48,17 @@ spec fn Fitting.are_apart(self, tree: Hierarchy) -> Bool {
   }
 }
 
-// The path leads to both nodes of some placement.
-spec fn is_placed(
-  tree: Hierarchy,
-  defaults: [Node],
-  nodes: [Node],
-  routes: [Route],
-  route: Route,
-) -> Bool {
+// The path leads to both nodes of the placement.
+spec fn Fitting.is_placed_at(self, tree: Hierarchy, placement: Size, route: Route) -> Bool {
+  placement < @routes.size
+    and fit.shares(@defaults, @routes[placement], route)
+    and is_sharing_settled(tree, @nodes, @routes[placement], route, true)
+}
+
+spec fn Fitting.has_placed(self, tree: Hierarchy, found: [Size], route: Route) -> Bool {
   opaque
 
-  any it in routes {
-    fit.shares(defaults, it, route) and is_sharing_settled(tree, nodes, it, route, true)
-  }
+  any it in found { @is_placed_at(tree, it, route) }
 }
 
 spec fn refuses_feature(
@@ -77,17 +75,20 @@ spec fn refuses_feature(
   }
 }
 
-spec fn Fitting.has_placed(self, tree: Hierarchy, route: Route) -> Bool {
-  is_placed(tree, @defaults, @nodes, @routes, route)
+spec fn Fitting.is_feature_settled(
+  self,
+  tree: Hierarchy,
+  found: [Size],
+  owner: Route,
+  feature: Str,
+) -> Bool {
+  @has_placed(tree, found, owner.then(feature))
+    or refuses_feature(tree, @defaults, @nodes, owner, feature)
 }
 
-spec fn Fitting.is_feature_settled(self, tree: Hierarchy, owner: Route, feature: Str) -> Bool {
-  @has_placed(tree, owner.then(feature)) or refuses_feature(tree, @defaults, @nodes, owner, feature)
-}
-
-spec fn Fitting.are_features_settled(self, tree: Hierarchy, owner: Route) -> Bool {
+spec fn Fitting.are_features_settled(self, tree: Hierarchy, found: [Size], owner: Route) -> Bool {
   fit.node_at(@defaults, owner) is some(source)
-    and every feature, _ in source.arcs { @is_feature_settled(tree, owner, feature) }
+    and every feature, _ in source.arcs { @is_feature_settled(tree, found, owner, feature) }
 }
 
 proof fn kind_stays_settled(
@@ -133,19 +134,19 @@ proof fn feature_stays_refused(
 
 proof fn path_stays_placed(
   tree: Hierarchy,
-  defaults: [Node],
-  before: [Node],
-  after: [Node],
-  earlier: [Route],
-  routes: [Route],
+  before: Fitting,
+  after: Fitting,
+  earlier: [Size],
+  found: [Size],
   route: Route,
 ) {
-  about is_placed(tree, defaults, before, earlier, route),
-    is_placed(tree, defaults, after, routes, route)
-  claim if is_placed(tree, defaults, before, earlier, route)
-      and embeds(tree, before, after)
-      and earlier.is_prefix_of(routes) {
-    is_placed(tree, defaults, after, routes, route)
+  about before.has_placed(tree, earlier, route), after.has_placed(tree, found, route)
+  claim if before.has_placed(tree, earlier, route)
+      and identical(after.defaults, before.defaults)
+      and embeds(tree, before.nodes, after.nodes)
+      and before.routes.is_prefix_of(after.routes)
+      and earlier.is_prefix_of(found) {
+    after.has_placed(tree, found, route)
   }
 }
 
@@ -183,30 +184,32 @@ spec fn cannot_merge(tree: Hierarchy, nodes: [Node], one: Size, other: Size) -> 
   }
 }
 
-spec fn Fitting.has_every_feature(self, tree: Hierarchy) -> Bool {
-  @has_placed(tree, Route { path: [] })
-    and every route in @routes { @are_features_settled(tree, route) }
+spec fn Fitting.has_every_feature(self, tree: Hierarchy, found: [Size]) -> Bool {
+  @has_placed(tree, found, Route { path: [] }) and every it in found {
+    it < @routes.size and @are_features_settled(tree, found, @routes[it])
+  }
 }
 
-proof fn applying_path_is_placed(tree: Hierarchy, fitting: Fitting, more: [Node], route: Route) {
-  require fitting.has_every_feature(tree), builds_on(tree, fitting.nodes, more)
+proof fn applying_path_is_placed(
+  tree: Hierarchy,
+  fitting: Fitting,
+  found: [Size],
+  more: [Node],
+  route: Route,
+) {
+  require fitting.has_every_feature(tree, found), builds_on(tree, fitting.nodes, more)
   require fit.applies_to(tree, fitting.defaults, more, route)
   decreases route.path.size
-  claim fitting.has_placed(tree, route)
+  claim fitting.has_placed(tree, found, route)
 
   feature = route.path.last() else return
   owner = Route { path: route.path[..route.path.size - 1] }
-  applying_path_is_placed(tree, fitting, more, owner)
-  prove every it in fitting.routes {
-    if fit.shares(fitting.defaults, it, owner)
-        and is_sharing_settled(tree, fitting.nodes, it, owner, true) {
-      fitting.has_placed(tree, route)
-    }
+  applying_path_is_placed(tree, fitting, found, more, owner)
+  prove every it in found {
+    if fitting.is_placed_at(tree, it, owner) { fitting.has_placed(tree, found, route) }
   } by {
-    taken_feature_is_placed(tree, fitting, more, it, owner, feature)
-    values_are_placed_alike(
-      tree, fitting.defaults, fitting.nodes, fitting.routes, it, owner, feature,
-    )
+    taken_feature_is_placed(tree, fitting, found, more, fitting.routes[it], owner, feature)
+    values_are_placed_alike(tree, fitting, found, fitting.routes[it], owner, feature)
     prove owner.then(feature) == route  // So the two lemmas are about this path.
   }
 }
@@ -214,16 +217,17 @@ proof fn applying_path_is_placed(tree: Hierarchy, fitting: Fitting, more: [Node]
 proof fn taken_feature_is_placed(
   tree: Hierarchy,
   fitting: Fitting,
+  found: [Size],
   more: [Node],
   placed: Route,
   owner: Route,
   feature: Str,
 ) {
-  require fitting.are_features_settled(tree, placed), builds_on(tree, fitting.nodes, more)
+  require fitting.are_features_settled(tree, found, placed), builds_on(tree, fitting.nodes, more)
   require fit.shares(fitting.defaults, placed, owner),
     is_sharing_settled(tree, fitting.nodes, placed, owner, true)
   require fit.takes_feature(tree, fitting.defaults, more, owner, feature)
-  claim fitting.has_placed(tree, placed.then(feature))
+  claim fitting.has_placed(tree, found, placed.then(feature))
 
   // The two paths lead to one value of `more`, which shows that the feature wasn't refused.
   prove fit.shares(more, placed, owner)
@@ -233,41 +237,41 @@ proof fn taken_feature_is_placed(
 
 proof fn values_are_placed_alike(
   tree: Hierarchy,
-  defaults: [Node],
-  nodes: [Node],
-  routes: [Route],
+  fitting: Fitting,
+  found: [Size],
   one: Route,
   other: Route,
   feature: Str,
 ) {
-  require fit.shares(defaults, one, other), is_sharing_settled(tree, nodes, one, other, true)
-  require is_placed(tree, defaults, nodes, routes, one.then(feature))
-  claim is_placed(tree, defaults, nodes, routes, other.then(feature))
+  require fit.shares(fitting.defaults, one, other),
+    is_sharing_settled(tree, fitting.nodes, one, other, true)
+  require fitting.has_placed(tree, found, one.then(feature))
+  claim fitting.has_placed(tree, found, other.then(feature))
 
   // The same placement serves both.
-  prove every it in routes {
-    if is_sharing_settled(tree, nodes, it, one.then(feature), true) {
-      is_sharing_settled(tree, nodes, it, other.then(feature), true)
+  prove every it in fitting.routes {
+    if is_sharing_settled(tree, fitting.nodes, it, one.then(feature), true) {
+      is_sharing_settled(tree, fitting.nodes, it, other.then(feature), true)
     }
   }
 }
 
-proof fn settling_leaves_out_nothing(tree: Hierarchy, fitting: Fitting) {
+proof fn settling_leaves_out_nothing(tree: Hierarchy, fitting: Fitting, found: [Size]) {
   spec defaults = fitting.defaults
   spec nodes = fitting.nodes
 
-  require fitting.has_every_feature(tree), fitting.are_apart(tree), is_valid(tree, nodes)
-  require every route in fitting.routes { are_kinds_settled(tree, defaults, nodes, route) }
+  require fitting.has_every_feature(tree, found), fitting.are_apart(tree), is_valid(tree, nodes)
+  require every it in found { are_kinds_settled(tree, defaults, nodes, fitting.routes[it]) }
 
   claim fit.leaves_out_nothing(tree, defaults, nodes)
 
   meaning.growing_embeds(tree, nodes, nodes)
   prove every more: List<Node>, route: Route {
     if builds_on(tree, nodes, more) and fit.applies_to(tree, defaults, more, route) {
-      any it in fitting.routes { fitting.stands_for(more, it, route) }
+      any it in found { fitting.stands_for(more, fitting.routes[it], route) }
     }
   } by {
-    applying_path_is_placed(tree, fitting, more, route)
+    applying_path_is_placed(tree, fitting, found, more, route)
   }
 
   prove every more: List<Node>, route: Route {
