@@ -65,6 +65,13 @@ test "nothing may follow a description" {
   expect describe(each("red red", "[] []", "[]]", "red,")) fails ParseError { .. }
 }
 
+test "a space from outside ASCII doesn't become part of a tag or a feature" {
+  expect describe("[body: #p, trim: #p\u{a0}red]") fails ParseError { line: 1, column: 20, .. }
+  expect describe("car [\u{3000}body: large]") fails ParseError { line: 1, column: 6, .. }
+  expect Kinds.parse("color; car [\u{a0}body: color];") fails ParseError { line: 1, column: 13, .. }
+  expect describe("car").narrow("body\u{200b}", "large") fails BadFact.bad_path(_)
+}
+
 test "any text can be written and read back" (text: Text) {
   written = "[word: {names.quoted(text)}]"
   expect reprinted(written) == written
