@@ -42,7 +42,8 @@ in `person [mother: person];`.
 
 Two kinds are built in. `any` is the root, and `text` is above every quoted text. Two kinds clash
 unless one is below the other. A name is made of letters, digits, `_`, `-`, `+` and any characters
-outside ASCII.
+outside ASCII but spaces, control characters and invisible formatting marks. Those are refused, even
+between words, apart from the two joiners that some scripts need (U+200C and U+200D).
 
 ## Descriptions
 A value is a `#tag`, then a kind or a `"text"`, then `[feature: value, …]`. Any of the three can be

@@ -1,8 +1,19 @@
 // How names, paths and texts are spelled.
 
-// Everything outside ASCII counts, so that a name can be in any script.
+import unicode
+
+// A name can be in any script. It can't have a space or an invisible mark, since any feature or tag
+// is accepted, and so one that only looked right would quietly be taken for a new one.
 pub fn is_name_char(c: Char) -> Bool {
-  c is 'a'..='z' | 'A'..='Z' | '0'..='9' | '_' | '-' | '+' or Int(c) > 0x7f
+  if Int(c) <= 0x7f {
+    return c is 'a'..='z' | 'A'..='Z' | '0'..='9' | '_' | '-' | '+'
+  }
+
+  match unicode.category(c) {
+    :space_separator | :line_separator | :paragraph_separator | :control => false
+    :format => c is '\u{200c}' | '\u{200d}'  // Some scripts are spelled with these two joiners.
+    else => true
+  }
 }
 
 pub fn is_name(text: Str) -> Bool { not text.is_empty() and text.char_list().all(is_name_char) }
