@@ -62,11 +62,7 @@ fn Fitting.add_sharings(edit self, tree: Hierarchy, top: Size) {
   // This ends even if the defaults have a cycle. A new node gets a placement only if no earlier one
   // can take its kind, and that happens once at most for each kind and default node.
   while next < steps.size {
-    invariant @follows(tree, old self)
-
     for (feature, source) in structure.sorted_arcs(@defaults[steps[next].source]) {
-      invariant @follows(tree, old self)
-
       step = steps.size
       steps.push(Step { owner: next, feature, source })
       first = first_steps.get_or_insert(source, step)
@@ -97,8 +93,6 @@ fn Fitting.add_path(edit self, tree: Hierarchy, edit steps: List<Step>, last: Si
 
   proof adding_nothing(tree, @defaults, @nodes)
   for _, step in reverse waiting {
-    invariant @follows(tree, old self)
-
     steps[step].state = :left_out
     :placed(owner) = steps[steps[step].owner].state else continue
     placement = @add_feature(tree, owner, steps[step].feature) else continue
@@ -113,10 +107,8 @@ fn Fitting.add_kinds(edit self, tree: Hierarchy, top: Size) {
   claim fit.leaves_out_nothing(tree, @defaults, @nodes)
 
   var found = Set<Size>.of([top]), next = 0
-  proof adding_nothing(tree, @defaults, @nodes)
   while next < found.size {
     invariant @follows(tree, old self)
-    invariant every it in found.keys() { it < @routes.size }
     invariant @has_placed(tree, found.keys(), Route { path: [] })
     invariant next <= found.size and every i in 0..next {
       are_kinds_settled(tree, @defaults, @nodes, @routes[found.keys()[i]])
@@ -148,9 +140,6 @@ fn Fitting.add_features(edit self, tree: Hierarchy, placement: Size, edit found:
   proof adding_nothing(tree, @defaults, @nodes)
   arcs = structure.sorted_arcs(source)
   for done, (feature, _) in arcs {
-    invariant @follows(tree, old self)
-    invariant (old found).keys().is_prefix_of(found.keys())
-    invariant every it in found.keys() { it < @routes.size }
     invariant every i in 0..done {
       @is_feature_settled(tree, found.keys(), (old @routes)[placement], arcs[i].0)
     }
@@ -238,8 +227,6 @@ fn Fitting.try_sharing(
   proved require @leads_to(route, Placement { ..@placements[placement], node: other })
   claim if result { @follows(tree, old self) } else { identical(self, old self) }
   claim is_sharing_settled(tree, @nodes, (old @routes)[placement], route, result)
-
-  proof adding_nothing(tree, @defaults, @nodes)
 
   // This test only saves the time of solving the whole structure.
   one = @placements[placement].node
