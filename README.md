@@ -80,7 +80,7 @@ machine, for two of 400,000 values each. A deep tree of kinds multiplies that by
 worst by the square of it, when a value is narrowed one level at a time. `narrow` and `share` copy the
 description, so add many facts with one `with_facts`.
 
-`with_defaults` is about as fast if the defaults share nothing. **If they share a lot, it's slow.** A
+`with_defaults` is usually about as fast. **If the defaults share a lot, it's slow.** A
 path with a shared default is tried against each earlier path that has that default, until one fits.
 A try takes a pass over the whole description if it merges two values, and also if their clash only
 shows once they're merged. So the time is the number of those tries times the description's size.
@@ -89,6 +89,11 @@ shows once they're merged. So the time is the number of those tries times the de
 |-|-|-|-|
 | `item [body: red, name: "n7"]` | `[body: #p7 white, trim: #p7]` for each | 1 to 2 s for 2,000, and 3.5 to 8 s for 4,000 | 4 times as long |
 | `[x: "a0", y: "b0"]` and `[x: #a1, y: #a1, z: "n1"]` in turn | One value for all the paths | 0.4 to 1 s for 200, and 3 to 8 s for 400 | 8 times as long |
+
+It's also slow if many default kinds don't fit, and each takes long to refuse: its clash is far down a
+chain of required features, or its value is a very large one that many stated paths share. The time
+is the number of those kinds times that length or size. A chain of 8,000 such links takes about 0.5 s
+on the faster machine, and one of 16,000 about 2 s.
 
 Where items have nothing to do with each other, apply each one's defaults before you put them together.
 

@@ -88,6 +88,18 @@ pub fn check_hidden_clashes(count: Int) {
   )
 }
 
+// The defaults share nothing, but each link's kind only clashes at the end of the chain, so this is
+// quadratic. README.md quotes its times.
+pub fn check_distant_clashes(length: Int) {
+  kinds = Kinds.parse("link [next: link]; red < link [next: red]; black < link;")
+  stated = kinds.describe("link " + chain(length, "black"))
+  defaults = kinds.describe("red " + chain(length, "red"))
+  check(
+    "{length} distant clashes: defaults",
+    () => stated.with_defaults(defaults).is_equivalent(stated),
+  )
+}
+
 fn numbered(kinds: Kinds, count: Int, value: fn(Int) -> Text) -> Description {
   kinds.describe("[" + List.filled_by(count, i => "f{i}: {value(i)}").join(", ") + "]")
 }
@@ -112,5 +124,6 @@ fn main() {
   check_stubborn(kinds)
   check_many_sharings(2_000)
   check_hidden_clashes(200)
+  check_distant_clashes(8_000)
   check_many_kinds()
 }
