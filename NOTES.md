@@ -7,6 +7,15 @@
   path by path, of which every fact that doesn't clash is kept. They aren't attached to kinds.
 - **Which default wins, when two fit alone but not together?** Sharing comes before kinds, then
   shorter paths before longer ones, then features in alphabetical order.
+- **Should a default kind that doesn't fit still give what it requires?** It does only for the
+  features that the defaults spell out. So a `van` gets no petrol engine from `roadster`, but does
+  from `roadster [engine: petrol]`, though those two defaults are equivalent. The alternative is to
+  try every required feature too.
+- **Can a quoted text be of a declared kind?** We take it that it can't. So `code < text;` is
+  accepted, but a feature that has to be a `code` can never be given a text. The alternatives are to
+  refuse that declaration, or to let a text have such a kind.
+- **Is `with_defaults` fast enough?** The spec gives no sizes. With one default sharing on each, 8,000
+  order lines take 20 s. README.md has the slow cases. Merging in place would mend that one.
 
 ## Rules that must always hold
 1. Unifying loses nothing: every fact and every sharing of both inputs is in the result.
@@ -29,7 +38,8 @@
 - A tag only has meaning within one text. Printing numbers the tags afresh, and sorts the features.
 - Printing leaves out required features that nobody has mentioned, so equivalent descriptions can
   print differently.
-- A kind that's declared below `text` clashes with every quoted text.
+- Names and texts are compared byte for byte, so `é` as one character and as two are different.
+- A comment ends at a line feed, and not at a carriage return alone.
 - A default kind that doesn't fit gives way to the nearest kind above it that does.
 - A default sharing takes its turn at the later of its two paths.
 - A default feature that its kind requires goes with the most general kind that requires it. If that

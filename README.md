@@ -125,7 +125,8 @@ has a meaning even when they clash, which src/overlay.stet gives.
 
 **Defaults**
 - The result keeps every path, kind and sharing that was stated.
-- All of it follows from the stated facts and the defaults.
+- All of it follows from the stated facts and the defaults. That counts the defaults that were left
+  out, so which of their consequences are kept is only tested.
 - No default that fits is left out: no more of their kinds or sharings could be added without a clash.
   That's about the paths that the defaults spell out, and a required feature only counts along with a
   kind that requires it (see NOTES.md).

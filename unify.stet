@@ -44,7 +44,7 @@ pub type Description { kinds: Kinds, nodes: List<Node> }
   // Every feature's value is of the kind that its owner requires.
   claim meaning.is_valid(@kinds.tree.value, @nodes)
 
-// A description prints on one line, in the form that `describe` reads.
+// A description prints in the form that `describe` reads, on one line unless a text has a newline.
 Description is Shown {
   fn text(self) -> Text { notation.write_description(@kinds.tree.value, @nodes) }
 }
