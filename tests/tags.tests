@@ -1,5 +1,7 @@
 // A tag that's written only once shares nothing, so it's refused as a likely misspelling.
-import unify { Kinds }
+import random
+import unify { Clash, Kinds, ParseError }
+import ./worlds { Origin, Statement, World, build, draw, joined }
 
 // What a text prints as, or why it's refused, with the kinds of README.md's example.
 fn answer(text: Str) -> Text {
@@ -40,4 +42,99 @@ test "a lone tag comes after any other ParseError, and before a clash" {
 test "a tag may be written twice on one value" {
   expect answer("#me [self: #me]") == "#1 [self: #1]"
   expect answer("[body: #p, body: #p red]") == "[body: red]"
+}
+
+// One place where a tag is written: the path of its value, and all the text before its #.
+data Mention { tag: Text, path: Text, before: Text }
+
+// A drawn text, with a record of what went into it, so that the test needn't parse it.
+type Sample { text: Text = "", mentions: List<Mention> = [], statements: List<Statement> = [] }
+
+const tags: List<Text> = ["p", "pp", "P", "1", "ñ"]
+const gaps: List<Text> = [" ", "\n", "\r\n\t", " // #p \"#q\n"]
+
+// Features may repeat, so a tag can be written twice on one value.
+fn Sample.add_value(edit self, world: World, edit rng: random.Rng, path: Str, depth: Int) {
+  if rng.below(3) > 0 { @add_tag(edit rng, path) }
+  if rng.below(4) == 0 {
+    kind = if rng.below(2) == 0 {
+      "\"#{draw(edit rng, tags)}\""
+    } else {
+      draw(edit rng, world.kinds())
+    }
+
+    @statements.push(:kind(path, kind))
+    @add_token(edit rng, kind)
+  }
+
+  @statements.push(:kind(path, "any"))
+  @add_token(edit rng, "[")
+  for _ in 0..rng.below(2 * depth + 1) {
+    feature = draw(edit rng, world.features)
+    @add_token(edit rng, "{feature}:")
+    @add_value(world, edit rng, joined(path, feature), depth - 1)
+    @add_token(edit rng, ",")
+  }
+
+  @add_token(edit rng, "]")
+}
+
+// It usually repeats a lone tag, or few texts would be accepted.
+fn Sample.add_tag(edit self, edit rng: random.Rng, path: Str) {
+  var tag = draw(edit rng, tags)
+  if rng.below(4) > 0 and @first_lone_tag() is some(lone) { tag = lone.tag }
+  for earlier in @mentions.filter(it => it.tag == tag) {
+    @statements.push(:same(earlier.path, path))
+  }
+
+  @mentions.push(Mention { tag, path, before: @text })
+  if rng.below(4) == 0 { @add_token(edit rng, "#") } else { @text.add("#") }
+  @add_token(edit rng, tag)
+}
+
+fn Sample.add_token(edit self, edit rng: random.Rng, token: Str) {
+  @text.add("{token}{draw(edit rng, gaps)}")
+}
+
+fn Sample.first_lone_tag(self) -> Mention? {
+  @mentions.first_where(mention => @mentions.count(it => it.tag == mention.tag) == 1)
+}
+
+fn Mention.refusal(self) -> ParseError {
+  lines = @before.split('\n').list()
+  ParseError {
+    message: "the tag #{@tag} appears only once",
+    offset: @before.size,
+    line: lines.size,
+    column: lines[lines.size - 1].char_count() + 1,
+  }
+}
+
+fn parse_error(kinds: Kinds, text: Str) -> ParseError? {
+  _ = kinds.describe(text) catch e {
+    return if e is ParseError(it) { it } else { none }
+  }
+
+  none
+}
+
+test "a text is refused just when it has a lone tag, and otherwise has every sharing" (seed: u64) {
+  var rng = random.new(seed)
+  world = World.new(each(Origin.all), edit rng)
+  kinds = world.declare(edit rng)
+  for _ in 0..20 {
+    var sample = Sample {}
+    sample.add_value(world, edit rng, "", depth: 2)
+    if sample.first_lone_tag() is some(lone) {
+      expect parse_error(kinds, sample.text) == lone.refusal()
+      continue
+    }
+
+    expected = build(kinds, sample.statements) catch Clash(_) {
+      expect kinds.describe(sample.text) fails Clash { .. }
+      continue
+    }
+
+    expect kinds.describe(sample.text).is_equivalent(expected)
+  }
 }
