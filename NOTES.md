@@ -28,6 +28,7 @@
 7. One description covers another just when the other has all of its facts and sharings.
 8. Adding facts adds all of them, and only what follows from them.
 9. Descriptions go together just when their kinds have the same declarations, in any order.
+10. No text with a tag that's written only once is accepted.
 
 ## Other rules
 - Two values that are only alike aren't shared, even if they're the same text.
@@ -36,6 +37,10 @@
 - If there are several clashes, only one is reported, and the two orders may report different ones.
 - A feature that's written twice in a description has one value, which satisfies both.
 - A tag only has meaning within one text. Printing numbers the tags afresh, and sorts the features.
+- What counts is how often a tag is written, so twice on one value is fine. A `#` in a quoted text or
+  a comment is no tag.
+- Of the tags that are written only once, the first in the text is reported, at its `#`. Any other
+  `ParseError` comes before that one, and it comes before a `Clash`.
 - Printing leaves out required features that nobody has mentioned, so equivalent descriptions can
   print differently.
 - Names and texts are compared byte for byte, so `é` as one character and as two are different.

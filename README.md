@@ -50,6 +50,9 @@ A value is a `#tag`, then a kind or a `"text"`, then `[feature: value, …]`. An
 left out, but not all. Values with the same tag are one value, and may form a cycle. In a text, write
 `\"` and `\\`. `//` starts a comment. A description prints in the same form.
 
+A tag has to be written at least twice, so that a misspelled one doesn't quietly lose its sharing.
+`car [body: #paint, trim: #piant]` fails with `the tag #paint appears only once, on line 1, column 12`.
+
 Descriptions are open, so a value may have features that its kind doesn't require. One that's
 required is there even if nobody mentions it. A path is its features joined by dots, as in
 `"engine.power"`, and `""` is the whole description.

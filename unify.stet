@@ -50,7 +50,8 @@ Description is Shown {
 }
 
 // Reads a description such as `car [body: #paint red, trim: #paint, name: "Comet"]`. It fails with
-// a Clash if the text contradicts itself, or what its kinds require.
+// a Clash if the text contradicts itself, or what its kinds require. A tag that's written only once
+// is a ParseError.
 pub fn Kinds.describe(self, text: Str) -> Description fails ParseError | Clash {
   @solve(notation.read_description(@tree.value, text))
 }

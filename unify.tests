@@ -27,7 +27,7 @@ test reprinted {
   "car[trim:red,body:black,] // A car."  => "car [body: black, trim: red]"
   "car [engine: [power: any]]"           => "car [engine: engine [power: size]]"
   "[b: #paint red, a: #paint]"           => "[a: #1 red, b: #1]"
-  "[a: #x color, b: #x red [c: #y]]"     => "[a: #1 red [c: any], b: #1]"
+  "[a: #x color, b: #x red [c: []]]"     => "[a: #1 red [c: any], b: #1]"
   "[a: [b: color], a: [b: red, c: []]]"  => "[a: [b: red, c: any]]"
   "[a: #x, b: #x, c: #y, d: #y [e: #x]]" => "[a: #1, b: #1, c: #2 [e: #1], d: #2]"
   "#me [self: #me]"                      => "#1 [self: #1]"
@@ -53,6 +53,7 @@ test description_error {
   "[a: red b: red]"           => "1:9 expected `,` or `]`"
   "[a: [] b: red]"            => "1:8 expected `,` or `]`"
   "[,]"                       => "1:2 expected a feature or `]`"
+  "[a: #x, b: #x [c: #y]]"    => "1:19 the tag #y appears only once"
   "[a: #]"                    => "1:6 expected a tag"
   `[a: "red]`                 => "1:5 this text has no closing quote"
   `"a\n"`                     => "1:3 only a quote or a backslash can follow a backslash"

@@ -55,10 +55,13 @@ fn read_separator(edit input: Scanner) fails ParseError {
   }
 }
 
+// The node that a tag was first written on, and the offset of that `#` in the text.
+type Tag { node: Size, offset: Size, times_written: Int = 0 }
+
 // Reads a description such as `car [body: #paint red, trim: #paint, name: "Comet"]`. It keeps its
 // own stack, so no nesting is too deep.
 pub fn read_description(tree: Hierarchy, text: Str) -> Draft fails ParseError {
-  var input = scanner(text), draft = Draft.new(), tags = Map<Text, Size>()
+  var input = scanner(text), draft = Draft.new(), tags = Map<Text, Tag>()
   var node = root, open = List<Size>()
   loop {
     has_head = read_head(tree, edit input, edit draft, edit tags, node)
@@ -80,6 +83,14 @@ pub fn read_description(tree: Hierarchy, text: Str) -> Draft fails ParseError {
   }
 
   input.expect_end()
+
+  // A lone tag is likely a misspelling, which would quietly lose the sharing that was meant.
+  for name, tag in tags {
+    if tag.times_written == 1 {
+      fail input.error_at(tag.offset, "the tag #{name} appears only once")
+    }
+  }
+
   draft
 }
 
@@ -89,12 +100,15 @@ fn read_head(
   tree: Hierarchy,
   edit input: Scanner,
   edit draft: Draft,
-  edit tags: Map<Text, Size>,
+  edit tags: Map<Text, Tag>,
   node: Size,
 ) -> Bool fails ParseError {
   is_tagged = input.eat_token("#")
   if is_tagged {
-    draft.share(tags.get_or_insert(read_name(edit input, "a tag"), node), node)
+    offset = input.offset() - "#".size
+    edit tag = tags.get_or_insert(read_name(edit input, "a tag"), Tag { node, offset })
+    tag.times_written += 1
+    draft.share(tag.node, node)
   }
 
   kind = read_kind(tree, edit input) else return is_tagged
