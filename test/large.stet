@@ -1,6 +1,6 @@
 // Runs each operation on descriptions that are very deep, very wide or heavily shared, and prints
 // how long it took. Recursion would overflow the stack on these, and quadratic work would hang.
-import unify { Clash, Declaration, Description, Fact, Kinds }
+import unify { Clash, Declaration, Description, Fact, Kinds, ParseError }
 
 const size = 200_000
 
@@ -54,6 +54,14 @@ fn check_shared(kinds: Kinds) {
   // Each sharing in the defaults takes a pass over the whole description.
   short = ladder(kinds, 2_000)
   check("shared: defaults", () => short.is_equivalent(kinds.anything().with_defaults(short)))
+}
+
+fn check_lone_tag(kinds: Kinds) {
+  text = "[" + List.filled_by(size, i => "f{i}: #{i}, g{i}: #{i},\n").join("") + "last: #lone]"
+  check("many tags: find the lone one", () => {
+    _ = kinds.describe(text) catch ParseError(e) { return (e.line, e.column) == (size + 1, 7) }
+    false
+  })
 }
 
 // The defaults want all the items to be one, and each pair differs below its top.
@@ -121,6 +129,7 @@ fn main() {
   check_deep(kinds)
   check_wide(kinds)
   check_shared(kinds)
+  check_lone_tag(kinds)
   check_stubborn(kinds)
   check_many_sharings(2_000)
   check_hidden_clashes(200)

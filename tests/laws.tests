@@ -1,7 +1,7 @@
 // Compares the package with the model, and tries the laws of unification, on drawn descriptions.
 // Where a test has several, each gets its own `Kinds`, which were declared in different orders.
 import random
-import unify { BadDeclaration, BadFact, Clash, Description }
+import unify { BadDeclaration, BadFact, Clash, Description, Kinds }
 import ./model { Model, draw_consistent }
 import ./worlds { Origin, Statement, World, build, joined }
 
@@ -190,6 +190,26 @@ test "what's printed reads back, and a part can be put back where it came from" 
       expect whole.unify_at(path, part).is_equivalent(whole)
       expect world.paths.all(rest => part.kind_at(rest) == whole.kind_at(joined(path, rest)))
     }
+  }
+}
+
+// Merging values and taking a part both do away with some paths to a shared value, and a tag that
+// was then printed only once would be refused.
+test "a unified or defaulted description reads back, and so does each of its parts" (seed: u64) {
+  var rng = random.new(seed)
+  world = World.new(each(Origin.all), edit rng)
+  kinds = world.declare(edit rng)
+  for _ in 0..5 {
+    a = draw_description(world, edit rng)
+    b = draw_description(world, edit rng)
+    if unified(a, b) is some(both) { expect_reads_back(world, kinds, both) }
+    expect_reads_back(world, kinds, a.with_defaults(b))
+  }
+}
+
+fn expect_reads_back(world: World, kinds: Kinds, whole: Description) {
+  for description in [whole] + world.paths.filter_map(path => whole.at(path)) {
+    expect kinds.describe("{description}").is_equivalent(description)
   }
 }
 

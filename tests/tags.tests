@@ -3,16 +3,19 @@ import random
 import unify { Clash, Kinds, ParseError }
 import ./worlds { Origin, Statement, World, build, draw, joined }
 
-// What a text prints as, or why it's refused, with the kinds of README.md's example.
-fn answer(text: Str) -> Text {
-  kinds = Kinds.parse("""
+// The kinds of README.md's example.
+fn cars() -> Kinds {
+  Kinds.parse("""
     color; red, white < color;
     engine; petrol, electric < engine;
     car [engine: engine, body: color];
     roadster < car [engine: petrol];
     """)
+}
 
-  "{kinds.describe(text)}" catch e { "{e}" }
+// What a text prints as, or why it's refused.
+fn answer(text: Str) -> Text {
+  "{cars().describe(text)}" catch e { "{e}" }
 }
 
 test "the first tag that's written only once is named, with the place of its #" {
@@ -42,6 +45,13 @@ test "a lone tag comes after any other ParseError, and before a clash" {
 test "a tag may be written twice on one value" {
   expect answer("#me [self: #me]") == "#1 [self: #1]"
   expect answer("[body: #p, body: #p red]") == "[body: red]"
+}
+
+test "a part prints no tag for what it only shared with the rest" {
+  part =
+    cars().describe("[front: [body: #p red], trim: #p]").at("front") else panic("it has a front")
+  expect "{part}" == "[body: red]"
+  expect cars().describe("{part}").is_equivalent(part)
 }
 
 // One place where a tag is written: the path of its value, and all the text before its #.
