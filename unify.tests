@@ -343,6 +343,26 @@ test declaration_message {
   "a [f: a]; b < a [f: any];" => "b can only narrow the kind of f that it inherits"
 }
 
+fn data_message(declarations: [Declaration]) -> Text {
+  _ = Kinds.new(declarations) catch e { return "{e}" }
+  "no error"
+}
+
+test "a kind can't be below text, whether it's declared from text or from data" {
+  message = "code can't be below text"
+  expect declaration_message("code < text; item [sku: code];") == message
+  expect declaration_message("short < code; code < text;") == message
+
+  code = Declaration { name: "code", parent: "text" }
+  expect data_message([code, Declaration { name: "item", requires: [("sku", "code")] }]) == message
+  expect data_message([Declaration { name: "short", parent: "code" }, code]) == message
+}
+
+test "a feature can be required to be text, or be narrowed to it" {
+  kinds = Kinds.parse(each("item [id: text];", "thing [id: any]; item < thing [id: text];"))
+  expect kinds.describe(`item [id: "A1"]`).text_at("id") == "A1"
+}
+
 test "a bad name or fact can be shown to a person" {
   expect "{BadDeclaration.bad_name("a b")}" == `"a b" isn't a valid name`
   expect "{BadFact.bad_path("a..b")}" == `"a..b" isn't a valid path`
