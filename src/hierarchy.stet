@@ -47,6 +47,9 @@ pub type Hierarchy { entries: List<Entry>, ids: Map<Text, Size> }
   claim only_narrows(@entries)
   claim every name, id in @ids { id < @entries.size and @entries[id].name == name }
 
+  // Only quoted texts are below `text`, so a feature that has to be text can be any of them.
+  claim every entry in @entries { entry.parent != text_id }
+
 pub fn Hierarchy.new(declarations: [Declaration]) -> Hierarchy fails BadDeclaration {
   check_names(declarations)
   var entries = arrange(declarations), ids = Map<Text, Size>()
