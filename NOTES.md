@@ -11,9 +11,6 @@
   features that the defaults spell out. So a `van` gets no petrol engine from `roadster`, but does
   from `roadster [engine: petrol]`, though those two defaults are equivalent. The alternative is to
   try every required feature too.
-- **Can a quoted text be of a declared kind?** We take it that it can't. So `code < text;` is
-  accepted, but a feature that has to be a `code` can never be given a text. The alternatives are to
-  refuse that declaration, or to let a text have such a kind.
 - **Is `with_defaults` fast enough?** The spec gives no sizes. With one default sharing on each, 8,000
   order lines take 20 s. README.md has the slow cases. Merging in place would mend that one.
 
@@ -29,6 +26,7 @@
 8. Adding facts adds all of them, and only what follows from them.
 9. Descriptions go together just when their kinds have the same declarations, in any order.
 10. No text with a tag that's written only once is accepted.
+11. No declared kind is below `text`, and a quoted text is never of a declared kind.
 
 ## Other rules
 - Two values that are only alike aren't shared, even if they're the same text.

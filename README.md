@@ -40,10 +40,13 @@ demo/main.stet is a longer example, with agreement in a grammar.
 in any order. A kind inherits what its parent requires, and may narrow it. It may require itself, as
 in `person [mother: person];`.
 
-Two kinds are built in. `any` is the root, and `text` is above every quoted text. Two kinds clash
-unless one is below the other. A name is made of letters, digits, `_`, `-`, `+` and any characters
-outside ASCII but spaces, control characters and invisible formatting marks. Those are refused, even
-between words, apart from the two joiners that some scripts need (U+200C and U+200D).
+Two kinds are built in. `any` is the root, and `text` is above every quoted text. A quoted text is
+never of a declared kind, so `code < text;` fails with `code can't be below text`. A feature may be
+required to be `text`, or be narrowed to it. Two kinds clash unless one is below the other.
+
+A name is made of letters, digits, `_`, `-`, `+` and any characters outside ASCII but spaces, control
+characters and invisible formatting marks. Those are refused, even between words, apart from the two
+joiners that some scripts need (U+200C and U+200D).
 
 ## Descriptions
 A value is a `#tag`, then a kind or a `"text"`, then `[feature: value, …]`. Any of the three can be
@@ -108,6 +111,10 @@ two trees have the same SHA-256 digest, or one is too large to decode in memory.
 Something *follows* from the inputs if their sharings and their kinds' requirements force it. That
 has a meaning even when they clash, which src/overlay.stet gives.
 
+**Kinds**
+- No tree has a declared kind below `text`. `Kinds.new` refuses any declaration whose parent is
+  `text`, and a `:below_text` failure names one of those.
+
 **Covering**
 - `a.covers(b)` is true just when `b` has every path, kind and sharing of `a`, whether it's stated or
   only required. `is_equivalent` is true just when that holds both ways.
@@ -138,17 +145,19 @@ has a meaning even when they clash, which src/overlay.stet gives.
 **In every description,** a required feature's value is of the required kind. The types ensure that no
 call changes its inputs.
 
-The claims are in unify.stet, proved.stet and src/proofs/unify.stet. They assume the claims of Stet's
-own libraries, and that two Maps with the same entries in the same order are the same.
+The claims are in unify.stet, proved.stet, src/hierarchy.stet and src/proofs/unify.stet. They assume
+the claims of Stet's own libraries, and that two Maps with the same entries in the same order are the
+same.
 
 ## What's only tested
-The proofs start from a tree of kinds and descriptions that have already been built. These are tried
+Most proofs start from a tree of kinds and descriptions that have already been built. These are tried
 on generated trees of up to nine kinds, with up to four features and paths of up to 14 steps, mostly
 against a slow model (tests/). The proved laws are compared with that model too.
 - Which of two competing defaults wins.
 - That a clash's path is the shortest to its value, and then the first in the alphabet.
 - That the tree has the kinds that were declared, and that the same declarations in any order pass
   `has_same_kinds`.
+- That a text is refused for a lone tag just when it has one, and that the first is named.
 - Printing a description and reading it back, splitting a path into its features, and `at`.
 
 The notation, what makes a valid name, quoting, the error messages and `features_at` have tests of

@@ -30,6 +30,12 @@ pub type Kinds { tree: Frozen<Hierarchy>, fingerprint: [u8; 32] }
 
 // Declares the kinds, in any order.
 pub fn Kinds.new(declarations: [Declaration]) -> Kinds fails BadDeclaration {
+  // A kind below `text` is refused, and no other kind is blamed for that.
+  claim if succeeds { declarations.all(it => it.parent != "text") }
+  claim if fails :below_text(name) {
+    any it in declarations { it.name == name and it.parent == "text" }
+  }
+
   tree = Hierarchy.new(declarations)
   Kinds { fingerprint: tree.fingerprint(), tree: Frozen.of(tree) }
 }

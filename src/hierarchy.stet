@@ -16,6 +16,7 @@ pub type BadDeclaration =
   | circular(Text)
   | required_twice(Requirement)
   | not_narrower(Requirement)
+  | below_text(Text)
 
 pub data Requirement { kind: Text, feature: Text }
 
@@ -28,6 +29,7 @@ BadDeclaration is Shown {
       :circular(kind) => "the ancestors of {kind} go round in a circle"
       :required_twice(it) => "{it.kind} requires {it.feature} twice"
       :not_narrower(it) => "{it.kind} can only narrow the kind of {it.feature} that it inherits"
+      :below_text(kind) => "{kind} can't be below text"
     }
   }
 }
@@ -80,9 +82,18 @@ fn check_names(declarations: [Declaration]) fails BadDeclaration {
 // Numbers the kinds from the top down, so that they can be declared in any order.
 fn arrange(declarations: [Declaration]) -> List<Entry> fails BadDeclaration {
   claim if succeeds { parents_come_first(result) }
+  claim if succeeds { result.all(it => it.parent != text_id) }
+  claim if succeeds { declarations.all(it => it.parent != "text") }
+  claim if fails :below_text(name) {
+    any it in declarations { it.name == name and it.parent == "text" }
+  }
 
   var children = Map<Text, List<Text>>()
-  for declaration in declarations {
+  for done, declaration in declarations {
+    invariant not children.has("text")
+    invariant declarations[..done].all(it => it.parent != "text")
+
+    if declaration.parent == "text" { fail :below_text(declaration.name) }
     children.get_or_insert(declaration.parent, []).push(declaration.name)
   }
 
@@ -92,6 +103,11 @@ fn arrange(declarations: [Declaration]) -> List<Entry> fails BadDeclaration {
   ]
 
   for parent in 0..declarations.size + 2 {
+    invariant not children.has("text")
+      and entries.size > text_id
+      and entries[text_id].name == "text"
+    invariant entries.all(it => it.parent != text_id)
+
     if parent >= entries.size { break }
     below = children.swap_remove(entries[parent].name) else continue
     for name in below.sorted() { entries.push(Entry { name, parent }) }

@@ -65,6 +65,10 @@ test "the kinds have to form a tree" {
   expect Hierarchy.new([kind("a", "b"), kind("b", "a"), kind("c")]) fails :circular("b")
 }
 
+test "a kind's parent can't be text" {
+  expect Hierarchy.new([kind("a", "b"), kind("b", "text")]) fails :below_text("b")
+}
+
 test "a kind requires a feature once, and can only narrow one that it inherits" {
   expect Hierarchy.new([kind("a", requires: [("f", "a"), ("f", "text")])]) fails :required_twice(
     Requirement { kind: "a", feature: "f" }

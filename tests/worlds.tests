@@ -71,8 +71,7 @@ fn drawn(edit rng: random.Rng) -> World {
 
   declared = names.first_items(1 + rng.below(9))
   for i, name in declared {
-    world.parents[name] =
-      declared[..i].get(rng.below(i + 2)) else draw(edit rng, ["any", "any", "text"])
+    world.parents[name] = declared[..i].get(rng.below(i + 2)) else "any"
   }
 
   for name in declared {
