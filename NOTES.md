@@ -1,18 +1,7 @@
 # Notes
 
 ## Open questions about the spec
-- **What does "open" allow?** We take it that any value may have any feature, declared or not, and
-  that a feature never implies a kind. So a misspelled feature is accepted, as a new one.
-- **Where do defaults "fit"?** We take defaults to be one description, matched to the stated one
-  path by path, of which every fact that doesn't clash is kept. They aren't attached to kinds.
-- **Which default wins, when two fit alone but not together?** Sharing comes before kinds, then
-  shorter paths before longer ones, then features in alphabetical order.
-- **Should a default kind that doesn't fit still give what it requires?** It does only for the
-  features that the defaults spell out. So a `van` gets no petrol engine from `roadster`, but does
-  from `roadster [engine: petrol]`, though those two defaults are equivalent. The alternative is to
-  try every required feature too.
-- **Is `with_defaults` fast enough?** The spec gives no sizes. With one default sharing on each, 8,000
-  order lines take 20 s. README.md has the slow cases. Merging in place would mend that one.
+None.
 
 ## Rules that must always hold
 1. Unifying loses nothing: every fact and every sharing of both inputs is in the result.
@@ -27,8 +16,11 @@
 9. Descriptions go together just when their kinds have the same declarations, in any order.
 10. No text with a tag that's written only once is accepted.
 11. No declared kind is below `text`, and a quoted text is never of a declared kind.
+12. Whatever a description prints can be read back, as an equivalent description.
 
 ## Other rules
+- Any value may have any feature, declared or not, and a feature never implies a kind.
+- If declarations have several mistakes, any one of them may be reported.
 - Two values that are only alike aren't shared, even if they're the same text.
 - A clash's path is the shortest to the value that conflicts, and then the first in the alphabet. If
   that value is shared, it may not be the path that the caller named.
@@ -43,12 +35,18 @@
   print differently.
 - Names and texts are compared byte for byte, so `é` as one character and as two are different.
 - A comment ends at a line feed, and not at a carriage return alone.
+- Defaults are one description, which is matched to the stated one path by path. They aren't attached
+  to kinds.
+- When two defaults fit alone but not together, sharing comes before kinds, then shorter paths before
+  longer ones, then features in alphabetical order.
 - A default kind that doesn't fit gives way to the nearest kind above it that does.
 - A default sharing takes its turn at the later of its two paths.
 - A default feature that its kind requires goes with the most general kind that requires it. If that
   kind doesn't fit, the feature is left out. Any other default feature applies whatever the kind.
 - Such a kind waits its turn like any other, unless a default sharing needs the feature on one of its
   paths. Then it's applied just before that sharing, and stays even if the sharing doesn't fit.
-- A required feature that the defaults don't spell out comes only with the kind that requires it.
+- A required feature that the defaults don't spell out comes only with the kind that requires it. So
+  a default kind that doesn't fit gives only the features that the defaults spell out.
 - If paths can't share a default value, each still gets what fits of it, and their own features are
   shared where they can be.
+- `with_defaults` needn't be faster than the limits that README.md gives.

@@ -56,9 +56,10 @@ left out, but not all. Values with the same tag are one value, and may form a cy
 A tag has to be written at least twice, so that a misspelled one doesn't quietly lose its sharing.
 `car [body: #paint, trim: #piant]` fails with `the tag #paint appears only once, on line 1, column 12`.
 
-Descriptions are open, so a value may have features that its kind doesn't require. One that's
-required is there even if nobody mentions it. A path is its features joined by dots, as in
-`"engine.power"`, and `""` is the whole description.
+Descriptions are open: any value may have any feature, and a feature never implies a kind. So **a
+misspelled feature is accepted as a new one,** and `car [bdoy: red]` doesn't make the body red. A
+feature that's required is there even if nobody mentions it. A path is its features joined by dots, as
+in `"engine.power"`, and `""` is the whole description.
 
 | Call | What it does |
 |-|-|
@@ -76,6 +77,18 @@ No call changes a description, so a failure leaves its inputs untouched. A confl
 `Clash { path, one, other }`, which has the two kinds, and bad input with a `ParseError`, a
 `BadDeclaration` or a `BadFact`. Combining or comparing descriptions whose kinds were declared
 differently panics. `a.has_same_kinds(b)` tests for that.
+
+## Defaults
+A default kind that doesn't fit gives only the features that the defaults spell out, so **equivalent
+defaults can give different results.** Add `van < car;` to the kinds above. A roadster requires a
+petrol engine, so these two defaults are equivalent, but only the second gives a van one:
+
+| Stated | Defaults | Result |
+|-|-|-|
+| `van` | `roadster` | `van` |
+| `van` | `roadster [engine: petrol]` | `van [engine: petrol]` |
+
+Spell out each default that matters, even if its kind already requires it.
 
 ## Speed
 Nesting has no limit. The times below are from test/large.stet and slow/defaults.stet, with

@@ -280,6 +280,12 @@ test "a default kind that doesn't fit gives way to the nearest that does" {
   expect defaulted("[engine: diesel]", "roadster") == "car [engine: diesel]"
 }
 
+test "a default kind that doesn't fit gives only the features that are spelled out" {
+  expect relation("roadster", "roadster [engine: petrol]") == :equivalent
+  expect defaulted("van", "roadster") == "van"
+  expect defaulted("van", "roadster [engine: petrol]") == "van [engine: petrol]"
+}
+
 test "a default feature goes with the kind that brings it in" {
   standard = "petrol [power: small, tank: large]"
   expect defaulted("electric", standard) == "electric [power: small]"
