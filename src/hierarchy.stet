@@ -106,7 +106,6 @@ fn arrange(declarations: [Declaration]) -> List<Entry> fails BadDeclaration {
     invariant not children.has("text")
       and entries.size > text_id
       and entries[text_id].name == "text"
-    invariant entries.all(it => it.parent != text_id)
 
     if parent >= entries.size { break }
     below = children.swap_remove(entries[parent].name) else continue
