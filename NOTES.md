@@ -1,7 +1,11 @@
 # Notes
 
 ## Open questions about the spec
-None.
+1. Defaults with a cycle and a constraint can go on fitting forever, so that no finite result has all
+   that fits. With `head, tail [f: tail]; k [a: #x, next: [a: [f: #x]]];`, the stated `[a: head]` and
+   the defaults `#1 k [next: #1]`, every `next` can be a `k`, and no two of them can be shared. Rules
+   6 and 15 can't both hold there, and 15 wins: see the limit under "Other rules". Would you rather
+   that such a call failed?
 
 ## Rules that must always hold
 1. Unifying loses nothing: every fact and every sharing of both inputs is in the result.
@@ -10,17 +14,30 @@ None.
 3. The order doesn't matter: both orders fail, or they give equivalent results.
 4. A failure leaves the inputs untouched, and names a path where they really conflict.
 5. Every value has the features that its kind requires, of the kinds that it requires.
-6. A default never overrides a stated fact, one that fits is never left out, and nothing else is added.
+6. A default never overrides a stated fact, one that fits is never left out (but see question 1), and
+   nothing else is added.
 7. One description covers another just when the other has all of its facts and sharings.
 8. Adding facts adds all of them, and only what follows from them.
 9. Descriptions go together just when their kinds have the same declarations, in any order.
+   Constraints count, but the order of features and the names of tags don't.
 10. No text with a tag that's written only once is accepted.
 11. No declared kind is below `text`, and a quoted text is never of a declared kind.
 12. Whatever a description prints can be read back, as an equivalent description.
+13. Every value, at any depth and however it was made, obeys the constraints of its kind and of every
+    kind above it.
+14. Constraints add only what follows from them, and are never given up for a default.
+15. No call runs forever. No tree has a kind whose constraints would never end, or that nothing can be.
 
 ## Other rules
 - Any value may have any feature, declared or not, and a feature never implies a kind.
 - If declarations have several mistakes, any one of them may be reported.
+- In a declaration, `f: []` and `f: color []` say no more than a kind's name, so they aren't
+  constraints.
+- Only a declaration's own features have to be listed once. Deeper ones may repeat, as in a
+  description. As data, a kind at a path of one feature lists it, as `requires` does.
+- A kind that's named for a feature only has to narrow those that ancestors named for that feature. If
+  it conflicts with anything else, or a text conflicts with what's inherited, the kind is impossible.
+- It makes no difference to a tree's declarations at which of a tag's places its value is spelled out.
 - Two values that are only alike aren't shared, even if they're the same text.
 - A clash's path is the shortest to the value that conflicts, and then the first in the alphabet. If
   that value is shared, it may not be the path that the caller named.
@@ -31,8 +48,8 @@ None.
   a comment is no tag.
 - Of the tags that are written only once, the first in the text is reported, at its `#`. Any other
   `ParseError` comes before that one, and it comes before a `Clash`.
-- Printing leaves out required features that nobody has mentioned, so equivalent descriptions can
-  print differently.
+- Printing leaves out required features that nobody has mentioned, unless a constraint is on or below
+  them. So equivalent descriptions can print differently.
 - Names and texts are compared byte for byte, so `é` as one character and as two are different.
 - A comment ends at a line feed, and not at a carriage return alone.
 - Defaults are one description, which is matched to the stated one path by path. They aren't attached
@@ -45,8 +62,14 @@ None.
   kind doesn't fit, the feature is left out. Any other default feature applies whatever the kind.
 - Such a kind waits its turn like any other, unless a default sharing needs the feature on one of its
   paths. Then it's applied just before that sharing, and stays even if the sharing doesn't fit.
+- A default kind or sharing fits only if all that constraints then add fits too. If it doesn't, the
+  attempt leaves nothing behind.
 - A required feature that the defaults don't spell out comes only with the kind that requires it. So
-  a default kind that doesn't fit gives only the features that the defaults spell out.
+  a default kind that doesn't fit gives only the features that the defaults spell out. Whatever a
+  constraint added to the defaults counts as spelled out.
 - If paths can't share a default value, each still gets what fits of it, and their own features are
   shared where they can be.
+- If the defaults have a constraint, a default value that's on a cycle is given to at most as many
+  separate values as there are stated values and kinds together. Defaults with no constraint never
+  need more.
 - `with_defaults` needn't be faster than the limits that README.md gives.
