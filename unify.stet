@@ -5,6 +5,7 @@ pub module
 part src/proofs/unify
 
 import scan
+import ./src/constraints
 import ./src/defaults as fitting
 import ./src/fit
 import ./src/hierarchy { Hierarchy, Kind, text_id }
@@ -17,6 +18,7 @@ import ./src/solver { Draft, is_clash_in }
 import ./src/structure { Node, Place, root }
 
 pub type Declaration = hierarchy.Declaration
+pub type Constraint = hierarchy.Constraint
 pub type BadDeclaration = hierarchy.BadDeclaration
 pub type Requirement = hierarchy.Requirement
 pub type BadFact = paths.BadFact
@@ -36,7 +38,7 @@ pub fn Kinds.new(declarations: [Declaration]) -> Kinds fails BadDeclaration {
     any it in declarations { it.name == name and it.parent == "text" }
   }
 
-  tree = Hierarchy.new(declarations)
+  tree = constraints.declare(declarations, constraints.sketches_of(declarations))
   Kinds { fingerprint: tree.fingerprint(), tree: Frozen.of(tree) }
 }
 
@@ -65,21 +67,23 @@ pub fn Kinds.describe(self, text: Str) -> Description fails ParseError | Clash {
 // The description that says nothing, and so covers every other.
 pub fn Kinds.anything(self) -> Description { Description { kinds: self, nodes: Draft.new().nodes } }
 
-fn Kinds.solve(self, draft: Draft) -> Description fails Clash {
+fn Kinds.solve(self, take draft: Draft) -> Description fails Clash {
+  spec given = old draft
   claim if succeeds {
-    identical(result.kinds, self) and meaning.embeds(@tree.value, draft.nodes, result.nodes)
+    identical(result.kinds, self) and meaning.embeds(@tree.value, given.nodes, result.nodes)
   }
 
-  claim if succeeds { draft.is_in(@tree.value, result.as_overlay()) }
+  claim if succeeds { given.is_in(@tree.value, result.as_overlay()) }
   claim every overlay: Overlay {
-    if draft.is_in(@tree.value, overlay) {
+    if given.is_in(@tree.value, overlay) {
       (if succeeds { result.is_in(overlay) })
         and if fails clash { is_clash_in(clash, @tree.value, overlay) }
     }
   }
 
-  solution = solver.solve(@tree.value, draft)
-  proof solver.solution_has_draft(@tree.value, draft, solution)
+  expanded = draft.with_constraints(@tree.value)
+  solution = solver.solve(@tree.value, expanded)
+  proof solver.solution_has_draft(@tree.value, expanded, solution)
   Description { kinds: self, nodes: solution.nodes }
 }
 

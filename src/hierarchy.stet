@@ -1,13 +1,24 @@
-// The tree of kinds, and the features that each kind requires.
+// The tree of kinds, with the features that each kind requires and the constraints that it has.
 
 part proofs/hierarchy
 
 import json { Json }
 import sha256
 import ./names
+import ./structure { Node }
 
 // Declares one kind. Each pair in `requires` is a feature, and the kind that its value has to be.
-pub data Declaration { name: Text, parent: Text = "any", requires: List<(Text, Text)> = [] }
+pub data Declaration {
+  name: Text,
+  parent: Text = "any",
+  requires: List<(Text, Text)> = [],
+  constraints: List<Constraint> = [],
+}
+
+// Something that's true of every value of a kind. Each case has a path first, which can't be empty,
+// and whose first feature is required. A kind at a path of one feature is like a pair in
+// `requires`.
+pub type Constraint = kind(Text, Text) | text(Text, Text) | shared(Text, Text)
 
 pub type BadDeclaration =
   | bad_name(Text)
@@ -17,6 +28,8 @@ pub type BadDeclaration =
   | required_twice(Requirement)
   | not_narrower(Requirement)
   | below_text(Text)
+  | bad_path(Text)
+  | endless(Text)
 
 pub data Requirement { kind: Text, feature: Text }
 
@@ -30,12 +43,14 @@ BadDeclaration is Shown {
       :required_twice(it) => "{it.kind} requires {it.feature} twice"
       :not_narrower(it) => "{it.kind} can only narrow the kind of {it.feature} that it inherits"
       :below_text(kind) => "{kind} can't be below text"
+      :bad_path(path) => "{names.quoted(path)} isn't a valid path"
+      :endless(kind) => "the constraints of {kind} would never end"
     }
   }
 }
 
 // A declared kind, or one particular text. Each text is a kind of its own, just below `text`.
-pub data Kind { id: Size, text: Text? = none }
+pub data Kind is Json { id: Size, text: Text? = none }
 
 pub const any_id: Size = 0
 pub const text_id: Size = 1
@@ -43,8 +58,12 @@ pub const text_id: Size = 1
 // `requires` has only what the kind declares itself, and not what it inherits.
 type Entry is Json { name: Text, parent: Size, requires: Map<Text, Size> = Map() }
 
-// A kind's id is its position in `entries`.
-pub type Hierarchy { entries: List<Entry>, ids: Map<Text, Size> }
+// A kind's id is its position in `entries`, and in `patterns` unless no kind has a constraint.
+//
+// A kind is *constrained* if it has a constraint, or leads to a kind that does. Only such a kind
+// has a *pattern*: a structure that's stored at each of its values, as the patterns above it are.
+// It has the kind's own constraints, and each feature that it requires to be of a constrained kind.
+pub type Hierarchy { entries: List<Entry>, ids: Map<Text, Size>, patterns: List<List<Node>> = [] }
   claim parents_come_first(@entries)
   claim only_narrows(@entries)
   claim every name, id in @ids { id < @entries.size and @entries[id].name == name }
@@ -52,6 +71,7 @@ pub type Hierarchy { entries: List<Entry>, ids: Map<Text, Size> }
   // Only quoted texts are below `text`, so a feature that has to be text can be any of them.
   claim every entry in @entries { entry.parent != text_id }
 
+// The tree that the declarations would give if each entry only had the kind that it names.
 pub fn Hierarchy.new(declarations: [Declaration]) -> Hierarchy fails BadDeclaration {
   check_names(declarations)
   var entries = arrange(declarations), ids = Map<Text, Size>()
@@ -119,8 +139,13 @@ fn arrange(declarations: [Declaration]) -> List<Entry> fails BadDeclaration {
 
 fn resolve_requirements(declaration: Declaration, ids: Map<Text, Size>) -> Map<Text, Size>
     fails BadDeclaration {
-  var requires = Map<Text, Size>()
-  for (feature, kind) in declaration.requires.sorted() {
+  var named = declaration.requires, requires = Map<Text, Size>()
+  for constraint in declaration.constraints {
+    if constraint is :kind(path, kind) and names.is_name(path) { named.push((path, kind)) }
+  }
+
+  named.sort()
+  for (feature, kind) in named {
     value = ids.get(kind) else fail :unknown_kind(kind)
     if requires.put(feature, value) is not none {
       fail :required_twice(Requirement { kind: declaration.name, feature })
@@ -169,6 +194,31 @@ fn find_requirement(entries: [Entry], id: Size, feature: Str) -> Size? {
   none
 }
 
+// Has each kind require some features, with no kind for them but what it inherits.
+pub fn Hierarchy.with_unnamed(self, features: Map<Size, List<Text>>) -> Hierarchy
+    fails BadDeclaration {
+  var entries = @entries
+  for id in features.keys().sorted() {
+    var requires = copy entries[id].requires
+    for feature in features[id] {
+      if find_requirement(entries, entries[id].parent, feature) is none {
+        requires[feature] = any_id
+      } else {
+        _ = requires.swap_remove(feature)
+      }
+    }
+
+    entries[id].requires = Map.of_pairs(requires.map((feature, value) => (feature, value)).sorted())
+  }
+
+  check_requirements(entries)
+  Hierarchy { entries, ids: @ids }
+}
+
+pub fn Hierarchy.with_patterns(take self, take patterns: List<List<Node>>) -> Hierarchy {
+  Hierarchy { ..self, patterns }
+}
+
 // Two hierarchies have the same fingerprint if they were given the same declarations, in any order.
 pub fn Hierarchy.fingerprint(self) -> [u8; 32] {
   claim @has_fingerprint(result)
@@ -177,9 +227,11 @@ pub fn Hierarchy.fingerprint(self) -> [u8; 32] {
 }
 
 // All that a Hierarchy holds, as its fingerprint encodes it.
-type Contents is Json { entries: List<Entry>, ids: Map<Text, Size> }
+type Contents is Json { entries: List<Entry>, ids: Map<Text, Size>, patterns: List<List<Node>> }
 
-fn Hierarchy.contents(self) -> Contents { Contents { entries: @entries, ids: @ids } }
+fn Hierarchy.contents(self) -> Contents {
+  Contents { entries: @entries, ids: @ids, patterns: @patterns }
+}
 
 pub fn Hierarchy.find(self, name: Str) -> Kind? {
   claim if result is some(kind) { @is_written_as(kind, name) }
@@ -196,7 +248,19 @@ pub fn Hierarchy.label(self, kind: Kind) -> Text {
   if kind.text is some(text) { names.quoted(text) } else { @name(kind.id) }
 }
 
-fn Hierarchy.parent(self, id: Size) -> Size { @entries[id].parent }
+// How many kinds there are, counting `any` and `text`.
+pub fn Hierarchy.size(self) -> Size { @entries.size }
+
+pub fn Hierarchy.parent(self, id: Size) -> Size { @entries[id].parent }
+
+// What a kind requires itself, and doesn't just inherit.
+pub fn Hierarchy.own_requirements(self, id: Size) -> read Map<Text, Size> { @entries[id].requires }
+
+pub fn Hierarchy.is_constrained(self, id: Size) -> Bool {
+  id < @patterns.size and not @patterns[id].is_empty()
+}
+
+pub fn Hierarchy.pattern(self, id: Size) -> [Node] { @patterns[id] }
 
 // Whether every value of one kind is also of the kind `general`.
 pub fn Hierarchy.is_a(self, kind: Kind, general: Kind) -> Bool {

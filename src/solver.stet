@@ -1,10 +1,14 @@
 // Finds the least specific structure that has everything in a draft. Parsing, building and unifying
 // all come down to this.
 //
-// Kinds never make two paths share a value, so it takes two passes. The first merges nodes, and
-// can't fail. The second gives each merged node the kinds of all the nodes that went into it.
+// Once a draft spells out its kinds' constraints, kinds make no more paths share a value, so it
+// takes two passes. The first merges nodes, and can't fail. The second gives each merged node the
+// kinds of all the nodes that went into it.
+//
+// Structures that obey their constraints spell them out already. Merging them calls for no more,
+// since a merged node is of the kind of one of its parts.
 
-part proofs/draft, proofs/solver
+part expansion, proofs/draft, proofs/solver
 
 import graph { UnionFind }
 import ./hierarchy { Hierarchy, Kind, any_id }
@@ -295,15 +299,24 @@ fn merge(draft: Draft) -> Merger {
     pending: draft.shared,
   }
 
-  while merger.pending.pop() is some((left, right)) {
-    invariant every to: List<Node>, image: List<Size> {
-      merger.has_shape(to, image) == draft.has_shape(to, image)
-    }
+  merger.join_pending()
+  merger
+}
 
-    merger.join(left, right)
+fn Merger.join_pending(edit self) {
+  proved require @is_sound()
+  claim @is_sound() and @pending.is_empty()
+  claim every to: List<Node>, image: List<Size> {
+    @has_shape(to, image) == (old self).has_shape(to, image)
   }
 
-  merger
+  while @pending.pop() is some((left, right)) {
+    invariant every to: List<Node>, image: List<Size> {
+      @has_shape(to, image) == (old self).has_shape(to, image)
+    }
+
+    @join(left, right)
+  }
 }
 
 fn Merger.join(edit self, left: Size, right: Size) {

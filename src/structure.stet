@@ -3,10 +3,11 @@
 //
 // A feature that a kind requires needn't be stored. If it isn't, it's implied: its value has the
 // required kind, and is shared with nothing. That lets a kind require itself, as a person has a
-// mother who is a person.
+// mother who is a person. Whatever a constraint says is always stored, so no implied value has one.
 
 part proofs/covers, proofs/structure
 
+import json { Json }
 import ./hierarchy { Hierarchy, Kind, any_id }
 import ./meaning {
   End, Route, allows, embeds, follow, is_closed, is_spelled_out, is_valid, only_grew, only_narrowed,
@@ -14,7 +15,7 @@ import ./meaning {
 }
 import ./overlay { Overlay, requirement_is_met }
 
-pub data Node { kind: Kind, arcs: Map<Text, Size> = Map() }
+pub data Node is Json { kind: Kind, arcs: Map<Text, Size> = Map() }
 
 pub const root: Size = 0
 

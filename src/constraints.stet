@@ -1,0 +1,122 @@
+// Checks the constraints in some declarations, and turns them into the patterns of a tree of kinds.
+
+import graph { Graph }
+import ./hierarchy { BadDeclaration, Declaration, Hierarchy, Kind, any_id, text_id }
+import ./names
+import ./solver { Draft }
+import ./structure { Node, Place, root }
+
+// A declaration's constraints, before there's a tree to find their kinds in. `kinds` has the name
+// that each nested value was given. Those of its own features are in the declaration.
+pub data Sketch { draft: Draft = Draft.new(), kinds: List<(Size, Text)> = [] }
+
+// The sketch of each declaration that has one, by its name.
+pub fn sketches_of(declarations: [Declaration]) -> Map<Text, Sketch> fails BadDeclaration {
+  var sketches = Map<Text, Sketch>()
+  for Declaration { name, constraints, .. } in declarations {
+    for constraint in constraints {
+      edit sketch = sketches.get_or_insert_by(name, () => Sketch {})
+      match constraint {
+        :kind(path, _) if names.is_name(path) => {}
+        :kind(path, kind) => sketch.kinds.push((sketch.reach(path), kind))
+        :text(path, text) => sketch.draft.add_kind(sketch.reach(path), Kind { id: text_id, text })
+        :shared(path, other) => sketch.draft.share(sketch.reach(path), sketch.reach(other))
+      }
+    }
+  }
+
+  sketches
+}
+
+fn Sketch.reach(edit self, path: Str) -> Size fails BadDeclaration {
+  features = names.features_of(path)
+  if features.is_empty() or not features.all(names.is_name) { fail :bad_path(path) }
+  var node = root
+  for feature in features { node = @draft.value_of(node, feature) }
+  node
+}
+
+pub fn declare(declarations: [Declaration], sketches: Map<Text, Sketch>) -> Hierarchy
+    fails BadDeclaration {
+  named = Hierarchy.new(declarations)
+  if sketches.is_empty() { named } else { with_constraints(named, sketches) }
+}
+
+fn with_constraints(named: Hierarchy, sketches: Map<Text, Sketch>) -> Hierarchy
+    fails BadDeclaration {
+  var drafts = List.filled(named.size(), Draft.new()), unnamed = Map<Size, List<Text>>()
+  for name, sketch in sketches {
+    id = (named.find(name) else panic("each sketch is of a declaration")).id
+    drafts[id] = sketch.resolve(named, id)
+
+    // A constraint's kind is left to the pattern, so that `[f: #x red, g: #x]` gives the same tree
+    // as `[f: #x, g: #x red]`.
+    unnamed[id] = sketch.draft.nodes[root].arcs.keys()
+  }
+
+  tree = named.with_unnamed(unnamed)
+  constrained = constrained_kinds(named, drafts)
+  if constrained.is_empty() { return tree }
+
+  var patterns = List.filled(tree.size(), List<Node>())
+  for id in constrained {
+    patterns[id] = standard_form(tree, drafts[id])
+    for feature, value in tree.own_requirements(id) {
+      if not constrained.has(value) { continue }
+      edit pattern = patterns[id]
+      pattern[root].arcs[feature] = pattern.size
+      pattern.push(Node { kind: Kind { id: value } })
+    }
+  }
+
+  tree.with_patterns(patterns)
+}
+
+// The constraints of the kind `id`, with every kind that they name.
+fn Sketch.resolve(self, named: Hierarchy, id: Size) -> Draft fails BadDeclaration {
+  var draft = @draft
+  for (node, name) in @kinds {
+    kind = named.find(name) else fail :unknown_kind(name)
+    draft.add_kind(node, kind)
+  }
+
+  for feature, node in @draft.nodes[root].arcs {
+    if named.own_requirements(id).get(feature) is some(value) {
+      draft.add_kind(node, Kind { id: value })
+    }
+  }
+
+  draft
+}
+
+// The kinds that have a constraint or lead to one. Each comes after its parent and all that it
+// leads to, if those are there.
+fn constrained_kinds(named: Hierarchy, drafts: [Draft]) -> Set<Size> fails BadDeclaration {
+  mentions = List.filled_by(named.size(), id => {
+    named.own_requirements(id).values() + drafts[id].nodes.map(node => node.kind.id)
+  })
+
+  // A kind leads to another if there's a way to it here whose last step is a mention.
+  steps = Graph.of_lists(List.filled_by(named.size(), id => mentions[id] + [named.parent(id)]))
+  is_constrained = steps.ancestors(drafts.map(draft => not draft.nodes[root].arcs.is_empty()))
+  components = steps.strongly_connected_components()
+  for id, mentioned in mentions {
+    for other in mentioned {
+      if is_constrained[other] and components.labels[other] == components.labels[id] {
+        fail :endless(named.name(other))
+      }
+    }
+  }
+
+  Set.of(components.order.map(id => Size(id)).filter(id => is_constrained[id]))
+}
+
+// The same nodes in the same order, however the constraints were written.
+fn standard_form(tree: Hierarchy, draft: Draft) -> List<Node> {
+  solution = solver.solve(tree, draft) catch _ { return Draft.new().nodes }
+  sorted = solution.nodes.map(node => {
+    Node { kind: node.kind, arcs: Map.of_pairs(structure.sorted_arcs(node)) }
+  })
+
+  structure.part_at(sorted, Place { node: root, implied: [], kind: Kind { id: any_id } })
+}
