@@ -3,7 +3,7 @@
 import graph { Graph }
 import ./hierarchy { BadDeclaration, Declaration, Hierarchy, Kind, any_id, text_id }
 import ./names
-import ./solver { Draft }
+import ./solver { Clash, Draft }
 import ./structure { Node, Place, root }
 
 // A declaration's constraints, before there's a tree to find their kinds in. `kinds` has the name
@@ -58,6 +58,12 @@ fn with_constraints(named: Hierarchy, sketches: Map<Text, Sketch>) -> Hierarchy
   constrained = constrained_kinds(named, drafts)
   if constrained.is_empty() { return tree }
 
+  finished = tree.with_patterns(patterns_of(tree, drafts, constrained))
+  for id in constrained { check_possible(finished, id, drafts[id]) }
+  finished
+}
+
+fn patterns_of(tree: Hierarchy, drafts: [Draft], constrained: Set<Size>) -> List<List<Node>> {
   var patterns = List.filled(tree.size(), List<Node>())
   for id in constrained {
     patterns[id] = standard_form(tree, drafts[id])
@@ -69,7 +75,7 @@ fn with_constraints(named: Hierarchy, sketches: Map<Text, Sketch>) -> Hierarchy
     }
   }
 
-  tree.with_patterns(patterns)
+  patterns
 }
 
 // The constraints of the kind `id`, with every kind that they name.
@@ -111,7 +117,18 @@ fn constrained_kinds(named: Hierarchy, drafts: [Draft]) -> Set<Size> fails BadDe
   Set.of(components.order.map(id => Size(id)).filter(id => is_constrained[id]))
 }
 
-// The same nodes in the same order, however the constraints were written.
+// Its parent, and every kind that it leads to, have to have been checked already.
+fn check_possible(tree: Hierarchy, id: Size, take own: Draft) fails BadDeclaration {
+  own.add_kind(root, Kind { id })
+  _ = solver.solve(tree, own.with_inner_constraints(tree)) catch clash {
+    // Neither kind was there first, so they go by the alphabet.
+    Clash { path, one, other } = clash
+    fail :impossible(tree.name(id), Clash { path, one: min(one, other), other: max(one, other) })
+  }
+}
+
+// The same nodes in the same order, however the constraints were written. If they contradict each
+// other they're left out, and `check_possible` reports that in their kind's turn.
 fn standard_form(tree: Hierarchy, draft: Draft) -> List<Node> {
   solution = solver.solve(tree, draft) catch _ { return Draft.new().nodes }
   sorted = solution.nodes.map(node => {

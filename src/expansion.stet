@@ -20,6 +20,26 @@ pub fn Draft.with_constraints(take self, tree: Hierarchy) -> Draft {
   expansion.draft
 }
 
+// The same, but it leaves alone any value below the root that has no features. If its kind is
+// possible, such a value's patterns can't cause a clash. So a kind can be checked without building
+// all of its value, which may be huge.
+pub fn Draft.with_inner_constraints(take self, tree: Hierarchy) -> Draft {
+  var expansion = Expansion { merger: merge(self), draft: self }
+  expansion.constrain(tree, root)
+  loop {
+    size = expansion.draft.nodes.size
+    var next = 0
+    while next < expansion.draft.nodes.size {
+      value = expansion.merger.sets.find(next)
+      if not expansion.merger.arcs[value].is_empty() { expansion.constrain(tree, next) }
+      next += 1
+    }
+
+    // A pattern may have given features to a value that was passed over.
+    if expansion.draft.nodes.size == size { return expansion.draft }
+  }
+}
+
 fn Expansion.constrain(edit self, tree: Hierarchy, node: Size) {
   if not tree.is_constrained(@draft.nodes[node].kind.id) { return }
   for kind in tree.lineage(@draft.nodes[node].kind) {

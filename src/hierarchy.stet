@@ -5,6 +5,7 @@ part proofs/hierarchy
 import json { Json }
 import sha256
 import ./names
+import ./solver { Clash }
 import ./structure { Node }
 
 // Declares one kind. Each pair in `requires` is a feature, and the kind that its value has to be.
@@ -30,6 +31,7 @@ pub type BadDeclaration =
   | below_text(Text)
   | bad_path(Text)
   | endless(Text)
+  | impossible(Text, Clash)
 
 pub data Requirement { kind: Text, feature: Text }
 
@@ -45,6 +47,7 @@ BadDeclaration is Shown {
       :below_text(kind) => "{kind} can't be below text"
       :bad_path(path) => "{names.quoted(path)} isn't a valid path"
       :endless(kind) => "the constraints of {kind} would never end"
+      :impossible(kind, clash) => "nothing can be {kind}: {clash}"
     }
   }
 }

@@ -57,3 +57,11 @@ test "constraints given as data have to end" {
   expect data_message(kind("a", [:kind("f.g", "a")])) == "the constraints of a would never end"
   expect data_message(kind("a", [:kind("f", "a")])) == "no error"
 }
+
+test "a kind that nothing can be is refused, with the clash" {
+  odd = kind("odd", [:kind("body", "red"), :kind("trim", "white")], "sport")
+  expect data_message(odd) == "nothing can be odd: body can't be both red and white"
+
+  torn = kind("torn", [:text("trim.x", "a"), :text("trim.x", "b")], "sport")
+  expect data_message(torn) == `nothing can be torn: body.x can't be both "a" and "b"`
+}
