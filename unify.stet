@@ -38,13 +38,18 @@ pub fn Kinds.new(declarations: [Declaration]) -> Kinds fails BadDeclaration {
     any it in declarations { it.name == name and it.parent == "text" }
   }
 
-  tree = constraints.declare(declarations, constraints.sketches_of(declarations))
-  Kinds { fingerprint: tree.fingerprint(), tree: Frozen.of(tree) }
+  Kinds.of(constraints.declare(declarations, constraints.sketches_of(declarations)))
 }
 
-// Reads declarations such as `engine; car, van < vehicle [engine: engine];`.
+// Reads declarations such as `engine; car, van < vehicle [engine: engine];`. A feature's value may
+// be written as in a description, as in `sport < car [body: #paint, trim: #paint, badge: "GT"];`.
 pub fn Kinds.parse(text: Str) -> Kinds fails ParseError | BadDeclaration {
-  Kinds.new(notation.read_declarations(text))
+  declared = notation.read_declarations(text)
+  Kinds.of(constraints.declare(declared.declarations, declared.sketches))
+}
+
+fn Kinds.of(take tree: Hierarchy) -> Kinds {
+  Kinds { fingerprint: tree.fingerprint(), tree: Frozen.of(tree) }
 }
 
 // What's known about something. No call changes a description: each returns a new one.

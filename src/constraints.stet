@@ -1,14 +1,21 @@
 // Checks the constraints in some declarations, and turns them into the patterns of a tree of kinds.
 
 import graph { Graph }
-import ./hierarchy { BadDeclaration, Declaration, Hierarchy, Kind, any_id, text_id }
+import ./hierarchy { BadDeclaration, Declaration, Hierarchy, Kind, Requirement, any_id, text_id }
 import ./names
 import ./solver { Clash, Draft }
 import ./structure { Node, Place, root }
 
 // A declaration's constraints, before there's a tree to find their kinds in. `kinds` has the name
-// that each nested value was given. Those of its own features are in the declaration.
-pub data Sketch { draft: Draft = Draft.new(), kinds: List<(Size, Text)> = [] }
+// that each nested value was given. Those of its own features are in the declaration, and `unnamed`
+// has the features that its text lists with none.
+pub data Sketch {
+  draft: Draft = Draft.new(),
+  kinds: List<(Size, Text)> = [],
+  unnamed: List<Text> = [],
+}
+
+pub fn Sketch.is_empty(self) -> Bool { @draft.nodes[root].arcs.is_empty() and @unnamed.is_empty() }
 
 // The sketch of each declaration that has one, by its name.
 pub fn sketches_of(declarations: [Declaration]) -> Map<Text, Sketch> fails BadDeclaration {
@@ -47,11 +54,12 @@ fn with_constraints(named: Hierarchy, sketches: Map<Text, Sketch>) -> Hierarchy
   var drafts = List.filled(named.size(), Draft.new()), unnamed = Map<Size, List<Text>>()
   for name, sketch in sketches {
     id = (named.find(name) else panic("each sketch is of a declaration")).id
+    sketch.check_listed_once(named, id)
     drafts[id] = sketch.resolve(named, id)
 
     // A constraint's kind is left to the pattern, so that `[f: #x red, g: #x]` gives the same tree
     // as `[f: #x, g: #x red]`.
-    unnamed[id] = sketch.draft.nodes[root].arcs.keys()
+    unnamed[id] = sketch.unnamed + sketch.draft.nodes[root].arcs.keys()
   }
 
   tree = named.with_unnamed(unnamed)
@@ -76,6 +84,15 @@ fn patterns_of(tree: Hierarchy, drafts: [Draft], constrained: Set<Size>) -> List
   }
 
   patterns
+}
+
+fn Sketch.check_listed_once(self, named: Hierarchy, id: Size) fails BadDeclaration {
+  var listed = Set.of(named.own_requirements(id).keys())
+  for feature in @unnamed {
+    if not listed.add(feature) {
+      fail :required_twice(Requirement { kind: named.name(id), feature })
+    }
+  }
 }
 
 // The constraints of the kind `id`, with every kind that they name.

@@ -1,6 +1,7 @@
 // The text form of declarations and of descriptions.
 
 import scan { ParseError, Scanner }
+import ./constraints { Sketch }
 import ./hierarchy { Declaration, Hierarchy, Kind, any_id, text_id }
 import ./names
 import ./solver { Draft }
@@ -15,31 +16,76 @@ fn read_name(edit input: Scanner, what: Str) -> Text fails ParseError {
   name
 }
 
-// Reads declarations such as `car, van < vehicle [engine: engine];`.
-pub fn read_declarations(text: Str) -> List<Declaration> fails ParseError {
-  var input = scanner(text), declarations = List<Declaration>()
+// Declarations, and the sketch of each that needs one, by its name. Constraints aren't read as
+// paths, since those would take quadratic space to say what's deeply nested.
+pub data Declared { declarations: List<Declaration> = [], sketches: Map<Text, Sketch> = Map() }
+
+// Reads declarations such as `car, van < vehicle [engine: engine, body: #paint, trim: #paint];`.
+pub fn read_declarations(text: Str) -> Declared fails ParseError {
+  var input = scanner(text), declared = Declared {}, lone_tag: ParseError? = none
   while input.skip_to_token() is not none {
     var kinds: List<Text> = [read_name(edit input, "a kind")]
     while input.eat_token(",") { kinds.push(read_name(edit input, "a kind")) }
     parent: Text = if input.eat_token("<") { read_name(edit input, "a kind") } else { "any" }
-    requires = read_requirements(edit input)
+
+    var entries = Entries {}
+    if input.eat_token("[") { read_entries(edit input, edit entries) }
     input.expect_token(";")
-    for name in kinds { declarations.push(Declaration { name, parent, requires }) }
+    if lone_tag is none { lone_tag = lone_tag_error(input, entries.tags) }
+    for name in kinds {
+      if not entries.sketch.is_empty() { declared.sketches[name] = entries.sketch }
+      declared.declarations.push(Declaration { name, parent, requires: entries.requires })
+    }
   }
 
-  declarations
+  // As in a description, any other ParseError comes first.
+  if lone_tag is some(error) { fail error }
+  declared
 }
 
-fn read_requirements(edit input: Scanner) -> List<(Text, Text)> fails ParseError {
-  var requires = List<(Text, Text)>()
-  if not input.eat_token("[") { return requires }
+// What's inside a declaration's brackets.
+type Entries {
+  requires: List<(Text, Text)> = [],
+  sketch: Sketch = Sketch {},
+  tags: Map<Text, Tag> = Map(),
+}
+
+fn read_entries(edit input: Scanner, edit entries: Entries) fails ParseError {
   while not input.eat_token("]") {
     feature = read_feature(edit input)
-    requires.push((feature, read_name(edit input, "a kind")))
+    name = read_plain_value(edit input) else read_constraint(edit input, edit entries, feature)
+    if name.is_empty() {
+      entries.sketch.unnamed.push(feature)
+    } else {
+      entries.requires.push((feature, name))
+    }
+
     read_separator(edit input)
   }
+}
 
-  requires
+// Reads a value if it says no more than a kind's name, and returns that, which is empty for `[]`.
+fn read_plain_value(edit input: Scanner) -> Text? {
+  var ahead = input
+  _ = ahead.skip_to_token()
+  name: Text = ahead.eat_chars_while(names.is_name_char)
+  is_plain = if ahead.eat_token("[") { ahead.eat_token("]") } else { not name.is_empty() }
+  if not is_plain { return none }
+  input = ahead
+  name
+}
+
+// Returns the name of the kind that the feature itself is given, which is empty if it has none.
+fn read_constraint(edit input: Scanner, edit entries: Entries, feature: Str) -> Text
+    fails ParseError {
+  top = entries.sketch.draft.value_of(root, feature)
+  var top_name = ""
+  read_value(edit input, edit entries.sketch.draft, edit entries.tags, top, (node, name) => {
+    if node == top { top_name = name } else { entries.sketch.kinds.push((node, name)) }
+    Kind { id: any_id }
+  })
+
+  top_name
 }
 
 fn read_feature(edit input: Scanner) -> Text fails ParseError {
@@ -58,13 +104,41 @@ fn read_separator(edit input: Scanner) fails ParseError {
 // The node that a tag was first written on, and the offset of that `#` in the text.
 type Tag { node: Size, offset: Size, times_written: Int = 0 }
 
-// Reads a description such as `car [body: #paint red, trim: #paint, name: "Comet"]`. It keeps its
-// own stack, so no nesting is too deep.
+// A lone tag is likely a misspelling, which would quietly lose the sharing that was meant.
+fn lone_tag_error(input: Scanner, tags: Map<Text, Tag>) -> ParseError? {
+  for name, tag in tags {
+    if tag.times_written == 1 {
+      return input.error_at(tag.offset, "the tag #{name} appears only once")
+    }
+  }
+
+  none
+}
+
+// Reads a description such as `car [body: #paint red, trim: #paint, name: "Comet"]`.
 pub fn read_description(tree: Hierarchy, text: Str) -> Draft fails ParseError {
   var input = scanner(text), draft = Draft.new(), tags = Map<Text, Tag>()
-  var node = root, open = List<Size>()
+  read_value(edit input, edit draft, edit tags, root, (_, name) => tree.find(name))
+  input.expect_end()
+  if lone_tag_error(input, tags) is some(error) { fail error }
+  draft
+}
+
+// Reads the value of the node `top`. It keeps its own stack, so no nesting is too deep. `find_kind`
+// is given each node that has a kind's name, and that name.
+fn read_value(
+  edit input: Scanner,
+  edit draft: Draft,
+  edit tags: Map<Text, Tag>,
+  top: Size,
+  find_kind: fn(Size, Str) -> Kind?,
+) fails ParseError {
+  var node = top, open = List<Size>()
   loop {
-    has_head = read_head(tree, edit input, edit draft, edit tags, node)
+    is_tagged = read_tag(edit input, edit draft, edit tags, node)
+    kind = read_kind(edit input, name => find_kind(node, name))
+    has_head = is_tagged or kind is not none
+    if take kind is some(it) { draft.add_kind(node, it) }
     if input.eat_token("[") {
       open.push(node)
     } else if not has_head {
@@ -78,50 +152,28 @@ pub fn read_description(tree: Hierarchy, text: Str) -> Draft fails ParseError {
       if not open.is_empty() { read_separator(edit input) }
     }
 
-    parent = open.last() else break
+    parent = open.last() else return
     node = draft.value_of(parent, read_feature(edit input))
   }
-
-  input.expect_end()
-
-  // A lone tag is likely a misspelling, which would quietly lose the sharing that was meant.
-  for name, tag in tags {
-    if tag.times_written == 1 {
-      fail input.error_at(tag.offset, "the tag #{name} appears only once")
-    }
-  }
-
-  draft
 }
 
-// Reads what may come before a value's features, a tag and then a kind. Returns false if it has
-// neither.
-fn read_head(
-  tree: Hierarchy,
-  edit input: Scanner,
-  edit draft: Draft,
-  edit tags: Map<Text, Tag>,
-  node: Size,
-) -> Bool fails ParseError {
-  is_tagged = input.eat_token("#")
-  if is_tagged {
-    offset = input.offset() - "#".size
-    edit tag = tags.get_or_insert(read_name(edit input, "a tag"), Tag { node, offset })
-    tag.times_written += 1
-    draft.share(tag.node, node)
-  }
-
-  kind = read_kind(tree, edit input) else return is_tagged
-  draft.add_kind(node, kind)
+// Returns false if there's no tag.
+fn read_tag(edit input: Scanner, edit draft: Draft, edit tags: Map<Text, Tag>, node: Size) -> Bool
+    fails ParseError {
+  if not input.eat_token("#") { return false }
+  offset = input.offset() - "#".size
+  edit tag = tags.get_or_insert(read_name(edit input, "a tag"), Tag { node, offset })
+  tag.times_written += 1
+  draft.share(tag.node, node)
   true
 }
 
-fn read_kind(tree: Hierarchy, edit input: Scanner) -> Kind? fails ParseError {
+fn read_kind(edit input: Scanner, find_kind: fn(Str) -> Kind?) -> Kind? fails ParseError {
   if input.skip_to_token() == '"' { return Kind { id: text_id, text: read_quoted(edit input) } }
   start = input.offset()
   name = input.eat_chars_while(names.is_name_char)
   if name.is_empty() { return none }
-  kind = tree.find(name) else fail input.error_at(start, "there is no kind named {name}")
+  kind = find_kind(name) else fail input.error_at(start, "there is no kind named {name}")
   kind
 }
 

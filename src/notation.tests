@@ -6,7 +6,7 @@ test "a declaration can name several kinds, a parent and required features" {
     """
 
   requires: List<(Text, Text)> = [("engine", "engine"), ("name", "text")]
-  expect read_declarations(text) == [
+  expect read_declarations(text).declarations == [
     Declaration { name: "engine" },
     Declaration { name: "car", parent: "vehicle", requires },
     Declaration { name: "van", parent: "vehicle", requires },

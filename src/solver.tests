@@ -2,7 +2,9 @@ import ./notation
 import ./structure { root }
 
 fn numbers() -> Hierarchy {
-  Hierarchy.new(notation.read_declarations("number; one, many < number; noun [number: number];"))
+  Hierarchy.new(
+    notation.read_declarations("number; one, many < number; noun [number: number];").declarations
+  )
 }
 
 fn Draft.at(edit self, path: Str) -> Size {

@@ -1,5 +1,5 @@
 // Kinds that carry constraints, on examples.
-import unify { BadDeclaration, Clash, Constraint, Declaration, Kinds }
+import unify { BadDeclaration, Clash, Constraint, Declaration, Description, Kinds }
 
 fn kind(name: Str, take constraints: List<Constraint>, parent: Str = "any") -> Declaration {
   Declaration { name, parent, constraints }
@@ -64,4 +64,147 @@ test "a kind that nothing can be is refused, with the clash" {
 
   torn = kind("torn", [:text("trim.x", "a"), :text("trim.x", "b")], "sport")
   expect data_message(torn) == `nothing can be torn: body.x can't be both "a" and "b"`
+}
+
+const declarations = """
+  number; singular, plural < number;
+  word [number: number]; noun, verb < word;
+  sentence [subject: noun [number: #n], verb: verb [number: #n]];
+  report < sentence [clause: sentence];
+  color; red, white < color; size; small, large < size;
+  engine [power: size]; car [body: color, engine: engine];
+  sport < car [body: #p, trim: #p, badge: "GT", engine: [power: large]];
+  garage [car: sport];
+  """
+
+fn describe(text: Str) -> Description { Kinds.parse(declarations).describe(text) }
+
+test "a sentence's subject and verb agree, and agreeing doesn't make a sentence" {
+  expect "{describe("sentence [subject: [number: plural]]")}"
+    == "sentence [subject: noun [number: #1 plural], verb: verb [number: #1]]"
+
+  agreeing = describe("[subject: [number: #n], verb: [number: #n]]")
+  expect agreeing.covers(describe("sentence")) and not describe("sentence").covers(agreeing)
+}
+
+test "each sentence has a number of its own, and an embedded one has to agree too" {
+  report = describe("report [subject: [number: singular], clause: [subject: [number: plural]]]")
+  expect report.kind_at("verb.number") == "singular"
+  expect report.kind_at("clause.verb.number") == "plural"
+
+  sleeps = describe("[clause: [verb: [number: singular]]]")
+  path = "clause.subject.number"
+  expect report.unify(sleeps) fails Clash { path, one: "plural", other: "singular" }
+  expect sleeps.unify(report) fails Clash { path, one: "singular", other: "plural" }
+}
+
+test "a required value that nobody mentioned obeys its constraints" {
+  garage = describe("garage")
+  expect "{garage}"
+    == `garage [car: sport [badge: "GT", body: #1 color, engine: engine [power: large], trim: #1]]`
+
+  expect garage.text_at("car.badge") == "GT" and garage.shares("car.body", "car.trim")
+  expect garage.at("car") is some(car) and car.is_equivalent(describe("sport"))
+}
+
+test "a value obeys a kind's constraints once it's narrowed to it, or shared with one of it" {
+  expect "{describe("car [trim: red]").narrow("", "sport")}"
+    == `sport [badge: "GT", body: #1 red, engine: engine [power: large], trim: #1]`
+
+  expect describe("car [body: red, trim: white]").narrow("", "sport") fails Clash {
+    path: "body",
+    ..,
+  }
+
+  expect describe("[a: car [body: red, trim: white], b: sport]").share("a", "b") fails Clash {
+    path: "a.body",
+    ..,
+  }
+}
+
+// What a text prints as once some declarations are added, or why they're refused.
+fn with_added(added: Str, text: Str = "any") -> Text {
+  "{Kinds.parse("{declarations}\n{added}").describe(text)}" catch e { "{e}" }
+}
+
+test "an impossible kind is named, and not one that's below it or leads to it" {
+  message = "nothing can be odd: body can't be both red and white"
+  expect with_added("odd < sport [body: red, trim: white]; yard [car: odd];") == message
+  expect with_added("a [car: b]; b < odd; odd < sport [body: red, trim: white];") == message
+  expect with_added("a [f: #x red, g: #x white, h: [i: odd]]; odd [body: #x red, trim: #x white];")
+    == message
+}
+
+test "a kind is impossible even if the clash is inside a kind that it names" {
+  expect with_added("a [f: garage [car: [trim: large]]];")
+    == "nothing can be a: f.car.body can't be both color and large"
+
+  expect with_added("b [f: #x sport, g: [h: #x]]; c [g: [h: [trim: large]]]; a [f: #x b, g: #x];")
+    == "any"
+
+  expect with_added("b [f: sport]; c [g: [badge: red]]; a < b [f: #x, z: c [g: #x]];")
+    == `nothing can be a: f.badge can't be both "GT" and red`
+}
+
+test "a kind that leads to itself can't have a constraint, or lead to one" {
+  expect with_added("link [next: link, car: sport];") == "the constraints of link would never end"
+  expect with_added("person [name: #n, father: person [name: #n]];")
+    == "the constraints of person would never end"
+
+  expect with_added("a < sport [next: a];") == "the constraints of a would never end"
+  expect with_added("a [next: b]; b < a [car: sport];") == "the constraints of b would never end"
+}
+
+test "a constrained kind may lead to one that leads to itself, or to its own parent" {
+  sport = `sport [badge: "GT", body: #1 color, engine: engine [power: large], trim: #1]`
+  expect with_added("person [mother: person]; driver < person [car: sport];", "driver")
+    == "driver [car: {sport}]"
+
+  expect with_added("list; cons < list [first: sport, rest: list];", "cons")
+    == "cons [first: {sport}]"
+}
+
+test "empty brackets require a feature, and are no constraint" {
+  expect with_added("link [next: link [], last: []];", "link") == "link"
+  kinds = Kinds.parse("{declarations} van < car [body: [], load: []];")
+  expect kinds.describe("van").kind_at("body") == "color"
+  expect kinds.describe("van").kind_at("load") == "any"
+}
+
+test "a feature is listed once, and a kind that's named for it has to narrow" {
+  first = each("red", "[]", "[g: red]", `"x"`)
+  expect with_added("a [f: {first}, f: {each("red", "[]", "red [g: red]")}];")
+    == "a requires f twice"
+  expect with_added("a [f: [g: color, g: red]];", "a") == "a [f: [g: red]]"
+  expect with_added("a < sentence [subject: {each("word", "word [g: red]")}];")
+    == "a can only narrow the kind of subject that it inherits"
+
+  expect with_added("a [f: [g: blue]];") == "there is no kind named blue"
+}
+
+fn parse_message(text: Str) -> Text {
+  _ = Kinds.parse(text) catch e { return "{e}" }
+  "no error"
+}
+
+test parse_message {
+  "a [f: #x]; b [g: #x];"   => "the tag #x appears only once, on line 1, column 7"
+  "a [f: #x]; b"            => "expected `;`, on line 1, column 13"
+  "a < b [f: [g: #x]];"     => "the tag #x appears only once, on line 1, column 15"
+  "a, b [f: #x, g: #x];"    => "no error"
+  "a [f: ];"                => "expected a kind, a text, a #tag or `[`, on line 1, column 7"
+  `a [f: [g: any] h: any];` => "expected `,` or `]`, on line 1, column 16"
+}
+
+fn go_together(one: Kinds, other: Kinds) -> Bool { one.anything().has_same_kinds(other.anything()) }
+
+test "constraints count towards the same declarations, but not how they're written" {
+  kinds = Kinds.parse("a [f: #x, g: #x];")
+  expect go_together(kinds, Kinds.parse("a [g: #y, f: #y];"))
+  expect go_together(kinds, Kinds.new([kind("a", [each(:shared("f", "g"), :shared("g", "f"))])]))
+  expect not go_together(kinds, Kinds.parse("a [f: any, g: any];"))
+
+  texts = Kinds.parse("a [f: #x text, g: #x];")
+  expect go_together(texts, Kinds.parse("a [g: #x text, f: #x];"))
+  expect not go_together(texts, kinds)
 }
