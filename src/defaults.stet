@@ -159,11 +159,13 @@ fn Fitting.add_feature(edit self, tree: Hierarchy, placement: Size, feature: Str
   }
 
   // A feature goes with the kind that brings it in, or an electric engine would get a fuel tank.
-  Placement { source, node } = @placements[placement]
+  source = @placements[placement].source
   value = @defaults[source].arcs[feature]
   owner = tree.introducer(@defaults[source].kind, feature)
   if not @try_kind(tree, placement, owner) { return none }
 
+  // The kind's constraints may have merged some nodes, which changes their numbers.
+  node = @placements[placement].node
   spec before = self
   target = structure.value_of(tree, edit @nodes, node, feature)
   proof storing_a_default(
@@ -234,18 +236,12 @@ fn Fitting.try_sharing(
 
   var draft = Draft.of(@nodes)
   draft.share(one, other)
+  @try_draft(tree, draft)
+}
+
+// Takes the solution of a draft that starts with the result's nodes, unless it has a clash.
+fn Fitting.try_draft(edit self, tree: Hierarchy, draft: Draft) -> Bool {
   solution = solver.solve(tree, draft) catch _ { return false }
-
-  // The solution's image shows that the merged structure has all that this one had.
-  prove is_embedding(tree, @nodes, solution.nodes, solution.image)
-  proof sharing_a_default(tree, @defaults, draft, @routes[placement].path, route.path, one, other)
-  prove adds_only(tree, @defaults, @nodes, solution.nodes)
-  prove every i, it in @routes {
-    walk(solution.nodes, root, it.path) == solution.image[@placements[i].node]
-  }
-
-  proof meaning.image_keeps_walk(@nodes, solution.nodes, solution.image, route.path)
-  proof sharing_settles(tree, solution.nodes, @routes[placement], route, solution.image[one])
   for edit it in @placements { it.node = solution.image[it.node] }
   @nodes = solution.nodes
   true
@@ -309,11 +305,22 @@ fn Fitting.try_kind(edit self, tree: Hierarchy, placement: Size, kind: Kind) -> 
   Placement { source, node } = @placements[placement]
   spec path = @routes[placement].path
   proof adding_nothing(tree, @defaults, @nodes)
+  if tree.is_constrained(kind.id) { return @try_constrained_kind(tree, node, kind) }
   structure.narrow(tree, edit @nodes, node, kind) catch _ { return false }
   proof default_kind_follows(tree, @defaults, old @nodes, path, source, node, kind)
   proof growing_stays_sound(tree, old self, self)
   prove adds_only(tree, @defaults, old @nodes, @nodes)
   true
+}
+
+fn Fitting.try_constrained_kind(edit self, tree: Hierarchy, node: Size, kind: Kind) -> Bool {
+  if tree.is_a(@nodes[node].kind, kind) { return true }
+  if not tree.is_a(kind, @nodes[node].kind) { return false }
+
+  value = solver.most_general(tree, kind)
+  var draft = Draft.of(@nodes)
+  draft.add_structure(node, value)
+  @try_draft(tree, draft)
 }
 
 // The claims are written in terms of these definitions, which are never compiled.

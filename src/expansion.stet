@@ -20,9 +20,16 @@ pub fn Draft.with_constraints(take self, tree: Hierarchy) -> Draft {
   expansion.draft
 }
 
-// The same, but it leaves alone any value below the root that has no features. If its kind is
-// possible, such a value's patterns can't cause a clash. So a kind can be checked without building
-// all of its value, which may be huge.
+// The structure that says of a value only that it's of a kind.
+pub fn most_general(tree: Hierarchy, kind: Kind) -> List<Node> {
+  draft = Draft.of([Node { kind }]).with_constraints(tree)
+  solution = solve(tree, draft) catch _ { panic("no tree has an impossible kind") }
+  solution.nodes
+}
+
+// The same as `with_constraints`, but it leaves alone any value below the root that has no
+// features. If its kind is possible, such a value's patterns can't cause a clash. So a kind can be
+// checked without building all of its value, which may be huge.
 pub fn Draft.with_inner_constraints(take self, tree: Hierarchy) -> Draft {
   var expansion = Expansion { merger: merge(self), draft: self }
   expansion.constrain(tree, root)

@@ -208,3 +208,27 @@ test "constraints count towards the same declarations, but not how they're writt
   expect go_together(texts, Kinds.parse("a [g: #x text, f: #x];"))
   expect not go_together(texts, kinds)
 }
+
+fn defaulted(stated: Str, defaults: Str) -> Text {
+  "{describe(stated).with_defaults(describe(defaults))}"
+}
+
+test "a default kind brings its constraints" {
+  sport = `sport [badge: "GT", body: #1 red, engine: engine [power: large], trim: #1]`
+  expect defaulted("car [body: red]", "sport [body: white]") == sport
+  expect defaulted(each("car [trim: red]", "car [body: red, trim: red]"), "sport") == sport
+}
+
+test "a default kind whose constraints don't fit leaves only what the defaults spell out" {
+  expect defaulted("car [body: red, trim: white]", "sport")
+    == "car [body: red, engine: engine [power: large], trim: white]"
+
+  expect defaulted("[engine: [power: small]]", "sport")
+    == "car [body: color, engine: engine [power: small]]"
+}
+
+test "a constraint isn't given up for a default" {
+  stated = "[a: car [body: red, trim: white], b: sport]"
+  expect defaulted(stated, "[a: #s, b: #s]") == "{describe(stated)}"
+  expect defaulted("sport", `[badge: "RS", engine: [power: small]]`) == "{describe("sport")}"
+}
