@@ -16,9 +16,11 @@ data Placement { source: Size, node: Size }
 
 // `placed` lists the positions in `placements` of each node of the defaults. `routes` has a path
 // for each placement, which leads to both of its nodes. The proofs go by those, since merging
-// changes a node's number but not its path.
+// changes a node's number but not its path. With no constraints, no default needs more placements
+// than `enough`: one for each stated node, and one for a new node of each kind.
 type Fitting {
   defaults: [Node],
+  enough: Int,
   nodes: List<Node>,
   placements: List<Placement> = [],
   placed: List<List<Size>>,
@@ -39,11 +41,13 @@ pub fn apply(tree: Hierarchy, stated: [Node], defaults: [Node]) -> List<Node> {
 
   var fitting = Fitting {
     defaults,
+    enough: stated.size + tree.size(),
     nodes: stated,
     placed: List.filled(defaults.size, List<Size>()),
   }
 
   top = fitting.place(tree, root, root, proof_only(Route { path: [] }))
+    else panic("a default's first placement is never refused")
   fitting.add_sharings(tree, top)
   fitting.add_kinds(tree, top)
   fitting.nodes
@@ -60,7 +64,7 @@ fn Fitting.add_sharings(edit self, tree: Hierarchy, top: Size) {
   proof adding_nothing(tree, @defaults, @nodes)
 
   // This ends even if the defaults have a cycle. A new node gets a placement only if no earlier one
-  // can take its kind, and that happens once at most for each kind and default node.
+  // can be merged with it, and `place` stops a cycle where that could go on forever.
   while next < steps.size {
     for (feature, source) in structure.sorted_arcs(@defaults[steps[next].source]) {
       step = steps.size
@@ -183,17 +187,17 @@ fn Fitting.add_feature(edit self, tree: Hierarchy, placement: Size, feature: Str
 }
 
 // Merges a node with the first that has the same default and can be one with it. If none can, the
-// node gets that default for itself. Returns its placement.
+// node gets that default for itself. Returns its placement, or none if it's one too many.
 fn Fitting.place(
   edit self,
   tree: Hierarchy,
   source: Size,
   node: Size,
   route: ProofOnly<Route>,
-) -> Size {
+) -> Size? {
   proved require @is_sound(tree), @leads_to(route, Placement { source, node })
   claim @follows(tree, old self)
-  claim @is_placed_at(tree, result, route)
+  claim if result is some(placement) { @is_placed_at(tree, placement, route) }
 
   proof adding_nothing(tree, @defaults, @nodes)
   proof sharing_settles(tree, @nodes, route, route, node)
@@ -211,11 +215,18 @@ fn Fitting.place(
     if @try_sharing(tree, earlier, node, route) { return earlier }
   }
 
+  if @placed[source].size >= @enough and may_never_end(tree, @defaults, source) { return none }
   added = @placements.size
   @placed[source].push(added)
   @placements.push(Placement { source, node })
   @routes = proof_only(@routes + [route])
   added
+}
+
+// Each time round a cycle, a constraint can bring a new value that can't be merged with any before.
+fn may_never_end(tree: Hierarchy, defaults: [Node], source: Size) -> Bool {
+  defaults.any(node => tree.is_constrained(node.kind.id))
+    and structure.is_on_cycle(defaults, source)
 }
 
 fn Fitting.try_sharing(

@@ -336,6 +336,21 @@ pub fn path_to(nodes: [Node], goal: Size) -> List<Text> {
   path.reversed()
 }
 
+// Whether some features lead from a node back to itself.
+pub fn is_on_cycle(nodes: [Node], start: Size) -> Bool {
+  var found = Set<Size>.of([start]), next = 0
+  while next < found.size {
+    for _, value in nodes[found.key_at(next)].arcs {
+      if value == start { return true }
+      found.add(value)
+    }
+
+    next += 1
+  }
+
+  false
+}
+
 // Whatever a user can see goes by this order, so that it doesn't depend on how a node was built.
 pub fn sorted_arcs(node: Node) -> List<(Text, Size)> {
   claim every arc in result { node.arcs.get(arc.0) == arc.1 }

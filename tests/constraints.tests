@@ -232,3 +232,22 @@ test "a constraint isn't given up for a default" {
   expect defaulted(stated, "[a: #s, b: #s]") == "{describe(stated)}"
   expect defaulted("sport", `[badge: "RS", engine: [power: small]]`) == "{describe("sport")}"
 }
+
+test "a cycle of defaults ends, even if its constraints could go on fitting forever" {
+  kinds = Kinds.parse("head, tail [f: tail]; k [a: #x, next: [a: [f: #x]]];")
+  stated = kinds.describe("[a: head]")
+  result = stated.with_defaults(kinds.describe("#1 k [next: #1]"))
+  expect stated.covers(result) and kinds.describe("{result}").is_equivalent(result)
+
+  // There are two stated values and five kinds.
+  expect result.kind_at(List.filled(6, "next").join(".")) == "k"
+  expect result.kind_at(List.filled(7, "next").join(".")) == "any"
+}
+
+test "a cycle of defaults with constraints can follow a stated list to its end" {
+  kinds = Kinds.parse("k [a: [f: #x], next: [a: #x]];")
+  list = List.filled_by(12, i => "\"{i}\" [f: ").join("") + `"end"` + "]".repeat(12)
+  result = kinds.describe("[a: {list}]").with_defaults(kinds.describe("#1 k [next: #1]"))
+  last = List.filled(12, "next").join(".")
+  expect result.text_at("{last}.a") == "end" and result.shares("{last}.next", "")
+}
