@@ -4,6 +4,7 @@
 part proofs/defaults, proofs/settled
 
 import ./fit
+import ./graft
 import ./hierarchy { Hierarchy, Kind }
 import ./meaning { Route, builds_on, embeds, is_closed, is_embedding, is_valid, only_grew, walk }
 import ./overlay { Overlay, requirement_is_met }
@@ -329,9 +330,15 @@ fn Fitting.try_constrained_kind(edit self, tree: Hierarchy, node: Size, kind: Ki
   if not tree.is_a(kind, @nodes[node].kind) { return false }
 
   value = solver.most_general(tree, kind)
-  var draft = Draft.of(@nodes)
-  draft.add_structure(node, value)
-  @try_draft(tree, draft)
+  match graft.add_part(tree, edit @nodes, node, value) {
+    :fits => true
+    :clashes => false
+    :needs_merging => {
+      var draft = Draft.of(@nodes)
+      draft.add_structure(node, value)
+      @try_draft(tree, draft)
+    }
+  }
 }
 
 // The claims are written in terms of these definitions, which are never compiled.

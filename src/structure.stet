@@ -52,7 +52,13 @@ pub fn narrow(tree: Hierarchy, edit nodes: List<Node>, node: Size, kind: Kind) f
   }
 
   if tree.is_a(nodes[node].kind, kind) { return }
-  narrowed = consequences(tree, nodes, node, kind)
+  narrow_all(tree, edit nodes, [(node, kind)])
+}
+
+// The same for several nodes at once. If any of them has a conflict, none changes.
+pub fn narrow_all(tree: Hierarchy, edit nodes: List<Node>, take wanted: List<(Size, Kind)>)
+    fails Conflict {
+  narrowed = consequences(tree, nodes, wanted)
   for at, new_kind in narrowed {
     invariant nodes.size == (old nodes).size
     invariant every i in 0..nodes.size {
@@ -66,12 +72,13 @@ pub fn narrow(tree: Hierarchy, edit nodes: List<Node>, node: Size, kind: Kind) f
 }
 
 // Works out every new kind before any is stored, so that a conflict changes nothing.
-fn consequences(tree: Hierarchy, nodes: [Node], node: Size, kind: Kind) -> Map<Size, Kind>
+fn consequences(tree: Hierarchy, nodes: [Node], take demands: List<(Size, Kind)>) -> Map<Size, Kind>
     fails Conflict {
-  proved require node < nodes.size, is_valid(tree, nodes)
+  spec wanted = old demands
+  proved require is_valid_but_for(tree, nodes, demands)
 
   claim if succeeds {
-    tree.is_within(kind_after(nodes, result, node), kind)
+    are_due(tree, nodes, result, [], wanted)
       and requirements_are_due(tree, nodes, result, [])
       and every at in 0..nodes.size {
         tree.is_within(kind_after(nodes, result, at), nodes[at].kind)
@@ -79,30 +86,30 @@ fn consequences(tree: Hierarchy, nodes: [Node], node: Size, kind: Kind) -> Map<S
   }
 
   claim every to: List<Node>, image: List<Size> {
-    if allows(tree, nodes, to, image) and is_met(tree, node, kind, to, image) {
+    if allows(tree, nodes, to, image) and are_met(tree, wanted, to, image) {
       succeeds
         and every at in 0..nodes.size { is_met(tree, at, kind_after(nodes, result, at), to, image) }
     }
   }
 
   claim every overlay: Overlay, image: List<Size> {
-    if overlay.allows(tree, nodes, image) and overlay.has_kind(tree, image[node], kind) {
+    if overlay.allows(tree, nodes, image) and has_demands(tree, wanted, overlay, image) {
       (if succeeds { has_new_kinds(tree, nodes, result, overlay, image) })
         and if fails conflict { conflict.is_in(tree, overlay, image) }
     }
   }
 
-  var narrowed = Map<Size, Kind>(), demands: List<(Size, Kind)> = [(node, kind)]
+  var narrowed = Map<Size, Kind>()
   while demands.pop() is some((at, demanded)) {
     invariant every demand in demands { demand.0 < nodes.size }
-    invariant is_due(tree, nodes, narrowed, demands, node, kind)
+    invariant are_due(tree, nodes, narrowed, demands, wanted)
     invariant requirements_are_due(tree, nodes, narrowed, demands)
     invariant every i in 0..nodes.size {
       tree.is_within(kind_after(nodes, narrowed, i), nodes[i].kind)
     }
 
     invariant every to: List<Node>, image: List<Size> {
-      if allows(tree, nodes, to, image) and is_met(tree, node, kind, to, image) {
+      if allows(tree, nodes, to, image) and are_met(tree, wanted, to, image) {
         are_met(tree, demands, to, image) and every i in 0..nodes.size {
           is_met(tree, i, kind_after(nodes, narrowed, i), to, image)
         }
@@ -110,7 +117,7 @@ fn consequences(tree: Hierarchy, nodes: [Node], node: Size, kind: Kind) -> Map<S
     }
 
     invariant every overlay: Overlay, image: List<Size> {
-      if overlay.allows(tree, nodes, image) and overlay.has_kind(tree, image[node], kind) {
+      if overlay.allows(tree, nodes, image) and has_demands(tree, wanted, overlay, image) {
         has_new_kinds(tree, nodes, narrowed, overlay, image)
           and has_demands(tree, demands, overlay, image)
       }
@@ -122,7 +129,7 @@ fn consequences(tree: Hierarchy, nodes: [Node], node: Size, kind: Kind) -> Map<S
     spec before = demands
     add_demands(tree, nodes[at].arcs, demanded, edit demands)
     prove every to: List<Node>, image: List<Size> {
-      if allows(tree, nodes, to, image) and is_met(tree, node, kind, to, image) {
+      if allows(tree, nodes, to, image) and are_met(tree, wanted, to, image) {
         are_met(tree, demands, to, image)
       }
     } by {
@@ -133,7 +140,7 @@ fn consequences(tree: Hierarchy, nodes: [Node], node: Size, kind: Kind) -> Map<S
     }
 
     prove every overlay: Overlay, image: List<Size> {
-      if overlay.allows(tree, nodes, image) and overlay.has_kind(tree, image[node], kind) {
+      if overlay.allows(tree, nodes, image) and has_demands(tree, wanted, overlay, image) {
         has_demands(tree, demands, overlay, image)
       }
     } by {

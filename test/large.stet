@@ -124,6 +124,102 @@ fn check_many_kinds() {
   check("many kinds", () => Kinds.new(declarations).describe("k9").kind_at("f4.f2") == "k2")
 }
 
+const catalog = """
+  number; singular, plural < number;
+  word [number: number]; noun, verb < word;
+  sentence [subject: noun [number: #n], verb: verb [number: #n]];
+  report < sentence [clause: sentence];
+  color; red, white < color; size; small, large < size;
+  engine [power: size]; car [body: color, engine: engine];
+  sport < car [body: #p, trim: #p, badge: "GT", engine: [power: large]];
+  tuned < car [badge: "RS", engine: [power: large]];
+  """
+
+fn has_on_each_line(order: Description, count: Int, path: Str, kind: Str) -> Bool {
+  List.filled_by(count, i => order.kind_at("f{i}{path}")).all(found => found == kind)
+}
+
+fn check_constraints(count: Int) {
+  kinds = Kinds.parse(catalog)
+  var order = kinds.anything()
+  check("constraints: read and unify", () => {
+    order =
+      numbered(kinds, count, _ => "car [trim: red]").unify(numbered(kinds, count, _ => "sport"))
+    has_on_each_line(order, count, ".body", "red")
+  })
+
+  for default in [`[name: "x"]`, `sport [name: "x"]`] {
+    check("constraints: defaults {default}", () => {
+      named = order.with_defaults(numbered(kinds, count, _ => default))
+      has_on_each_line(named, count, ".name", "text")
+    })
+  }
+
+  check("constraints: nested reports", () => {
+    last = "report [subject: [number: plural]]"
+    reports = kinds.describe("report [clause: ".repeat(count) + last + "]".repeat(count))
+    reports.kind_at("clause.".repeat(count) + "verb.number") == "plural"
+  })
+}
+
+// None of these merges two values, so each is tried in place, whether or not it fits.
+fn check_default_kinds(count: Int) {
+  kinds = Kinds.parse(catalog)
+  for (stated, default, kind) in [
+    ("car", "tuned", "tuned"),
+    (`car [badge: "X"]`, "tuned", "car"),
+    ("car [body: red]", "sport", "sport"),
+    ("[verb: [number: plural]]", "sentence", "sentence"),
+  ] {
+    order = numbered(kinds, count, _ => stated)
+    defaults = numbered(kinds, count, _ => default)
+    check("constraints: {stated} with the defaults {default}", () => {
+      has_on_each_line(order.with_defaults(defaults), count, "", kind)
+    })
+  }
+}
+
+// Each default kind merges two values, which takes a pass. README.md quotes its times.
+pub fn check_joining_constraints(count: Int) {
+  kinds = Kinds.parse(catalog)
+  order = numbered(kinds, count, _ => "car [trim: red]")
+  defaults = numbered(kinds, count, _ => "sport")
+  check("{count} joining constraints: defaults", () => {
+    has_on_each_line(order.with_defaults(defaults), count, ".body", "red")
+  })
+}
+
+fn numbered_kinds(count: Int, declaration: fn(Int) -> Text) -> Kinds {
+  Kinds.parse(`j0; k0 [name: "x"];` + List.filled_by(count, i => declaration(i)).join(""))
+}
+
+fn check_large_declarations() {
+  check("constraints: a deep declaration", () => {
+    kinds = Kinds.parse("link; a [f: {"link [next: ".repeat(size)}link{"]".repeat(size)}];")
+    kinds.describe("a").kind_at("f" + ".next".repeat(size)) == "link"
+  })
+
+  check("constraints: a long chain of kinds", () => {
+    kinds = numbered_kinds(50_000, i => "k{i + 1} [next: k{i}];")
+    last = kinds.describe("k50000")
+    kinds.describe("{last}").text_at("next.".repeat(50_000) + "name") == "x"
+  })
+
+  // A value of the last kind would have 2^60 parts, but nobody asks for one.
+  check("constraints: kinds that double", () => {
+    kinds = numbered_kinds(60, i => "k{i + 1} [left: k{i}, right: k{i}, name: \"{i}\"];")
+    kinds.describe("k17").text_at("right.".repeat(17) + "name") == "x"
+  })
+
+  check("constraints: kinds that double and share", () => {
+    kinds = numbered_kinds(1_000, i => {
+      "j{i + 1} [left: #x, right: #x]; k{i + 1} < j{i + 1} [left: k{i}, right: k{i}];"
+    })
+
+    kinds.describe("k1000").text_at("right.left.".repeat(500) + "name") == "x"
+  })
+}
+
 fn main() {
   kinds = Kinds.parse("link [next: link]; red, black < link;")
   check_deep(kinds)
@@ -135,4 +231,8 @@ fn main() {
   check_hidden_clashes(200)
   check_distant_clashes(8_000)
   check_many_kinds()
+  check_constraints(50_000)
+  check_default_kinds(50_000)
+  check_joining_constraints(1_000)
+  check_large_declarations()
 }

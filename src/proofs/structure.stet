@@ -17,6 +17,27 @@ spec fn is_due(
   tree.is_within(kind_after(nodes, narrowed, at), kind) or demands.has((at, kind))
 }
 
+spec fn are_due(
+  tree: Hierarchy,
+  nodes: [Node],
+  narrowed: Map<Size, Kind>,
+  demands: [(Size, Kind)],
+  wanted: [(Size, Kind)],
+) -> Bool {
+  every it in wanted { is_due(tree, nodes, narrowed, demands, it.0, it.1) }
+}
+
+// Each requirement is met, or will be once the demands are.
+pub spec fn is_valid_but_for(tree: Hierarchy, nodes: [Node], demands: [(Size, Kind)]) -> Bool {
+  is_closed(nodes) and (every demand in demands { demand.0 < nodes.size }) and every node in nodes {
+    every feature, value in node.arcs {
+      if tree.requirement(node.kind.id, feature) is some(id) {
+        tree.is_within(nodes[value].kind, Kind { id }) or demands.has((value, Kind { id }))
+      }
+    }
+  }
+}
+
 spec fn requirements_are_due(
   tree: Hierarchy,
   nodes: [Node],
