@@ -70,13 +70,66 @@ test "unifying in either order gives just what follows from both, or a real clas
 
 test "kinds go together just when no kind, parent or requirement differs" (seed: u64) {
   var rng = random.new(seed)
-  world = World.new(each(Origin.all), edit rng)
+  world = World.new(each(:handmade, :drawn), edit rng)
   one = world.declare(edit rng).anything()
   expect one.has_same_kinds(world.declare(edit rng).anything())
 
   for changed in world.variations() {
     kinds = changed.declare(edit rng) catch BadDeclaration(_) { continue }
     expect one.has_same_kinds(kinds.anything()) == (changed == world)
+  }
+}
+
+test "kinds don't go together if one has a constraint that changes what it says" (seed: u64) {
+  var rng = random.new(seed)
+  world = World.new(:constrained, edit rng)
+  one = world.declare(edit rng).anything()
+  expect one.has_same_kinds(world.declare(edit rng).anything())
+
+  for i, (kind, statement) in world.constraints {
+    var fewer = copy world
+    fewer.constraints.remove(i)
+    if not Model.of(fewer, [:kind("", kind)]).implies(fewer, statement) {
+      expect not one.has_same_kinds(fewer.declare(edit rng).anything())
+    }
+  }
+}
+
+test "declarations are refused just when a kind is endless or impossible, and it's named" (
+  seed: u64,
+) {
+  var rng = random.new(seed)
+  var world = World.new(:constrained, edit rng)
+  for _ in 0..1 + rng.below(4) { world = world.with_drawn_constraint(edit rng) }
+  endless = world.endless_kinds()
+  _ = world.declare(edit rng) catch BadDeclaration(mistake) {
+    match mistake {
+      :endless(kind) => expect endless.has(kind)
+      :impossible(kind, clash) => {
+        expect endless.is_empty()
+        expect_real(world, clash, [:kind("", kind)])
+        expect ([world.parents[kind]] + world.led_to(kind)).all(it => model.is_possible(world, it))
+      }
+      else => panic("the drawn declarations have no other mistake")
+    }
+
+    return
+  }
+
+  expect endless.is_empty() and world.kinds().all(it => model.is_possible(world, it))
+}
+
+test "printing shows what was stated and what constraints add, and no other feature" (seed: u64) {
+  var rng = random.new(seed)
+  world = World.new(each(Origin.all), edit rng)
+  bare = World { ..world, requirements: [], constraints: [] }.declare(edit rng)
+  for _ in 0..5 {
+    statements = draw_consistent(world, edit rng)
+    printed = bare.describe("{build(world.declare(edit rng), statements)}")
+    spelled_out = Model.of_paths(world, statements)
+    expect world.paths.all(
+      it => (printed.kind_at(it) is not none) == spelled_out.holds(:kind(it, "any"))
+    )
   }
 }
 
@@ -115,11 +168,7 @@ test "narrow and share each add one statement, and unify_at adds a part's below 
     path = worlds.draw(edit rng, world.paths)
     statements = draw_consistent(world, edit rng) + [:kind("", "any")]
     part = build(world.declare(edit rng), statements)
-    moved = statements.map(it => match it {
-      :kind(rest, kind) => Statement.kind(joined(path, rest), kind)
-      :same(rest, other) => :same(joined(path, rest), joined(path, other))
-    })
-
+    moved = statements.map(it => model.moved(it, path))
     expect_follows(world, stated + moved, () => whole.unify_at(path, part))
   }
 }

@@ -1,43 +1,72 @@
 // A slow model, written from the spec, which calls nothing of the package's. A description is just
 // a list of statements about paths, and the model applies every rule until nothing new follows.
 import random
-import ./worlds { Statement, World, split_last }
+import ./worlds { Statement, World, joined, split_last }
 
 // `values` gives each path that's being watched a number, which it shares with the paths that have
 // the same value. `kinds` has every kind that a value has to be, or none if it doesn't exist.
-pub type Model { values: Map<Text, Size> = Map(), kinds: List<Set<Text>> = [] }
+// `rules` has what's spelled out about each value of a kind, and `applied` has each use of one.
+pub type Model {
+  values: Map<Text, Size> = Map(),
+  kinds: List<Set<Text>> = [],
+  rules: List<(Text, Statement)>,
+  applied: List<(Size, Text)> = [],
+}
 
 pub fn Model.of(world: World, statements: [Statement]) -> Model {
-  var model = Model {}
+  var model = Model { rules: world.constraints }
+  for (kind, feature, value) in world.requirements {
+    if world.has_or_leads_to_constraint(value) { model.rules.push((kind, :kind(feature, value))) }
+  }
+
   for path in world.paths { model.watch(path) }
   model.mention("")
   model.adding(world, statements)
 }
 
-// Has just the paths and sharings that the statements spell out, and none that their kinds require.
+// Has just the paths and sharings that the statements and their constraints spell out, and no
+// others that their kinds require.
 pub fn Model.of_paths(world: World, statements: [Statement]) -> Model {
-  Model.of(world, statements.map(it => if it is :kind(path, _) { :kind(path, "any") } else { it }))
+  model = Model.of(world, statements)
+  all = statements + model.applied.map(((rule, path)) => moved(model.rules[rule].1, path))
+  Model.of(world, all.map(it => if it is :kind(path, _) { :kind(path, "any") } else { it }))
+}
+
+// No kind of the world may be endless.
+pub fn is_possible(world: World, kind: Str) -> Bool {
+  Model.of(World { ..world, paths: [""] }, [:kind("", kind)]).is_consistent(world)
+}
+
+// The same statement about the value at a path.
+pub fn moved(statement: Statement, start: Str) -> Statement {
+  match statement {
+    :kind(path, kind) => :kind(joined(start, path), kind)
+    :same(path, other) => :same(joined(start, path), joined(start, other))
+  }
 }
 
 pub fn Model.adding(take self, world: World, statements: [Statement]) -> Model {
-  for statement in statements {
-    match statement {
-      :kind(path, kind) => {
-        @mention(path)
-        @kinds[@values[path]].add(kind)
-      }
-      :same(path, other) => {
-        @mention(path)
-        @mention(other)
-        @equate(path, other)
-      }
-    }
-  }
+  for statement in statements { @add(statement) }
 
   loop {
     before = copy self
     @apply_rules(world)
+    if self == before { @apply_constraints() }
     if self == before { return self }
+  }
+}
+
+fn Model.add(edit self, statement: Statement) {
+  match statement {
+    :kind(path, kind) => {
+      @mention(path)
+      @kinds[@values[path]].add(kind)
+    }
+    :same(path, other) => {
+      @mention(path)
+      @mention(other)
+      @equate(path, other)
+    }
   }
 }
 
@@ -103,12 +132,34 @@ fn Model.apply_rules(edit self, world: World) {
   }
 }
 
+// A value obeys the constraints of its kinds. One of its paths is enough to say so.
+fn Model.apply_constraints(edit self) {
+  for rule, (kind, statement) in copy @rules {
+    for path in @values.keys() {
+      if @holds(:kind(path, kind))
+          and not @applied.any(it => it.0 == rule and @values[it.1] == @values[path]) {
+        @applied.push((rule, path))
+        @add(moved(statement, path))
+      }
+    }
+  }
+}
+
 // The statement's paths have to be watched.
 pub fn Model.holds(self, statement: Statement) -> Bool {
   match statement {
     :kind(path, kind) => @kinds[@values[path]].has(kind)
     :same(path, other) => @holds(:kind(path, "any")) and @values[path] == @values[other]
   }
+}
+
+pub fn Model.implies(self, world: World, statement: Statement) -> Bool {
+  watching = match statement {
+    :kind(path, _) => @watching(world, path)
+    :same(path, other) => @watching(world, path).watching(world, other)
+  }
+
+  watching.holds(statement)
 }
 
 pub fn Model.is_consistent(self, world: World) -> Bool {
@@ -125,9 +176,8 @@ pub fn Model.bringing_in(self, world: World, path: Str) -> List<Statement> {
 // The most general kind that a path's owner has, and that requires the path's last feature.
 fn Model.introducer(self, world: World, path: Str) -> Text {
   (owner, feature) = split_last(path)
-  world.kinds().first_where(kind => {
-    @holds(:kind(owner, kind)) and world.requirements.any(it => it.0 == kind and it.1 == feature)
-  }) else "any"
+  world.kinds().first_where(kind => { @holds(:kind(owner, kind)) and world.lists(kind, feature) })
+    else "any"
 }
 
 pub fn draw_consistent(world: World, edit rng: random.Rng) -> List<Statement> {
