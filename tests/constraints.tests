@@ -251,3 +251,8 @@ test "a cycle of defaults with constraints can follow a stated list to its end" 
   last = List.filled(12, "next").join(".")
   expect result.text_at("{last}.a") == "end" and result.shares("{last}.next", "")
 }
+
+test "a sharing that a constraint added to the defaults takes its turn, and brings its kind" {
+  expect defaulted("[b: [c: [d: red]]]", "[a: #1 sport, b: [c: [d: #1]]]")
+    == `[a: sport [badge: "GT", body: #1 color, engine: engine [power: large], trim: #1], b: [c: [d: red]]]`
+}

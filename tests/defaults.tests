@@ -93,13 +93,17 @@ test "competing defaults win in the order of NOTES.md, however they were written
 
 // Each sharing, with what it takes to have its paths. One that follows from the rest doesn't count,
 // as "a.f" with "b.f" follows from "a" with "b". It only mentions a feature of a shared value.
-fn sharings_of(world: World, defaults: [Statement]) -> List<Statement> {
+// One that a constraint added to the defaults does count.
+fn sharings_of(world: World, statements: [Statement]) -> List<Statement> {
+  defaults = model.spelled_out(world, statements)
+  unconstrained = World { ..world, constraints: [] }
   all = Model.of(world, defaults)
   var sharings = List<Statement>()
   for i, statement in defaults {
     :same(path, other) = statement else continue
     paths = all.bringing_in(world, path) + all.bringing_in(world, other)
-    if not Model.of(world, sharings + paths + defaults[i + 1..]).holds(statement) {
+    if not Model.of(unconstrained, sharings + paths + defaults[i + 1..])
+        .implies(unconstrained, statement) {
       sharings.extend(paths + [statement])
     }
   }

@@ -27,9 +27,14 @@ pub fn Model.of(world: World, statements: [Statement]) -> Model {
 // Has just the paths and sharings that the statements and their constraints spell out, and no
 // others that their kinds require.
 pub fn Model.of_paths(world: World, statements: [Statement]) -> Model {
-  model = Model.of(world, statements)
-  all = statements + model.applied.map(((rule, path)) => moved(model.rules[rule].1, path))
+  all = spelled_out(world, statements)
   Model.of(world, all.map(it => if it is :kind(path, _) { :kind(path, "any") } else { it }))
+}
+
+// The statements, and those that their constraints add.
+pub fn spelled_out(world: World, statements: [Statement]) -> List<Statement> {
+  model = Model.of(world, statements)
+  statements + model.applied.map(((rule, path)) => moved(model.rules[rule].1, path))
 }
 
 // No kind of the world may be endless.
