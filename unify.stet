@@ -57,6 +57,9 @@ pub type Description { kinds: Kinds, nodes: List<Node> }
   // Every feature's value is of the kind that its owner requires.
   claim meaning.is_valid(@kinds.tree.value, @nodes)
 
+  // Every value obeys the constraints of its kind, and of every kind above that.
+  claim meaning.obeys_constraints(@kinds.tree.value, @nodes)
+
 // A description prints in the form that `describe` reads, on one line unless a text has a newline.
 Description is Shown {
   fn text(self) -> Text { notation.write_description(@kinds.tree.value, @nodes) }
@@ -86,10 +89,9 @@ fn Kinds.solve(self, take draft: Draft) -> Description fails Clash {
     }
   }
 
-  expanded = draft.with_constraints(@tree.value)
-  solution = solver.solve(@tree.value, expanded)
-  proof solver.solution_has_draft(@tree.value, expanded, solution)
-  Description { kinds: self, nodes: solution.nodes }
+  nodes = solver.complete(@tree.value, draft)
+  proof solver.rooted_is_in(@tree.value, given, nodes)
+  Description { kinds: self, nodes }
 }
 
 // Whether two descriptions can be used together. Comparing the trees would take as long as most
@@ -139,7 +141,7 @@ pub fn Description.with_defaults(self, defaults: Description) -> Description {
     }
   }
 
-  // No default that fits is left out.
+  // No default that fits is left out, unless a cycle with constraints has to be cut short.
   claim result.leaves_out_nothing_of(defaults)
 
   Description { kinds: @kinds, nodes: fitting.apply(@kinds.tree.value, @nodes, defaults.nodes) }
@@ -268,6 +270,7 @@ pub fn Description.shares(self, path: Str, other_path: Str) -> Bool {
 
 // The description of the value at a path. It no longer shares anything with the rest.
 pub fn Description.at(self, path: Str) -> Description? {
+  proof meaning.implied_end_is_unconstrained(@kinds.tree.value, @nodes, names.features_of(path))
   Description { kinds: @kinds, nodes: structure.part_at(@nodes, try @locate(path)) }
 }
 
@@ -301,7 +304,8 @@ pub spec fn Description.has_colliding_kinds(self, other: Description) -> Bool {
   @kinds.tree.collides_with(other.kinds.tree.value)
 }
 
-// No more of the defaults' kinds or sharings could be added to this description.
+// No more of the defaults' kinds or sharings could be added to this description. If they have both
+// a cycle and a constraint, it only says that none is left out where they would all fit.
 pub spec fn Description.leaves_out_nothing_of(self, defaults: Description) -> Bool {
   fit.leaves_out_nothing(@kinds.tree.value, defaults.nodes, @nodes)
 }

@@ -19,6 +19,8 @@ pub fn Sketch.is_empty(self) -> Bool { @draft.nodes[root].arcs.is_empty() and @u
 
 // The sketch of each declaration that has one, by its name.
 pub fn sketches_of(declarations: [Declaration]) -> Map<Text, Sketch> fails BadDeclaration {
+  claim never fails :below_text(_)
+
   var sketches = Map<Text, Sketch>()
   for Declaration { name, constraints, .. } in declarations {
     for constraint in constraints {
@@ -51,6 +53,8 @@ pub fn declare(declarations: [Declaration], sketches: Map<Text, Sketch>) -> Hier
 
 fn with_constraints(named: Hierarchy, sketches: Map<Text, Sketch>) -> Hierarchy
     fails BadDeclaration {
+  claim never fails :below_text(_)
+
   var drafts = List.filled(named.size(), Draft.new()), unnamed = Map<Size, List<Text>>()
   for name, sketch in sketches {
     id = (named.find(name) else panic("each sketch is of a declaration")).id
@@ -66,6 +70,7 @@ fn with_constraints(named: Hierarchy, sketches: Map<Text, Sketch>) -> Hierarchy
   constrained = constrained_kinds(named, drafts)
   if constrained.is_empty() { return tree }
 
+  // allow(slow-guard): It checks the patterns once, and the proofs about descriptions rest on that.
   finished = tree.with_patterns(patterns_of(tree, drafts, constrained))
   for id in constrained { check_possible(finished, id, drafts[id]) }
   finished

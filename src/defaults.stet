@@ -6,8 +6,13 @@ part proofs/defaults, proofs/settled
 import ./fit
 import ./graft
 import ./hierarchy { Hierarchy, Kind }
-import ./meaning { Route, builds_on, embeds, is_closed, is_embedding, is_valid, only_grew, walk }
-import ./overlay { Overlay, requirement_is_met }
+import ./meaning {
+  Route, builds_on, embeds, is_closed, is_complete, is_embedding, is_valid, obeys_constraints,
+  only_grew, walk,
+}
+import ./overlay {
+  Overlay, plan_is_carried_out, requirement_is_met, structure_is_overlay, structure_obeys,
+}
 import ./solver { Draft, Solution }
 import ./structure { Node, root }
 
@@ -36,7 +41,7 @@ type StepState = waiting | left_out | placed(Size)
 // Sharing comes first, so that a stated value spreads to the paths that share it by default before
 // they're given a default kind of their own.
 pub fn apply(tree: Hierarchy, stated: [Node], defaults: [Node]) -> List<Node> {
-  proved require is_valid(tree, stated), is_closed(defaults)
+  proved require is_complete(tree, stated), is_closed(defaults)
   claim adds_only(tree, defaults, stated, result)
   claim fit.leaves_out_nothing(tree, defaults, result)
 
@@ -198,7 +203,10 @@ fn Fitting.place(
 ) -> Size? {
   proved require @is_sound(tree), @leads_to(route, Placement { source, node })
   claim @follows(tree, old self)
-  claim if result is some(placement) { @is_placed_at(tree, placement, route) }
+  claim match result {
+    some(placement) => @is_placed_at(tree, placement, route)
+    none => is_cut_short(tree, @defaults, @nodes)
+  }
 
   proof adding_nothing(tree, @defaults, @nodes)
   proof sharing_settles(tree, @nodes, route, route, node)
@@ -216,7 +224,11 @@ fn Fitting.place(
     if @try_sharing(tree, earlier, node, route) { return earlier }
   }
 
-  if @placed[source].size >= @enough and may_never_end(tree, @defaults, source) { return none }
+  if @placed[source].size >= @enough and may_never_end(tree, @defaults, source) {
+    proof cutting_short(tree, @defaults, @nodes, @routes[@placed[source][0]], route)
+    return none
+  }
+
   added = @placements.size
   @placed[source].push(added)
   @placements.push(Placement { source, node })
@@ -226,6 +238,8 @@ fn Fitting.place(
 
 // Each time round a cycle, a constraint can bring a new value that can't be merged with any before.
 fn may_never_end(tree: Hierarchy, defaults: [Node], source: Size) -> Bool {
+  claim if result { fit.may_fit_forever(tree, defaults) }
+
   defaults.any(node => tree.is_constrained(node.kind.id))
     and structure.is_on_cycle(defaults, source)
 }
@@ -248,12 +262,48 @@ fn Fitting.try_sharing(
 
   var draft = Draft.of(@nodes)
   draft.share(one, other)
-  @try_draft(tree, draft)
+  proof sharing_a_default(tree, @defaults, draft, @routes[placement].path, route.path, one, other)
+  if not @try_draft(tree, draft) { return false }
+  proof shared_pair_settles(tree, draft, @nodes, @routes[placement], route, one, other)
+  true
 }
 
 // Takes the solution of a draft that starts with the result's nodes, unless it has a clash.
 fn Fitting.try_draft(edit self, tree: Hierarchy, draft: Draft) -> Bool {
+  proved require @is_sound(tree), draft.starts_with(@nodes), obeys_constraints(tree, draft.nodes)
+  proved require every overlay: Overlay {
+    if overlay.has_at(tree, root, @defaults) and overlay.has_at(tree, root, @nodes) {
+      draft.is_in(tree, overlay)
+    }
+  }
+
+  claim if result {
+    @follows(tree, old self) and @routes == old @routes and solver.is_rooted_in(tree, draft, @nodes)
+  } else {
+    identical(self, old self)
+  }
+
+  claim every to: List<Node>, image: List<Size> {
+    if meaning.meets_requirements(tree, to) and draft.is_satisfied(tree, to, image) { result }
+  }
+
+  claim every overlay: Overlay {
+    if draft.is_in(tree, overlay) { result or overlay.has_conflict(tree) }
+  }
+
+  proof solver.obeying_has_constraints(tree, draft)
   solution = solver.solve(tree, draft) catch _ { return false }
+
+  // The solution's image shows that the merged structure has all that this one had.
+  spec image = solution.image[..@nodes.size]
+  prove is_embedding(tree, @nodes, solution.nodes, image)
+  prove adds_only(tree, @defaults, @nodes, solution.nodes)
+  prove every i, it in @routes {
+    walk(solution.nodes, root, it.path) == solution.image[@placements[i].node]
+  } by {
+    meaning.image_keeps_walk(@nodes, solution.nodes, image, it.path)
+  }
+
   for edit it in @placements { it.node = solution.image[it.node] }
   @nodes = solution.nodes
   true
@@ -307,7 +357,7 @@ fn Fitting.add_kind(edit self, tree: Hierarchy, placement: Size) {
 fn Fitting.try_kind(edit self, tree: Hierarchy, placement: Size, kind: Kind) -> Bool {
   proved require @is_sound(tree), placement < @placements.size
   proved require tree.is_within(@defaults[@placements[placement].source].kind, kind)
-  claim @follows(tree, old self) and @routes == old @routes and @placements == old @placements
+  claim @follows(tree, old self) and @routes == old @routes
   claim if result {
     tree.is_within(@nodes[@placements[placement].node].kind, kind)
   } else {
@@ -315,27 +365,62 @@ fn Fitting.try_kind(edit self, tree: Hierarchy, placement: Size, kind: Kind) -> 
   }
 
   Placement { source, node } = @placements[placement]
-  spec path = @routes[placement].path
+  spec route = @routes[placement]
   proof adding_nothing(tree, @defaults, @nodes)
-  if tree.is_constrained(kind.id) { return @try_constrained_kind(tree, node, kind) }
+  proof default_kind_follows(tree, @defaults, @nodes, route.path, source, node, kind)
+  if tree.is_a(@nodes[node].kind, kind) { return true }
+  if tree.is_constrained(kind.id) and tree.is_a(kind, @nodes[node].kind) {
+    if @try_constrained_kind(tree, placement, kind) { return true }
+    proof conflict_rules_out(tree, @nodes, route, node, kind)
+    return false
+  }
+
   structure.narrow(tree, edit @nodes, node, kind) catch _ { return false }
-  proof default_kind_follows(tree, @defaults, old @nodes, path, source, node, kind)
+  proof plain_narrowing_obeys(tree, old @nodes, @nodes, node, kind)
   proof growing_stays_sound(tree, old self, self)
   prove adds_only(tree, @defaults, old @nodes, @nodes)
   true
 }
 
-fn Fitting.try_constrained_kind(edit self, tree: Hierarchy, node: Size, kind: Kind) -> Bool {
-  if tree.is_a(@nodes[node].kind, kind) { return true }
-  if not tree.is_a(kind, @nodes[node].kind) { return false }
+fn Fitting.try_constrained_kind(edit self, tree: Hierarchy, placement: Size, kind: Kind) -> Bool {
+  proved require @is_sound(tree), placement < @placements.size
+  proved require tree.is_within(@defaults[@placements[placement].source].kind, kind)
+  claim if result {
+    @follows(tree, old self)
+      and @routes == old @routes
+      and tree.is_within(@nodes[@placements[placement].node].kind, kind)
+  } else {
+    identical(self, old self)
+  }
 
+  claim every overlay: Overlay, image: List<Size> {
+    if gives_kind(tree, overlay, old @nodes, image, (old @placements)[placement].node, kind) {
+      result or overlay.has_conflict(tree)
+    }
+  }
+
+  Placement { source, node } = @placements[placement]
+  spec route = @routes[placement]
   value = solver.most_general(tree, kind)
+  proof default_kind_follows(tree, @defaults, @nodes, route.path, source, node, kind)
+  prove every overlay: Overlay, image: List<Size> {
+    if gives_kind(tree, overlay, @nodes, image, node, kind) {
+      graft.has_both(tree, overlay, @nodes, node, value)
+    }
+  }
+
   match graft.add_part(tree, edit @nodes, node, value) {
-    :fits => true
+    :fits => {
+      proof growing_stays_sound(tree, old self, self)
+      proof meaning.growing_embeds(tree, old @nodes, @nodes)
+      prove adds_only(tree, @defaults, old @nodes, @nodes)
+      true
+    }
     :clashes => false
     :needs_merging => {
       var draft = Draft.of(@nodes)
       draft.add_structure(node, value)
+      proof drafting_a_part(tree, @nodes, route, node, value, draft)
       @try_draft(tree, draft)
     }
   }

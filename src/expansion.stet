@@ -8,11 +8,18 @@ type Expansion { draft: Draft, merger: Merger, done: Set<(Size, Size)> = Set() }
 
 // Adds the patterns of each node's kind. That goes for the nodes that the patterns bring too, and
 // it ends because no constrained kind leads to itself.
-pub fn Draft.with_constraints(take self, tree: Hierarchy) -> Draft {
+fn Draft.with_constraints(take self, tree: Hierarchy) -> Draft {
+  spec given = old self
+  claim result.has_constraints(tree) and result.follows_from(tree, given)
+
   if not @nodes.any(node => tree.is_constrained(node.kind.id)) { return self }
 
   var expansion = Expansion { merger: merge(self), draft: self }, next = 0
   while next < expansion.draft.nodes.size {
+    invariant expansion.is_sound(tree) and expansion.draft.follows_from(tree, given)
+    invariant next <= expansion.draft.nodes.size
+      and every at in 0..next { expansion.draft.is_constrained_at(tree, at) }
+
     expansion.constrain(tree, next)
     next += 1
   }
@@ -22,9 +29,21 @@ pub fn Draft.with_constraints(take self, tree: Hierarchy) -> Draft {
 
 // The structure that says of a value only that it's of a kind.
 pub fn most_general(tree: Hierarchy, kind: Kind) -> List<Node> {
-  draft = Draft.of([Node { kind }]).with_constraints(tree)
-  solution = solve(tree, draft) catch _ { panic("no tree has an impossible kind") }
-  solution.nodes
+  claim is_complete(tree, result) and tree.is_within(result[root].kind, kind)
+  claim every overlay: Overlay, node: Size {
+    if overlay.is_lawful(tree) and overlay.has_kind(tree, node, kind) {
+      overlay.has_at(tree, node, result)
+    }
+  }
+
+  given = Draft.of([Node { kind }])
+  prove every overlay: Overlay, node: Size {
+    if overlay.is_lawful(tree) and overlay.has_kind(tree, node, kind) {
+      given.maps_to(tree, overlay, [node], node)
+    }
+  }
+
+  complete(tree, given) catch _ { panic("no tree has an impossible kind") }
 }
 
 // The same as `with_constraints`, but it leaves alone any value below the root that has no
@@ -34,9 +53,13 @@ pub fn Draft.with_inner_constraints(take self, tree: Hierarchy) -> Draft {
   var expansion = Expansion { merger: merge(self), draft: self }
   expansion.constrain(tree, root)
   loop {
+    invariant expansion.is_sound(tree)
+
     size = expansion.draft.nodes.size
     var next = 0
     while next < expansion.draft.nodes.size {
+      invariant expansion.is_sound(tree)
+
       value = expansion.merger.sets.find(next)
       if not expansion.merger.arcs[value].is_empty() { expansion.constrain(tree, next) }
       next += 1
@@ -48,18 +71,52 @@ pub fn Draft.with_inner_constraints(take self, tree: Hierarchy) -> Draft {
 }
 
 fn Expansion.constrain(edit self, tree: Hierarchy, node: Size) {
+  spec start = old @draft
+  proved require @is_sound(tree), node < @draft.nodes.size
+  claim @is_sound(tree)
+    and @draft.follows_from(tree, start)
+    and @draft.is_constrained_at(tree, node)
+
   if not tree.is_constrained(@draft.nodes[node].kind.id) { return }
-  for kind in tree.lineage(@draft.nodes[node].kind) {
-    if tree.is_constrained(kind.id) and @done.add((@merger.sets.find(node), kind.id)) {
-      @add_pattern(node, tree.pattern(kind.id))
-    }
+  lineage = tree.lineage(@draft.nodes[node].kind)
+  for count, kind in lineage {
+    invariant @is_sound(tree) and @draft.follows_from(tree, start)
+    invariant every it in lineage[..count] { @draft.has_pattern(tree, node, it.id) }
+
+    if tree.is_constrained(kind.id) { @give_pattern(tree, node, kind.id) }
   }
 }
 
-fn Expansion.add_pattern(edit self, node: Size, pattern: [Node]) {
+fn Expansion.give_pattern(edit self, tree: Hierarchy, node: Size, id: Size) {
+  proved require @is_sound(tree), node < @draft.nodes.size, tree.brings(@draft.nodes[node].kind, id)
+  claim @is_sound(tree)
+    and @draft.follows_from(tree, old @draft)
+    and @draft.has_pattern(tree, node, id)
+
+  value = @merger.sets.find(node)
+  proof merged_nodes_share_patterns(tree, self, node, id)
+  if not @done.add((value, id)) { return }
+
   offset = @draft.nodes.size
-  @draft.add_structure(node, pattern)
-  for added in @draft.nodes[offset..] { @merger.arcs.push(added.arcs) }
-  @merger.pending.push((node, offset))
-  @merger.join_pending()
+  @draft.add_structure(node, tree.pattern(id))
+  proof adding_a_pattern(tree, old @draft, node, id, @draft)
+  @merger.add_nodes(@draft.nodes[offset..], node)
+  proof merger_keeps_up(old @draft, old @merger, node, @draft, @merger)
+}
+
+// Takes in some more nodes, and merges the first of them with `node`.
+fn Merger.add_nodes(edit self, added: [Node], node: Size) {
+  spec offset = old @arcs.size
+  proved require @is_sound(), node < @arcs.size, added.size > 0
+  proved require every it in added { stays_below(it.arcs, @arcs.size + added.size) }
+  claim @is_sound() and @arcs.size == offset + added.size
+  claim every to: List<Node>, image: List<Size> {
+    if (old self).has_shape_with(added, to, image) and image[node] == image[offset] {
+      @has_shape(to, image)
+    }
+  }
+
+  @pending.push((node, @arcs.size))
+  @arcs.append(added.map(it => it.arcs))
+  @join_pending()
 }

@@ -7,16 +7,31 @@ import ./hierarchy { Hierarchy, Kind }
 import ./meaning { Route, builds_on, embeds, follow, is_closed, is_valid, walk }
 import ./structure { Node, root }
 
-// Take any valid structure, `more`, that has all of the result. If it has a kind or a sharing of
-// the defaults, on paths that they apply to, then the result already had it.
+// Take any structure, `more`, that obeys its kinds and has all of the result. If it has a kind or a
+// sharing of the defaults, on paths that they apply to, then the result already had it.
 pub spec fn leaves_out_nothing(tree: Hierarchy, defaults: [Node], fitted: [Node]) -> Bool {
   opaque
 
   every more: List<Node>, route: Route {
-    if builds_on(tree, fitted, more) and applies_to(tree, defaults, more, route) {
+    if builds_on(tree, fitted, more)
+        and not is_excused(tree, defaults, more)
+        and applies_to(tree, defaults, more, route) {
       lacks_nothing_at(tree, defaults, fitted, more, route)
     }
   }
+}
+
+// Defaults that have both a cycle and a constraint may go on fitting forever, so they can be cut
+// short. But that's no excuse if they all fit together.
+pub spec fn is_excused(tree: Hierarchy, defaults: [Node], more: [Node]) -> Bool {
+  opaque
+
+  may_fit_forever(tree, defaults) and not embeds(tree, defaults, more)
+}
+
+pub spec fn may_fit_forever(tree: Hierarchy, defaults: [Node]) -> Bool {
+  meaning.has_cycle(defaults)
+    and any node in defaults { not tree.pattern_of(node.kind.id).is_empty() }
 }
 
 pub spec fn lacks_nothing_at(

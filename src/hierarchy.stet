@@ -4,9 +4,10 @@ part proofs/hierarchy
 
 import json { Json }
 import sha256
+import ./meaning { is_closed, is_connected }
 import ./names
 import ./solver { Clash }
-import ./structure { Node }
+import ./structure { Node, root }
 
 // Declares one kind. Each pair in `requires` is a feature, and the kind that its value has to be.
 pub data Declaration {
@@ -74,8 +75,18 @@ pub type Hierarchy { entries: List<Entry>, ids: Map<Text, Size>, patterns: List<
   // Only quoted texts are below `text`, so a feature that has to be text can be any of them.
   claim every entry in @entries { entry.parent != text_id }
 
+  claim every pattern in @patterns {
+    pattern.is_empty() or (is_closed(pattern) and is_connected(pattern))
+  }
+  claim patterns_agree(@entries, @patterns)
+
 // The tree that the declarations would give if each entry only had the kind that it names.
 pub fn Hierarchy.new(declarations: [Declaration]) -> Hierarchy fails BadDeclaration {
+  claim if succeeds { declarations.all(it => it.parent != "text") }
+  claim if fails :below_text(name) {
+    any it in declarations { it.name == name and it.parent == "text" }
+  }
+
   check_names(declarations)
   var entries = arrange(declarations), ids = Map<Text, Size>()
   for id, entry in entries { ids[entry.name] = id }
@@ -88,6 +99,8 @@ pub fn Hierarchy.new(declarations: [Declaration]) -> Hierarchy fails BadDeclarat
 }
 
 fn check_names(declarations: [Declaration]) fails BadDeclaration {
+  claim never fails :below_text(_)
+
   var declared = Set<Text>.of(["any", "text"])
   for Declaration { name, requires, .. } in declarations {
     if not names.is_name(name) { fail :bad_name(name) }
@@ -200,8 +213,14 @@ fn find_requirement(entries: [Entry], id: Size, feature: Str) -> Size? {
 // Has each kind require some features, with no kind for them but what it inherits.
 pub fn Hierarchy.with_unnamed(self, features: Map<Size, List<Text>>) -> Hierarchy
     fails BadDeclaration {
+  claim never fails :below_text(_)
+
   var entries = @entries
   for id in features.keys().sorted() {
+    invariant entries.size == @entries.size and every i, entry in entries {
+      entry.name == @entries[i].name and entry.parent == @entries[i].parent
+    }
+
     var requires = copy entries[id].requires
     for feature in features[id] {
       if find_requirement(entries, entries[id].parent, feature) is none {
@@ -219,7 +238,34 @@ pub fn Hierarchy.with_unnamed(self, features: Map<Size, List<Text>>) -> Hierarch
 }
 
 pub fn Hierarchy.with_patterns(take self, take patterns: List<List<Node>>) -> Hierarchy {
+  require patterns.all(pattern => pattern.is_empty() or structure.is_numbered_outward(pattern))
+  require patterns_agree(@entries, patterns)
+
   Hierarchy { ..self, patterns }
+}
+
+// A kind has a pattern if its parent does. If it requires a kind that has one, its own says so.
+fn patterns_agree(entries: [Entry], patterns: [List<Node>]) -> Bool {
+  patterns.is_empty()
+    or (patterns.size == entries.size
+      and patterns[any_id].is_empty()
+      and every id, entry in entries {
+        (not has_pattern(patterns, entry.parent) or has_pattern(patterns, id))
+          and every feature, value in entry.requires {
+            not has_pattern(patterns, value) or stores(patterns[id], feature, value)
+          }
+      })
+}
+
+fn has_pattern(patterns: [List<Node>], id: Size) -> Bool {
+  id < patterns.size and not patterns[id].is_empty()
+}
+
+fn stores(pattern: [Node], feature: Str, id: Size) -> Bool {
+  pattern.get(root) is some(top)
+    and top.arcs.get(feature) is some(at)
+    and at < pattern.size
+    and pattern[at].kind == Kind { id }
 }
 
 // Two hierarchies have the same fingerprint if they were given the same declarations, in any order.
@@ -260,10 +306,16 @@ pub fn Hierarchy.parent(self, id: Size) -> Size { @entries[id].parent }
 pub fn Hierarchy.own_requirements(self, id: Size) -> read Map<Text, Size> { @entries[id].requires }
 
 pub fn Hierarchy.is_constrained(self, id: Size) -> Bool {
-  id < @patterns.size and not @patterns[id].is_empty()
+  claim result == not @pattern_of(id).is_empty()
+
+  has_pattern(@patterns, id)
 }
 
-pub fn Hierarchy.pattern(self, id: Size) -> [Node] { @patterns[id] }
+pub fn Hierarchy.pattern(self, id: Size) -> [Node] {
+  claim identical(result, @pattern_of(id))
+
+  @patterns[id]
+}
 
 // Whether every value of one kind is also of the kind `general`.
 pub fn Hierarchy.is_a(self, kind: Kind, general: Kind) -> Bool {
@@ -383,6 +435,21 @@ pub spec fn Hierarchy.requirement(self, id: Size, feature: Str) -> Size? {
   claim if id == any_id { result is none }
 
   nearest_requirement(@entries, id, feature)
+}
+
+// It's empty if the kind isn't constrained.
+pub spec fn Hierarchy.pattern_of(self, id: Size) -> [Node] {
+  opaque
+
+  claim result.is_empty() or (is_closed(result) and is_connected(result) and id != any_id)
+  claim result.size <= 1 << 48
+
+  if id < @patterns.size { @patterns[id] } else { [] }
+}
+
+// Every value of the kind has to have the pattern of `id`.
+pub spec fn Hierarchy.brings(self, kind: Kind, id: Size) -> Bool {
+  not @pattern_of(id).is_empty() and @is_within(kind, Kind { id })
 }
 
 pub spec fn Hierarchy.is_written_as(self, kind: Kind, label: Str) -> Bool {

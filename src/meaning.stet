@@ -10,6 +10,34 @@ pub spec fn is_valid(tree: Hierarchy, nodes: [Node]) -> Bool {
   is_closed(nodes) and meets_requirements(tree, nodes)
 }
 
+pub spec fn is_complete(tree: Hierarchy, nodes: [Node]) -> Bool {
+  is_valid(tree, nodes) and obeys_constraints(tree, nodes)
+}
+
+// Each stored value has the pattern of its kind, and of every kind above that.
+pub spec fn obeys_constraints(tree: Hierarchy, nodes: [Node]) -> Bool {
+  opaque
+
+  every at: Size, id: Size {
+    if at < nodes.size and tree.brings(nodes[at].kind, id) {
+      embeds_at(tree, tree.pattern_of(id), nodes, at)
+    }
+  }
+}
+
+// Each node but the root is the value of a feature of an earlier one.
+pub spec fn is_connected(nodes: [Node]) -> Bool {
+  opaque
+
+  every at in 1..nodes.size { has_owner(nodes, at, at) }
+}
+
+pub spec fn has_owner(nodes: [Node], count: Int, at: Int) -> Bool {
+  any owner in 0..min(count, nodes.size) {
+    any _, value in nodes[owner].arcs { value == at }
+  }
+}
+
 // There's a root, and every arc leads to a node.
 pub spec fn is_closed(nodes: [Node]) -> Bool {
   nodes.size > 0 and every node in nodes { stays_below(node.arcs, nodes.size) }
@@ -68,8 +96,25 @@ pub spec fn embeds(tree: Hierarchy, from: [Node], to: [Node]) -> Bool {
   any image: List<Size> { is_embedding(tree, from, to, image) }
 }
 
+// The same, starting from any node of `to`.
+pub spec fn embeds_at(tree: Hierarchy, from: [Node], to: [Node], node: Size) -> Bool {
+  opaque
+
+  any image: List<Size> { is_embedding_at(tree, from, to, image, node) }
+}
+
+pub spec fn is_embedding_at(
+  tree: Hierarchy,
+  from: [Node],
+  to: [Node],
+  image: [Size],
+  node: Size,
+) -> Bool {
+  keeps_arcs(from, to, image) and keeps_kinds(tree, from, to, image) and image.get(root) == node
+}
+
 pub spec fn builds_on(tree: Hierarchy, before: [Node], after: [Node]) -> Bool {
-  is_valid(tree, after) and embeds(tree, before, after)
+  is_complete(tree, after) and embeds(tree, before, after)
 }
 
 pub spec fn is_embedding(tree: Hierarchy, from: [Node], to: [Node], image: [Size]) -> Bool {
@@ -138,6 +183,15 @@ pub spec fn walk(nodes: [Node], start: Size, path: [Str]) -> Size? {
   feature = path.last() else return start
   owner = try walk(nodes, start, path[..path.size - 1])
   (try nodes.get(owner)).arcs.get(feature)
+}
+
+// Some path leads from a node back to itself.
+pub spec fn has_cycle(nodes: [Node]) -> Bool {
+  opaque
+
+  any node: Size, route: Route {
+    not route.path.is_empty() and walk(nodes, node, route.path) == node
+  }
 }
 
 // `after` may store some features that `before` only implies, but it says nothing new.

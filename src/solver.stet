@@ -5,18 +5,18 @@
 // takes two passes. The first merges nodes, and can't fail. The second gives each merged node the
 // kinds of all the nodes that went into it.
 //
-// Structures that obey their constraints spell them out already. Merging them calls for no more,
-// since a merged node is of the kind of one of its parts.
+// Merging never calls for more constraints, since a merged node is of the kind of one of its parts.
 
-part expansion, proofs/draft, proofs/solver
+part expansion, proofs/draft, proofs/expansion, proofs/solver
 
 import graph { UnionFind }
 import ./hierarchy { Hierarchy, Kind, any_id }
 import ./meaning {
-  Route, allows, carries, embeds, is_embedding, is_closed, is_valid, keeps_arcs, keeps_kinds,
-  meets_requirements, only_grew, only_narrowed, stays_below, walk,
+  Route, allows, carries, embeds, is_embedding, is_closed, is_complete, is_valid, obeys_constraints,
+  embeds_at, keeps_arcs, keeps_kinds, meets_requirements, only_grew, only_narrowed, stays_below,
+  walk,
 }
-import ./overlay { Overlay, structure_is_overlay }
+import ./overlay { Overlay, pattern_goes_into_overlay, plan_is_carried_out, structure_is_overlay }
 import ./structure { Conflict, Node, root }
 
 // Nodes whose kinds needn't agree with what their parents require, and pairs of them that have to
@@ -130,7 +130,31 @@ pub spec fn Draft.is_in(self, tree: Hierarchy, overlay: Overlay) -> Bool {
 }
 
 pub spec fn Draft.maps_into(self, tree: Hierarchy, overlay: Overlay, image: [Size]) -> Bool {
-  overlay.allows(tree, @nodes, image) and agree(@shared, image) and image.get(root) == root
+  @maps_to(tree, overlay, image, root)
+}
+
+// The same, starting from any of the overlay's nodes.
+pub spec fn Draft.is_at(self, tree: Hierarchy, overlay: Overlay, top: Size) -> Bool {
+  any image: List<Size> { @maps_to(tree, overlay, image, top) }
+}
+
+pub spec fn Draft.maps_to(
+  self,
+  tree: Hierarchy,
+  overlay: Overlay,
+  image: [Size],
+  top: Size,
+) -> Bool {
+  overlay.allows(tree, @nodes, image) and agree(@shared, image) and image.get(root) == top
+}
+
+// Each pattern that a node's kind brings is at that node, or at one that has to be merged with it.
+pub spec fn Draft.has_constraints(self, tree: Hierarchy) -> Bool {
+  opaque
+
+  every at: Size, id: Size {
+    if at < @nodes.size and tree.brings(@nodes[at].kind, id) { @has_pattern(tree, at, id) }
+  }
 }
 
 pub spec fn Draft.has_shape(self, to: [Node], image: [Size]) -> Bool {
@@ -141,11 +165,11 @@ pub spec fn Draft.has_shape(self, to: [Node], image: [Size]) -> Bool {
 pub fn unify(tree: Hierarchy, one: [Node], other: [Node]) -> List<Node> fails Clash {
   proved require is_closed(one), is_closed(other)
   claim if succeeds {
-    is_valid(tree, result) and embeds(tree, one, result) and embeds(tree, other, result)
+    is_complete(tree, result) and embeds(tree, one, result) and embeds(tree, other, result)
   }
 
   claim every to: List<Node> {
-    if meets_requirements(tree, to) and embeds(tree, one, to) and embeds(tree, other, to) {
+    if is_complete(tree, to) and embeds(tree, one, to) and embeds(tree, other, to) {
       succeeds and embeds(tree, result, to)
     }
   }
@@ -175,16 +199,52 @@ pub fn unify(tree: Hierarchy, one: [Node], other: [Node]) -> List<Node> fails Cl
     splitting_in_overlay(tree, one, other, draft.nodes, overlay, first + second)
   }
 
-  solution = solve(tree, draft)
+  complete(tree, draft)
+}
+
+// Returns the least specific structure that has everything in a draft, and obeys its constraints.
+pub fn complete(tree: Hierarchy, take draft: Draft) -> List<Node> fails Clash {
+  spec given = old draft
+  claim if succeeds {
+    is_complete(tree, result) and is_rooted_in(tree, given, result)
+  }
+
+  claim every to: List<Node> {
+    if is_complete(tree, to) and is_rooted_in(tree, given, to) {
+      succeeds and embeds(tree, result, to)
+    }
+  }
+
+  claim every overlay: Overlay, top: Size {
+    if succeeds and given.is_at(tree, overlay, top) { overlay.has_at(tree, top, result) }
+  }
+
+  claim every overlay: Overlay {
+    if fails clash and given.is_in(tree, overlay) { is_clash_in(clash, tree, overlay) }
+  }
+
+  expanded = draft.with_constraints(tree)
+  prove every to: List<Node> {
+    if is_complete(tree, to) and is_rooted_in(tree, given, to) { is_rooted_in(tree, expanded, to) }
+  } by {
+    rooted_is_in(tree, given, to)
+    rooted_is_in(tree, expanded, to)
+  }
+
+  solution = solve(tree, expanded)
+  proof extending_is_rooted(tree, given, expanded, solution.nodes, solution.image)
   solution.nodes
 }
 
+// The same, but it only adds the constraints that the draft spells out.
 pub fn solve(tree: Hierarchy, draft: Draft) -> Solution fails Clash {
   claim if succeeds {
     is_valid(tree, result.nodes)
       and draft.is_satisfied(tree, result.nodes, result.image)
       and result.image[root] == root
   }
+
+  claim if succeeds and draft.has_constraints(tree) { obeys_constraints(tree, result.nodes) }
 
   // If any valid structure satisfies the draft, there's a solution, and that structure has all of
   // it.
@@ -197,6 +257,10 @@ pub fn solve(tree: Hierarchy, draft: Draft) -> Solution fails Clash {
   }
 
   // Everything in the solution follows from the draft, and so does a clash.
+  claim every overlay: Overlay, top: Size {
+    if succeeds and draft.is_at(tree, overlay, top) { overlay.has_at(tree, top, result.nodes) }
+  }
+
   claim every overlay: Overlay {
     if draft.is_in(tree, overlay) {
       (if succeeds { overlay.has_at(tree, root, result.nodes) })
@@ -205,13 +269,17 @@ pub fn solve(tree: Hierarchy, draft: Draft) -> Solution fails Clash {
   }
 
   var solution = renumber(merge(draft))
-  prove every overlay: Overlay, image: List<Size> {
-    if draft.maps_into(tree, overlay, image) {
-      any back: List<Size> { leads_into(tree, draft.nodes, solution, overlay, back) }
+  prove every overlay: Overlay, image: List<Size>, top: Size {
+    if draft.maps_to(tree, overlay, image, top) {
+      any back: List<Size> {
+        leads_into(tree, draft.nodes, solution, overlay, back) and back.get(root) == top
+      }
     }
   }
 
+  spec merged = solution
   add_kinds(tree, draft.nodes, edit solution)
+  proof solution_obeys(tree, draft, merged, solution)
   solution
 }
 
@@ -229,8 +297,12 @@ fn add_kinds(tree: Hierarchy, drafted: [Node], edit solution: Solution) fails Cl
   claim every overlay: Overlay, back: List<Size> {
     if leads_into(tree, drafted, old solution, overlay, back) {
       overlay.allows(tree, solution.nodes, back)
-        and if fails clash { is_clash_in(clash, tree, overlay) }
+        and if fails clash and back.get(root) == root { is_clash_in(clash, tree, overlay) }
     }
+  }
+
+  claim every plan: Overlay {
+    if is_planned(tree, drafted, old solution, plan) { plan.is_plan_for(tree, solution.nodes) }
   }
 
   for at, node in drafted {
@@ -249,6 +321,10 @@ fn add_kinds(tree: Hierarchy, drafted: [Node], edit solution: Solution) fails Cl
       if leads_into(tree, drafted, old solution, overlay, back) {
         overlay.allows(tree, solution.nodes, back)
       }
+    }
+
+    invariant every plan: Overlay {
+      if is_planned(tree, drafted, old solution, plan) { plan.is_plan_for(tree, solution.nodes) }
     }
 
     structure.narrow(tree, edit solution.nodes, solution.image[at], node.kind) catch conflict {
@@ -288,7 +364,7 @@ type Merger { sets: UnionFind, arcs: List<Map<Text, Size>>, pending: List<(Size,
 
 // Merges each shared pair, and then the values of the features that they both have, and so on.
 fn merge(draft: Draft) -> Merger {
-  claim result.is_sound() and result.pending.is_empty()
+  claim result.is_sound() and result.pending.is_empty() and result.arcs.size == draft.nodes.size
   claim every to: List<Node>, image: List<Size> {
     result.has_shape(to, image) == draft.has_shape(to, image)
   }
@@ -305,7 +381,7 @@ fn merge(draft: Draft) -> Merger {
 
 fn Merger.join_pending(edit self) {
   proved require @is_sound()
-  claim @is_sound() and @pending.is_empty()
+  claim @is_sound() and @pending.is_empty() and @arcs.size == old @arcs.size
   claim every to: List<Node>, image: List<Size> {
     @has_shape(to, image) == (old self).has_shape(to, image)
   }

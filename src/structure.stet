@@ -10,10 +10,10 @@ part proofs/covers, proofs/structure
 import json { Json }
 import ./hierarchy { Hierarchy, Kind, any_id }
 import ./meaning {
-  End, Route, allows, embeds, follow, is_closed, is_spelled_out, is_valid, only_grew, only_narrowed,
-  subsumes, walk,
+  End, Route, allows, embeds, follow, is_closed, is_complete, obeys_constraints, is_spelled_out,
+  is_valid, only_grew, only_narrowed, subsumes, walk,
 }
-import ./overlay { Overlay, requirement_is_met }
+import ./overlay { Overlay, requirement_is_foreseen, requirement_is_met }
 
 pub data Node is Json { kind: Kind, arcs: Map<Text, Size> = Map() }
 
@@ -51,14 +51,48 @@ pub fn narrow(tree: Hierarchy, edit nodes: List<Node>, node: Size, kind: Kind) f
     }
   }
 
+  claim every plan: Overlay {
+    if plan.is_plan_for(tree, old nodes) and plan.foresees(tree, node, kind) {
+      plan.is_plan_for(tree, nodes)
+    }
+  }
+
   if tree.is_a(nodes[node].kind, kind) { return }
   narrow_all(tree, edit nodes, [(node, kind)])
 }
 
 // The same for several nodes at once. If any of them has a conflict, none changes.
-pub fn narrow_all(tree: Hierarchy, edit nodes: List<Node>, take wanted: List<(Size, Kind)>)
+pub fn narrow_all(tree: Hierarchy, edit nodes: List<Node>, take demands: List<(Size, Kind)>)
     fails Conflict {
-  narrowed = consequences(tree, nodes, wanted)
+  spec wanted = old demands
+  proved require is_valid_but_for(tree, nodes, demands)
+
+  claim if fails { identical(nodes, old nodes) }
+  claim only_narrowed(tree, old nodes, nodes)
+  claim if succeeds {
+    is_valid(tree, nodes) and every it in wanted { tree.is_within(nodes[it.0].kind, it.1) }
+  }
+
+  claim every to: List<Node>, image: List<Size> {
+    if allows(tree, old nodes, to, image) and are_met(tree, wanted, to, image) {
+      succeeds and allows(tree, nodes, to, image)
+    }
+  }
+
+  claim every overlay: Overlay, image: List<Size> {
+    if overlay.allows(tree, old nodes, image) and has_demands(tree, wanted, overlay, image) {
+      overlay.allows(tree, nodes, image)
+        and if fails conflict { conflict.is_in(tree, overlay, image) }
+    }
+  }
+
+  claim every plan: Overlay {
+    if plan.is_plan_for(tree, old nodes) and are_foreseen(tree, wanted, plan) {
+      plan.is_plan_for(tree, nodes)
+    }
+  }
+
+  narrowed = consequences(tree, nodes, demands)
   for at, new_kind in narrowed {
     invariant nodes.size == (old nodes).size
     invariant every i in 0..nodes.size {
@@ -99,6 +133,12 @@ fn consequences(tree: Hierarchy, nodes: [Node], take demands: List<(Size, Kind)>
     }
   }
 
+  claim every plan: Overlay {
+    if succeeds and plan.is_plan_for(tree, nodes) and are_foreseen(tree, wanted, plan) {
+      foresees_new_kinds(tree, nodes, result, plan)
+    }
+  }
+
   var narrowed = Map<Size, Kind>()
   while demands.pop() is some((at, demanded)) {
     invariant every demand in demands { demand.0 < nodes.size }
@@ -120,6 +160,12 @@ fn consequences(tree: Hierarchy, nodes: [Node], take demands: List<(Size, Kind)>
       if overlay.allows(tree, nodes, image) and has_demands(tree, wanted, overlay, image) {
         has_new_kinds(tree, nodes, narrowed, overlay, image)
           and has_demands(tree, demands, overlay, image)
+      }
+    }
+
+    invariant every plan: Overlay {
+      if plan.is_plan_for(tree, nodes) and are_foreseen(tree, wanted, plan) {
+        foresees_new_kinds(tree, nodes, narrowed, plan) and are_foreseen(tree, demands, plan)
       }
     }
 
@@ -145,6 +191,14 @@ fn consequences(tree: Hierarchy, nodes: [Node], take demands: List<(Size, Kind)>
       }
     } by {
       new_demands_follow(tree, nodes, at, demanded, overlay, image)
+    }
+
+    prove every plan: Overlay {
+      if plan.is_plan_for(tree, nodes) and are_foreseen(tree, wanted, plan) {
+        are_foreseen(tree, demands, plan)
+      }
+    } by {
+      new_demands_are_foreseen(tree, nodes, at, demanded, plan)
     }
 
     narrowed[at] = demanded
@@ -177,6 +231,7 @@ fn add_demands(
 // Returns the node of a feature's value. If the feature was implied or absent, it's stored now.
 pub fn value_of(tree: Hierarchy, edit nodes: List<Node>, node: Size, feature: Str) -> Size {
   claim if is_valid(tree, old nodes) { is_valid(tree, nodes) }
+  claim if obeys_constraints(tree, old nodes) { obeys_constraints(tree, nodes) }
   claim only_grew(tree, old nodes, nodes)
   claim node < nodes.size and nodes[node].arcs.get(feature) == result
   claim identical(nodes, old nodes) or is_newly_stored(tree, old nodes, nodes, node, feature)
@@ -186,6 +241,7 @@ pub fn value_of(tree: Hierarchy, edit nodes: List<Node>, node: Size, feature: St
   id = tree.required(nodes[node].kind.id, feature) else any_id
   nodes.push(Node { kind: Kind { id } })
   nodes[node].arcs[feature] = value
+  proof storing_obeys(tree, old nodes, nodes, node, feature)
   value
 }
 
@@ -195,7 +251,7 @@ pub fn value_of(tree: Hierarchy, edit nodes: List<Node>, node: Size, feature: St
 pub fn covers(tree: Hierarchy, general: [Node], edit specific: List<Node>) -> Bool {
   proved require is_closed(general)
   spec start = old specific
-  claim if is_valid(tree, start) {
+  claim if is_complete(tree, start) {
     result == subsumes(tree, general, start)
       and is_spelled_out(tree, start, specific)
       and if result { embeds(tree, general, specific) }
@@ -205,7 +261,7 @@ pub fn covers(tree: Hierarchy, general: [Node], edit specific: List<Node>) -> Bo
   var image = Map<Size, Size>.of_pairs([(root, root)])
   proof roots_are_twins(tree, general, specific)
   for next in 0..general.size {
-    invariant if is_valid(tree, start) { is_spelled_out(tree, start, specific) }
+    invariant if is_complete(tree, start) { is_spelled_out(tree, start, specific) }
     invariant next <= image.size and image.get(root) == root
     invariant every at, twin in image { are_twins(general, at, specific, twin) }
     invariant every i in 0..next { is_matched(tree, general, specific, image, image.keys()[i]) }
@@ -217,7 +273,7 @@ pub fn covers(tree: Hierarchy, general: [Node], edit specific: List<Node>) -> Bo
     proof twins_agree(tree, start, general, at, specific, twin)
     if not tree.is_a(specific[twin].kind, node.kind) { return false }
     for feature, value in node.arcs {
-      invariant if is_valid(tree, start) { is_spelled_out(tree, start, specific) }
+      invariant if is_complete(tree, start) { is_spelled_out(tree, start, specific) }
       invariant found.is_prefix_of(image.keys())
         and image.get(root) == root
         and image.get(at) == twin
@@ -288,6 +344,13 @@ pub fn part_at(nodes: [Node], place: Place) -> List<Node> {
     if is_valid(tree, nodes) { is_valid(tree, result) }
   }
 
+  claim every tree: Hierarchy {
+    if obeys_constraints(tree, nodes)
+        and (place.implied.is_empty() or tree.pattern_of(place.kind.id).is_empty()) {
+      obeys_constraints(tree, result)
+    }
+  }
+
   if not place.implied.is_empty() { return [Node { kind: place.kind }] }
 
   // A node's position in `found` is its number in the part.
@@ -295,6 +358,7 @@ pub fn part_at(nodes: [Node], place: Place) -> List<Node> {
   while part.size < found.size {
     invariant found.size > 0 and part.size <= found.size
     invariant every at, node in part { is_renumbered(nodes, found.keys(), at, node) }
+    invariant every at, node in part { has_all_features(nodes, found.keys(), at, node) }
 
     original = nodes[found.key_at(part.size)]
     var node = Node { kind: original.kind }
@@ -302,11 +366,18 @@ pub fn part_at(nodes: [Node], place: Place) -> List<Node> {
     for feature, value in original.arcs {
       invariant before.is_prefix_of(found.keys())
         and is_renumbered(nodes, found.keys(), part.size, node)
+      invariant every name, _ in original.arcs { _rest.has(name) or node.arcs.has(name) }
 
       node.arcs[feature] = found.position_or_insert(value, true)
     }
 
     part.push(node)
+  }
+
+  prove every tree: Hierarchy {
+    if obeys_constraints(tree, nodes) { obeys_constraints(tree, part) }
+  } by {
+    part_obeys(tree, nodes, found.keys(), part)
   }
 
   part
@@ -343,11 +414,52 @@ pub fn path_to(nodes: [Node], goal: Size) -> List<Text> {
   path.reversed()
 }
 
+// Whether each arc leads to a node, and each node but the first is reached from an earlier one.
+pub fn is_numbered_outward(nodes: [Node]) -> Bool {
+  claim if result and nodes.size > 0 { is_closed(nodes) and meaning.is_connected(nodes) }
+
+  var is_reached = List.filled(nodes.size, false)
+  for at, node in nodes {
+    invariant is_reached.size == nodes.size
+    invariant every i in 0..nodes.size {
+      if is_reached[i] { meaning.has_owner(nodes, at, i) }
+    }
+
+    invariant every i in 0..at {
+      meaning.stays_below(nodes[i].arcs, nodes.size)
+        and (i == root or meaning.has_owner(nodes, i, i))
+    }
+
+    if at != root and not is_reached[at] { return false }
+    for _, value in node.arcs {
+      invariant is_reached.size == nodes.size
+      invariant every i in 0..nodes.size {
+        if is_reached[i] { meaning.has_owner(nodes, at + 1, i) }
+      }
+
+      if value >= nodes.size { return false }
+      is_reached[value] = true
+    }
+  }
+
+  true
+}
+
 // Whether some features lead from a node back to itself.
 pub fn is_on_cycle(nodes: [Node], start: Size) -> Bool {
+  claim if result { meaning.has_cycle(nodes) }
+
   var found = Set<Size>.of([start]), next = 0
+  proof reaching_itself(nodes, start)
   while next < found.size {
-    for _, value in nodes[found.key_at(next)].arcs {
+    invariant every it in found.keys() { reaches(nodes, start, it) }
+
+    owner = found.key_at(next)
+    for _, value in nodes[owner].arcs {
+      invariant reaches(nodes, start, owner)
+        and every it in found.keys() { reaches(nodes, start, it) }
+
+      proof reaching_further(nodes, start, owner, value)
       if value == start { return true }
       found.add(value)
     }

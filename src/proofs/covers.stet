@@ -56,7 +56,7 @@ pub spec fn is_newly_stored(
 proof fn roots_are_twins(tree: Hierarchy, general: [Node], specific: [Node]) {
   require is_closed(general), specific.size <= 1 << 48
   claim are_twins(general, root, specific, root)
-  claim if is_valid(tree, specific) { is_spelled_out(tree, specific, specific) }
+  claim if is_complete(tree, specific) { is_spelled_out(tree, specific, specific) }
 
   if not is_valid(tree, specific) { return }
   meaning.growing_embeds(tree, specific, specific)
@@ -183,7 +183,7 @@ proof fn storing_spells_out(
   require only_grew(tree, before, after)
   require identical(after, before) or is_newly_stored(tree, before, after, node, feature)
 
-  spec applies = is_spelled_out(tree, start, before) and is_valid(tree, after)
+  spec applies = is_spelled_out(tree, start, before) and is_complete(tree, after)
   claim if applies { is_spelled_out(tree, start, after) }
 
   if identical(after, before) or not applies { return }

@@ -2,7 +2,8 @@
 part of defaults
 
 spec fn Fitting.is_sound(self, tree: Hierarchy) -> Bool {
-  is_valid(tree, @nodes)
+  is_complete(tree, @nodes)
+    and @enough > 0
     and is_closed(@defaults)
     and @routes.size == @placements.size
     and @placed.size == @defaults.size
@@ -28,7 +29,7 @@ spec fn Fitting.follows(self, tree: Hierarchy, before: Fitting) -> Bool {
 }
 
 proof fn adding_nothing(tree: Hierarchy, defaults: [Node], nodes: [Node]) {
-  require nodes.size <= 1 << 48, is_valid(tree, nodes)
+  require nodes.size <= 1 << 48, is_complete(tree, nodes)
   claim adds_only(tree, defaults, nodes, nodes)
 
   meaning.growing_embeds(tree, nodes, nodes)
@@ -43,7 +44,7 @@ proof fn adding_is_transitive(tree: Hierarchy, defaults: [Node], a: [Node], b: [
 
 proof fn growing_stays_sound(tree: Hierarchy, before: Fitting, after: Fitting) {
   require before.is_sound(tree),
-    is_valid(tree, after.nodes),
+    is_complete(tree, after.nodes),
     only_grew(tree, before.nodes, after.nodes)
   require identical(after, Fitting { ..before, nodes: after.nodes })
   claim after.is_sound(tree)
@@ -111,7 +112,7 @@ proof fn storing_a_default(
   require source < defaults.size, defaults[source].arcs.has(feature)
   require after.size <= 1 << 48,
     is_valid(tree, before),
-    is_valid(tree, after),
+    is_complete(tree, after),
     only_grew(tree, before, after)
   require identical(after, before) or structure.is_newly_stored(tree, before, after, node, feature)
   require node < before.size
@@ -173,4 +174,90 @@ proof fn sharing_a_default(
   }
 
   images_meet(tree, defaults, draft.nodes, other_path, walk(defaults, root, path) else root, other)
+}
+
+// The overlay has the structure, and gives one of its nodes a kind.
+spec fn gives_kind(
+  tree: Hierarchy,
+  overlay: Overlay,
+  nodes: [Node],
+  image: [Size],
+  node: Size,
+  kind: Kind,
+) -> Bool {
+  overlay.allows(tree, nodes, image)
+    and image.get(root) == root
+    and node < image.size
+    and overlay.has_kind(tree, image[node], kind)
+}
+
+// A kind that isn't constrained only requires others that aren't.
+proof fn plain_narrowing_obeys(
+  tree: Hierarchy,
+  before: [Node],
+  after: [Node],
+  node: Size,
+  kind: Kind,
+) {
+  require obeys_constraints(tree, before),
+    meaning.only_narrowed(tree, before, after),
+    before.size <= 1 << 48
+  require tree.pattern_of(kind.id).is_empty()
+  require every plan: Overlay {
+    if plan.is_plan_for(tree, before) and plan.foresees(tree, node, kind) {
+      plan.is_plan_for(tree, after)
+    }
+  }
+
+  claim obeys_constraints(tree, after)
+
+  plan = Overlay { nodes: before }
+  structure_obeys(tree, plan)
+  prove every at in 0..before.size { plan.has_kind(tree, at, before[at].kind) }
+  prove plan.is_plan_for(tree, before) and plan.foresees(tree, node, kind)
+  plan_is_carried_out(tree, plan, after)
+}
+
+proof fn drafting_a_part(
+  tree: Hierarchy,
+  nodes: [Node],
+  route: Route,
+  node: Size,
+  part: [Node],
+  draft: Draft,
+) {
+  require is_complete(tree, nodes),
+    is_complete(tree, part),
+    walk(nodes, root, route.path) == node,
+    node < nodes.size
+  require solver.is_appended(nodes, part, draft.nodes), draft.shared == [(node, nodes.size)]
+  claim obeys_constraints(tree, draft.nodes)
+  claim every overlay: Overlay {
+    if graft.has_both(tree, overlay, nodes, node, part) { draft.is_in(tree, overlay) }
+  }
+
+  claim every to: List<Node> {
+    if solver.is_rooted_in(tree, draft, to) { fit.has_kind(tree, to, route, part[root].kind) }
+  }
+
+  solver.appending_obeys(tree, nodes, part, draft.nodes)
+  prove every overlay: Overlay, first: List<Size>, second: List<Size> {
+    if overlay.allows(tree, nodes, first)
+        and overlay.allows(tree, part, second)
+        and first.get(root) == root
+        and first.get(node) == second.get(root) {
+      draft.maps_into(tree, overlay, first + second)
+    }
+  } by {
+    solver.splitting_in_overlay(tree, nodes, part, draft.nodes, overlay, first + second)
+  }
+
+  meaning.growing_keeps_walk(tree, nodes, draft.nodes, route.path)
+  prove every to: List<Node>, image: List<Size> {
+    if draft.is_satisfied(tree, to, image) and image[root] == root {
+      fit.has_kind(tree, to, route, part[root].kind)
+    }
+  } by {
+    meaning.image_keeps_walk(draft.nodes, to, image, route.path)
+  }
 }

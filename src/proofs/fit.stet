@@ -11,6 +11,7 @@ pub proof fn fitting_defaults_are_kept(
   require builds_on(tree, fitted, more), embeds(tree, defaults, more)
   claim meaning.subsumes(tree, defaults, fitted)
 
+  prove not is_excused(tree, defaults, more)
   prove every one: Route, other: Route {
     keeps_stored_path(tree, defaults, fitted, one, other)
   } by {
@@ -50,6 +51,23 @@ proof fn embedding_keeps_stored_path(
     if meaning.is_embedding(tree, from, to, image) { keeps_stored_path(tree, from, to, one, other) }
   } by {
     meaning.image_keeps_walk(from, to, image, one.path)
+  }
+}
+
+pub proof fn lacking_a_sharing_excuses(
+  tree: Hierarchy,
+  defaults: [Node],
+  more: [Node],
+  one: Route,
+  other: Route,
+) {
+  require may_fit_forever(tree, defaults),
+    shares(defaults, one, other),
+    not shares(more, one, other)
+  claim is_excused(tree, defaults, more)
+
+  if embeds(tree, defaults, more) {
+    embedding_keeps_stored_path(tree, defaults, more, one, other)
   }
 }
 

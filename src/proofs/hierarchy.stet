@@ -33,6 +33,63 @@ pub proof fn requirements_are_inherited(tree: Hierarchy, kind: Kind, general: Ki
   under_inherits(tree.entries, kind.id, general.id, feature)
 }
 
+// So a kind that has no pattern of its own brings none at all.
+pub proof fn patterns_are_inherited(tree: Hierarchy, kind: Kind, id: Size) {
+  about tree.is_within(kind, Kind { id }), tree.pattern_of(id)
+  claim if tree.brings(kind, id) { not tree.pattern_of(kind.id).is_empty() }
+
+  under_has_pattern(tree.entries, tree.patterns, kind.id, id)
+}
+
+// A feature that has to be of a constrained kind is in one of its owner's patterns.
+pub proof fn constrained_requirement_is_stored(tree: Hierarchy, kind: Kind, feature: Str) {
+  claim if tree.requirement(kind.id, feature) is some(value)
+      and not tree.pattern_of(value).is_empty() {
+    any id: Size {
+      tree.brings(kind, id) and tree.stores_requirement(id, feature, value)
+    }
+  }
+
+  value = tree.requirement(kind.id, feature) else return
+  if tree.pattern_of(value).is_empty() { return }
+  id = declarer(tree.entries, kind.id, feature)
+  prove stores(tree.patterns[id], feature, value)
+  prove tree.brings(kind, id) and tree.stores_requirement(id, feature, value)
+}
+
+pub spec fn Hierarchy.stores_requirement(self, id: Size, feature: Str, value: Size) -> Bool {
+  pattern = @pattern_of(id)
+  pattern.size > 0
+    and pattern[root].arcs.get(feature) is some(at)
+    and at < pattern.size
+    and pattern[at].kind == Kind { id: value }
+}
+
+// The nearest kind, at or above one, that declares a feature.
+spec fn declarer(entries: [Entry], id: Size, feature: Str) -> Size {
+  decreases id
+  claim if nearest_requirement(entries, id, feature) is some(value) {
+    is_under(entries, id, result)
+      and result < entries.size
+      and entries[result].requires.get(feature) == value
+  }
+
+  if id == any_id or (id < entries.size and entries[id].requires.has(feature)) { return id }
+  declarer(entries, parent_of(entries, id), feature)
+}
+
+proof fn under_has_pattern(entries: [Entry], patterns: [List<Node>], id: Size, general: Size) {
+  require entries.size <= 1 << 48, patterns.size <= 1 << 48, patterns_agree(entries, patterns)
+  decreases id
+  claim if is_under(entries, id, general) and has_pattern(patterns, general) {
+    has_pattern(patterns, id)
+  }
+
+  if id != any_id {
+    under_has_pattern(entries, patterns, parent_of(entries, id), general)
+  }
+}
+
 // A fingerprint leaves out no part of a tree.
 pub proof fn fingerprint_identifies(one: Hierarchy, other: Hierarchy, fingerprint: [u8]) {
   require one.has_fingerprint(fingerprint), other.has_fingerprint(fingerprint)

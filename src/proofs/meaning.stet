@@ -120,3 +120,87 @@ pub proof fn image_keeps_walk(from: [Node], to: [Node], image: [Size], path: [St
 
   if path.size > 0 { image_keeps_walk(from, to, image, path[..path.size - 1]) }
 }
+
+pub proof fn pattern_goes_with_image(
+  tree: Hierarchy,
+  pattern: [Node],
+  from: [Node],
+  to: [Node],
+  image: [Size],
+  node: Size,
+) {
+  require keeps_arcs(from, to, image), keeps_kinds(tree, from, to, image), node < image.size
+  claim if embeds_at(tree, pattern, from, node) { embeds_at(tree, pattern, to, image[node]) }
+
+  prove every inner: List<Size> {
+    if is_embedding_at(tree, pattern, from, inner, node) {
+      embeds_at(tree, pattern, to, image[node])
+    }
+  } by {
+    prove is_embedding_at(tree, pattern, to, inner.map(at => image[at]), image[node])
+  }
+}
+
+pub proof fn growing_keeps_pattern(
+  tree: Hierarchy,
+  pattern: [Node],
+  before: [Node],
+  after: [Node],
+  node: Size,
+) {
+  about embeds_at(tree, pattern, before, node), embeds_at(tree, pattern, after, node)
+  claim if only_grew(tree, before, after) and embeds_at(tree, pattern, before, node) {
+    embeds_at(tree, pattern, after, node)
+  }
+
+  prove every image: List<Size> {
+    if only_grew(tree, before, after) and is_embedding_at(tree, pattern, before, image, node) {
+      is_embedding_at(tree, pattern, after, image, node)
+    }
+  }
+}
+
+// Growing keeps the constraints, so long as each node that has a new kind isn't constrained.
+pub proof fn growing_obeys(tree: Hierarchy, before: [Node], after: [Node]) {
+  require only_grew(tree, before, after)
+  require every at, node in after {
+    (at < before.size and node.kind == before[at].kind) or tree.pattern_of(node.kind.id).is_empty()
+  }
+
+  claim if obeys_constraints(tree, before) { obeys_constraints(tree, after) }
+}
+
+// So a value that's only implied has no constraints to obey.
+pub proof fn implied_is_unconstrained(tree: Hierarchy, nodes: [Node], node: Size, feature: Str) {
+  require obeys_constraints(tree, nodes), node < nodes.size
+  claim if not nodes[node].arcs.has(feature)
+      and tree.requirement(nodes[node].kind.id, feature) is some(id) {
+    tree.pattern_of(id).is_empty()
+  }
+
+  hierarchy.constrained_requirement_is_stored(tree, nodes[node].kind, feature)
+  prove every id: Size, value: Size {
+    if tree.brings(nodes[node].kind, id) and tree.stores_requirement(id, feature, value) {
+      nodes[node].arcs.has(feature)
+    }
+  } by {
+    prove embeds_at(tree, tree.pattern_of(id), nodes, node)
+  }
+}
+
+// The same, at the end of a path of any length.
+pub proof fn implied_end_is_unconstrained(tree: Hierarchy, nodes: [Node], path: [Str]) {
+  require obeys_constraints(tree, nodes)
+  decreases path.size
+  claim if follow(tree, nodes, root, path) is some(end) and not end.implied.is_empty() {
+    tree.pattern_of(end.kind.id).is_empty()
+  }
+
+  feature = path.last() else return
+  before = path[..path.size - 1]
+  owner = follow(tree, nodes, root, before) else return
+  implied_end_is_unconstrained(tree, nodes, before)
+  stored_end_has_its_kind(tree, nodes, root, before)
+  hierarchy.constrained_requirement_is_stored(tree, owner.kind, feature)
+  if owner.implied.is_empty() { implied_is_unconstrained(tree, nodes, owner.node, feature) }
+}

@@ -71,7 +71,10 @@ spec fn refuses_feature(
   opaque
 
   every more: List<Node> {
-    if builds_on(tree, nodes, more) { not fit.takes_feature(tree, defaults, more, owner, feature) }
+    if builds_on(tree, nodes, more) {
+      fit.is_excused(tree, defaults, more)
+        or not fit.takes_feature(tree, defaults, more, owner, feature)
+    }
   }
 }
 
@@ -178,6 +181,68 @@ proof fn sharing_settles(tree: Hierarchy, nodes: [Node], one: Route, other: Rout
   path_goes_with_node(tree, nodes, one, node)
 }
 
+proof fn shared_pair_settles(
+  tree: Hierarchy,
+  draft: Draft,
+  nodes: [Node],
+  first: Route,
+  second: Route,
+  one: Size,
+  other: Size,
+) {
+  require walk(draft.nodes, root, first.path) == one, walk(draft.nodes, root, second.path) == other
+  require draft.shared == [(one, other)], solver.is_rooted_in(tree, draft, nodes)
+  claim is_sharing_settled(tree, nodes, first, second, true)
+
+  prove every image: List<Size> {
+    if draft.is_satisfied(tree, nodes, image) and image[root] == root {
+      is_sharing_settled(tree, nodes, first, second, true)
+    }
+  } by {
+    meaning.image_keeps_walk(draft.nodes, nodes, image, first.path)
+    meaning.image_keeps_walk(draft.nodes, nodes, image, second.path)
+    sharing_settles(tree, nodes, first, second, image[one])
+  }
+}
+
+spec fn is_cut_short(tree: Hierarchy, defaults: [Node], nodes: [Node]) -> Bool {
+  every more: List<Node> {
+    if builds_on(tree, nodes, more) { fit.is_excused(tree, defaults, more) }
+  }
+}
+
+proof fn cutting_short(tree: Hierarchy, defaults: [Node], nodes: [Node], one: Route, other: Route) {
+  require fit.may_fit_forever(tree, defaults), fit.shares(defaults, one, other)
+  require is_sharing_settled(tree, nodes, one, other, false)
+  claim is_cut_short(tree, defaults, nodes)
+
+  prove every more: List<Node> {
+    if builds_on(tree, nodes, more) { fit.is_excused(tree, defaults, more) }
+  } by {
+    fit.lacking_a_sharing_excuses(tree, defaults, more, one, other)
+  }
+}
+
+// No structure has a conflict, so none has what always leads to one.
+proof fn conflict_rules_out(tree: Hierarchy, nodes: [Node], route: Route, node: Size, kind: Kind) {
+  require walk(nodes, root, route.path) == node
+  require every overlay: Overlay, image: List<Size> {
+    if gives_kind(tree, overlay, nodes, image, node, kind) { overlay.has_conflict(tree) }
+  }
+
+  claim rules_out(tree, nodes, route, kind)
+
+  path_goes_with_node(tree, nodes, route, node)
+  prove every more: List<Node>, image: List<Size> {
+    if is_complete(tree, more) and is_embedding(tree, nodes, more, image) {
+      not fit.has_kind(tree, more, route, kind)
+    }
+  } by {
+    structure_is_overlay(tree, Overlay { nodes: more })
+    prove not gives_kind(tree, Overlay { nodes: more }, nodes, image, node, kind)
+  }
+}
+
 spec fn cannot_merge(tree: Hierarchy, nodes: [Node], one: Size, other: Size) -> Bool {
   every more: List<Node>, image: List<Size> {
     if meaning.allows(tree, nodes, more, image) { image.get(one) != image.get(other) }
@@ -198,7 +263,8 @@ proof fn applying_path_is_placed(
   route: Route,
 ) {
   require fitting.has_every_feature(tree, found), builds_on(tree, fitting.nodes, more)
-  require fit.applies_to(tree, fitting.defaults, more, route)
+  require fit.applies_to(tree, fitting.defaults, more, route),
+    not fit.is_excused(tree, fitting.defaults, more)
   decreases route.path.size
   claim fitting.has_placed(tree, found, route)
 
@@ -226,7 +292,8 @@ proof fn taken_feature_is_placed(
   require fitting.are_features_settled(tree, found, placed), builds_on(tree, fitting.nodes, more)
   require fit.shares(fitting.defaults, placed, owner),
     is_sharing_settled(tree, fitting.nodes, placed, owner, true)
-  require fit.takes_feature(tree, fitting.defaults, more, owner, feature)
+  require fit.takes_feature(tree, fitting.defaults, more, owner, feature),
+    not fit.is_excused(tree, fitting.defaults, more)
   claim fitting.has_placed(tree, found, placed.then(feature))
 
   // The two paths lead to one value of `more`, which shows that the feature wasn't refused.
@@ -260,14 +327,16 @@ proof fn settling_leaves_out_nothing(tree: Hierarchy, fitting: Fitting, found: [
   spec defaults = fitting.defaults
   spec nodes = fitting.nodes
 
-  require fitting.has_every_feature(tree, found), fitting.are_apart(tree), is_valid(tree, nodes)
+  require fitting.has_every_feature(tree, found), fitting.are_apart(tree), is_complete(tree, nodes)
   require every it in found { are_kinds_settled(tree, defaults, nodes, fitting.routes[it]) }
 
   claim fit.leaves_out_nothing(tree, defaults, nodes)
 
   meaning.growing_embeds(tree, nodes, nodes)
   prove every more: List<Node>, route: Route {
-    if builds_on(tree, nodes, more) and fit.applies_to(tree, defaults, more, route) {
+    if builds_on(tree, nodes, more)
+        and not fit.is_excused(tree, defaults, more)
+        and fit.applies_to(tree, defaults, more, route) {
       any it in found { fitting.stands_for(more, fitting.routes[it], route) }
     }
   } by {
@@ -275,7 +344,9 @@ proof fn settling_leaves_out_nothing(tree: Hierarchy, fitting: Fitting, found: [
   }
 
   prove every more: List<Node>, route: Route {
-    if builds_on(tree, nodes, more) and fit.applies_to(tree, defaults, more, route) {
+    if builds_on(tree, nodes, more)
+        and not fit.is_excused(tree, defaults, more)
+        and fit.applies_to(tree, defaults, more, route) {
       fit.lacks_nothing_at(tree, defaults, nodes, more, route)
     }
   } by {

@@ -11,12 +11,15 @@ spec fn agree(pairs: [(Size, Size)], image: [Size]) -> Bool {
 }
 
 spec fn Merger.is_sound(self) -> Bool {
-  @arcs.size > 0 and are_below(@pending, @arcs.size) and every at in 0..@arcs.size {
-    stays_below(@arcs[at], @arcs.size)
-      and 0 <= @sets.smallest_in_set(at) <= at
-      and @sets.smallest_in_set(@sets.smallest_in_set(at)) == @sets.smallest_in_set(at)
-      and (@sets.smallest_in_set(at) == at or @arcs[at].is_empty())
-  }
+  @arcs.size > 0
+    and are_below(@pending, @arcs.size)
+    and (every at: Size { at < @arcs.size or @sets.smallest_in_set(at) == at })
+    and every at in 0..@arcs.size {
+      stays_below(@arcs[at], @arcs.size)
+        and 0 <= @sets.smallest_in_set(at) <= at
+        and @sets.smallest_in_set(@sets.smallest_in_set(at)) == @sets.smallest_in_set(at)
+        and (@sets.smallest_in_set(at) == at or @arcs[at].is_empty())
+    }
 }
 
 spec fn Merger.has_shape(self, to: [Node], image: [Size]) -> Bool {
@@ -65,7 +68,6 @@ spec fn leads_into(
   back: [Size],
 ) -> Bool {
   overlay.allows(tree, solution.nodes, back)
-    and back.get(root) == root
     and drafted.size == solution.image.size
     and every at in 0..drafted.size {
       solution.image[at] < back.size
@@ -89,13 +91,13 @@ spec fn is_shifted(before: Node, offset: Int, after: Node) -> Bool {
     }
 }
 
-spec fn is_appended(first: [Node], second: [Node], both: [Node]) -> Bool {
+pub spec fn is_appended(first: [Node], second: [Node], both: [Node]) -> Bool {
   both.size == first.size + second.size
     and (every at in 0..first.size { identical(both[at], first[at]) })
     and every at in 0..second.size { is_shifted(second[at], first.size, both[first.size + at]) }
 }
 
-spec fn is_rooted_in(tree: Hierarchy, draft: Draft, to: [Node]) -> Bool {
+pub spec fn is_rooted_in(tree: Hierarchy, draft: Draft, to: [Node]) -> Bool {
   any image: List<Size> { draft.is_satisfied(tree, to, image) and image[root] == root }
 }
 
@@ -145,7 +147,7 @@ proof fn splitting_an_image(
     == (keeps_kinds(tree, one, to, first) and keeps_kinds(tree, other, to, second))
 }
 
-proof fn splitting_in_overlay(
+pub proof fn splitting_in_overlay(
   tree: Hierarchy,
   one: [Node],
   other: [Node],
@@ -159,10 +161,15 @@ proof fn splitting_in_overlay(
       and overlay.allows(tree, other, image[one.size..]))
 }
 
-pub proof fn solution_has_draft(tree: Hierarchy, draft: Draft, solution: Solution) {
-  require is_valid(tree, solution.nodes), draft.is_satisfied(tree, solution.nodes, solution.image)
-  require solution.image.get(root) == root
-  claim draft.is_in(tree, Overlay { nodes: solution.nodes })
+pub proof fn rooted_is_in(tree: Hierarchy, draft: Draft, nodes: [Node]) {
+  require is_complete(tree, nodes), nodes.size <= 1 << 48
+  claim draft.is_in(tree, Overlay { nodes }) == is_rooted_in(tree, draft, nodes)
 
-  structure_is_overlay(tree, Overlay { nodes: solution.nodes })
+  structure_is_overlay(tree, Overlay { nodes })
+}
+
+// No structure has a clash.
+pub proof fn clash_is_a_conflict(clash: Clash, tree: Hierarchy, overlay: Overlay) {
+  about is_clash_in(clash, tree, overlay)
+  claim if is_clash_in(clash, tree, overlay) { overlay.has_conflict(tree) }
 }

@@ -133,7 +133,7 @@ spec fn has_new_kinds(
   }
 }
 
-spec fn has_demands(
+pub spec fn has_demands(
   tree: Hierarchy,
   demands: [(Size, Kind)],
   overlay: Overlay,
@@ -177,5 +177,148 @@ proof fn walk_starts_with(nodes: [Node], start: Size, feature: Str, rest: [Str])
 
   if rest.size > 0 {
     walk_starts_with(nodes, start, feature, rest[..rest.size - 1])
+  }
+}
+
+pub spec fn are_foreseen(tree: Hierarchy, demands: [(Size, Kind)], plan: Overlay) -> Bool {
+  every demand in demands { plan.foresees(tree, demand.0, demand.1) }
+}
+
+spec fn foresees_new_kinds(
+  tree: Hierarchy,
+  nodes: [Node],
+  narrowed: Map<Size, Kind>,
+  plan: Overlay,
+) -> Bool {
+  every at in 0..nodes.size { plan.foresees(tree, at, kind_after(nodes, narrowed, at)) }
+}
+
+proof fn new_demands_are_foreseen(
+  tree: Hierarchy,
+  nodes: [Node],
+  at: Size,
+  kind: Kind,
+  plan: Overlay,
+) {
+  require at < nodes.size, plan.is_plan_for(tree, nodes), plan.foresees(tree, at, kind)
+  claim every feature, value in nodes[at].arcs {
+    if tree.requirement(kind.id, feature) is some(id) { plan.foresees(tree, value, Kind { id }) }
+  } by {
+    requirement_is_foreseen(tree, plan, at, kind, feature)
+  }
+}
+
+proof fn storing_obeys(tree: Hierarchy, before: [Node], after: [Node], node: Size, feature: Str) {
+  require is_newly_stored(tree, before, after, node, feature), only_grew(tree, before, after)
+  claim if obeys_constraints(tree, before) { obeys_constraints(tree, after) }
+
+  if not obeys_constraints(tree, before) { return }
+  meaning.implied_is_unconstrained(tree, before, node, feature)
+  meaning.growing_obeys(tree, before, after)
+}
+
+spec fn has_all_features(nodes: [Node], originals: [Size], at: Int, copied: Node) -> Bool {
+  nodes.get(originals.get(at) else nodes.size) is some(original)
+    and every feature, _ in original.arcs { copied.arcs.has(feature) }
+}
+
+// `part` is a copy of the nodes `originals`, which are all different and lead to no others.
+spec fn is_copy_of(nodes: [Node], originals: [Size], part: [Node]) -> Bool {
+  originals.size == part.size
+    and (every j in 0..originals.size {
+      every i in 0..j { originals[i] != originals[j] }
+    })
+    and every at, node in part {
+      is_renumbered(nodes, originals, at, node) and has_all_features(nodes, originals, at, node)
+    }
+}
+
+proof fn part_obeys(tree: Hierarchy, nodes: [Node], originals: [Size], part: [Node]) {
+  require obeys_constraints(tree, nodes), is_copy_of(nodes, originals, part), part.size <= 1 << 48
+  claim obeys_constraints(tree, part)
+
+  prove every at: Size, id: Size {
+    if at < part.size and tree.brings(part[at].kind, id) {
+      meaning.embeds_at(tree, tree.pattern_of(id), part, at)
+    }
+  } by {
+    pattern = tree.pattern_of(id)
+    prove meaning.embeds_at(tree, pattern, nodes, originals[at])
+    prove every image: List<Size> {
+      if meaning.is_embedding_at(tree, pattern, nodes, image, originals[at]) {
+        meaning.embeds_at(tree, pattern, part, at)
+      }
+    } by {
+      pattern_is_in_part(tree, pattern, nodes, image, originals, part, at)
+    }
+  }
+}
+
+proof fn pattern_is_in_part(
+  tree: Hierarchy,
+  pattern: [Node],
+  nodes: [Node],
+  image: [Size],
+  originals: [Size],
+  part: [Node],
+  at: Size,
+) {
+  require is_copy_of(nodes, originals, part), at < part.size, part.size <= 1 << 48
+  require meaning.is_connected(pattern), pattern.size <= 1 << 48
+  require meaning.is_embedding_at(tree, pattern, nodes, image, originals[at])
+  claim meaning.embeds_at(tree, pattern, part, at)
+
+  image_stays_in_part(pattern, nodes, image, originals, part, pattern.size)
+  inner = image.map(node => Size(originals.find(node) else root))
+  prove every i in 0..image.size {
+    inner[i] < originals.size and originals[inner[i]] == image[i]
+  }
+
+  prove meaning.is_embedding_at(tree, pattern, part, inner, at)
+}
+
+proof fn image_stays_in_part(
+  pattern: [Node],
+  nodes: [Node],
+  image: [Size],
+  originals: [Size],
+  part: [Node],
+  count: Int,
+) {
+  require is_copy_of(nodes, originals, part),
+    meaning.is_connected(pattern),
+    0 <= count <= pattern.size
+  require meaning.keeps_arcs(pattern, nodes, image), image.size > 0, originals.has(image[root])
+  decreases count
+  claim every at in 0..count { originals.has(image[at]) }
+
+  if count <= 1 { return }
+  image_stays_in_part(pattern, nodes, image, originals, part, count - 1)
+  prove meaning.has_owner(pattern, count - 1, count - 1)
+}
+
+spec fn reaches(nodes: [Node], start: Size, node: Size) -> Bool {
+  opaque
+
+  any route: Route { walk(nodes, start, route.path) == node }
+}
+
+proof fn reaching_itself(nodes: [Node], start: Size) {
+  claim reaches(nodes, start, start)
+
+  prove walk(nodes, start, (Route { path: [] }).path) == start
+}
+
+proof fn reaching_further(nodes: [Node], start: Size, owner: Size, node: Size) {
+  require reaches(nodes, start, owner), owner < nodes.size
+  require any _, value in nodes[owner].arcs { value == node }
+  claim reaches(nodes, start, node) and if node == start { meaning.has_cycle(nodes) }
+
+  prove every route: Route, feature: Text {
+    if walk(nodes, start, route.path) == owner and nodes[owner].arcs.get(feature) == node {
+      reaches(nodes, start, node) and if node == start { meaning.has_cycle(nodes) }
+    }
+  } by {
+    prove walk(nodes, start, route.then(feature).path) == node
   }
 }

@@ -61,6 +61,20 @@ pub proof fn description_is_an_overlay(one: Description, both: Description) {
   }
 }
 
+// Whatever a reader finds at a path obeys its constraints, even if it's only implied.
+pub proof fn found_value_obeys(description: Description, path: Str) {
+  spec tree = description.kinds.tree.value
+  claim every id: Size {
+    if description.locate(path) returns some(place) and tree.brings(place.kind, id) {
+      place.implied.is_empty()
+        and meaning.embeds_at(tree, tree.pattern_of(id), description.nodes, place.node)
+    }
+  }
+
+  meaning.implied_end_is_unconstrained(tree, description.nodes, names.features_of(path))
+  meaning.stored_end_has_its_kind(tree, description.nodes, root, names.features_of(path))
+}
+
 pub proof fn added_fact_can_be_read(after: Description, fact: Fact) {
   spec tree = after.kinds.tree.value
 
