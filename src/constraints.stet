@@ -70,7 +70,6 @@ fn with_constraints(named: Hierarchy, sketches: Map<Text, Sketch>) -> Hierarchy
   constrained = constrained_kinds(named, drafts)
   if constrained.is_empty() { return tree }
 
-  // allow(slow-guard): It checks the patterns once, and the proofs about descriptions rest on that.
   finished = tree.with_patterns(patterns_of(tree, drafts, constrained))
   for id in constrained { check_possible(finished, id, drafts[id]) }
   finished

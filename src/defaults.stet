@@ -209,7 +209,6 @@ fn Fitting.place(
   }
 
   proof adding_nothing(tree, @defaults, @nodes)
-  proof sharing_settles(tree, @nodes, route, route, node)
 
   // A node that has been placed isn't tried again against those that it couldn't be merged with.
   if @placed[source].first_where(it => @placements[it].node == node) is some(same) { return same }
@@ -411,9 +410,7 @@ fn Fitting.try_constrained_kind(edit self, tree: Hierarchy, placement: Size, kin
 
   match graft.add_part(tree, edit @nodes, node, value) {
     :fits => {
-      proof growing_stays_sound(tree, old self, self)
       proof meaning.growing_embeds(tree, old @nodes, @nodes)
-      prove adds_only(tree, @defaults, old @nodes, @nodes)
       true
     }
     :clashes => false

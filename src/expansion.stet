@@ -16,7 +16,6 @@ fn Draft.with_constraints(take self, tree: Hierarchy) -> Draft {
 
   var expansion = Expansion { merger: merge(self), draft: self }, next = 0
   while next < expansion.draft.nodes.size {
-    invariant expansion.is_sound(tree) and expansion.draft.follows_from(tree, given)
     invariant next <= expansion.draft.nodes.size
       and every at in 0..next { expansion.draft.is_constrained_at(tree, at) }
 
@@ -58,8 +57,6 @@ pub fn Draft.with_inner_constraints(take self, tree: Hierarchy) -> Draft {
     size = expansion.draft.nodes.size
     var next = 0
     while next < expansion.draft.nodes.size {
-      invariant expansion.is_sound(tree)
-
       value = expansion.merger.sets.find(next)
       if not expansion.merger.arcs[value].is_empty() { expansion.constrain(tree, next) }
       next += 1
@@ -80,7 +77,6 @@ fn Expansion.constrain(edit self, tree: Hierarchy, node: Size) {
   if not tree.is_constrained(@draft.nodes[node].kind.id) { return }
   lineage = tree.lineage(@draft.nodes[node].kind)
   for count, kind in lineage {
-    invariant @is_sound(tree) and @draft.follows_from(tree, start)
     invariant every it in lineage[..count] { @draft.has_pattern(tree, node, it.id) }
 
     if tree.is_constrained(kind.id) { @give_pattern(tree, node, kind.id) }
@@ -101,7 +97,6 @@ fn Expansion.give_pattern(edit self, tree: Hierarchy, node: Size, id: Size) {
   @draft.add_structure(node, tree.pattern(id))
   proof adding_a_pattern(tree, old @draft, node, id, @draft)
   @merger.add_nodes(@draft.nodes[offset..], node)
-  proof merger_keeps_up(old @draft, old @merger, node, @draft, @merger)
 }
 
 // Takes in some more nodes, and merges the first of them with `node`.

@@ -43,7 +43,6 @@ pub fn add_part(tree: Hierarchy, edit nodes: List<Node>, node: Size, part: [Node
 
   size = nodes.size
   var graft = Graft { twins: stored_twins(nodes, node, part) }
-  proof starting(tree, start, node, part, graft)
   if not graft.add_arcs(tree, edit nodes, part) {
     graft.undo(edit nodes, size)
     return :needs_merging

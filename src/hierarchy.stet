@@ -78,7 +78,7 @@ pub type Hierarchy { entries: List<Entry>, ids: Map<Text, Size>, patterns: List<
   claim every pattern in @patterns {
     pattern.is_empty() or (is_closed(pattern) and is_connected(pattern))
   }
-  claim patterns_agree(@entries, @patterns)
+  claim patterns_are_consistent(@entries, @patterns)
 
 // The tree that the declarations would give if each entry only had the kind that it names.
 pub fn Hierarchy.new(declarations: [Declaration]) -> Hierarchy fails BadDeclaration {
@@ -217,10 +217,6 @@ pub fn Hierarchy.with_unnamed(self, features: Map<Size, List<Text>>) -> Hierarch
 
   var entries = @entries
   for id in features.keys().sorted() {
-    invariant entries.size == @entries.size and every i, entry in entries {
-      entry.name == @entries[i].name and entry.parent == @entries[i].parent
-    }
-
     var requires = copy entries[id].requires
     for feature in features[id] {
       if find_requirement(entries, entries[id].parent, feature) is none {
@@ -237,35 +233,31 @@ pub fn Hierarchy.with_unnamed(self, features: Map<Size, List<Text>>) -> Hierarch
   Hierarchy { entries, ids: @ids }
 }
 
+// The proofs about descriptions rest on what this checks.
 pub fn Hierarchy.with_patterns(take self, take patterns: List<List<Node>>) -> Hierarchy {
-  require patterns.all(pattern => pattern.is_empty() or structure.is_numbered_outward(pattern))
-  require patterns_agree(@entries, patterns)
+  for pattern in patterns {
+    if not structure.is_numbered_outward(pattern) { panic("a pattern's root leads to all of it") }
+  }
 
+  if not patterns_agree(@entries, patterns) { panic("each constrained kind has its pattern") }
   Hierarchy { ..self, patterns }
 }
 
-// A kind has a pattern if its parent does. If it requires a kind that has one, its own says so.
 fn patterns_agree(entries: [Entry], patterns: [List<Node>]) -> Bool {
-  patterns.is_empty()
-    or (patterns.size == entries.size
-      and patterns[any_id].is_empty()
-      and every id, entry in entries {
-        (not has_pattern(patterns, entry.parent) or has_pattern(patterns, id))
-          and every feature, value in entry.requires {
-            not has_pattern(patterns, value) or stores(patterns[id], feature, value)
-          }
-      })
-}
+  claim if result { patterns_are_consistent(entries, patterns) }
 
-fn has_pattern(patterns: [List<Node>], id: Size) -> Bool {
-  id < patterns.size and not patterns[id].is_empty()
-}
+  if patterns.size != entries.size or not patterns[any_id].is_empty() { return false }
+  for id, entry in entries {
+    pattern = patterns[id]
+    if pattern.is_empty() and not patterns[entry.parent].is_empty() { return false }
+    for feature, value in entry.requires {
+      if patterns[value].is_empty() { continue }
+      at = pattern.first()?.arcs.get(feature) else return false
+      if pattern[at].kind != (Kind { id: value }) { return false }
+    }
+  }
 
-fn stores(pattern: [Node], feature: Str, id: Size) -> Bool {
-  pattern.get(root) is some(top)
-    and top.arcs.get(feature) is some(at)
-    and at < pattern.size
-    and pattern[at].kind == Kind { id }
+  true
 }
 
 // Two hierarchies have the same fingerprint if they were given the same declarations, in any order.
@@ -308,7 +300,7 @@ pub fn Hierarchy.own_requirements(self, id: Size) -> read Map<Text, Size> { @ent
 pub fn Hierarchy.is_constrained(self, id: Size) -> Bool {
   claim result == not @pattern_of(id).is_empty()
 
-  has_pattern(@patterns, id)
+  id < @patterns.size and not @patterns[id].is_empty()
 }
 
 pub fn Hierarchy.pattern(self, id: Size) -> [Node] {
@@ -498,6 +490,30 @@ spec fn only_narrows(entries: [Entry]) -> Bool {
       }
     }
   }
+}
+
+// A kind has a pattern if its parent does. If it requires a kind that has one, its own says so.
+spec fn patterns_are_consistent(entries: [Entry], patterns: [List<Node>]) -> Bool {
+  patterns.is_empty()
+    or (patterns.size == entries.size
+      and patterns[any_id].is_empty()
+      and every id, entry in entries {
+        (not has_pattern(patterns, entry.parent) or has_pattern(patterns, id))
+          and every feature, value in entry.requires {
+            not has_pattern(patterns, value) or stores(patterns[id], feature, value)
+          }
+      })
+}
+
+spec fn has_pattern(patterns: [List<Node>], id: Size) -> Bool {
+  id < patterns.size and not patterns[id].is_empty()
+}
+
+spec fn stores(pattern: [Node], feature: Str, id: Size) -> Bool {
+  pattern.size > 0
+    and pattern[root].arcs.get(feature) is some(at)
+    and at < pattern.size
+    and pattern[at].kind == Kind { id }
 }
 
 spec fn parent_of(entries: [Entry], id: Size) -> Size {

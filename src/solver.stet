@@ -228,7 +228,6 @@ pub fn complete(tree: Hierarchy, take draft: Draft) -> List<Node> fails Clash {
     if is_complete(tree, to) and is_rooted_in(tree, given, to) { is_rooted_in(tree, expanded, to) }
   } by {
     rooted_is_in(tree, given, to)
-    rooted_is_in(tree, expanded, to)
   }
 
   solution = solve(tree, expanded)
@@ -321,10 +320,6 @@ fn add_kinds(tree: Hierarchy, drafted: [Node], edit solution: Solution) fails Cl
       if leads_into(tree, drafted, old solution, overlay, back) {
         overlay.allows(tree, solution.nodes, back)
       }
-    }
-
-    invariant every plan: Overlay {
-      if is_planned(tree, drafted, old solution, plan) { plan.is_plan_for(tree, solution.nodes) }
     }
 
     structure.narrow(tree, edit solution.nodes, solution.image[at], node.kind) catch conflict {
@@ -508,7 +503,6 @@ fn number_sets(merger: Merger) -> (List<Size>, List<Size>) {
   var leaders = List<Size>(), numbers = List<Size>()
   for at, smallest in merger.sets.labels(merger.arcs.size) {
     invariant numbers.size == at and merger.is_numbered(leaders, numbers)
-    invariant if at == 0 { leaders.is_empty() } else { numbers[root] == root }
 
     if smallest == at {
       numbers.push(leaders.size)

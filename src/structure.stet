@@ -420,23 +420,12 @@ pub fn is_numbered_outward(nodes: [Node]) -> Bool {
 
   var is_reached = List.filled(nodes.size, false)
   for at, node in nodes {
-    invariant is_reached.size == nodes.size
     invariant every i in 0..nodes.size {
       if is_reached[i] { meaning.has_owner(nodes, at, i) }
     }
 
-    invariant every i in 0..at {
-      meaning.stays_below(nodes[i].arcs, nodes.size)
-        and (i == root or meaning.has_owner(nodes, i, i))
-    }
-
     if at != root and not is_reached[at] { return false }
     for _, value in node.arcs {
-      invariant is_reached.size == nodes.size
-      invariant every i in 0..nodes.size {
-        if is_reached[i] { meaning.has_owner(nodes, at + 1, i) }
-      }
-
       if value >= nodes.size { return false }
       is_reached[value] = true
     }
@@ -450,15 +439,11 @@ pub fn is_on_cycle(nodes: [Node], start: Size) -> Bool {
   claim if result { meaning.has_cycle(nodes) }
 
   var found = Set<Size>.of([start]), next = 0
-  proof reaching_itself(nodes, start)
   while next < found.size {
     invariant every it in found.keys() { reaches(nodes, start, it) }
 
     owner = found.key_at(next)
     for _, value in nodes[owner].arcs {
-      invariant reaches(nodes, start, owner)
-        and every it in found.keys() { reaches(nodes, start, it) }
-
       proof reaching_further(nodes, start, owner, value)
       if value == start { return true }
       found.add(value)

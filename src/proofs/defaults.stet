@@ -213,8 +213,6 @@ proof fn plain_narrowing_obeys(
 
   plan = Overlay { nodes: before }
   structure_obeys(tree, plan)
-  prove every at in 0..before.size { plan.has_kind(tree, at, before[at].kind) }
-  prove plan.is_plan_for(tree, before) and plan.foresees(tree, node, kind)
   plan_is_carried_out(tree, plan, after)
 }
 

@@ -82,7 +82,6 @@ proof fn extending_is_rooted(
   claim is_rooted_in(tree, before, to)
 
   extending_keeps_shape(before, after, to, image)
-  prove before.is_satisfied(tree, to, image[..before.nodes.size])
 }
 
 proof fn pattern_stays(tree: Hierarchy, before: Draft, after: Draft, node: Size, id: Size) {
@@ -92,7 +91,6 @@ proof fn pattern_stays(tree: Hierarchy, before: Draft, after: Draft, node: Size,
   }
 
   if not after.extends(before) { return }
-  prove only_grew(tree, before.nodes, after.nodes)
   prove every other: Size {
     if node < before.nodes.size
         and other < before.nodes.size
@@ -106,22 +104,7 @@ proof fn pattern_stays(tree: Hierarchy, before: Draft, after: Draft, node: Size,
     } by {
       extending_keeps_shape(before, after, to, image)
     }
-
-    prove after.joins(node, other) and embeds_at(tree, tree.pattern_of(id), after.nodes, other)
   }
-}
-
-proof fn joined_nodes_share_patterns(
-  tree: Hierarchy,
-  draft: Draft,
-  one: Size,
-  other: Size,
-  id: Size,
-) {
-  require one < draft.nodes.size, other < draft.nodes.size, draft.joins(one, other)
-  claim draft.has_pattern(tree, one, id) == draft.has_pattern(tree, other, id)
-
-  prove every third: Size { draft.joins(one, third) == draft.joins(other, third) }
 }
 
 proof fn merged_nodes_share_patterns(tree: Hierarchy, expansion: Expansion, node: Size, id: Size) {
@@ -139,8 +122,6 @@ proof fn merged_nodes_share_patterns(tree: Hierarchy, expansion: Expansion, node
     } by {
       extending_keeps_shape(expansion.draft, later, to, image)
     }
-
-    joined_nodes_share_patterns(tree, later, node, value, id)
   }
 }
 
@@ -163,12 +144,9 @@ proof fn adding_a_pattern(tree: Hierarchy, before: Draft, node: Size, id: Size, 
   claim after.follows_from(tree, before) and after.has_pattern(tree, node, id)
 
   appended_is_embedded(tree, before.nodes, pattern, after.nodes)
-  prove after.shared.has((node, before.nodes.size))
-  prove after.joins(node, before.nodes.size)
   prove every overlay: Overlay, first: List<Size>, top: Size {
     if before.maps_to(tree, overlay, first, top) { after.is_at(tree, overlay, top) }
   } by {
-    prove overlay.has_kind(tree, first[node], Kind { id })
     prove overlay.has_pattern(tree, first[node], pattern)
     prove every second: List<Size> {
       if overlay.has_image(tree, pattern, second) and second.get(root) == first[node] {
@@ -180,38 +158,10 @@ proof fn adding_a_pattern(tree: Hierarchy, before: Draft, node: Size, id: Size, 
   }
 }
 
-proof fn merger_keeps_up(before: Draft, behind: Merger, node: Size, after: Draft, merger: Merger) {
-  spec offset = before.nodes.size
-
-  require behind.keeps_up_with(before), after.extends(before), merger.arcs.size == after.nodes.size
-  require node < offset < after.nodes.size, after.shared.has((node, offset))
-  require every to: List<Node>, image: List<Size> {
-    if behind.has_shape_with(after.nodes[offset..], to, image) and image[node] == image[offset] {
-      merger.has_shape(to, image)
-    }
-  }
-
-  claim merger.keeps_up_with(after)
-
-  prove every to: List<Node>, image: List<Size> {
-    if after.has_shape(to, image) { merger.has_shape(to, image) }
-  } by {
-    extending_keeps_shape(before, after, to, image)
-    prove behind.has_shape_with(after.nodes[offset..], to, image)
-  }
-}
-
 pub proof fn obeying_has_constraints(tree: Hierarchy, draft: Draft) {
   claim if obeys_constraints(tree, draft.nodes) { draft.has_constraints(tree) }
 
   if not obeys_constraints(tree, draft.nodes) { return }
-  prove every at: Size, id: Size {
-    if at < draft.nodes.size and tree.brings(draft.nodes[at].kind, id) {
-      draft.has_pattern(tree, at, id)
-    }
-  } by {
-    prove draft.joins(at, at) and embeds_at(tree, tree.pattern_of(id), draft.nodes, at)
-  }
 }
 
 pub proof fn appending_obeys(tree: Hierarchy, first: [Node], second: [Node], both: [Node]) {
@@ -221,17 +171,12 @@ pub proof fn appending_obeys(tree: Hierarchy, first: [Node], second: [Node], bot
   }
 
   if not (obeys_constraints(tree, first) and obeys_constraints(tree, second)) { return }
-  appended_is_embedded(tree, first, second, both)
-  prove only_grew(tree, first, both)
   prove every at: Size, id: Size {
     if at < both.size and tree.brings(both[at].kind, id) {
       embeds_at(tree, tree.pattern_of(id), both, at)
     }
   } by {
-    if at < first.size {
-      prove embeds_at(tree, tree.pattern_of(id), first, at)
-    } else {
-      prove embeds_at(tree, tree.pattern_of(id), second, at - first.size)
+    if at < first.size {} else {
       meaning.pattern_goes_with_image(
         tree,
         tree.pattern_of(id),
@@ -268,8 +213,6 @@ proof fn solution_obeys(tree: Hierarchy, draft: Draft, merged: Solution, solutio
   plan = Overlay { nodes: merged.nodes, extra }
   prove every at in 0..draft.nodes.size {
     plan.has_kind(tree, merged.image[at], draft.nodes[at].kind)
-  } by {
-    prove extra[at] == (merged.image[at], draft.nodes[at].kind)
   }
 
   prove every node: Size, id: Size {
@@ -277,7 +220,6 @@ proof fn solution_obeys(tree: Hierarchy, draft: Draft, merged: Solution, solutio
       plan.has_pattern(tree, node, tree.pattern_of(id))
     }
   } by {
-    prove not tree.brings(Kind { id: any_id }, id)
     prove every at in 0..extra.size {
       if extra[at].0 == node and tree.is_within(extra[at].1, Kind { id }) {
         plan.has_pattern(tree, node, tree.pattern_of(id))
@@ -287,7 +229,6 @@ proof fn solution_obeys(tree: Hierarchy, draft: Draft, merged: Solution, solutio
     }
   }
 
-  prove is_planned(tree, draft.nodes, merged, plan)
   plan_is_carried_out(tree, plan, solution.nodes)
 }
 
@@ -305,7 +246,6 @@ proof fn drafted_pattern_is_planned(
   require at < draft.nodes.size, tree.brings(draft.nodes[at].kind, id)
   claim plan.has_pattern(tree, image[at], tree.pattern_of(id))
 
-  prove draft.has_pattern(tree, at, id)
   prove every other in 0..draft.nodes.size {
     if draft.joins(at, other) and embeds_at(tree, tree.pattern_of(id), draft.nodes, other) {
       plan.has_pattern(tree, image[at], tree.pattern_of(id))

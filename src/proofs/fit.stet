@@ -11,7 +11,6 @@ pub proof fn fitting_defaults_are_kept(
   require builds_on(tree, fitted, more), embeds(tree, defaults, more)
   claim meaning.subsumes(tree, defaults, fitted)
 
-  prove not is_excused(tree, defaults, more)
   prove every one: Route, other: Route {
     keeps_stored_path(tree, defaults, fitted, one, other)
   } by {

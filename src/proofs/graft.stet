@@ -105,17 +105,6 @@ spec fn Graft.has_arc(self, nodes: [Node], part: [Node], source: Size, feature: 
     and nodes[twin].arcs.get(feature) == twin_value
 }
 
-proof fn starting(tree: Hierarchy, nodes: [Node], node: Size, part: [Node], graft: Graft) {
-  require are_twins(nodes, node, part, graft.twins), graft.demands.is_empty()
-  claim every overlay: Overlay {
-    if has_both(tree, overlay, nodes, node, part) {
-      any second: List<Size> {
-        overlay.allows(tree, part, second) and graft.is_in(tree, overlay, nodes, second)
-      }
-    }
-  }
-}
-
 proof fn demanding_a_kind(
   tree: Hierarchy,
   nodes: [Node],
@@ -151,6 +140,7 @@ proof fn adding_an_arc(
 
   require every key, it in after.twins { before.twins.get(key) == it or (is_new and key == value) }
   require nodes.size == earlier.size + if is_new { 1 } else { 0 }
+  require nodes.size <= 1 << 48
   require if is_new {
     twin == earlier.size and nodes[twin].arcs.is_empty() and nodes[twin].kind == Kind { id: any_id }
   }
@@ -184,7 +174,9 @@ proof fn adding_an_arc(
     prove image[node] == second[source] and longer[twin] == second[value]
     prove overlay.nodes[image[node]].arcs.get(feature) == second[value]
     requirement_is_met(tree, overlay, image[node], earlier[node].kind, feature)
-    prove coincide(after.twins, longer, second)
+
+    // So `longer` is the image that `is_in` asks for.
+    prove longer.size == nodes.size and coincide(after.twins, longer, second)
     prove overlay.allows(tree, nodes, longer)
     prove after.maps_into(tree, overlay, nodes, longer)
   }

@@ -58,11 +58,7 @@ pub proof fn constrained_requirement_is_stored(tree: Hierarchy, kind: Kind, feat
 }
 
 pub spec fn Hierarchy.stores_requirement(self, id: Size, feature: Str, value: Size) -> Bool {
-  pattern = @pattern_of(id)
-  pattern.size > 0
-    and pattern[root].arcs.get(feature) is some(at)
-    and at < pattern.size
-    and pattern[at].kind == Kind { id: value }
+  stores(@pattern_of(id), feature, value)
 }
 
 // The nearest kind, at or above one, that declares a feature.
@@ -79,7 +75,7 @@ spec fn declarer(entries: [Entry], id: Size, feature: Str) -> Size {
 }
 
 proof fn under_has_pattern(entries: [Entry], patterns: [List<Node>], id: Size, general: Size) {
-  require entries.size <= 1 << 48, patterns.size <= 1 << 48, patterns_agree(entries, patterns)
+  require patterns_are_consistent(entries, patterns)
   decreases id
   claim if is_under(entries, id, general) and has_pattern(patterns, general) {
     has_pattern(patterns, id)

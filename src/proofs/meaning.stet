@@ -152,12 +152,6 @@ pub proof fn growing_keeps_pattern(
   claim if only_grew(tree, before, after) and embeds_at(tree, pattern, before, node) {
     embeds_at(tree, pattern, after, node)
   }
-
-  prove every image: List<Size> {
-    if only_grew(tree, before, after) and is_embedding_at(tree, pattern, before, image, node) {
-      is_embedding_at(tree, pattern, after, image, node)
-    }
-  }
 }
 
 // Growing keeps the constraints, so long as each node that has a new kind isn't constrained.
@@ -200,7 +194,6 @@ pub proof fn implied_end_is_unconstrained(tree: Hierarchy, nodes: [Node], path: 
   before = path[..path.size - 1]
   owner = follow(tree, nodes, root, before) else return
   implied_end_is_unconstrained(tree, nodes, before)
-  stored_end_has_its_kind(tree, nodes, root, before)
   hierarchy.constrained_requirement_is_stored(tree, owner.kind, feature)
   if owner.implied.is_empty() { implied_is_unconstrained(tree, nodes, owner.node, feature) }
 }

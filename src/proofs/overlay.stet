@@ -61,8 +61,6 @@ pub proof fn structure_obeys(tree: Hierarchy, overlay: Overlay) {
     if not tree.pattern_of(id).is_empty() and overlay.has_kind(tree, node, Kind { id }) {
       overlay.has_pattern(tree, node, tree.pattern_of(id))
     }
-  } by {
-    stored_pattern_is_in_overlay(tree, overlay, node, id)
   }
 }
 
@@ -73,12 +71,6 @@ pub proof fn stored_pattern_is_in_overlay(tree: Hierarchy, overlay: Overlay, nod
   }
 
   if not (node < overlay.nodes.size and tree.brings(overlay.nodes[node].kind, id)) { return }
-  prove meaning.embeds_at(tree, tree.pattern_of(id), overlay.nodes, node)
-  prove every image: List<Size> {
-    if meaning.is_embedding_at(tree, tree.pattern_of(id), overlay.nodes, image, node) {
-      overlay.has_image(tree, tree.pattern_of(id), image)
-    }
-  }
 }
 
 pub proof fn pattern_goes_into_overlay(
@@ -124,7 +116,6 @@ pub proof fn requirement_is_foreseen(
       plan.has_kind(tree, value, Kind { id: required })
     }
   } by {
-    prove plan.has_kind(tree, node, Kind { id })
     prove plan.has_pattern(tree, node, tree.pattern_of(id))
   }
 }
@@ -142,16 +133,11 @@ pub proof fn plan_is_carried_out(tree: Hierarchy, plan: Overlay, nodes: [Node]) 
   require every it in plan.extra { it.0 < nodes.size and tree.is_within(nodes[it.0].kind, it.1) }
   claim meaning.obeys_constraints(tree, nodes)
 
-  prove every at: Size, kind: Kind {
-    if plan.has_kind(tree, at, kind) { at < nodes.size and tree.is_within(nodes[at].kind, kind) }
-  }
-
   prove every at: Size, id: Size {
     if at < nodes.size and tree.brings(nodes[at].kind, id) {
       meaning.embeds_at(tree, tree.pattern_of(id), nodes, at)
     }
   } by {
-    prove plan.has_kind(tree, at, Kind { id })
     prove plan.has_pattern(tree, at, tree.pattern_of(id))
     prove every image: List<Size> {
       if plan.has_image(tree, tree.pattern_of(id), image) and image.get(root) == at {

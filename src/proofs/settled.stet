@@ -174,13 +174,6 @@ proof fn having_settles_kinds(tree: Hierarchy, nodes: [Node], route: Route, node
   path_goes_with_node(tree, nodes, route, node)
 }
 
-proof fn sharing_settles(tree: Hierarchy, nodes: [Node], one: Route, other: Route, node: Size) {
-  require walk(nodes, root, one.path) == node, walk(nodes, root, other.path) == node
-  claim is_sharing_settled(tree, nodes, one, other, true)
-
-  path_goes_with_node(tree, nodes, one, node)
-}
-
 proof fn shared_pair_settles(
   tree: Hierarchy,
   draft: Draft,
@@ -201,7 +194,6 @@ proof fn shared_pair_settles(
   } by {
     meaning.image_keeps_walk(draft.nodes, nodes, image, first.path)
     meaning.image_keeps_walk(draft.nodes, nodes, image, second.path)
-    sharing_settles(tree, nodes, first, second, image[one])
   }
 }
 
@@ -239,7 +231,6 @@ proof fn conflict_rules_out(tree: Hierarchy, nodes: [Node], route: Route, node: 
     }
   } by {
     structure_is_overlay(tree, Overlay { nodes: more })
-    prove not gives_kind(tree, Overlay { nodes: more }, nodes, image, node, kind)
   }
 }
 
@@ -263,7 +254,8 @@ proof fn applying_path_is_placed(
   route: Route,
 ) {
   require fitting.has_every_feature(tree, found), builds_on(tree, fitting.nodes, more)
-  require fit.applies_to(tree, fitting.defaults, more, route),
+  require more.size <= 1 << 48,
+    fit.applies_to(tree, fitting.defaults, more, route),
     not fit.is_excused(tree, fitting.defaults, more)
   decreases route.path.size
   claim fitting.has_placed(tree, found, route)
@@ -292,13 +284,16 @@ proof fn taken_feature_is_placed(
   require fitting.are_features_settled(tree, found, placed), builds_on(tree, fitting.nodes, more)
   require fit.shares(fitting.defaults, placed, owner),
     is_sharing_settled(tree, fitting.nodes, placed, owner, true)
-  require fit.takes_feature(tree, fitting.defaults, more, owner, feature),
+  require more.size <= 1 << 48,
+    fit.takes_feature(tree, fitting.defaults, more, owner, feature),
     not fit.is_excused(tree, fitting.defaults, more)
   claim fitting.has_placed(tree, found, placed.then(feature))
 
   // The two paths lead to one value of `more`, which shows that the feature wasn't refused.
-  prove fit.shares(more, placed, owner)
+  settled_sharing_is_had(tree, fitting.nodes, more, placed, owner)
   prove fit.takes_feature(tree, fitting.defaults, more, placed, feature)
+
+  // An importer's shorter search needs this.
   prove not refuses_feature(tree, fitting.defaults, fitting.nodes, placed, feature)
 }
 
@@ -362,6 +357,7 @@ spec fn Fitting.stands_for(self, more: [Node], placed: Route, route: Route) -> B
 
 proof fn placed_path_has_its_kinds(tree: Hierarchy, fitting: Fitting, more: [Node], route: Route) {
   require builds_on(tree, fitting.nodes, fitting.nodes), builds_on(tree, fitting.nodes, more)
+  require more.size <= 1 << 48, fitting.nodes.size <= 1 << 48
   require any it in fitting.routes {
     fitting.stands_for(more, it, route)
       and are_kinds_settled(tree, fitting.defaults, fitting.nodes, it)
@@ -379,6 +375,33 @@ proof fn placed_path_has_its_kinds(tree: Hierarchy, fitting: Fitting, more: [Nod
       fit.has_kind(tree, fitting.nodes, it, kind)
     }
   } by {
-    unfold is_kind_settled(tree, fitting.nodes, it, kind)
+    settled_kind_is_had(tree, fitting.nodes, more, it, kind)  // For an importer's shorter search.
   }
+}
+
+proof fn settled_kind_is_had(
+  tree: Hierarchy,
+  nodes: [Node],
+  more: [Node],
+  route: Route,
+  kind: Kind,
+) {
+  require builds_on(tree, nodes, nodes), builds_on(tree, nodes, more)
+  require nodes.size <= 1 << 48, more.size <= 1 << 48
+  claim if is_kind_settled(tree, nodes, route, kind) and fit.has_kind(tree, more, route, kind) {
+    fit.has_kind(tree, nodes, route, kind)
+  } by {
+    unfold is_kind_settled(tree, nodes, route, kind)
+  }
+}
+
+proof fn settled_sharing_is_had(
+  tree: Hierarchy,
+  nodes: [Node],
+  more: [Node],
+  one: Route,
+  other: Route,
+) {
+  require builds_on(tree, nodes, more), is_sharing_settled(tree, nodes, one, other, true)
+  claim fit.shares(more, one, other) by { unfold is_sharing_settled(tree, nodes, one, other, true) }
 }

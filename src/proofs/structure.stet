@@ -214,7 +214,6 @@ proof fn storing_obeys(tree: Hierarchy, before: [Node], after: [Node], node: Siz
 
   if not obeys_constraints(tree, before) { return }
   meaning.implied_is_unconstrained(tree, before, node, feature)
-  meaning.growing_obeys(tree, before, after)
 }
 
 spec fn has_all_features(nodes: [Node], originals: [Size], at: Int, copied: Node) -> Bool {
@@ -243,7 +242,6 @@ proof fn part_obeys(tree: Hierarchy, nodes: [Node], originals: [Size], part: [No
     }
   } by {
     pattern = tree.pattern_of(id)
-    prove meaning.embeds_at(tree, pattern, nodes, originals[at])
     prove every image: List<Size> {
       if meaning.is_embedding_at(tree, pattern, nodes, image, originals[at]) {
         meaning.embeds_at(tree, pattern, part, at)
@@ -301,12 +299,6 @@ spec fn reaches(nodes: [Node], start: Size, node: Size) -> Bool {
   opaque
 
   any route: Route { walk(nodes, start, route.path) == node }
-}
-
-proof fn reaching_itself(nodes: [Node], start: Size) {
-  claim reaches(nodes, start, start)
-
-  prove walk(nodes, start, (Route { path: [] }).path) == start
 }
 
 proof fn reaching_further(nodes: [Node], start: Size, owner: Size, node: Size) {

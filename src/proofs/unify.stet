@@ -72,7 +72,6 @@ pub proof fn found_value_obeys(description: Description, path: Str) {
   }
 
   meaning.implied_end_is_unconstrained(tree, description.nodes, names.features_of(path))
-  meaning.stored_end_has_its_kind(tree, description.nodes, root, names.features_of(path))
 }
 
 pub proof fn added_fact_can_be_read(after: Description, fact: Fact) {
