@@ -48,6 +48,47 @@ A name is made of letters, digits, `_`, `-`, `+` and any characters outside ASCI
 characters and invisible formatting marks. Those are refused, even between words, apart from the two
 joiners that some scripts need (U+200C and U+200D).
 
+## Constraints
+In a declaration, a feature's value may be written as in a description, with nested features, texts
+and tags. An entry that's more than a kind's name is a *constraint*. This one declares agreement:
+
+```stet
+grammar = Kinds.parse("""
+  number; singular, plural < number;
+  word [number: number]; noun, verb < word;
+  sentence [subject: noun [number: #n], verb: verb [number: #n]];
+  report < sentence [clause: sentence];
+  """)
+
+dogs = grammar.describe("sentence [subject: [number: plural]]")
+Console.print("{dogs}")  // sentence [subject: noun [number: #1 plural], verb: verb [number: #1]]
+
+_ = grammar.describe("report [clause: [subject: [number: plural], verb: [number: singular]]]")
+  catch Clash(clash) {
+    Console.print("{clash}")  // clause.subject.number can't be both plural and singular
+  }
+```
+
+A value obeys the constraints of its kind and of every kind above it, however it came to be of that
+kind, and even if nobody mentioned it. Each value has its own sharings, so two sentences don't share a
+number. A constraint never implies its kind. Reading, covering and printing all show what constraints
+add, and breaking one is an ordinary `Clash`.
+
+Every feature that a declaration lists is required, and is listed once. A kind that's named for it has
+to narrow what's inherited, and naming none keeps that. A tag has meaning within one declaration, and
+has to be written at least twice there.
+
+As data, a `Declaration` has `constraints`, which are kinds, texts and sharings at paths, as in
+`[:shared("body", "trim"), :text("badge", "GT"), :kind("engine.power", "large")]`. An empty or badly
+spelled path fails with `:bad_path`. Two more mistakes are refused as a `BadDeclaration`:
+- **Endless.** A kind *leads to* each kind that's named inside its brackets or its ancestors', and to
+  whatever those lead to. One that leads to itself may neither have a constraint nor lead to a kind
+  that has one. `link [next: link, say: sentence];` fails with `the constraints of link would never end`,
+  but `list; cons < list [first: sentence, rest: list];` is fine.
+- **Impossible.** No value could be of the kind, as in
+  `nothing can be odd: body can't be both red and white`. The kind that's named is one whose parent is
+  possible, as is every kind that it leads to.
+
 ## Descriptions
 A value is a `#tag`, then a kind or a `"text"`, then `[feature: value, …]`. Any of the three can be
 left out, but not all. Values with the same tag are one value, and may form a cycle. In a text, write
@@ -88,7 +129,13 @@ petrol engine, so these two defaults are equivalent, but only the second gives a
 | `van` | `roadster` | `van` |
 | `van` | `roadster [engine: petrol]` | `van [engine: petrol]` |
 
-Spell out each default that matters, even if its kind already requires it.
+Spell out each default that matters, even if its kind already requires it. Whatever a constraint adds
+to the defaults is printed, and counts as spelled out. A default kind or sharing fits only if all that
+constraints then add fits too.
+
+Defaults that have both a cycle and a constraint could go on fitting forever, so **a cycle is cut
+short** once one of its values has been given to as many separate values as there are stated values
+and kinds together. NOTES.md has an example.
 
 ## Speed
 Nesting has no limit. The times below are from test/large.stet and slow/defaults.stet, with
@@ -98,6 +145,13 @@ Unifying takes time about in proportion to the two descriptions' sizes: about 0.
 machine, for two of 400,000 values each. A deep tree of kinds multiplies that by its depth, and at
 worst by the square of it, when a value is narrowed one level at a time. `narrow` and `share` copy the
 description, so add many facts with one `with_facts`.
+
+For given kinds, reading and unifying with constraints take time about in proportion to the size of
+the result. Reading two orders of 50,000 cars and unifying them takes about 0.35 s, on the faster
+machine. But **a few kinds can force a very large description,** since all that constraints add is
+stored. With `k0 [name: "x"]; k1 [left: k0, right: k0];` and so on, each kind doubles it, and `k30` has
+billions of values. Declaring those kinds is quick. It's only slow if each also says something
+inside its two halves, since then the check that it's possible has to build them.
 
 `with_defaults` is usually about as fast. **If the defaults share a lot, it's slow.** A
 path with a shared default is tried against each earlier path that has that default, until one fits.
@@ -114,6 +168,11 @@ chain of required features, or its value is a very large one that many stated pa
 is the number of those kinds times that length or size. A chain of 8,000 such links takes about 0.5 s
 on the faster machine, and one of 16,000 about 2 s.
 
+**It's slow too where a default kind's constraints join values that were apart.** Each such try takes a
+pass over the whole description, whether or not it fits. With `sport < car [body: #p, trim: #p];`, the
+default `sport` for each of 1,000 `car [trim: red]` takes about 0.3 s on the faster machine, and for
+2,000 about 1.3 s. Other constraints are tried in place, and 50,000 of those take about 0.2 s.
+
 Where items have nothing to do with each other, apply each one's defaults before you put them together.
 
 ## What's proved
@@ -121,8 +180,8 @@ These hold for calls that don't panic or run forever. They cover any description
 even if their kinds were declared separately: kinds that pass `has_same_kinds` are identical, unless
 two trees have the same SHA-256 digest, or one is too large to decode in memory.
 
-Something *follows* from the inputs if their sharings and their kinds' requirements force it. That
-has a meaning even when they clash, which src/overlay.stet gives.
+Something *follows* from the inputs if their sharings and their kinds' requirements and constraints
+force it. That has a meaning even when they clash, which src/overlay.stet gives.
 
 **Kinds**
 - No tree has a declared kind below `text`. `Kinds.new` refuses any declaration whose parent is
@@ -152,11 +211,14 @@ has a meaning even when they clash, which src/overlay.stet gives.
   out, so which of their consequences are kept is only tested.
 - No default that fits is left out: no more of their kinds or sharings could be added without a clash.
   That's about the paths that the defaults spell out, and a required feature only counts along with a
-  kind that requires it (see NOTES.md).
+  kind that requires it (see NOTES.md). It isn't proved of defaults that have both a cycle and a
+  constraint, which may be cut short.
 - If `unify` would succeed, `with_defaults` gives an equivalent result.
 
-**In every description,** a required feature's value is of the required kind. The types ensure that no
-call changes its inputs.
+**In every description,** a required feature's value is of the required kind, and every value at any
+depth obeys the constraints that the tree holds for its kind and for every kind above it. That the tree
+holds the constraints that were declared is only tested. The types ensure that no call changes its
+inputs.
 
 The claims are in unify.stet, proved.stet, src/hierarchy.stet and src/proofs/unify.stet. They assume
 the claims of Stet's own libraries, and that two Maps with the same entries in the same order are the
@@ -164,16 +226,19 @@ same.
 
 ## What's only tested
 Most proofs start from a tree of kinds and descriptions that have already been built. These are tried
-on generated trees of up to nine kinds, with up to four features and paths of up to 14 steps, mostly
-against a slow model (tests/). The proved laws are compared with that model too.
+on generated trees of up to nine kinds, with up to four features, a few constraints and paths of up to
+14 steps, mostly against a slow model (tests/). The proved laws are compared with that model too.
 - Which of two competing defaults wins.
 - That a clash's path is the shortest to its value, and then the first in the alphabet.
-- That the tree has the kinds that were declared, and that the same declarations in any order pass
-  `has_same_kinds`.
+- That the tree has the kinds and constraints that were declared, from text or from data, and that the
+  same declarations in any order pass `has_same_kinds`.
+- That declarations are refused as endless or impossible just when they are, and which kind is named.
+- That printing shows what constraints add, and no other feature that nobody mentioned.
 - That a text is refused for a lone tag just when it has one, and that the first is named.
 - Printing a description and reading it back, splitting a path into its features, and `at`.
 
-The notation, what makes a valid name, quoting, the error messages and `features_at` have tests of
-their own. test/large.stet runs the main operations on very deep, wide and shared descriptions, and
-checks their answers but not their times. That no call hangs is only tested too. That two descriptions
-have the same kinds, and the indexes that the compiler doesn't prove, are checked at run time.
+The notation, what makes a valid name, quoting, the error messages, `features_at` and cutting a cycle
+of defaults short have tests of their own. test/large.stet runs the main operations on very deep, wide
+and shared descriptions, and checks their answers but not their times. That no call hangs is only
+tested too. That two descriptions have the same kinds, that a tree's constraints are stored in the
+form that the proofs expect, and the indexes that the compiler doesn't prove, are checked at run time.

@@ -4,6 +4,7 @@ import ./model { Model }
 import ./worlds { Origin, Statement, World, build, joined }
 
 // Offers the defaults to the stated model one at a time, strongest first. It keeps each that fits.
+// It never cuts a cycle short, which tests/constraints.tests covers.
 fn defaulted(world: World, stated: [Statement], statements: [Statement]) -> Model {
   var result = Model.of(world, stated), defaults = Model.of(world, statements)
   var spelled_out = Model.of_paths(world, statements)
