@@ -1,11 +1,11 @@
 # Notes
 
 ## Open questions about the spec
-1. Defaults with a cycle and a constraint can go on fitting forever, so that no finite result has all
-   that fits. With `head, tail [f: tail]; k [a: #x, next: [a: [f: #x]]];`, the stated `[a: head]` and
-   the defaults `#1 k [next: #1]`, every `next` can be a `k`, and no two of them can be shared. Rules
-   6 and 15 can't both hold there, and 15 wins: see the limit under "Other rules". Would you rather
-   that such a call failed?
+1. A value that's taken back should lose its kind, its text and its features, but a constraint of a
+   value that stays may demand some of them. Rule 13 wins, so they come back: with
+   `sport [badge: "GT"];`, taking back a sport's `badge` changes nothing, and the call doesn't say so.
+   Is that what you want? It could instead fail, or widen the owner's kind, but only a badly spelled
+   path may be refused, and rule 17 keeps that kind.
 
 ## Rules that must always hold
 1. Unifying loses nothing: every fact and every sharing of both inputs is in the result.
@@ -14,8 +14,9 @@
 3. The order doesn't matter: both orders fail, or they give equivalent results.
 4. A failure leaves the inputs untouched, and names a path where they really conflict.
 5. Every value has the features that its kind requires, of the kinds that it requires.
-6. A default never overrides a stated fact, one that fits is never left out (but see question 1), and
-   nothing else is added.
+6. A default never overrides a stated fact, one that fits is never left out, and nothing else is added.
+   The one exception is a cycle that's cut short, and that never costs a default whose paths stay clear
+   of cycles. A path is clear if neither it nor any start of it leads to a default value on a cycle.
 7. One description covers another just when the other has all of its facts and sharings.
 8. Adding facts adds all of them, and only what follows from them.
 9. Descriptions go together just when their kinds have the same declarations, in any order.
@@ -27,6 +28,9 @@
     kind above it.
 14. Constraints add only what follows from them, and are never given up for a default.
 15. No call runs forever. No tree has a kind whose constraints would never end, or that nothing can be.
+16. Taking back never adds anything: the result covers the description that it came from.
+17. Every path that never reaches the value taken back keeps its kind, its text and its sharings with
+    other such paths.
 
 ## Other rules
 - Any value may have any feature, declared or not, and a feature never implies a kind.
@@ -70,6 +74,15 @@
 - If paths can't share a default value, each still gets what fits of it, and their own features are
   shared where they can be.
 - If the defaults have a constraint, a default value that's on a cycle is given to at most as many
-  separate values as there are stated values and kinds together. Defaults with no constraint never
-  need more.
+  separate values as there are stated values and kinds together, and the call doesn't fail. The owner
+  has settled that. Defaults with no constraint never need more, but others can go on fitting forever:
+  with `head, tail [f: tail]; k [a: #x, next: [a: [f: #x]]];`, the stated `[a: head]` and the defaults
+  `#1 k [next: #1]`, every `next` can be a `k`, and no two of them can be shared.
 - `with_defaults` needn't be faster than the limits that README.md gives.
+- A shared value that's taken back is left as the narrowest kind that any of its remaining owners
+  requires, whichever path named it.
+- Features are counted, and not paths, to decide whether a value that's taken back is still shared. A
+  feature of something that goes with the value doesn't count.
+- Whatever can be reached without the value keeps its kind, even if it only got that from the value.
+- Taking back a required value that nobody mentioned changes nothing. A path that comes back to the
+  whole description gives `any`.
