@@ -14,6 +14,7 @@ import ./src/names
 import ./src/notation
 import ./src/overlay { Overlay }
 import ./src/paths
+import ./src/retraction
 import ./src/solver { Draft, is_clash_in }
 import ./src/structure { Node, Place, root }
 
@@ -243,6 +244,18 @@ fn add_fact(tree: Hierarchy, edit draft: Draft, fact: Fact) fails BadFact {
     :shared(path, other) => paths.share(tree, edit draft, path, other)
     :part(path, part) => paths.add_part(tree, edit draft, path, part.nodes)
   }
+}
+
+// Makes the value at a path undecided again. It loses its kind, its text and its features, apart
+// from what the values that stay require of it, or say in their constraints. Features that share it
+// still do, and a lone one goes. A path that the description doesn't have changes nothing.
+pub fn Description.take_back(self, path: Str) -> Description fails BadFact {
+  if not names.features_of(path).all(names.is_name) { fail :bad_path(path) }
+  place = @locate(path) else return self
+
+  // A value that's only implied has nothing to lose.
+  if not place.implied.is_empty() { return self }
+  Description { kinds: @kinds, nodes: retraction.take_back(@kinds.tree.value, @nodes, place.node) }
 }
 
 // The name of the kind at a path, or none if the description doesn't have that path. A path is its

@@ -1,0 +1,100 @@
+// Taking a choice back.
+import unify { BadFact, Description, Kinds }
+
+const declarations = """
+  color; red, white < color; size; small, large < size;
+  engine [power: size]; petrol, electric < engine;
+  car [body: color, engine: engine]; roadster < car [engine: petrol];
+  """
+
+fn describe(text: Str) -> Description { Kinds.parse(declarations).describe(text) }
+
+fn taken_back(text: Str, path: Str) -> Text { "{describe(text).take_back(path)}" }
+
+test "a choice can be taken back and made again, and the original is unchanged" {
+  order = describe(`car [body: red, name: "Comet"]`)
+  undecided = order.take_back("body")
+  expect "{undecided}" == `car [name: "Comet"]` and undecided.kind_at("body") == "color"
+  expect "{undecided.narrow("body", "white")}" == `car [body: white, name: "Comet"]`
+  expect "{order.take_back("name")}" == "car [body: red]"
+  expect "{order}" == `car [body: red, name: "Comet"]`
+}
+
+test "a value loses its features, and is left as the kind that its owner requires" {
+  order = "car [engine: electric [power: large]]"
+  expect taken_back(order, "engine.power") == "car [engine: electric]"
+  expect taken_back(order, "engine") == "car"
+
+  roadster = describe("roadster [engine: [power: large]]").take_back("engine")
+  expect "{roadster}" == "roadster" and roadster.kind_at("engine") == "petrol"
+}
+
+test "features that shared the value still do" {
+  undecided = describe("car [body: #p red, trim: #p]").take_back(each("body", "trim"))
+  expect "{undecided}" == "car [body: #1 color, trim: #1]"
+  expect "{undecided.narrow("trim", "white")}" == "car [body: #1 white, trim: #1]"
+  expect taken_back(`[a: #s "x", b: #s]`, "b") == "[a: #1, b: #1]"
+}
+
+test "a shared value is left as what all of its remaining owners require" {
+  expect taken_back("[a: car [engine: #e [power: large]], b: roadster [engine: #e]]", "a.engine")
+    == "[a: car [engine: #1 petrol], b: roadster [engine: #1]]"
+
+  expect taken_back("car [engine: #e [made-for: roadster [engine: #e]], spare: #e]", "spare")
+    == "car [engine: #1 engine, spare: #1]"
+}
+
+test "what was inside the value stays if there's another way to it" {
+  expect taken_back("[mine: car [body: #p red], yours: car [body: #p]]", "mine")
+    == "[yours: car [body: red]]"
+
+  expect taken_back("[mine: roadster [engine: #e], spare: #e]", "mine") == "[spare: petrol]"
+}
+
+test "a lone feature goes, however many paths lead to its owner" {
+  expect taken_back("[mine: #c car [body: red], yours: #c]", "yours.body")
+    == "[mine: #1 car, yours: #1]"
+}
+
+test "a path that's missing or only implied changes nothing, and the empty one leaves nothing" {
+  path = each("roof", "body.shade", "engine", "engine.power")
+  expect taken_back("car [body: red]", path) == "car [body: red]"
+  expect taken_back("car [body: red]", "") == "any"
+}
+
+test "a badly spelled path is refused, even after a feature that's missing" {
+  path = each("engine..power", "roof..rack", ".", "body.", "a b")
+  expect describe("car [body: red]").take_back(path) fails BadFact.bad_path(_)
+  expect (taken_back("car [body: red]", path) catch e { "{e}" }) == "\"{path}\" isn't a valid path"
+}
+
+test "only the first time that a path reaches its value counts" {
+  expect taken_back(`[a: #s [name: "x", next: #s], b: red]`, each("a", "a.next")) == "[b: red]"
+  expect taken_back("[a: #s [next: [next: #s]], b: red]", "a.next.next") == "[b: red]"
+  expect taken_back("#s car [next: #s]", "next") == "any"
+}
+
+fn constrained(text: Str, path: Str) -> Text {
+  kinds = Kinds.parse("""
+    {declarations}
+    sport < car [body: #p, trim: #p, badge: "GT", engine: [power: large]];
+    garage [car: sport]; pair [left: car [body: #p], right: car [body: #p]];
+    """)
+
+  "{kinds.describe(text).take_back(path)}"
+}
+
+test "what the constraints of the remaining values say can't be taken back" {
+  sport = `sport [badge: "GT", body: #1 color, engine: engine [power: large], trim: #1]`
+  expect constrained("sport", each("badge", "engine.power")) == sport
+  expect constrained("sport [trim: red]", "body") == sport
+  expect constrained("sport [engine: electric [cells: small]]", "engine") == sport
+  expect constrained("garage [car: [trim: red]]", "car") == "garage [car: {sport}]"
+  expect constrained("pair [left: roadster [body: red]]", "left")
+    == "pair [left: car [body: #1 red], right: car [body: #1]]"
+}
+
+test "a value's own constraints go with its kind" {
+  expect constrained("[a: #s sport, b: #s]", "a") == "[a: #1, b: #1]"
+  expect constrained("[a: sport [badge: #b], b: #b]", "a") == `[b: "GT"]`
+}
