@@ -1,6 +1,6 @@
 // Compares which defaults win with a slow version of the rules in NOTES.md.
 import random
-import ./model { Model }
+import ./model { Model, draw_crowded }
 import ./worlds { Origin, Statement, World, build, joined }
 
 // Offers the defaults to the stated model one at a time, strongest first. It keeps each that fits.
@@ -53,28 +53,6 @@ fn offer_path(world: World, defaults: Model, edit result: Model, path: Str) -> B
 
   true
 }
-
-// Defaults only compete if they have plenty to say about values that the stated facts tie together.
-fn draw_crowded(world: World, edit rng: random.Rng, sharings: Int, kinds: Int) -> List<Statement> {
-  paths = world.paths.first_items(4 + rng.below(12))
-  var offered = List<Statement>()
-  for _ in 0..sharings {
-    offered.push(:same(pick(edit rng, paths), pick(edit rng, paths)))
-  }
-
-  for _ in 0..kinds {
-    offered.push(:kind(pick(edit rng, paths), pick(edit rng, world.kinds())))
-  }
-
-  var model = Model.of(world, []), kept = List<Statement>()
-  for statement in offered {
-    if model.offer(world, statement) { kept.push(statement) }
-  }
-
-  kept
-}
-
-fn pick(edit rng: random.Rng, choices: [Text]) -> Text { choices[rng.below(choices.size)] }
 
 test "competing defaults win in the order of NOTES.md, however they were written" (seed: u64) {
   var rng = random.new(seed)

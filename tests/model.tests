@@ -191,3 +191,30 @@ pub fn draw_consistent(world: World, edit rng: random.Rng) -> List<Statement> {
     if Model.of(world, statements).is_consistent(world) { return statements }
   }
 }
+
+// Says plenty about a few paths, so that values are tied together and defaults compete.
+pub fn draw_crowded(
+  world: World,
+  edit rng: random.Rng,
+  sharings: Int,
+  kinds: Int,
+) -> List<Statement> {
+  paths = world.paths.first_items(4 + rng.below(12))
+  var offered = List<Statement>()
+  for _ in 0..sharings {
+    offered.push(:same(pick(edit rng, paths), pick(edit rng, paths)))
+  }
+
+  for _ in 0..kinds {
+    offered.push(:kind(pick(edit rng, paths), pick(edit rng, world.kinds())))
+  }
+
+  var model = Model.of(world, []), kept = List<Statement>()
+  for statement in offered {
+    if model.offer(world, statement) { kept.push(statement) }
+  }
+
+  kept
+}
+
+fn pick(edit rng: random.Rng, choices: [Text]) -> Text { choices[rng.below(choices.size)] }

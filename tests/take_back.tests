@@ -1,5 +1,8 @@
-// Taking a choice back.
+// Taking a choice back, on examples and against the slow model.
+import random
 import unify { BadFact, Description, Kinds }
+import ./model { Model, draw_crowded }
+import ./worlds { Origin, Statement, World, build, joined, split_last }
 
 const declarations = """
   color; red, white < color; size; small, large < size;
@@ -97,4 +100,75 @@ test "what the constraints of the remaining values say can't be taken back" {
 test "a value's own constraints go with its kind" {
   expect constrained("[a: #s sport, b: #s]", "a") == "[a: #1, b: #1]"
   expect constrained("[a: sport [badge: #b], b: #b]", "a") == `[b: "GT"]`
+}
+
+// All that can be said without reaching the value at `taken`, and which features share that value.
+fn remaining(world: World, statements: [Statement], taken: Str) -> List<Statement> {
+  var all = Model.of(world, statements).watching(world, taken)
+  var spelled_out = Model.of_paths(world, statements)
+  if all.holds(:same("", taken)) { return [] }
+
+  // There's one path in `owners` for each value that stays, and one in `ways_in` for each of their
+  // features that leads to the value.
+  var owners: List<Text> = [""], ways_in = List<Text>(), kept = List<Statement>(), done = 0
+  while done < owners.size {
+    owner = owners[done]
+    done += 1
+    kept.extend(world.kinds().map(kind => Statement.kind(owner, kind)).filter(it => all.holds(it)))
+    for feature in world.features {
+      path = joined(owner, feature)
+      spelled_out = spelled_out.watching(world, path)
+      if not spelled_out.holds(:kind(path, "any")) { continue }
+      all = all.watching(world, path)
+      if all.holds(:same(path, taken)) {
+        ways_in.push(path)
+      } else if owners.first_where(it => all.holds(:same(it, path))) is some(earlier) {
+        kept.push(:same(earlier, path))
+      } else {
+        owners.push(path)
+      }
+    }
+  }
+
+  for i in 1..ways_in.size { kept.push(:same(ways_in[0], ways_in[i])) }
+  kept
+}
+
+test "taking back gives just what follows from the rest, and prints as if built from that" (
+  seed: u64,
+) {
+  var rng = random.new(seed)
+  world = World.new(each(Origin.all), edit rng)
+  kinds = world.declare(edit rng)
+  for _ in 0..5 {
+    statements = draw_crowded(world, edit rng, sharings: rng.below(4), kinds: rng.below(9))
+    path = worlds.draw(edit rng, world.paths[1..])
+    result = build(kinds, statements).take_back(path)
+    rest = remaining(world, statements, path)
+    expected = Model.of(world, rest)
+    expect world.all_statements().filter(it => world.says(result, it) != expected.holds(it)) == []
+    expect "{result}" == "{build(kinds, rest)}"
+  }
+}
+
+fn reaches(description: Description, path: Str, taken: Str) -> Bool {
+  description.shares(path, taken)
+    or (not path.is_empty() and reaches(description, split_last(path).0, taken))
+}
+
+test "taking back adds nothing, keeps the paths that never reach the value, and reads back" (
+  seed: u64,
+) {
+  var rng = random.new(seed)
+  world = World.new(each(Origin.all), edit rng)
+  kinds = world.declare(edit rng)
+  whole = build(kinds, draw_crowded(world, edit rng, sharings: rng.below(4), kinds: rng.below(9)))
+  for taken in world.paths {
+    result = whole.take_back(taken)
+    expect result.covers(whole) and kinds.describe("{result}").is_equivalent(result)
+
+    clear = World { ..world, paths: world.paths.filter(it => not reaches(whole, it, taken)) }
+    expect clear.all_statements().filter(it => world.says(result, it) != world.says(whole, it))
+      == []
+  }
 }
