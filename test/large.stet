@@ -22,6 +22,11 @@ fn check_deep(kinds: Kinds) {
   check("deep: take a part", () => red.at("next")?.kind_at("next") == "any")
   check("deep: fold into a cycle", () => "{red.share("", "next")}" == "#1 red [next: #1]")
 
+  check("deep: take back the top", () => "{red.take_back("next")}" == "any")
+  check("deep: take back the bottom", () => {
+    "{red.take_back(List.filled(size, "next").join("."))}" == chain(size - 1, "any")
+  })
+
   black = kinds.describe(chain(size, "black"))
   check("deep: defaults", () => red.with_defaults(black).is_equivalent(red))
   check("deep: clash", () => {
@@ -50,6 +55,11 @@ fn ladder(kinds: Kinds, levels: Int) -> Description {
 fn check_shared(kinds: Kinds) {
   tall = ladder(kinds, size)
   check("shared: unify and cover", () => tall.covers(tall.unify(tall)))
+  check("shared: take back", () => {
+    path = "left.".repeat(size - 2)
+    shorter = tall.take_back(path + "right")
+    shorter.shares(path + "left", path + "right") and shorter.features_at(path + "left")?.size == 0
+  })
 
   // Each sharing in the defaults takes a pass over the whole description.
   short = ladder(kinds, 2_000)
@@ -162,6 +172,19 @@ fn check_constraints(count: Int) {
   })
 }
 
+fn check_taking_back(car: Str) {
+  order = numbered(Kinds.parse(catalog), size, _ => "{car} [body: red]")
+  var changed = order
+  check("wide: take back the body of a {car}", () => {
+    changed = order.take_back("f7.body")
+    changed.kind_at("f7.body") == "color"
+  })
+
+  check("wide: the others stay red", () => {
+    List.filled_by(size, i => changed.kind_at("f{i}.body")).count(it => it == "red") == size - 1
+  })
+}
+
 // None of these merges two values, so each is tried in place, whether or not it fits.
 fn check_default_kinds(count: Int) {
   kinds = Kinds.parse(catalog)
@@ -232,6 +255,7 @@ fn main() {
   check_distant_clashes(8_000)
   check_many_kinds()
   check_constraints(50_000)
+  for car in ["car", "sport"] { check_taking_back(car) }
   check_default_kinds(50_000)
   check_joining_constraints(1_000)
   check_large_declarations()
