@@ -135,7 +135,8 @@ constraints then add fits too.
 
 Defaults that have both a cycle and a constraint could go on fitting forever, so **a cycle is cut
 short** once one of its values has been given to as many separate values as there are stated values
-and kinds together. NOTES.md has an example.
+and kinds together. The call doesn't fail, and a default whose paths never reach a value on a cycle
+still applies if it fits. NOTES.md has an example.
 
 ## Speed
 Nesting has no limit. The times below are from test/large.stet and slow/defaults.stet, with
@@ -211,8 +212,9 @@ force it. That has a meaning even when they clash, which src/overlay.stet gives.
   out, so which of their consequences are kept is only tested.
 - No default that fits is left out: no more of their kinds or sharings could be added without a clash.
   That's about the paths that the defaults spell out, and a required feature only counts along with a
-  kind that requires it (see NOTES.md). It isn't proved of defaults that have both a cycle and a
-  constraint, which may be cut short.
+  kind that requires it (see NOTES.md). If the defaults have a constraint, their cycles may be cut
+  short, and then this is proved of every path that never reaches a default value on a cycle, and of
+  the sharings between those paths.
 - If `unify` would succeed, `with_defaults` gives an equivalent result.
 
 **In every description,** a required feature's value is of the required kind, and every value at any

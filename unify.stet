@@ -142,7 +142,7 @@ pub fn Description.with_defaults(self, defaults: Description) -> Description {
     }
   }
 
-  // No default that fits is left out, unless a cycle with constraints has to be cut short.
+  // No default that fits is left out, unless its path reaches a cycle that may be cut short.
   claim result.leaves_out_nothing_of(defaults)
 
   Description { kinds: @kinds, nodes: fitting.apply(@kinds.tree.value, @nodes, defaults.nodes) }
@@ -317,8 +317,8 @@ pub spec fn Description.has_colliding_kinds(self, other: Description) -> Bool {
   @kinds.tree.collides_with(other.kinds.tree.value)
 }
 
-// No more of the defaults' kinds or sharings could be added to this description. If they have both
-// a cycle and a constraint, it only says that none is left out where they would all fit.
+// No more of the defaults' kinds or sharings could be added to this description. If they have a
+// constraint, that only goes for a path that reaches one of their cycles where they would all fit.
 pub spec fn Description.leaves_out_nothing_of(self, defaults: Description) -> Bool {
   fit.leaves_out_nothing(@kinds.tree.value, defaults.nodes, @nodes)
 }

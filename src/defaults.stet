@@ -205,7 +205,7 @@ fn Fitting.place(
   claim @follows(tree, old self)
   claim match result {
     some(placement) => @is_placed_at(tree, placement, route)
-    none => is_cut_short(tree, @defaults, @nodes)
+    none => is_cut_short(tree, @defaults, @nodes, source)
   }
 
   proof adding_nothing(tree, @defaults, @nodes)
@@ -224,7 +224,7 @@ fn Fitting.place(
   }
 
   if @placed[source].size >= @enough and may_never_end(tree, @defaults, source) {
-    proof cutting_short(tree, @defaults, @nodes, @routes[@placed[source][0]], route)
+    proof cutting_short(tree, @defaults, @nodes, source, @routes[@placed[source][0]], route)
     return none
   }
 
@@ -237,7 +237,7 @@ fn Fitting.place(
 
 // Each time round a cycle, a constraint can bring a new value that can't be merged with any before.
 fn may_never_end(tree: Hierarchy, defaults: [Node], source: Size) -> Bool {
-  claim if result { fit.may_fit_forever(tree, defaults) }
+  claim if result { fit.may_fit_forever(tree, defaults, source) }
 
   defaults.any(node => tree.is_constrained(node.kind.id))
     and structure.is_on_cycle(defaults, source)

@@ -14,23 +14,32 @@ pub spec fn leaves_out_nothing(tree: Hierarchy, defaults: [Node], fitted: [Node]
 
   every more: List<Node>, route: Route {
     if builds_on(tree, fitted, more)
-        and not is_excused(tree, defaults, more)
+        and not is_excused(tree, defaults, more, route)
         and applies_to(tree, defaults, more, route) {
       lacks_nothing_at(tree, defaults, fitted, more, route)
     }
   }
 }
 
-// Defaults that have both a cycle and a constraint may go on fitting forever, so they can be cut
-// short. But that's no excuse if they all fit together.
-pub spec fn is_excused(tree: Hierarchy, defaults: [Node], more: [Node]) -> Bool {
+// A path only goes without its defaults if it reaches a default value that may be cut short.
+pub spec fn is_excused(tree: Hierarchy, defaults: [Node], more: [Node], route: Route) -> Bool {
   opaque
 
-  may_fit_forever(tree, defaults) and not embeds(tree, defaults, more)
+  any source: Size {
+    meaning.visits(defaults, route.path, source) and may_be_cut(tree, defaults, more, source)
+  }
 }
 
-pub spec fn may_fit_forever(tree: Hierarchy, defaults: [Node]) -> Bool {
-  meaning.has_cycle(defaults)
+// There's no excuse for cutting a cycle short if the defaults all fit together.
+pub spec fn may_be_cut(tree: Hierarchy, defaults: [Node], more: [Node], source: Size) -> Bool {
+  opaque
+
+  may_fit_forever(tree, defaults, source) and not embeds(tree, defaults, more)
+}
+
+// The value is on a cycle, and the defaults have a constraint.
+pub spec fn may_fit_forever(tree: Hierarchy, defaults: [Node], source: Size) -> Bool {
+  meaning.has_cycle_at(defaults, source)
     and any node in defaults { not tree.pattern_of(node.kind.id).is_empty() }
 }
 
@@ -47,7 +56,8 @@ pub spec fn lacks_nothing_at(
     }
   })
     and every other: Route {
-      if applies_to(tree, defaults, more, other)
+      if not is_excused(tree, defaults, more, other)
+          and applies_to(tree, defaults, more, other)
           and shares(defaults, route, other)
           and shares(more, route, other) {
         shares(fitted, route, other)

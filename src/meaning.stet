@@ -185,11 +185,17 @@ pub spec fn walk(nodes: [Node], start: Size, path: [Str]) -> Size? {
   (try nodes.get(owner)).arcs.get(feature)
 }
 
+// A path from the root ends at a node, or passes through it.
+pub spec fn visits(nodes: [Node], path: [Str], node: Size) -> Bool {
+  walk(nodes, root, path) == node
+    or (not path.is_empty() and visits(nodes, path[..path.size - 1], node))
+}
+
 // Some path leads from a node back to itself.
-pub spec fn has_cycle(nodes: [Node]) -> Bool {
+pub spec fn has_cycle_at(nodes: [Node], node: Size) -> Bool {
   opaque
 
-  any node: Size, route: Route {
+  any route: Route {
     not route.path.is_empty() and walk(nodes, node, route.path) == node
   }
 }

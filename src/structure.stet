@@ -436,7 +436,7 @@ pub fn is_numbered_outward(nodes: [Node]) -> Bool {
 
 // Whether some features lead from a node back to itself.
 pub fn is_on_cycle(nodes: [Node], start: Size) -> Bool {
-  claim if result { meaning.has_cycle(nodes) }
+  claim if result { meaning.has_cycle_at(nodes, start) }
 
   var found = Set<Size>.of([start]), next = 0
   while next < found.size {

@@ -244,6 +244,25 @@ test "a cycle of defaults ends, even if its constraints could go on fitting fore
   expect result.kind_at(List.filled(7, "next").join(".")) == "any"
 }
 
+test "cutting a cycle short costs no default that stays clear of it" {
+  kinds = Kinds.parse("head, tail [f: tail]; k [a: #x, next: [a: [f: #x]]];")
+  stated = kinds.describe(`[loop: [a: head], name: "mine"]`)
+  defaults = kinds.describe(`[loop: #c k [next: #c], name: #n "other", note: "kept", title: #n]`)
+  result = stated.with_defaults(defaults)
+  expect result.kind_at("loop.next") == "k" and result.text_at("note") == "kept"
+  expect result.text_at("title") == "mine" and result.shares("title", "name")
+}
+
+test "a default that's clear of a cycle applies after the cut, even if the cycle leads to it too" {
+  kinds = Kinds.parse("head, tail [f: tail]; k [a: #x, next: [a: [f: #x]]];")
+  deep = "[z: ".repeat(20) + "[one: #n, other: #n]" + "]".repeat(20)
+  defaults = kinds.describe("[loop: #c k [next: #c, tag: #n [note: \"other\"]], z: {deep}]")
+  result = kinds.describe(`[loop: [a: head, tag: [note: "mine"]]]`).with_defaults(defaults)
+  path = "z.".repeat(21)
+  expect result.kind_at("loop" + ".next".repeat(20)) is none
+  expect result.text_at("{path}one.note") == "mine" and result.shares("{path}one", "{path}other")
+}
+
 test "a cycle of defaults with constraints can follow a stated list to its end" {
   kinds = Kinds.parse("k [a: [f: #x], next: [a: #x]];")
   list = List.filled_by(12, i => "\"{i}\" [f: ").join("") + `"end"` + "]".repeat(12)

@@ -57,13 +57,14 @@ pub proof fn lacking_a_sharing_excuses(
   tree: Hierarchy,
   defaults: [Node],
   more: [Node],
+  source: Size,
   one: Route,
   other: Route,
 ) {
-  require may_fit_forever(tree, defaults),
+  require may_fit_forever(tree, defaults, source),
     shares(defaults, one, other),
     not shares(more, one, other)
-  claim is_excused(tree, defaults, more)
+  claim may_be_cut(tree, defaults, more, source)
 
   if embeds(tree, defaults, more) {
     embedding_keeps_stored_path(tree, defaults, more, one, other)

@@ -72,10 +72,22 @@ spec fn refuses_feature(
 
   every more: List<Node> {
     if builds_on(tree, nodes, more) {
-      fit.is_excused(tree, defaults, more)
+      may_cut_feature(tree, defaults, more, owner, feature)
         or not fit.takes_feature(tree, defaults, more, owner, feature)
     }
   }
+}
+
+// This goes by the feature's value alone, since another path to its owner may be clear of cycles.
+spec fn may_cut_feature(
+  tree: Hierarchy,
+  defaults: [Node],
+  more: [Node],
+  owner: Route,
+  feature: Str,
+) -> Bool {
+  fit.node_at(defaults, owner)?.arcs.get(feature) is some(source)
+    and fit.may_be_cut(tree, defaults, more, source)
 }
 
 spec fn Fitting.is_feature_settled(
@@ -197,21 +209,28 @@ proof fn shared_pair_settles(
   }
 }
 
-spec fn is_cut_short(tree: Hierarchy, defaults: [Node], nodes: [Node]) -> Bool {
+spec fn is_cut_short(tree: Hierarchy, defaults: [Node], nodes: [Node], source: Size) -> Bool {
   every more: List<Node> {
-    if builds_on(tree, nodes, more) { fit.is_excused(tree, defaults, more) }
+    if builds_on(tree, nodes, more) { fit.may_be_cut(tree, defaults, more, source) }
   }
 }
 
-proof fn cutting_short(tree: Hierarchy, defaults: [Node], nodes: [Node], one: Route, other: Route) {
-  require fit.may_fit_forever(tree, defaults), fit.shares(defaults, one, other)
+proof fn cutting_short(
+  tree: Hierarchy,
+  defaults: [Node],
+  nodes: [Node],
+  source: Size,
+  one: Route,
+  other: Route,
+) {
+  require fit.may_fit_forever(tree, defaults, source), fit.shares(defaults, one, other)
   require is_sharing_settled(tree, nodes, one, other, false)
-  claim is_cut_short(tree, defaults, nodes)
+  claim is_cut_short(tree, defaults, nodes, source)
 
   prove every more: List<Node> {
-    if builds_on(tree, nodes, more) { fit.is_excused(tree, defaults, more) }
+    if builds_on(tree, nodes, more) { fit.may_be_cut(tree, defaults, more, source) }
   } by {
-    fit.lacking_a_sharing_excuses(tree, defaults, more, one, other)
+    fit.lacking_a_sharing_excuses(tree, defaults, more, source, one, other)
   }
 }
 
@@ -256,12 +275,13 @@ proof fn applying_path_is_placed(
   require fitting.has_every_feature(tree, found), builds_on(tree, fitting.nodes, more)
   require more.size <= 1 << 48,
     fit.applies_to(tree, fitting.defaults, more, route),
-    not fit.is_excused(tree, fitting.defaults, more)
+    not fit.is_excused(tree, fitting.defaults, more, route)
   decreases route.path.size
   claim fitting.has_placed(tree, found, route)
 
   feature = route.path.last() else return
   owner = Route { path: route.path[..route.path.size - 1] }
+  excuse_is_passed_on(tree, fitting.defaults, more, owner, feature, route)
   applying_path_is_placed(tree, fitting, found, more, owner)
   prove every it in found {
     if fitting.is_placed_at(tree, it, owner) { fitting.has_placed(tree, found, route) }
@@ -270,6 +290,28 @@ proof fn applying_path_is_placed(
     values_are_placed_alike(tree, fitting, found, fitting.routes[it], owner, feature)
     prove owner.then(feature) == route  // So the two lemmas are about this path.
   }
+}
+
+proof fn excuse_is_passed_on(
+  tree: Hierarchy,
+  defaults: [Node],
+  more: [Node],
+  owner: Route,
+  feature: Str,
+  route: Route,
+) {
+  require route.path.last() == feature, owner.path == route.path[..route.path.size - 1]
+  claim if fit.is_excused(tree, defaults, more, owner)
+      or may_cut_feature(tree, defaults, more, owner, feature) {
+    fit.is_excused(tree, defaults, more, route)
+  }
+
+  prove every source: Size {
+    if meaning.visits(defaults, owner.path, source) { meaning.visits(defaults, route.path, source) }
+  }
+
+  source = fit.node_at(defaults, owner)?.arcs.get(feature) else return
+  prove meaning.visits(defaults, route.path, source)
 }
 
 proof fn taken_feature_is_placed(
@@ -286,7 +328,7 @@ proof fn taken_feature_is_placed(
     is_sharing_settled(tree, fitting.nodes, placed, owner, true)
   require more.size <= 1 << 48,
     fit.takes_feature(tree, fitting.defaults, more, owner, feature),
-    not fit.is_excused(tree, fitting.defaults, more)
+    not may_cut_feature(tree, fitting.defaults, more, owner, feature)
   claim fitting.has_placed(tree, found, placed.then(feature))
 
   // The two paths lead to one value of `more`, which shows that the feature wasn't refused.
@@ -330,7 +372,7 @@ proof fn settling_leaves_out_nothing(tree: Hierarchy, fitting: Fitting, found: [
   meaning.growing_embeds(tree, nodes, nodes)
   prove every more: List<Node>, route: Route {
     if builds_on(tree, nodes, more)
-        and not fit.is_excused(tree, defaults, more)
+        and not fit.is_excused(tree, defaults, more, route)
         and fit.applies_to(tree, defaults, more, route) {
       any it in found { fitting.stands_for(more, fitting.routes[it], route) }
     }
@@ -340,7 +382,7 @@ proof fn settling_leaves_out_nothing(tree: Hierarchy, fitting: Fitting, found: [
 
   prove every more: List<Node>, route: Route {
     if builds_on(tree, nodes, more)
-        and not fit.is_excused(tree, defaults, more)
+        and not fit.is_excused(tree, defaults, more, route)
         and fit.applies_to(tree, defaults, more, route) {
       fit.lacks_nothing_at(tree, defaults, nodes, more, route)
     }

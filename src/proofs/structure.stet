@@ -304,11 +304,11 @@ spec fn reaches(nodes: [Node], start: Size, node: Size) -> Bool {
 proof fn reaching_further(nodes: [Node], start: Size, owner: Size, node: Size) {
   require reaches(nodes, start, owner), owner < nodes.size
   require any _, value in nodes[owner].arcs { value == node }
-  claim reaches(nodes, start, node) and if node == start { meaning.has_cycle(nodes) }
+  claim reaches(nodes, start, node) and if node == start { meaning.has_cycle_at(nodes, start) }
 
   prove every route: Route, feature: Text {
     if walk(nodes, start, route.path) == owner and nodes[owner].arcs.get(feature) == node {
-      reaches(nodes, start, node) and if node == start { meaning.has_cycle(nodes) }
+      reaches(nodes, start, node) and if node == start { meaning.has_cycle_at(nodes, start) }
     }
   } by {
     prove walk(nodes, start, route.then(feature).path) == node
