@@ -250,6 +250,31 @@ fn add_fact(tree: Hierarchy, edit draft: Draft, fact: Fact) fails BadFact {
 // from what the values that stay require of it, or say in their constraints. Features that share it
 // still do, and a lone one goes. A path that the description doesn't have changes nothing.
 pub fn Description.take_back(self, path: Str) -> Description fails BadFact {
+  spec tree = @kinds.tree.value
+  claim succeeds == names.is_path(path)
+
+  // Nothing is added.
+  claim if succeeds { result.is_kept_in(self) }
+
+  // Nothing is lost from a path that never reaches the value.
+  claim if succeeds {
+    match @stored_value(path) {
+      some(value) => retraction.keeps_other_paths(tree, @nodes, value, result.nodes)
+      none => identical(result, self)
+    }
+  }
+
+  // Nothing is left but what follows from the other values.
+  claim every to: List<Node> {
+    if succeeds
+        and @stored_value(path) is some(value)
+        and meaning.is_complete(tree, to)
+        and retraction.has_other_values(tree, @nodes, value, to) {
+      meaning.embeds(tree, result.nodes, to)
+    }
+  }
+
+  proof meaning.growing_embeds(tree, @nodes, @nodes)
   if not names.features_of(path).all(names.is_name) { fail :bad_path(path) }
   place = @locate(path) else return self
 
@@ -339,6 +364,12 @@ spec fn Description.clashes_with(self, facts: [Fact], clash: Clash) -> Bool {
 
 spec fn Description.is_in_with(self, facts: [Fact], overlay: Overlay) -> Bool {
   @is_in(overlay) and every fact in facts { fact.is_in(@kinds.tree.value, overlay) }
+}
+
+// The node at a path, unless the path is missing or only implied.
+spec fn Description.stored_value(self, path: Str) -> Size? {
+  end = try meaning.follow(@kinds.tree.value, @nodes, root, names.features_of(path))
+  if end.implied.is_empty() { end.node } else { none }
 }
 
 spec fn Description.as_overlay(self) -> Overlay { Overlay { nodes: @nodes } }

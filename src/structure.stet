@@ -351,12 +351,18 @@ pub fn part_at(nodes: [Node], place: Place) -> List<Node> {
     }
   }
 
+  claim if place.implied.is_empty() {
+    any originals: List<Size> { is_part_at(nodes, place.node, originals, result) }
+  }
+
   if not place.implied.is_empty() { return [Node { kind: place.kind }] }
 
   // A node's position in `found` is its number in the part.
   var found = Map<Size, Bool>.of_pairs([(place.node, true)]), part = List<Node>()
   while part.size < found.size {
     invariant found.size > 0 and part.size <= found.size
+    invariant found.keys()[root] == place.node
+    invariant every it in found.keys() { reaches(nodes, place.node, it) }
     invariant every at, node in part { is_renumbered(nodes, found.keys(), at, node) }
     invariant every at, node in part { has_all_features(nodes, found.keys(), at, node) }
 
@@ -367,7 +373,9 @@ pub fn part_at(nodes: [Node], place: Place) -> List<Node> {
       invariant before.is_prefix_of(found.keys())
         and is_renumbered(nodes, found.keys(), part.size, node)
       invariant every name, _ in original.arcs { _rest.has(name) or node.arcs.has(name) }
+      invariant every it in found.keys() { reaches(nodes, place.node, it) }
 
+      proof reaching_further(nodes, place.node, before[part.size], value)
       node.arcs[feature] = found.position_or_insert(value, true)
     }
 
@@ -380,6 +388,7 @@ pub fn part_at(nodes: [Node], place: Place) -> List<Node> {
     part_obeys(tree, nodes, found.keys(), part)
   }
 
+  prove is_part_at(nodes, place.node, found.keys(), part)
   part
 }
 

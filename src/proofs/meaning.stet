@@ -20,7 +20,13 @@ pub proof fn embedding_is_transitive(tree: Hierarchy, a: [Node], b: [Node], c: [
 }
 
 // An embedding only speaks of stored nodes, but it keeps the implied paths too.
-proof fn embeds_keeps_paths(tree: Hierarchy, from: [Node], to: [Node], path: [Str], other: [Str]) {
+pub proof fn embeds_keeps_paths(
+  tree: Hierarchy,
+  from: [Node],
+  to: [Node],
+  path: [Str],
+  other: [Str],
+) {
   require embeds(tree, from, to), meets_requirements(tree, to)
 
   claim keeps_path(tree, from, to, path, other)

@@ -232,6 +232,15 @@ spec fn is_copy_of(nodes: [Node], originals: [Size], part: [Node]) -> Bool {
     }
 }
 
+// `part` is a copy of just the nodes that `start` leads to.
+pub spec fn is_part_at(nodes: [Node], start: Size, originals: [Size], part: [Node]) -> Bool {
+  opaque
+
+  is_copy_of(nodes, originals, part)
+    and originals.get(root) == start
+    and every it in originals { reaches(nodes, start, it) }
+}
+
 proof fn part_obeys(tree: Hierarchy, nodes: [Node], originals: [Size], part: [Node]) {
   require obeys_constraints(tree, nodes), is_copy_of(nodes, originals, part), part.size <= 1 << 48
   claim obeys_constraints(tree, part)
@@ -295,7 +304,7 @@ proof fn image_stays_in_part(
   prove meaning.has_owner(pattern, count - 1, count - 1)
 }
 
-spec fn reaches(nodes: [Node], start: Size, node: Size) -> Bool {
+pub spec fn reaches(nodes: [Node], start: Size, node: Size) -> Bool {
   opaque
 
   any route: Route { walk(nodes, start, route.path) == node }
