@@ -2,7 +2,8 @@
 
 A Stet package that combines partial descriptions (open, typed feature structures), as grammars and
 product configurators need. Unifying two descriptions gives the least specific one that satisfies
-both, or a path where they clash. It can also test whether one covers another, and apply defaults.
+both, or a path where they clash. It can also test whether one covers another, apply defaults, and take
+a choice back.
 
 Add it to a program with `stet add DIR scope/unify`, where DIR is this folder.
 
@@ -110,6 +111,7 @@ in `"engine.power"`, and `""` is the whole description.
 | `a.narrow(path, kind)`, `a.share(path, other)` | Adds a kind or a sharing. |
 | `a.with_facts(facts)` | Adds many kinds, texts, sharings and parts at once. Use it for outside data, as in `[:text("owner.name", name)]`, and don't paste that into the notation. |
 | `a.with_defaults(b)` | Adds each fact and sharing of `b` that fits. NOTES.md has the details. |
+| `a.take_back(path)` | Makes the value at a path undecided again. |
 | `a.covers(b)`, `a.is_equivalent(b)` | Whether `b` has all of `a`'s facts and sharings, or each has the other's. |
 | `a.kind_at(path)`, `a.text_at(path)`, `a.features_at(path)`, `a.at(path)` | Reads a value's kind, its text, its features or all of it, or returns none. |
 | `a.shares(path, other)` | Whether two paths lead to one value. |
@@ -118,6 +120,28 @@ No call changes a description, so a failure leaves its inputs untouched. A confl
 `Clash { path, one, other }`, which has the two kinds, and bad input with a `ParseError`, a
 `BadDeclaration` or a `BadFact`. Combining or comparing descriptions whose kinds were declared
 differently panics. `a.has_same_kinds(b)` tests for that.
+
+## Taking a choice back
+With the kinds of the first example:
+
+```stet
+order = kinds.describe("car [body: #paint red, trim: #paint]")
+undecided = order.take_back("body")
+Console.print("{undecided}")  // car [body: #1 color, trim: #1]
+Console.print("{undecided.narrow("trim", "white")}")  // car [body: #1 white, trim: #1]
+```
+
+The value loses its kind, its text and its features, and is left as the kind that its owners require, or
+else `any`. Whatever was inside it goes, unless there's another way to reach that. If several features
+then lead to the value, they still share it. If only one does, that feature goes too, as if nobody had
+mentioned it. If a path reaches its value more than once, only the first time counts.
+
+The empty path gives `any`, and one that the description doesn't have changes nothing. The only failure
+is a `BadFact`, for a badly spelled path.
+
+**What a constraint says can't be taken back** while the value that has the constraint stays. So taking
+back the `subject` of a plural `sentence` leaves a `noun` that still shares the verb's plural number.
+Take back `subject.number` to make both undecided.
 
 ## Defaults
 A default kind that doesn't fit gives only the features that the defaults spell out, so **equivalent
@@ -154,7 +178,12 @@ stored. With `k0 [name: "x"]; k1 [left: k0, right: k0];` and so on, each kind do
 billions of values. Declaring those kinds is quick. It's only slow if each also says something
 inside its two halves, since then the check that it's possible has to build them.
 
-`with_defaults` is usually about as fast. **If the defaults share a lot, it's slow.** A
+`take_back` takes time about in proportion to the description's size, for given kinds: about 0.35 s
+for an order of 200,000 `car [body: red]`, and 2 s if each car has constraints that bring three more
+values. A required value that's taken back gets its constraints afresh, so a `k30` that was only small
+because its halves were shared grows to its full size.
+
+`with_defaults` is usually about as fast as unifying. **If the defaults share a lot, it's slow.** A
 path with a shared default is tried against each earlier path that has that default, until one fits.
 A try takes a pass over the whole description if it merges two values, and also if their clash only
 shows once they're merged. So the time is the number of those tries times the description's size.
@@ -217,6 +246,14 @@ force it. That has a meaning even when they clash, which src/overlay.stet gives.
   the sharings between those paths.
 - If `unify` would succeed, `with_defaults` gives an equivalent result.
 
+**Taking back**
+- The result covers the description that it came from.
+- Every path that never reaches the value keeps its kind, its text and its sharings with other such
+  paths, whether it's stated or only required.
+- Nothing is left but what follows from the kinds and features of the values on those paths.
+- A path that the description doesn't have changes nothing.
+- It fails just when the path is badly spelled, and what's left never has a clash.
+
 **In every description,** a required feature's value is of the required kind, and every value at any
 depth obeys the constraints that the tree holds for its kind and for every kind above it. That the tree
 holds the constraints that were declared is only tested. The types ensure that no call changes its
@@ -231,6 +268,7 @@ Most proofs start from a tree of kinds and descriptions that have already been b
 on generated trees of up to nine kinds, with up to four features, a few constraints and paths of up to
 14 steps, mostly against a slow model (tests/). The proved laws are compared with that model too.
 - Which of two competing defaults wins.
+- That several features still share a value that's taken back, and that a lone one goes.
 - That a clash's path is the shortest to its value, and then the first in the alphabet.
 - That the tree has the kinds and constraints that were declared, from text or from data, and that the
   same declarations in any order pass `has_same_kinds`.
