@@ -32,12 +32,6 @@ proof fn rest_is_all_but_value(
     if has_other_values(tree, nodes, value, to) { embeds(tree, rest, to) }
   }
 
-  prove every originals: List<Size> {
-    if structure.is_part_at(cut, root, originals, rest) {
-      is_closed(rest) and is_embedding(tree, rest, nodes, originals)
-    }
-  }
-
   prove every originals: List<Size>, one: Route, other: Route {
     if structure.is_part_at(cut, root, originals, rest)
         and not visits(nodes, one.path, value)
@@ -47,7 +41,6 @@ proof fn rest_is_all_but_value(
   } by {
     other_path_is_copied(tree, nodes, value, cut, originals, rest, one.path)
     other_path_is_copied(tree, nodes, value, cut, originals, rest, other.path)
-    copies_are_apart(cut, originals, rest)
   }
 
   prove every originals: List<Size>, to: List<Node>, image: List<Size> {
@@ -57,15 +50,6 @@ proof fn rest_is_all_but_value(
     }
   } by {
     rest_has_only_other_values(tree, nodes, value, cut, originals, rest, to, image)
-  }
-}
-
-proof fn copies_are_apart(cut: [Node], originals: [Size], rest: [Node]) {
-  require structure.is_part_at(cut, root, originals, rest)
-  claim every i in 0..originals.size {
-    every j in 0..originals.size {
-      if originals[i] == originals[j] { i == j }
-    }
   }
 }
 
@@ -112,7 +96,6 @@ proof fn rest_has_only_other_values(
   prove every it in originals {
     it < nodes.size and (it == value or is_outside(nodes, value, it))
   } by {
-    prove structure.reaches(cut, root, it)
     prove every route: Route {
       if walk(cut, root, route.path) == it { it == value or is_outside(nodes, value, it) }
     } by {

@@ -305,13 +305,6 @@ proof fn excuse_is_passed_on(
       or may_cut_feature(tree, defaults, more, owner, feature) {
     fit.is_excused(tree, defaults, more, route)
   }
-
-  prove every source: Size {
-    if meaning.visits(defaults, owner.path, source) { meaning.visits(defaults, route.path, source) }
-  }
-
-  source = fit.node_at(defaults, owner)?.arcs.get(feature) else return
-  prove meaning.visits(defaults, route.path, source)
 }
 
 proof fn taken_feature_is_placed(
