@@ -343,7 +343,7 @@ pub spec fn Description.has_colliding_kinds(self, other: Description) -> Bool {
 }
 
 // No more of the defaults' kinds or sharings could be added to this description. If they have a
-// constraint, that only goes for a path that reaches one of their cycles where they would all fit.
+// constraint and don't all fit, it says nothing of a path that reaches one of their cycles.
 pub spec fn Description.leaves_out_nothing_of(self, defaults: Description) -> Bool {
   fit.leaves_out_nothing(@kinds.tree.value, defaults.nodes, @nodes)
 }
