@@ -206,12 +206,14 @@ default `sport` for each of 1,000 `car [trim: red]` takes about 0.3 s on the fas
 Where items have nothing to do with each other, apply each one's defaults before you put them together.
 
 ## What's proved
-These hold for calls that don't panic or run forever. They cover any descriptions that a call accepts,
-even if their kinds were declared separately: kinds that pass `has_same_kinds` are identical, unless
-two trees have the same SHA-256 digest, or one is too large to decode in memory.
+These rules hold for every call that doesn't panic, run forever or run out of memory.
 
-Something *follows* from the inputs if their sharings and their kinds' requirements and constraints
-force it. That has a meaning even when they clash, which src/overlay.stet gives.
+They're about kinds and descriptions as the package stores them. **Getting those in and out is only
+tested:** that it stores what you declared or described, that it reads a path as you meant it, and that
+printing, `kind_at`, `text_at`, `features_at`, `shares` and `at` report just what's stored.
+
+Something *follows* from the inputs if their facts and sharings force it, given what their kinds
+require and their constraints say.
 
 **Kinds**
 - No tree has a declared kind below `text`. `Kinds.new` refuses any declaration whose parent is
@@ -227,7 +229,7 @@ force it. That has a meaning even when they clash, which src/overlay.stet gives.
 - If both inputs cover some description, then `unify` succeeds, and its result covers that too. So
   nothing is invented, and no clash is false.
 - Both orders fail, or `is_equivalent` is true of their results.
-- A clash's two kinds conflict, and it follows from the inputs that its path has both.
+- A clash is real: its two kinds conflict, and it follows from the inputs that its path has both.
 
 **Facts** (`with_facts`, `narrow`, `share` and `unify_at`)
 - The result has all that was there, every new fact, and only what follows from those. `text_at` and
@@ -237,36 +239,40 @@ force it. That has a meaning even when they clash, which src/overlay.stet gives.
 
 **Defaults**
 - The result keeps every path, kind and sharing that was stated.
-- All of it follows from the stated facts and the defaults. That counts the defaults that were left
-  out, so which of their consequences are kept is only tested.
-- No default that fits is left out: no more of their kinds or sharings could be added without a clash.
-  That's about the paths that the defaults spell out, and a required feature only counts along with a
-  kind that requires it (see NOTES.md). If the defaults have a constraint, their cycles may be cut
-  short, and then this is proved of every path that never reaches a default value on a cycle, and of
-  the sharings between those paths.
+- Everything in the result follows from the stated facts and the defaults. That a default which
+  doesn't fit leaves nothing behind is only tested.
+- No default kind or sharing that fits is left out, on the paths that the defaults spell out. There are
+  two exceptions:
+  - A feature that a default kind requires is left out if the most general kind that requires it
+    doesn't fit. So an `engine` gets no `body` from the defaults `car [body: red]`.
+  - If the defaults have a constraint, a path that reaches one of their cycles may be cut short.
 - If `unify` would succeed, `with_defaults` gives an equivalent result.
 
 **Taking back**
 - The result covers the description that it came from.
 - Every path that never reaches the value keeps its kind, its text and its sharings with other such
   paths, whether it's stated or only required.
-- Nothing is left but what follows from the kinds and features of the values on those paths.
+- The value loses everything that doesn't follow from the values that stay. That several features
+  still share it, and that a lone one goes, is only tested.
 - A path that the description doesn't have changes nothing.
 - It fails just when the path is badly spelled, and what's left never has a clash.
 
 **In every description,** a required feature's value is of the required kind, and every value at any
-depth obeys the constraints that the tree holds for its kind and for every kind above it. That the tree
-holds the constraints that were declared is only tested. The types ensure that no call changes its
-inputs.
+depth obeys the constraints of its kind and of every kind above it. The types ensure that no call
+changes its inputs.
 
-The claims are in unify.stet, proved.stet, src/hierarchy.stet and src/proofs/unify.stet. They assume
-the claims of Stet's own libraries, and that two Maps with the same entries in the same order are the
-same.
+The rules also hold between descriptions whose kinds were declared separately, if they pass
+`has_same_kinds`. That assumes that different trees have different SHA-256 digests, and that neither is
+too large to decode in memory.
+
+The claims are in unify.stet, proved.stet, src/hierarchy.stet and src/proofs/unify.stet, and
+src/overlay.stet defines *follows*. They assume the claims of Stet's own libraries, and that two Maps
+with the same entries in the same order are the same.
 
 ## What's only tested
-Most proofs start from a tree of kinds and descriptions that have already been built. These are tried
-on generated trees of up to nine kinds, with up to four features, a few constraints and paths of up to
-14 steps, mostly against a slow model (tests/). The proved laws are compared with that model too.
+These are tried on generated trees of up to nine kinds, with up to four features, a few constraints and
+paths of up to 14 steps, mostly against a slow model (tests/). The proved laws are compared with that
+model too, by the answers of `kind_at`, `text_at` and `shares`.
 - Which of two competing defaults wins.
 - That several features still share a value that's taken back, and that a lone one goes.
 - That a clash's path is the shortest to its value, and then the first in the alphabet.
