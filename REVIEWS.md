@@ -25,7 +25,7 @@ The times are from a caller made with `stet build`.
 
 **2. The ticket's case 8 takes minutes in a catalog of 1,000 kinds.**
 - Input: case 8, with the unused kinds `p0; p1; … p999;` added. The descriptions are unchanged.
-- Right: case 8's answer within seconds. Each description has four to seven values, the result prints
+- Right: case 8's answer within seconds. Each description has four or five values, the result prints
   in 29 KB, and without those kinds the call takes under 0.01 s.
 - Seen: 86 s. It's 1.5 s with 250 kinds and 11 s with 500, so doubling them takes eight times as long.
   With case 8's own kinds, and 1,000 stated features `p0: "x"`, … beside `loop`, it takes 171 s.
