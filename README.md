@@ -239,8 +239,8 @@ require and their constraints say.
 
 **Defaults**
 - The result keeps every path, kind and sharing that was stated.
-- Everything in the result follows from the stated facts and the defaults. That a default which
-  doesn't fit leaves nothing behind is only tested.
+- Everything in the result follows from the stated facts and the defaults. How much is kept of a default
+  that doesn't wholly fit is only tested.
 - No default kind or sharing that fits is left out, on the paths that the defaults spell out. There are
   two exceptions:
   - A feature that a default kind requires is left out if the most general kind that requires it
