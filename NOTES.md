@@ -1,11 +1,7 @@
 # Notes
 
 ## Open questions about the spec
-1. A value that's taken back should lose its kind, its text and its features, but a constraint of a
-   value that stays may demand some of them. Rule 13 wins, so they come back: with
-   `sport [badge: "GT"];`, taking back a sport's `badge` changes nothing, and the call doesn't say so.
-   Is that what you want? It could instead fail, or widen the owner's kind, but only a badly spelled
-   path may be refused, and rule 17 keeps that kind.
+None.
 
 ## Rules that must always hold
 1. Unifying loses nothing: every fact and every sharing of both inputs is in the result.
@@ -15,8 +11,9 @@
 4. A failure leaves the inputs untouched, and names a path where they really conflict.
 5. Every value has the features that its kind requires, of the kinds that it requires.
 6. A default never overrides a stated fact, one that fits is never left out, and nothing else is added.
-   The one exception is a cycle that's cut short, and that never costs a default whose paths stay clear
-   of cycles. A path is clear if neither it nor any start of it leads to a default value on a cycle.
+   The one exception is a cycle that's cut short. That never leaves out a default that's clear of
+   cycles and still fits the result, but it may change which of two competing defaults wins. A path is
+   clear if neither it nor any start of it leads to a default value on a cycle.
 7. One description covers another just when the other has all of its facts and sharings.
 8. Adding facts adds all of them, and only what follows from them.
 9. Descriptions go together just when their kinds have the same declarations, in any order.
@@ -79,6 +76,8 @@
   with `head, tail [f: tail]; k [a: #x, next: [a: [f: #x]]];`, the stated `[a: head]` and the defaults
   `#1 k [next: #1]`, every `next` can be a `k`, and no two of them can be shared.
 - `with_defaults` needn't be faster than the limits that README.md gives.
+- When a value is taken back, whatever a remaining value's constraint demands of it comes back. The
+  call doesn't fail or widen the owner, and doesn't say whether anything changed.
 - A shared value that's taken back is left as the narrowest kind that any of its remaining owners
   requires, whichever path named it.
 - Features are counted, and not paths, to decide whether a value that's taken back is still shared. A

@@ -141,7 +141,8 @@ is a `BadFact`, for a badly spelled path.
 
 **What a constraint says can't be taken back** while the value that has the constraint stays. So taking
 back the `subject` of a plural `sentence` leaves a `noun` that still shares the verb's plural number.
-Take back `subject.number` to make both undecided.
+Take back `subject.number` to make both undecided. To learn whether nothing changed, test the result
+with `is_equivalent`.
 
 ## Defaults
 A default kind that doesn't fit gives only the features that the defaults spell out, so **equivalent
@@ -160,7 +161,8 @@ constraints then add fits too.
 Defaults that have both a cycle and a constraint could go on fitting forever, so **a cycle is cut
 short** once one of its values has been given to as many separate values as there are stated values
 and kinds together. The call doesn't fail, and a default whose paths never reach a value on a cycle
-still applies if it fits. NOTES.md has an example.
+is never left out if it still fits the result. But the cut may change which of two competing defaults
+wins. NOTES.md has an example of such a cycle.
 
 ## Speed
 Nesting has no limit. The times below are from test/large.stet and slow/defaults.stet, with
@@ -202,6 +204,9 @@ on the faster machine, and one of 16,000 about 2 s.
 pass over the whole description, whether or not it fits. With `sport < car [body: #p, trim: #p];`, the
 default `sport` for each of 1,000 `car [trim: red]` takes about 0.3 s on the faster machine, and for
 2,000 about 1.3 s. Other constraints are tried in place, and 50,000 of those take about 0.2 s.
+
+**A cycle that's cut short takes longer with every declared kind, used or not,** since each raises the
+limit. Twice the kinds take eight times as long: about 1.5 s with 250, and 90 s with 1,000.
 
 Where items have nothing to do with each other, apply each one's defaults before you put them together.
 

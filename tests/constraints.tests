@@ -263,6 +263,16 @@ test "a default that's clear of a cycle applies after the cut, even if the cycle
   expect result.text_at("{path}one.note") == "mine" and result.shares("{path}one", "{path}other")
 }
 
+test "cutting a cycle short may change which of two competing defaults wins" {
+  (unused, roof) = each(("", "white"), ("unused;", "red"))
+  links = List.filled_by(11, i => "next: [n: \"{i + 2}\", ").join("")
+  train = "train [e: #e, f: #e, n: \"1\", {links}paint: warm{"]".repeat(12)};"
+  kinds = Kinds.parse("warm, white; red < warm; {train} {unused}")
+  stated = kinds.describe(`[a: #s [paint: #p], b: #s, c: [roof: #p], name: "x"]`)
+  defaults = kinds.describe("[a: train, b: #c [next: #c, paint: white], c: [roof: red]]")
+  expect stated.with_defaults(defaults).kind_at("c.roof") == roof
+}
+
 test "a cycle of defaults with constraints can follow a stated list to its end" {
   kinds = Kinds.parse("k [a: [f: #x], next: [a: #x]];")
   list = List.filled_by(12, i => "\"{i}\" [f: ").join("") + `"end"` + "]".repeat(12)
