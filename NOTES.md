@@ -28,6 +28,8 @@ None.
 16. Taking back never adds anything: the result covers the description that it came from.
 17. Every path that never reaches the value taken back keeps its kind, its text and its sharings with
     other such paths.
+18. A text means the same whether the lines outside its quoted texts end in a line feed, a carriage
+    return or both.
 
 ## Other rules
 - Any value may have any feature, declared or not, and a feature never implies a kind.
@@ -52,7 +54,7 @@ None.
 - Printing leaves out required features that nobody has mentioned, unless a constraint is on or below
   them. So equivalent descriptions can print differently.
 - Names and texts are compared byte for byte, so `é` as one character and as two are different.
-- A comment ends at a line feed, and not at a carriage return alone.
+- An error counts lines by their line feeds, so a carriage return alone is just one more column.
 - Defaults are one description, which is matched to the stated one path by path. They aren't attached
   to kinds.
 - When two defaults fit alone but not together, sharing comes before kinds, then shorter paths before

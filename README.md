@@ -93,7 +93,8 @@ spelled path fails with `:bad_path`. Two more mistakes are refused as a `BadDecl
 ## Descriptions
 A value is a `#tag`, then a kind or a `"text"`, then `[feature: value, …]`. Any of the three can be
 left out, but not all. Values with the same tag are one value, and may form a cycle. In a text, write
-`\"` and `\\`. `//` starts a comment. A description prints in the same form.
+`\"` and `\\`. `//` starts a comment, which ends at a carriage return or a line feed. A description
+prints in the same form.
 
 A tag has to be written at least twice, so that a misspelled one doesn't quietly lose its sharing.
 `car [body: #paint, trim: #piant]` fails with `the tag #paint appears only once, on line 1, column 12`.

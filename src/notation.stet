@@ -7,10 +7,30 @@ import ./names
 import ./solver { Draft }
 import ./structure { Node, root }
 
-fn scanner(text: Str) -> Scanner { scan.new(text, scan.Comments { line: "//" }) }
+const line_ends = ascii_set("\r\n")
+
+// Skips spaces and comments, and returns the next byte. The scanner isn't told about comments,
+// since it would only end one at a line feed.
+fn skip_gap(edit input: Scanner) -> u8? {
+  loop {
+    next = input.skip_to_token()
+    if not input.eat("//") { return next }
+    _ = input.eat_until_one_of(line_ends)
+  }
+}
+
+fn eat_mark(edit input: Scanner, mark: Str) -> Bool {
+  _ = skip_gap(edit input)
+  input.eat(mark)
+}
+
+fn expect_mark(edit input: Scanner, mark: Str) fails ParseError {
+  _ = skip_gap(edit input)
+  input.expect_token(mark)
+}
 
 fn read_name(edit input: Scanner, what: Str) -> Text fails ParseError {
-  _ = input.skip_to_token()
+  _ = skip_gap(edit input)
   name = input.eat_chars_while(names.is_name_char)
   if name.is_empty() { fail input.error("expected {what}") }
   name
@@ -22,15 +42,15 @@ pub data Declared { declarations: List<Declaration> = [], sketches: Map<Text, Sk
 
 // Reads declarations such as `car, van < vehicle [engine: engine, body: #paint, trim: #paint];`.
 pub fn read_declarations(text: Str) -> Declared fails ParseError {
-  var input = scanner(text), declared = Declared {}, lone_tag: ParseError? = none
-  while input.skip_to_token() is not none {
+  var input = scan.new(text), declared = Declared {}, lone_tag: ParseError? = none
+  while skip_gap(edit input) is not none {
     var kinds: List<Text> = [read_name(edit input, "a kind")]
-    while input.eat_token(",") { kinds.push(read_name(edit input, "a kind")) }
-    parent: Text = if input.eat_token("<") { read_name(edit input, "a kind") } else { "any" }
+    while eat_mark(edit input, ",") { kinds.push(read_name(edit input, "a kind")) }
+    parent: Text = if eat_mark(edit input, "<") { read_name(edit input, "a kind") } else { "any" }
 
     var entries = Entries {}
-    if input.eat_token("[") { read_entries(edit input, edit entries) }
-    input.expect_token(";")
+    if eat_mark(edit input, "[") { read_entries(edit input, edit entries) }
+    expect_mark(edit input, ";")
     if lone_tag is none { lone_tag = lone_tag_error(input, entries.tags) }
     for name in kinds {
       if not entries.sketch.is_empty() { declared.sketches[name] = entries.sketch }
@@ -51,7 +71,7 @@ type Entries {
 }
 
 fn read_entries(edit input: Scanner, edit entries: Entries) fails ParseError {
-  while not input.eat_token("]") {
+  while not eat_mark(edit input, "]") {
     feature = read_feature(edit input)
     name = read_plain_value(edit input) else read_constraint(edit input, edit entries, feature)
     if name.is_empty() {
@@ -67,9 +87,9 @@ fn read_entries(edit input: Scanner, edit entries: Entries) fails ParseError {
 // Reads a value if it says no more than a kind's name, and returns that, which is empty for `[]`.
 fn read_plain_value(edit input: Scanner) -> Text? {
   var ahead = input
-  _ = ahead.skip_to_token()
+  _ = skip_gap(edit ahead)
   name: Text = ahead.eat_chars_while(names.is_name_char)
-  is_plain = if ahead.eat_token("[") { ahead.eat_token("]") } else { not name.is_empty() }
+  is_plain = if eat_mark(edit ahead, "[") { eat_mark(edit ahead, "]") } else { not name.is_empty() }
   if not is_plain { return none }
   input = ahead
   name
@@ -90,13 +110,13 @@ fn read_constraint(edit input: Scanner, edit entries: Entries, feature: Str) -> 
 
 fn read_feature(edit input: Scanner) -> Text fails ParseError {
   feature = read_name(edit input, "a feature or `]`")
-  input.expect_token(":")
+  expect_mark(edit input, ":")
   feature
 }
 
 // The comma may be left out after a list's last feature.
 fn read_separator(edit input: Scanner) fails ParseError {
-  if input.skip_to_token() != ']' and not input.eat_token(",") {
+  if skip_gap(edit input) != ']' and not eat_mark(edit input, ",") {
     fail input.error("expected `,` or `]`")
   }
 }
@@ -117,8 +137,9 @@ fn lone_tag_error(input: Scanner, tags: Map<Text, Tag>) -> ParseError? {
 
 // Reads a description such as `car [body: #paint red, trim: #paint, name: "Comet"]`.
 pub fn read_description(tree: Hierarchy, text: Str) -> Draft fails ParseError {
-  var input = scanner(text), draft = Draft.new(), tags = Map<Text, Tag>()
+  var input = scan.new(text), draft = Draft.new(), tags = Map<Text, Tag>()
   read_value(edit input, edit draft, edit tags, root, (_, name) => tree.find(name))
+  _ = skip_gap(edit input)
   input.expect_end()
   if lone_tag_error(input, tags) is some(error) { fail error }
   draft
@@ -139,7 +160,7 @@ fn read_value(
     kind = read_kind(edit input, name => find_kind(node, name))
     has_head = is_tagged or kind is not none
     if take kind is some(it) { draft.add_kind(node, it) }
-    if input.eat_token("[") {
+    if eat_mark(edit input, "[") {
       open.push(node)
     } else if not has_head {
       fail input.error("expected a kind, a text, a #tag or `[`")
@@ -147,7 +168,7 @@ fn read_value(
       read_separator(edit input)
     }
 
-    while not open.is_empty() and input.eat_token("]") {
+    while not open.is_empty() and eat_mark(edit input, "]") {
       open.pop()
       if not open.is_empty() { read_separator(edit input) }
     }
@@ -160,7 +181,7 @@ fn read_value(
 // Returns false if there's no tag.
 fn read_tag(edit input: Scanner, edit draft: Draft, edit tags: Map<Text, Tag>, node: Size) -> Bool
     fails ParseError {
-  if not input.eat_token("#") { return false }
+  if not eat_mark(edit input, "#") { return false }
   offset = input.offset() - "#".size
   edit tag = tags.get_or_insert(read_name(edit input, "a tag"), Tag { node, offset })
   tag.times_written += 1
@@ -169,7 +190,7 @@ fn read_tag(edit input: Scanner, edit draft: Draft, edit tags: Map<Text, Tag>, n
 }
 
 fn read_kind(edit input: Scanner, find_kind: fn(Str) -> Kind?) -> Kind? fails ParseError {
-  if input.skip_to_token() == '"' { return Kind { id: text_id, text: read_quoted(edit input) } }
+  if skip_gap(edit input) == '"' { return Kind { id: text_id, text: read_quoted(edit input) } }
   start = input.offset()
   name = input.eat_chars_while(names.is_name_char)
   if name.is_empty() { return none }
