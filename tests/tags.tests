@@ -42,6 +42,21 @@ test "a lone tag comes after any other ParseError, and before a clash" {
     == "the tag #paint appears only once, on line 1, column 12"
 }
 
+test "a tag's name has to follow its # at once" {
+  expect answer(each("car [body: # red, trim: # red]", "car [body: #// x\np, trim: #p]"))
+    == "expected a tag, on line 1, column 13"
+
+  expect Kinds.parse("a [f: # x, g: #x];") fails ParseError {
+    message: "expected a tag",
+    line: 1,
+    column: 8,
+    ..,
+  }
+
+  expect answer("car [body: #red, trim: #red]") == "car [body: #1 color, trim: #1]"
+  expect answer(`[note: "# red"]`) == `[note: "# red"]`
+}
+
 test "a tag may be written twice on one value" {
   expect answer("#me [self: #me]") == "#1 [self: #1]"
   expect answer("[body: #p, body: #p red]") == "[body: red]"
