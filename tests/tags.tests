@@ -69,14 +69,15 @@ test "a part prints no tag for what it only shared with the rest" {
   expect cars().describe("{part}").is_equivalent(part)
 }
 
-// One place where a tag is written: the path of its value, and all the text before its #.
-data Mention { tag: Text, path: Text, before: Text }
+// One place where a tag is written: the path of its value, all the text before its #, and whether
+// there's a gap between that and its name.
+data Mention { tag: Text, path: Text, before: Text, has_gap: Bool }
 
 // A drawn text, with a record of what went into it, so that the test needn't parse it.
 type Sample { text: Text = "", mentions: List<Mention> = [], statements: List<Statement> = [] }
 
 const tags: List<Text> = ["p", "pp", "P", "1", "ñ"]
-const gaps: List<Text> = [" ", "\n", "\r\n\t", " // #p \"#q\n"]
+const gaps: List<Text> = [" ", "\n", "\r\n\t", " // #p \"#q\n", "\t", "\r", "//\r"]
 
 // Features may repeat, so a tag can be written twice on one value.
 fn Sample.add_value(edit self, world: World, edit rng: random.Rng, path: Str, depth: Int) {
@@ -112,8 +113,9 @@ fn Sample.add_tag(edit self, edit rng: random.Rng, path: Str) {
     @statements.push(:same(earlier.path, path))
   }
 
-  @mentions.push(Mention { tag, path, before: @text })
-  if rng.below(4) == 0 { @add_token(edit rng, "#") } else { @text.add("#") }
+  has_gap = rng.below(16) == 0
+  @mentions.push(Mention { tag, path, before: @text, has_gap })
+  if has_gap { @add_token(edit rng, "#") } else { @text.add("#") }
   @add_token(edit rng, tag)
 }
 
@@ -125,11 +127,20 @@ fn Sample.first_lone_tag(self) -> Mention? {
   @mentions.first_where(mention => @mentions.count(it => it.tag == mention.tag) == 1)
 }
 
-fn Mention.refusal(self) -> ParseError {
-  lines = @before.split('\n').list()
+fn Sample.refusal(self) -> ParseError? {
+  if @mentions.first_where(it => it.has_gap) is some(spaced) {
+    return error_after("{spaced.before}#", "expected a tag")
+  }
+
+  lone = try @first_lone_tag()
+  error_after(lone.before, "the tag #{lone.tag} appears only once")
+}
+
+fn error_after(before: Str, message: Str) -> ParseError {
+  lines = before.split('\n').list()
   ParseError {
-    message: "the tag #{@tag} appears only once",
-    offset: @before.size,
+    message,
+    offset: before.size,
     line: lines.size,
     column: lines[lines.size - 1].char_count() + 1,
   }
@@ -143,15 +154,15 @@ fn parse_error(kinds: Kinds, text: Str) -> ParseError? {
   none
 }
 
-test "a text is refused just when it has a lone tag, and otherwise has every sharing" (seed: u64) {
+test "a text is refused just for a gap in a tag or a lone one, or has every sharing" (seed: u64) {
   var rng = random.new(seed)
   world = World.new(each(Origin.all), edit rng)
   kinds = world.declare(edit rng)
   for _ in 0..20 {
     var sample = Sample {}
     sample.add_value(world, edit rng, "", depth: 2)
-    if sample.first_lone_tag() is some(lone) {
-      expect parse_error(kinds, sample.text) == lone.refusal()
+    if sample.refusal() is some(refusal) {
+      expect parse_error(kinds, sample.text) == refusal
       continue
     }
 
