@@ -98,6 +98,7 @@ prints in the same form.
 
 A tag has to be written at least twice, so that a misspelled one doesn't quietly lose its sharing.
 `car [body: #paint, trim: #piant]` fails with `the tag #paint appears only once, on line 1, column 12`.
+Its name has to follow its `#` at once, so `# red` fails with `expected a tag`.
 
 Descriptions are open: any value may have any feature, and a feature never implies a kind. So **a
 misspelled feature is accepted as a new one,** and `car [bdoy: red]` doesn't make the body red. A

@@ -183,7 +183,11 @@ fn read_tag(edit input: Scanner, edit draft: Draft, edit tags: Map<Text, Tag>, n
     fails ParseError {
   if not eat_mark(edit input, "#") { return false }
   offset = input.offset() - "#".size
-  edit tag = tags.get_or_insert(read_name(edit input, "a tag"), Tag { node, offset })
+
+  // No gap is skipped here, or `# red` would be a tag and not the kind that it looks like.
+  name = input.eat_chars_while(names.is_name_char)
+  if name.is_empty() { fail input.error("expected a tag") }
+  edit tag = tags.get_or_insert(name, Tag { node, offset })
   tag.times_written += 1
   draft.share(tag.node, node)
   true
