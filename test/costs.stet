@@ -1,5 +1,6 @@
 // Runs calls under limits on their time and memory. The limits leave room for a slow machine, so
 // they only catch work that grows faster than it should.
+import random
 import tasks
 import unify { Description, Kinds }
 
@@ -56,4 +57,41 @@ fn check_shared_terms() {
   })
 }
 
-fn main() { check_shared_terms() }
+fn draw(edit rng: random.Rng, choices: List<Text>) -> Text { choices[rng.below(choices.size)] }
+
+// Some features that all follow one template, in which `@` stands for each one's number.
+fn repeated(template: Str, count: Int) -> Text {
+  List.filled_by(count, i => template.replace("@", "{i}")).join(", ")
+}
+
+// The ways for lines to come to share their terms: some declarations, and what each line says.
+const ways_to_share: List<(Text, Text)> = [
+  ("line [terms: TERMS];", "terms: SET"),
+  ("line [a: [b: [terms: TERMS]]];", "a: [b: [terms: SET]]"),
+  ("line [a: [b: [terms: TERMS]]];", "a: SET"),
+  ("line [a: [b: #t TERMS], z: [y: [x: #t]]];", "z: [y: SET]"),
+  ("base [terms: TERMS]; line < base [unit: std];", "terms: SET"),
+  ("part [terms: TERMS]; line [part: part];", "part: [terms: SET]"),
+]
+
+// A copy of the terms for each line would take several times the limit.
+fn check_drawn_terms(seed: Int) {
+  var rng = random.new(u64(seed))
+  term = draw(edit rng, [`o@: "x"`, "o@: std", "o@: [a: [b: text]]", "o@: #@, p@: #@", "o@: #all"])
+  terms = "{draw(edit rng, ["", "plain", "std"])} [{repeated(term, 300)}]"
+  (declarations, says) = ways_to_share[seed % ways_to_share.size]
+  kinds = Kinds.parse(`plain; std [name: "x"];` + declarations.replace("TERMS", terms))
+  sets = 1 + rng.below(3)
+  stated = draw(edit rng, ["", `[note: "n"]`, "[o7: any]"])
+  lines = features("i", 2_000, i => "line [{says.replace("SET", "#{i % sets} {stated}")}]")
+  check("drawn terms {seed}", 20s, 25, () => {
+    order = kinds.describe("[{lines}]")
+    changed = order.narrow("i1.note", "text").take_back("i7")
+    order.covers(changed.unify(order))
+  })
+}
+
+fn main() {
+  check_shared_terms()
+  for seed in 0..40 { check_drawn_terms(seed) }
+}
