@@ -4,7 +4,14 @@ part of solver
 // `merger` keeps up with the draft, so that a value gets each pattern once, however many nodes it
 // has. Otherwise a few kinds could give a small result an exponentially large draft. `done` pairs a
 // node of each such value with the kind whose pattern it was given.
-type Expansion { draft: Draft, merger: Merger, done: Set<(Size, Size)> = Set() }
+// `copies` has the draft's copies of the nodes inside the patterns, so that a value with many
+// owners isn't spelled out again for each.
+type Expansion {
+  draft: Draft,
+  merger: Merger,
+  done: Set<(Size, Size)> = Set(),
+  copies: Map<Use, Size> = Map(),
+}
 
 // Adds the patterns of each node's kind. That goes for the nodes that the patterns bring too, and
 // it ends because no constrained kind leads to itself.
@@ -76,42 +83,115 @@ fn Expansion.constrain(edit self, tree: Hierarchy, node: Size) {
 
   if not tree.is_constrained(@draft.nodes[node].kind.id) { return }
   lineage = tree.lineage(@draft.nodes[node].kind)
+  is_frugal = @is_owed_a_lot(tree, node, lineage)
   for count, kind in lineage {
     invariant every it in lineage[..count] { @draft.has_pattern(tree, node, it.id) }
 
-    if tree.is_constrained(kind.id) { @give_pattern(tree, node, kind.id) }
+    if tree.is_constrained(kind.id) { @give_pattern(tree, node, kind.id, is_frugal) }
   }
 }
 
-fn Expansion.give_pattern(edit self, tree: Hierarchy, node: Size, id: Size) {
+// Patterns with no more features than this are quicker to copy than to look for in the draft.
+const few_features = 10
+
+// A text of this length takes about as much memory as a feature and its value.
+const bytes_per_feature = 300
+
+// Whether the patterns that a node's value hasn't been given yet are too large to just copy.
+fn Expansion.is_owed_a_lot(edit self, tree: Hierarchy, node: Size, lineage: [Kind]) -> Bool {
+  proved require @is_in_step()
+  claim @only_read(old self)
+
+  value = @value_at(node)
+  var features = 0
+  for kind in lineage {
+    if not tree.is_constrained(kind.id) or @done.has((value, kind.id)) { continue }
+    for it in tree.pattern(kind.id) {
+      features += it.arcs.size + (it.kind.text?.size else 0) / bytes_per_feature
+      if features > few_features { return true }
+    }
+  }
+
+  false
+}
+
+// If it's frugal, it looks for earlier copies of the pattern's nodes.
+fn Expansion.give_pattern(edit self, tree: Hierarchy, node: Size, id: Size, is_frugal: Bool) {
   proved require @is_sound(tree), node < @draft.nodes.size, tree.brings(@draft.nodes[node].kind, id)
   claim @is_sound(tree)
     and @draft.follows_from(tree, old @draft)
     and @draft.has_pattern(tree, node, id)
 
-  value = @merger.sets.find(node)
-  proof merged_nodes_share_patterns(tree, self, node, id)
+  value = @value_at(node)
+  proof joined_nodes_share_patterns(tree, @draft, node, value, id)
   if not @done.add((value, id)) { return }
 
-  offset = @draft.nodes.size
-  @draft.add_structure(node, tree.pattern(id))
-  proof adding_a_pattern(tree, old @draft, node, id, @draft)
-  @merger.add_nodes(@draft.nodes[offset..], node)
-}
-
-// Takes in some more nodes, and merges the first of them with `node`.
-fn Merger.add_nodes(edit self, added: [Node], node: Size) {
-  spec offset = old @arcs.size
-  proved require @is_sound(), node < @arcs.size, added.size > 0
-  proved require every it in added { stays_below(it.arcs, @arcs.size + added.size) }
-  claim @is_sound() and @arcs.size == offset + added.size
-  claim every to: List<Node>, image: List<Size> {
-    if (old self).has_shape_with(added, to, image) and image[node] == image[offset] {
-      @has_shape(to, image)
-    }
+  pattern = tree.pattern(id)
+  twins: List<Size?> = if is_frugal {
+    @find_twins(node, pattern)
+  } else {
+    List.filled(pattern.size, none)
   }
 
-  @pending.push((node, @arcs.size))
+  layout = @lay_out(id, pattern, twins)
+  pairs = @missing_pairs(node, pattern, layout.image)
+  @add(new_nodes(pattern, layout), pairs)
+  spec added = @draft.nodes[old @draft.nodes.size..]
+  proof laying_out_has_pattern(tree, old @draft, node, id, layout, added, pairs, @draft)
+  proof laying_out_follows(tree, old @draft, node, id, layout, added, pairs, @draft)
+}
+
+// Adds some nodes to the draft, and some pairs that have to become one.
+fn Expansion.add(edit self, take nodes: List<Node>, pairs: [(Size, Size)]) {
+  proved require @is_in_step(), can_be_added(@draft.nodes.size, nodes, pairs)
+  claim @is_in_step() and identical(@done, old @done)
+  claim identical(@draft.nodes, old @draft.nodes + old nodes)
+  claim @draft.shared == old @draft.shared + pairs
+
+  @merger.add_nodes(nodes, pairs)
+  @draft.add_nodes(nodes, pairs)
+}
+
+fn Draft.add_nodes(edit self, take nodes: List<Node>, pairs: [(Size, Size)]) {
+  proved require can_be_added(@nodes.size, nodes, pairs)
+
+  @nodes.append(nodes)
+  @shared.extend(pairs)
+}
+
+fn Merger.add_nodes(edit self, added: [Node], pairs: [(Size, Size)]) {
+  proved require @is_sound(), can_be_added(@arcs.size, added, pairs)
+  claim @is_sound() and @arcs.size == old @arcs.size + added.size
+  claim every to: List<Node>, image: List<Size> {
+    if (old self).has_shape_with(added, to, image) and agree(pairs, image) { @has_shape(to, image) }
+  }
+
+  @pending.extend(pairs)
   @arcs.append(added.map(it => it.arcs))
   @join_pending()
+}
+
+// The first of the nodes that have been merged with one so far.
+fn Expansion.value_at(edit self, node: Size) -> Size {
+  proved require @is_in_step()
+  claim @only_read(old self) and @draft.joins(node, result) and result <= node
+
+  @merger.sets.find(node)
+}
+
+fn Expansion.are_one(edit self, node: Size, other: Size) -> Bool {
+  proved require @is_in_step()
+  claim @only_read(old self) and if result { @draft.joins(node, other) }
+
+  node == other or @value_at(node) == @value_at(other)
+}
+
+// A feature's value, if it's stored for the node or any that has been merged with it.
+fn Expansion.feature_of(edit self, node: Size, feature: Str) -> Size? {
+  proved require @is_in_step()
+  claim @only_read(old self)
+  claim if result is some(value) { @draft.leads_to(node, feature, value) }
+
+  value = @value_at(node)
+  @merger.arcs[value].get(feature)
 }

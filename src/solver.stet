@@ -7,7 +7,7 @@
 //
 // Merging never calls for more constraints, since a merged node is of the kind of one of its parts.
 
-part expansion, proofs/draft, proofs/expansion, proofs/solver
+part expansion, layout, proofs/draft, proofs/expansion, proofs/layout, proofs/solver
 
 import graph { UnionFind }
 import ./hierarchy { Hierarchy, Kind, any_id }
@@ -148,7 +148,7 @@ pub spec fn Draft.maps_to(
   overlay.allows(tree, @nodes, image) and agree(@shared, image) and image.get(root) == top
 }
 
-// Each pattern that a node's kind brings is at that node, or at one that has to be merged with it.
+// Each pattern that a node's kind brings is at that node, once the nodes have been merged.
 pub spec fn Draft.has_constraints(self, tree: Hierarchy) -> Bool {
   opaque
 

@@ -57,6 +57,13 @@ fn check_shared_terms() {
   })
 }
 
+fn check_shared_text() {
+  kinds = Kinds.parse("line [terms: \"{"x".repeat(100_000)}\"];")
+  check("shared text", 20s, 25, () => {
+    order_of(kinds, 2_000, "line [terms: #t]").text_at("i7.terms")?.size == 100_000
+  })
+}
+
 fn draw(edit rng: random.Rng, choices: List<Text>) -> Text { choices[rng.below(choices.size)] }
 
 // Some features that all follow one template, in which `@` stands for each one's number.
@@ -93,5 +100,6 @@ fn check_drawn_terms(seed: Int) {
 
 fn main() {
   check_shared_terms()
+  check_shared_text()
   for seed in 0..40 { check_drawn_terms(seed) }
 }

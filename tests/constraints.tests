@@ -122,6 +122,19 @@ test "a value obeys a kind's constraints once it's narrowed to it, or shared wit
   }
 }
 
+test "a sharing between a line and its shared terms holds for every line" {
+  terms = List.filled_by(20, i => "o{i}: \"x\", ").join("")
+  kinds = Kinds.parse("line [currency: #c, terms: [{terms}currency: #c]];")
+  lines = "a: line [terms: #t], b: line [terms: #t], c: line [terms: #t, currency: \"EUR\"]"
+  order = kinds.describe("[{lines}, d: line [terms: #t], e: line]")
+  expect order.text_at("a.currency") == "EUR" and order.shares("d.currency", "a.currency")
+  expect order.kind_at("e.currency") == "any" and order.text_at("e.terms.o7") == "x"
+  expect kinds.describe("[{lines}, d: line [terms: #t, currency: \"USD\"]]") fails Clash {
+    path: "a.currency",
+    ..,
+  }
+}
+
 // What a text prints as once some declarations are added, or why they're refused.
 fn with_added(added: Str, text: Str = "any") -> Text {
   "{Kinds.parse("{declarations}\n{added}").describe(text)}" catch e { "{e}" }

@@ -147,6 +147,35 @@ test "building from facts gives just what follows from them, or a real clash" (s
   }
 }
 
+// Only kinds that say a lot reuse what an earlier owner gave a value, and no drawn kind does.
+fn with_padding(take world: World) -> World {
+  for kind in Set.of(world.constraints.map(it => it.0)) {
+    world.constraints.push((kind, :kind("new", "\"{"x".repeat(4_000)}\"")))
+  }
+
+  world
+}
+
+test "owners of a large kind that share their values get just what follows" (seed: u64) {
+  var rng = random.new(seed)
+  world = World.new(:constrained, edit rng)
+  kinds = with_padding(world).declare(edit rng)
+  for (kind, _) in world.constraints {
+    var statements = copy world.draw_statements(edit rng).first_items(1)
+    for owner in world.paths.first_items(6)[1..] {
+      feature = worlds.draw(edit rng, world.features)
+      statements.extend([:kind(owner, kind), :same(joined(owner, feature), "shared.{feature}")])
+      expected = Model.of(world, statements)
+      if expected.is_consistent(world) {
+        expect_same(world, build(kinds, statements), expected)
+      } else {
+        expect build(kinds, statements) fails Clash { .. }
+        statements.truncate(statements.size - 2)
+      }
+    }
+  }
+}
+
 test "narrow and share each add one statement, and unify_at adds a part's below its path" (
   seed: u64,
 ) {

@@ -28,15 +28,31 @@ spec fn Draft.joins(self, one: Size, other: Size) -> Bool {
   }
 }
 
+// The node has the feature, with that value, in every structure that has the draft's shape.
+spec fn Draft.leads_to(self, node: Size, feature: Str, value: Size) -> Bool {
+  opaque
+
+  value < @nodes.size and every to: List<Node>, image: List<Size> {
+    if @has_shape(to, image) and node < image.size {
+      to[image[node]].arcs.get(feature) == image[value]
+    }
+  }
+}
+
+// The overlay has all that the draft spells out, whether or not it obeys its constraints.
+spec fn Draft.has_image(self, tree: Hierarchy, overlay: Overlay, image: [Size]) -> Bool {
+  overlay.has_image(tree, @nodes, image) and @has_shape(overlay.nodes, image)
+}
+
 spec fn Draft.has_pattern(self, tree: Hierarchy, node: Size, id: Size) -> Bool {
   opaque
 
-  tree.pattern_of(id).is_empty() or any other: Size {
-    node < @nodes.size
-      and other < @nodes.size
-      and @joins(node, other)
-      and embeds_at(tree, tree.pattern_of(id), @nodes, other)
-  }
+  tree.pattern_of(id).is_empty()
+    or (node < @nodes.size and every overlay: Overlay, image: List<Size> {
+      if @has_image(tree, overlay, image) {
+        overlay.has_pattern(tree, image[node], tree.pattern_of(id))
+      }
+    })
 }
 
 spec fn Draft.is_constrained_at(self, tree: Hierarchy, node: Size) -> Bool {
@@ -46,15 +62,30 @@ spec fn Draft.is_constrained_at(self, tree: Hierarchy, node: Size) -> Bool {
 }
 
 spec fn Expansion.is_sound(self, tree: Hierarchy) -> Bool {
-  @merger.is_sound()
-    and @merger.keeps_up_with(@draft)
-    and every it in @done.keys() { @draft.has_pattern(tree, it.0, it.1) }
+  @is_in_step() and every it in @done.keys() { @draft.has_pattern(tree, it.0, it.1) }
+}
+
+spec fn Expansion.is_in_step(self) -> Bool { @merger.is_in_step_with(@draft) }
+
+spec fn Expansion.only_read(self, before: Expansion) -> Bool {
+  @is_in_step() and identical(@draft, before.draft) and identical(@done, before.done)
+}
+
+spec fn Merger.is_in_step_with(self, draft: Draft) -> Bool {
+  opaque
+
+  @is_sound() and @keeps_up_with(draft)
 }
 
 spec fn Merger.keeps_up_with(self, draft: Draft) -> Bool {
   @arcs.size == draft.nodes.size and every to: List<Node>, image: List<Size> {
     if draft.has_shape(to, image) { @has_shape(to, image) }
   }
+}
+
+spec fn can_be_added(size: Int, nodes: [Node], pairs: [(Size, Size)]) -> Bool {
+  are_below(pairs, size + nodes.size)
+    and every it in nodes { stays_below(it.arcs, size + nodes.size) }
 }
 
 // The image goes on past the merger's own nodes, to some that are to be added.
@@ -91,69 +122,35 @@ proof fn pattern_stays(tree: Hierarchy, before: Draft, after: Draft, node: Size,
   }
 
   if not after.extends(before) { return }
-  prove every other: Size {
-    if node < before.nodes.size
-        and other < before.nodes.size
-        and before.joins(node, other)
-        and embeds_at(tree, tree.pattern_of(id), before.nodes, other) {
-      after.has_pattern(tree, node, id)
+  if tree.pattern_of(id).is_empty() or not before.has_pattern(tree, node, id) { return }
+  prove every overlay: Overlay, image: List<Size> {
+    if after.has_image(tree, overlay, image) {
+      overlay.has_pattern(tree, image[node], tree.pattern_of(id))
     }
   } by {
-    prove every to: List<Node>, image: List<Size> {
-      if after.has_shape(to, image) { image.get(node) == image.get(other) }
-    } by {
-      extending_keeps_shape(before, after, to, image)
-    }
+    extending_keeps_shape(before, after, overlay.nodes, image)
+    prove before.has_image(tree, overlay, image[..before.nodes.size])
   }
 }
 
-proof fn merged_nodes_share_patterns(tree: Hierarchy, expansion: Expansion, node: Size, id: Size) {
-  spec value = expansion.merger.sets.smallest_in_set(node)
-
-  require expansion.is_sound(tree), node < expansion.draft.nodes.size
+proof fn joined_nodes_share_patterns(
+  tree: Hierarchy,
+  draft: Draft,
+  node: Size,
+  other: Size,
+  id: Size,
+) {
+  require draft.joins(node, other), node < draft.nodes.size, other < draft.nodes.size
 
   claim every later: Draft {
-    if later.extends(expansion.draft) {
-      later.has_pattern(tree, node, id) == later.has_pattern(tree, value, id)
+    if later.extends(draft) {
+      later.has_pattern(tree, node, id) == later.has_pattern(tree, other, id)
     }
   } by {
     prove every to: List<Node>, image: List<Size> {
-      if later.has_shape(to, image) { image.get(node) == image.get(value) }
+      if later.has_shape(to, image) { image.get(node) == image.get(other) }
     } by {
-      extending_keeps_shape(expansion.draft, later, to, image)
-    }
-  }
-}
-
-proof fn appended_is_embedded(tree: Hierarchy, first: [Node], second: [Node], both: [Node]) {
-  spec image = range_list(first.size, both.size)
-
-  require is_closed(second), is_appended(first, second, both), both.size <= 1 << 48
-
-  claim meaning.is_embedding_at(tree, second, both, image, first.size)
-  claim embeds_at(tree, second, both, first.size)
-}
-
-proof fn adding_a_pattern(tree: Hierarchy, before: Draft, node: Size, id: Size, after: Draft) {
-  spec pattern = tree.pattern_of(id)
-
-  require node < before.nodes.size, tree.brings(before.nodes[node].kind, id)
-  require is_appended(before.nodes, pattern, after.nodes)
-  require after.shared == before.shared + [(node, before.nodes.size)]
-
-  claim after.follows_from(tree, before) and after.has_pattern(tree, node, id)
-
-  appended_is_embedded(tree, before.nodes, pattern, after.nodes)
-  prove every overlay: Overlay, first: List<Size>, top: Size {
-    if before.maps_to(tree, overlay, first, top) { after.is_at(tree, overlay, top) }
-  } by {
-    prove overlay.has_pattern(tree, first[node], pattern)
-    prove every second: List<Size> {
-      if overlay.has_image(tree, pattern, second) and second.get(root) == first[node] {
-        after.maps_to(tree, overlay, first + second, top)
-      }
-    } by {
-      splitting_in_overlay(tree, before.nodes, pattern, after.nodes, overlay, first + second)
+      extending_keeps_shape(draft, later, to, image)
     }
   }
 }
@@ -162,6 +159,15 @@ pub proof fn obeying_has_constraints(tree: Hierarchy, draft: Draft) {
   claim if obeys_constraints(tree, draft.nodes) { draft.has_constraints(tree) }
 
   if not obeys_constraints(tree, draft.nodes) { return }
+  prove every at: Size, id: Size, overlay: Overlay, image: List<Size> {
+    if at < draft.nodes.size
+        and tree.brings(draft.nodes[at].kind, id)
+        and draft.has_image(tree, overlay, image) {
+      overlay.has_pattern(tree, image[at], tree.pattern_of(id))
+    }
+  } by {
+    pattern_goes_into_overlay(tree, tree.pattern_of(id), draft.nodes, overlay, image, at)
+  }
 }
 
 pub proof fn appending_obeys(tree: Hierarchy, first: [Node], second: [Node], both: [Node]) {
@@ -246,11 +252,5 @@ proof fn drafted_pattern_is_planned(
   require at < draft.nodes.size, tree.brings(draft.nodes[at].kind, id)
   claim plan.has_pattern(tree, image[at], tree.pattern_of(id))
 
-  prove every other in 0..draft.nodes.size {
-    if draft.joins(at, other) and embeds_at(tree, tree.pattern_of(id), draft.nodes, other) {
-      plan.has_pattern(tree, image[at], tree.pattern_of(id))
-    }
-  } by {
-    pattern_goes_into_overlay(tree, tree.pattern_of(id), draft.nodes, plan, image, other)
-  }
+  prove draft.has_image(tree, plan, image) and draft.has_pattern(tree, at, id)
 }
