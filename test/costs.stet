@@ -64,6 +64,14 @@ fn check_shared_text() {
   })
 }
 
+// Each line is only tied to the next, and their terms are mentioned from the last to the first.
+fn check_chained_terms() {
+  terms = "plain [{features("o", 400, _ => `"x"`)}]"
+  kinds = Kinds.parse("plain; line [terms: #t {terms}, rest: [terms: #t]];")
+  text = "line [rest: ".repeat(2_000) + "any" + ", terms: [own: any]]".repeat(2_000)
+  check("chained terms", 20s, 25, () => kinds.describe(text).shares("terms", "rest.rest.terms"))
+}
+
 fn draw(edit rng: random.Rng, choices: List<Text>) -> Text { choices[rng.below(choices.size)] }
 
 // Some features that all follow one template, in which `@` stands for each one's number.
@@ -79,6 +87,9 @@ const ways_to_share: List<(Text, Text)> = [
   ("line [a: [b: #t TERMS], z: [y: [x: #t]]];", "z: [y: SET]"),
   ("base [terms: TERMS]; line < base [unit: std];", "terms: SET"),
   ("part [terms: TERMS]; line [part: part];", "part: [terms: SET]"),
+  ("line [terms: #t TERMS, order: [terms: #t]];", "terms: [own: any], order: SET"),
+  ("base [terms: #t, order: [terms: #t]]; line < base [terms: TERMS];", "order: SET"),
+  ("base [terms: TERMS]; line < base [terms: #t, order: [terms: #t]];", "order: SET"),
 ]
 
 // A copy of the terms for each line would take several times the limit.
@@ -101,5 +112,6 @@ fn check_drawn_terms(seed: Int) {
 fn main() {
   check_shared_terms()
   check_shared_text()
-  for seed in 0..40 { check_drawn_terms(seed) }
+  check_chained_terms()
+  for seed in 0..63 { check_drawn_terms(seed) }
 }
