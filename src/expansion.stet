@@ -84,6 +84,7 @@ fn Expansion.constrain(edit self, tree: Hierarchy, node: Size) {
   if not tree.is_constrained(@draft.nodes[node].kind.id) { return }
   lineage = tree.lineage(@draft.nodes[node].kind)
   is_frugal = @is_owed_a_lot(tree, node, lineage)
+  if is_frugal { @share_first(tree, node, lineage) }
   for count, kind in lineage {
     invariant every it in lineage[..count] { @draft.has_pattern(tree, node, it.id) }
 
@@ -105,7 +106,7 @@ fn Expansion.is_owed_a_lot(edit self, tree: Hierarchy, node: Size, lineage: [Kin
   value = @value_at(node)
   var features = 0
   for kind in lineage {
-    if not tree.is_constrained(kind.id) or @done.has((value, kind.id)) { continue }
+    if not @is_owed(tree, value, kind.id) { continue }
     for it in tree.pattern(kind.id) {
       features += it.arcs.size + (it.kind.text?.size else 0) / bytes_per_feature
       if features > few_features { return true }
@@ -113,6 +114,70 @@ fn Expansion.is_owed_a_lot(edit self, tree: Hierarchy, node: Size, lineage: [Kin
   }
 
   false
+}
+
+fn Expansion.is_owed(self, tree: Hierarchy, value: Size, id: Size) -> Bool {
+  tree.is_constrained(id) and not @done.has((value, id))
+}
+
+// Adds the patterns' sharings between values that are already there. Otherwise a value could be
+// spelled out, and only then turn out to be one that another owner has spelled out.
+fn Expansion.share_first(edit self, tree: Hierarchy, node: Size, lineage: [Kind]) {
+  proved require @is_sound(tree), node < @draft.nodes.size
+  proved require every kind in lineage { tree.is_within(@draft.nodes[node].kind, kind) }
+  claim @is_sound(tree) and @draft.follows_from(tree, old @draft)
+
+  for kind in lineage {
+    invariant @is_sound(tree) and @draft.follows_from(tree, old @draft)
+
+    value = @value_at(node)
+    if @is_owed(tree, value, kind.id) and has_sharing(tree.pattern(kind.id)) {
+      @add_sharings(tree, node, kind.id)
+    }
+  }
+}
+
+// Without one, each node but the root is the value of just one feature.
+fn has_sharing(pattern: [Node]) -> Bool { pattern.sum(it => it.arcs.size) >= pattern.size }
+
+fn Expansion.add_sharings(edit self, tree: Hierarchy, node: Size, id: Size) {
+  proved require @is_sound(tree), node < @draft.nodes.size, tree.brings(@draft.nodes[node].kind, id)
+  claim @is_sound(tree) and @draft.follows_from(tree, old @draft)
+
+  pattern = tree.pattern(id)
+  twins = @find_twins(node, pattern)
+  for source, found in twins {
+    invariant @is_sound(tree) and @draft.follows_from(tree, old @draft)
+
+    owner = found else continue
+    for feature, value in pattern[source].arcs {
+      invariant @is_sound(tree) and @draft.follows_from(tree, old @draft)
+
+      twin = twins[value] else continue
+      if @feature_of(owner, feature) is some(stored) and @are_one(stored, twin) { continue }
+      spec before = @draft
+      @add_arc(tree, owner, feature, twin)
+      proof arc_of_twins_is_due(tree, old @draft, before, node, id, source, owner, feature, twin)
+    }
+  }
+}
+
+// The draft's nodes never change, so the arc comes on a new one, which is merged with its owner.
+fn Expansion.add_arc(edit self, tree: Hierarchy, owner: Size, feature: Str, value: Size) {
+  spec before = old @draft
+  proved require @is_sound(tree), owner < @draft.nodes.size, value < @draft.nodes.size
+  claim @is_sound(tree)
+  claim if before.is_due_arc(tree, owner, feature, value) { @draft.follows_from(tree, before) }
+
+  var link = Node { kind: Kind { id: any_id } }
+  link.arcs[feature] = value
+  @add([link], [(owner, @draft.nodes.size)])
+  prove every overlay: Overlay, image: List<Size>, top: Size {
+    if before.is_due_arc(tree, owner, feature, value)
+        and before.maps_to(tree, overlay, image, top) {
+      @draft.maps_to(tree, overlay, image + [image[owner]], top)
+    }
+  }
 }
 
 // If it's frugal, it looks for earlier copies of the pattern's nodes.

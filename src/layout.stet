@@ -2,8 +2,9 @@
 // owners of the same values.
 part of solver
 
-// A value, and the node `source` of the pattern of the kind `id`, which describes it.
-data Use { value: Size, id: Size, source: Size }
+// A value, and the node `source` of the pattern of the kind `id`, which describes it. With no
+// value, it's that node's latest use, which can still be found when a merge has renamed the value.
+data Use { value: Size?, id: Size, source: Size }
 
 // `image` has the node of the draft that stands for each node of a pattern. `copied` has those of
 // the pattern's nodes that need a new one, in order.
@@ -28,12 +29,15 @@ fn Expansion.lay_out(edit self, id: Size, pattern: [Node], twins: [Size?]) -> La
     next: Size = @draft.nodes.size + layout.copied.size
     if source != root and found is some(twin) {
       use = Use { value: @value_at(twin), id, source }
-      if @earlier_copy(use, twin, pattern[source].kind) is some(earlier) {
+      latest = Use { value: none, id, source }
+      kind = pattern[source].kind
+      if (@earlier_copy(latest, twin, kind) else @earlier_copy(use, twin, kind)) is some(earlier) {
         layout.image.push(earlier)
         continue
       }
 
       @copies[use] = next
+      @copies[latest] = next
     }
 
     layout.image.push(next)
@@ -43,7 +47,7 @@ fn Expansion.lay_out(edit self, id: Size, pattern: [Node], twins: [Size?]) -> La
   layout
 }
 
-// The proof takes `copies` as just a hint, so this tests what it needs.
+// The copy that was made for a use, if it's a node of the twin's value and has the kind.
 fn Expansion.earlier_copy(edit self, use: Use, twin: Size, kind: Kind) -> Size? {
   proved require @is_in_step()
   claim @only_read(old self)
@@ -52,7 +56,7 @@ fn Expansion.earlier_copy(edit self, use: Use, twin: Size, kind: Kind) -> Size? 
   }
 
   earlier = try @copies.get(use)
-  if @draft.nodes[earlier].kind == kind and @are_one(earlier, twin) { earlier } else { none }
+  if @are_one(earlier, twin) and @draft.nodes[earlier].kind == kind { earlier } else { none }
 }
 
 // For each node of a pattern that's given to `node`, a node of the value that it describes, if the

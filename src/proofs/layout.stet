@@ -252,3 +252,49 @@ proof fn laying_out_follows(
     }
   }
 }
+
+// It follows from the draft and its constraints that a node has the feature, with that value.
+spec fn Draft.is_due_arc(self, tree: Hierarchy, owner: Size, feature: Str, value: Size) -> Bool {
+  owner < @nodes.size
+    and value < @nodes.size
+    and every overlay: Overlay, image: List<Size>, top: Size {
+      if @maps_to(tree, overlay, image, top) {
+        overlay.nodes[image[owner]].arcs.get(feature) == image[value]
+      }
+    }
+}
+
+proof fn arc_of_twins_is_due(
+  tree: Hierarchy,
+  draft: Draft,
+  later: Draft,
+  node: Size,
+  id: Size,
+  source: Size,
+  owner: Size,
+  feature: Str,
+  twin: Size,
+) {
+  spec pattern = tree.pattern_of(id)
+
+  require later.extends(draft), node < draft.nodes.size, tree.brings(draft.nodes[node].kind, id)
+  require source < pattern.size, draft.is_twin(node, pattern, source, owner)
+  require pattern[source].arcs.get(feature) is some(value)
+    and draft.is_twin(node, pattern, value, twin)
+
+  claim later.is_due_arc(tree, owner, feature, twin)
+
+  prove every overlay: Overlay, image: List<Size>, top: Size {
+    if later.maps_to(tree, overlay, image, top) {
+      overlay.nodes[image[owner]].arcs.get(feature) == image[twin]
+    }
+  } by {
+    extending_keeps_shape(draft, later, overlay.nodes, image)
+    prove overlay.has_pattern(tree, image[node], pattern)
+    prove every second: List<Size> {
+      if overlay.has_image(tree, pattern, second) and second.get(root) == image[node] {
+        overlay.nodes[image[owner]].arcs.get(feature) == image[twin]
+      }
+    }
+  }
+}
