@@ -83,7 +83,7 @@ fn Expansion.constrain(edit self, tree: Hierarchy, node: Size) {
 
   if not tree.is_constrained(@draft.nodes[node].kind.id) { return }
   lineage = tree.lineage(@draft.nodes[node].kind)
-  is_frugal = @is_owed_a_lot(tree, node, lineage)
+  is_frugal = @should_be_frugal(tree, node, lineage)
   if is_frugal { @share_first(tree, node, lineage) }
   for count, kind in lineage {
     invariant every it in lineage[..count] { @draft.has_pattern(tree, node, it.id) }
@@ -98,11 +98,16 @@ const few_features = 10
 // A text of this length takes about as much memory as a feature and its value.
 const bytes_per_feature = 300
 
-// Whether the patterns that a node's value hasn't been given yet are too large to just copy.
-fn Expansion.is_owed_a_lot(edit self, tree: Hierarchy, node: Size, lineage: [Kind]) -> Bool {
+// A draft with fewer nodes than this has little to save. Saving can change the order of a value's
+// features, and so which of two kinds a clash names first.
+const few_nodes = 200
+
+// Whether it would cost too much to just copy the patterns that a node's value is still owed.
+fn Expansion.should_be_frugal(edit self, tree: Hierarchy, node: Size, lineage: [Kind]) -> Bool {
   proved require @is_in_step()
   claim @only_read(old self)
 
+  if @draft.nodes.size < few_nodes { return false }
   value = @value_at(node)
   var features = 0
   for kind in lineage {

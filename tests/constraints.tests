@@ -123,7 +123,7 @@ test "a value obeys a kind's constraints once it's narrowed to it, or shared wit
 }
 
 test "a sharing between a line and its shared terms holds for every line" {
-  terms = List.filled_by(20, i => "o{i}: \"x\", ").join("")
+  terms = List.filled_by(200, i => "o{i}: \"x\", ").join("")
   kinds = Kinds.parse("line [currency: #c, terms: [{terms}currency: #c]];")
   lines = "a: line [terms: #t], b: line [terms: #t], c: line [terms: #t, currency: \"EUR\"]"
   order = kinds.describe("[{lines}, d: line [terms: #t], e: line]")

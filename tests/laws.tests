@@ -147,7 +147,7 @@ test "building from facts gives just what follows from them, or a real clash" (s
   }
 }
 
-// Only kinds that say a lot reuse what an earlier owner gave a value, and no drawn kind does.
+// Only a large kind in a large description reuses what an earlier owner gave a value.
 fn with_padding(take world: World) -> World {
   for kind in Set.of(world.constraints.map(it => it.0)) {
     world.constraints.push((kind, :kind("new", "\"{"x".repeat(4_000)}\"")))
@@ -160,6 +160,7 @@ test "owners of a large kind that share their values get just what follows" (see
   var rng = random.new(seed)
   world = World.new(:constrained, edit rng)
   kinds = with_padding(world).declare(edit rng)
+  padding = List.filled_by(200, i => Statement.kind("p{i}", "any"))
   for (kind, _) in world.constraints {
     var statements = copy world.draw_statements(edit rng).first_items(1)
     for owner in world.paths.first_items(6)[1..] {
@@ -167,9 +168,9 @@ test "owners of a large kind that share their values get just what follows" (see
       statements.extend([:kind(owner, kind), :same(joined(owner, feature), "shared.{feature}")])
       expected = Model.of(world, statements)
       if expected.is_consistent(world) {
-        expect_same(world, build(kinds, statements), expected)
+        expect_same(world, build(kinds, padding + statements), expected)
       } else {
-        expect build(kinds, statements) fails Clash { .. }
+        expect build(kinds, padding + statements) fails Clash { .. }
         statements.truncate(statements.size - 2)
       }
     }
