@@ -109,9 +109,26 @@ fn check_drawn_terms(seed: Int) {
   })
 }
 
+fn models(options: Int) -> Kinds { Kinds.parse("model [{features("o", options, _ => `"x"`)}];") }
+
+fn check_overridden_options() {
+  kinds = models(400)
+  defaults = order_of(kinds, 5_000, "model")
+  for option in ["o0", "o399"] {
+    order = order_of(kinds, 5_000, "[{option}: \"y\"]")
+    check("overriding {option}", 20s, 500, () => "{order.with_defaults(defaults)}" == "{order}")
+  }
+
+  wide = models(20_000)
+  check("overriding one of many options", 2s, 100, () => {
+    "{wide.describe(`[o0: "y"]`).with_defaults(wide.describe("model"))}" == `[o0: "y"]`
+  })
+}
+
 fn main() {
   check_shared_terms()
   check_shared_text()
   check_chained_terms()
   for seed in 0..63 { check_drawn_terms(seed) }
+  check_overridden_options()
 }
