@@ -125,10 +125,47 @@ fn check_overridden_options() {
   })
 }
 
+// How a kind gives an option, and how a line overrides it.
+const ways_to_override: List<(Text, Text)> = [
+  (`o@: "x"`, `o@: "y"`),
+  ("o@: std", `o@: [name: "y"]`),
+  ("o@: [a: [b: text]]", "o@: [a: [b: std]]"),
+  ("o@: #@, p@: #@", `o@: "x", p@: "y"`),
+]
+
+// The options are spread over a line of kinds, and any one of them is overridden.
+fn check_drawn_override(seed: Int) {
+  var rng = random.new(u64(seed)), declarations = `std [name: "x"]; m0;`
+  (option, override) = ways_to_override[seed % ways_to_override.size]
+  depth = [1, 2, 5, 100][rng.below(4)]
+  for level in 1..=depth {
+    options = repeated(option.replace("@", "{level}_@"), 1_000 / depth)
+    declarations.add("m{level} < m{level - 1} [{options}];")
+  }
+
+  kinds = Kinds.parse(declarations)
+  defaults = order_of(kinds, 20, "m{depth}")
+  level = 1 + rng.below(depth)
+  line = "[{override.replace("@", "{level}_{rng.below(1_000 / depth)}")}]"
+  expected = order_of(kinds, 20, "m{level - 1} {line}")
+  time = like_unifying(order_of(kinds, 20, "any"), defaults)
+  check("drawn override {seed}", time, 100, () => {
+    order_of(kinds, 20, line).with_defaults(defaults).is_equivalent(expected)
+  })
+}
+
+// A time limit for what should take about as long as unifying two descriptions.
+fn like_unifying(one: Description, other: Description) -> Duration {
+  start = Clock.monotonic()
+  _ = one.unify(other)
+  (Clock.monotonic() - start) * 20 + 200ms
+}
+
 fn main() {
   check_shared_terms()
   check_shared_text()
   check_chained_terms()
   for seed in 0..63 { check_drawn_terms(seed) }
   check_overridden_options()
+  for seed in 0..24 { check_drawn_override(seed) }
 }
