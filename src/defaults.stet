@@ -23,13 +23,15 @@ data Placement { source: Size, node: Size }
 // `placed` lists the positions in `placements` of each node of the defaults. `routes` has a path
 // for each placement, which leads to both of its nodes. The proofs go by those, since merging
 // changes a node's number but not its path. With no constraints, no default needs more placements
-// than `enough`: one for each stated node, and one for a new node of each kind.
+// than `enough`: one for each stated node, and one for a new node of each kind. `refused` has the
+// most general kind that didn't fit each placement, since each of its features would ask for it.
 type Fitting {
   defaults: [Node],
   enough: Int,
   nodes: List<Node>,
   placements: List<Placement> = [],
   placed: List<List<Size>>,
+  refused: Map<Size, Kind> = Map(),
   routes: ProofOnly<List<Route>> = proof_only([]),
 }
 
@@ -344,16 +346,44 @@ fn Fitting.add_kind(edit self, tree: Hierarchy, placement: Size) {
   spec route = @routes[placement]
   proof adding_nothing(tree, @defaults, @nodes)
   candidates = tree.lineage(@defaults[@placements[placement].source].kind)
-  for tried, candidate in candidates {
-    invariant every i in 0..tried { is_kind_settled(tree, @nodes, route, candidates[i]) }
 
-    if @try_kind(tree, placement, candidate) { break }
+  // Those before `low` don't fit, and the node is of those from `high` on. A try takes as long as
+  // its kind is large, so the steps grow until one fits, and then halve.
+  var low = 0, high = candidates.size
+  while low < high {
+    invariant 0 <= low <= high <= candidates.size
+    invariant @follows(tree, old self) and @routes == old @routes
+    invariant every i in 0..low { is_kind_settled(tree, @nodes, route, candidates[i]) }
+    invariant every i in high..candidates.size {
+      is_kind_settled(tree, @nodes, route, candidates[i])
+    }
+
+    tried = low + min(low, high - low) / 2
+    if @try_kind(tree, placement, candidates[tried]) { high = tried } else { low = tried + 1 }
+    proof having_settles_kinds(tree, @nodes, route, @placements[placement].node)
   }
 
   proof having_settles_kinds(tree, @nodes, route, @placements[placement].node)
 }
 
 fn Fitting.try_kind(edit self, tree: Hierarchy, placement: Size, kind: Kind) -> Bool {
+  proved require @is_sound(tree), placement < @placements.size
+  proved require tree.is_within(@defaults[@placements[placement].source].kind, kind)
+  claim @follows(tree, old self) and @routes == old @routes
+  claim if result {
+    tree.is_within(@nodes[@placements[placement].node].kind, kind)
+  } else {
+    rules_out(tree, @nodes, @routes[placement], kind)
+  }
+
+  proof adding_nothing(tree, @defaults, @nodes)
+  if @refused.get(placement) is some(refused) and tree.is_a(kind, refused) { return false }
+  if @try_new_kind(tree, placement, kind) { return true }
+  @refused[placement] = kind
+  false
+}
+
+fn Fitting.try_new_kind(edit self, tree: Hierarchy, placement: Size, kind: Kind) -> Bool {
   proved require @is_sound(tree), placement < @placements.size
   proved require tree.is_within(@defaults[@placements[placement].source].kind, kind)
   claim @follows(tree, old self) and @routes == old @routes

@@ -8,6 +8,7 @@ spec fn Fitting.is_sound(self, tree: Hierarchy) -> Bool {
     and @routes.size == @placements.size
     and @placed.size == @defaults.size
     and (every i, it in @placements { @leads_to(@routes[i], it) and @placed[it.source].has(i) })
+    and are_ruled_out(tree, @nodes, @routes, @refused)
     and every source, positions in @placed {
       every i in positions { i < @placements.size and @placements[i].source == source }
     }
@@ -49,6 +50,7 @@ proof fn growing_stays_sound(tree: Hierarchy, before: Fitting, after: Fitting) {
   require identical(after, Fitting { ..before, nodes: after.nodes })
   claim after.is_sound(tree)
 
+  meaning.growing_embeds(tree, before.nodes, after.nodes)
   prove every i, it in after.placements { after.leads_to(after.routes[i], it) } by {
     meaning.growing_keeps_walk(tree, before.nodes, after.nodes, after.routes[i].path)
   }

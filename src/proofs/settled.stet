@@ -9,6 +9,19 @@ spec fn rules_out(tree: Hierarchy, nodes: [Node], route: Route, kind: Kind) -> B
   }
 }
 
+spec fn are_ruled_out(
+  tree: Hierarchy,
+  nodes: [Node],
+  routes: [Route],
+  refused: Map<Size, Kind>,
+) -> Bool {
+  opaque
+
+  every placement, kind in refused {
+    placement < routes.size and rules_out(tree, nodes, routes[placement], kind)
+  }
+}
+
 spec fn is_kind_settled(tree: Hierarchy, nodes: [Node], route: Route, kind: Kind) -> Bool {
   opaque
 
@@ -104,6 +117,22 @@ spec fn Fitting.is_feature_settled(
 spec fn Fitting.are_features_settled(self, tree: Hierarchy, found: [Size], owner: Route) -> Bool {
   fit.node_at(@defaults, owner) is some(source)
     and every feature, _ in source.arcs { @is_feature_settled(tree, found, owner, feature) }
+}
+
+proof fn kinds_stay_ruled_out(
+  tree: Hierarchy,
+  before: [Node],
+  after: [Node],
+  earlier: [Route],
+  routes: [Route],
+  refused: Map<Size, Kind>,
+) {
+  about are_ruled_out(tree, before, earlier, refused), are_ruled_out(tree, after, routes, refused)
+  claim if are_ruled_out(tree, before, earlier, refused)
+      and embeds(tree, before, after)
+      and earlier.is_prefix_of(routes) {
+    are_ruled_out(tree, after, routes, refused)
+  }
 }
 
 proof fn kind_stays_settled(
