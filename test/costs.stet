@@ -161,6 +161,35 @@ fn like_unifying(one: Description, other: Description) -> Duration {
   (Clock.monotonic() - start) * 20 + 200ms
 }
 
+fn doubling_kinds() -> Text {
+  `k0 [name: "x"];` + List.filled_by(30, i => "k{i + 1} [left: k{i}, right: k{i}];").join("")
+}
+
+// A value of one of those kinds, whose halves are shared at every level.
+fn shared_halves(levels: Int, tag: Str) -> Text {
+  var text = ""
+  for i in 0..levels { text = "[left: #{tag}{i} {text}, right: #{tag}{i}]" }
+  "k{levels} {text}"
+}
+
+fn check_fitting_sharings() {
+  kinds = Kinds.parse("color; car [body: color, trim: color]; sport < car [body: #p, trim: #p];")
+  order = order_of(kinds, 20_000, `[name: "x"]`)
+  defaults = order_of(kinds, 20_000, "sport")
+  check("fitting sharings", 5s, 250, () => {
+    result = order.with_defaults(defaults)
+    result.shares("i19999.body", "i19999.trim") and not result.shares("i0.body", "i1.body")
+  })
+}
+
+fn check_fitting_halves() {
+  kinds = Kinds.parse(doubling_kinds())
+  defaults = kinds.describe(shared_halves(30, "t"))
+  check("fitting halves", 1s, 25, () => {
+    kinds.anything().with_defaults(defaults).is_equivalent(defaults)
+  })
+}
+
 fn main() {
   check_shared_terms()
   check_shared_text()
@@ -168,4 +197,6 @@ fn main() {
   for seed in 0..63 { check_drawn_terms(seed) }
   check_overridden_options()
   for seed in 0..24 { check_drawn_override(seed) }
+  check_fitting_sharings()
+  check_fitting_halves()
 }

@@ -232,6 +232,20 @@ test "a default kind brings its constraints" {
   expect defaulted(each("car [trim: red]", "car [body: red, trim: red]"), "sport") == sport
 }
 
+test "each line gets a sharing of its own from its default kind" {
+  kinds = Kinds.parse("color; car [body: color, trim: color]; sport < car [body: #p, trim: #p];")
+  order = kinds.describe(`[i0: [name: "x"], i1: [name: "x"]]`)
+  expect "{order.with_defaults(kinds.describe("[i0: sport, i1: sport]"))}"
+    == `[i0: sport [body: #1 color, name: "x", trim: #1], i1: sport [body: #2 color, name: "x", trim: #2]]`
+}
+
+test "a default kind's halves stay shared" {
+  kinds = Kinds.parse(`k0 [name: "x"]; k1 [left: k0, right: k0]; k2 [left: k1, right: k1];`)
+  defaults = kinds.describe("k2 [left: #a [left: #b, right: #b], right: #a]")
+  expect "{kinds.anything().with_defaults(defaults)}"
+    == `k2 [left: #1 k1 [left: #2 k0 [name: "x"], right: #2], right: #1]`
+}
+
 test "a default kind whose constraints don't fit leaves only what the defaults spell out" {
   expect defaulted("car [body: red, trim: white]", "sport")
     == "car [body: red, engine: engine [power: large], trim: white]"
