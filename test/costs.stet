@@ -190,6 +190,45 @@ fn check_fitting_halves() {
   })
 }
 
+// Each of the stated lines goes with each of the default ones, and with each other.
+fn check_drawn_fit(seed: Int) {
+  var rng = random.new(u64(seed))
+  kinds = Kinds.parse("""
+    color; red < color; car [body: color, trim: color]; sport < car [body: #p, trim: #p];
+    {doubling_kinds()}
+    """)
+
+  stated_lines: List<Text> = [
+    "any",
+    "car [body: red, trim: color]",
+    "[body: #@, roof: #@]",
+    "[terms: #t, next: [next: car]]",
+    "[left: [left: any], right: [right: any]]",
+  ]
+
+  default_lines: List<Text> = [
+    "sport",
+    "[roof: #@ red, trim: #@]",
+    "#all car",
+    "#@ sport [next: #@]",
+    "[terms: #t [body: #c, trim: #c]]",
+    "[halves: {shared_halves(30, "@_")}]",
+  ]
+
+  stated = drawn_order(kinds, edit rng, stated_lines)
+  defaults = drawn_order(kinds, edit rng, default_lines)
+  expected = "{stated.unify(defaults)}"
+  check("drawn fit {seed}", like_unifying(stated, defaults), 500, () => {
+    "{stated.with_defaults(defaults)}" == expected
+  })
+}
+
+// Each line follows one of two templates, which are drawn from those given.
+fn drawn_order(kinds: Kinds, edit rng: random.Rng, templates: List<Text>) -> Description {
+  chosen = List.filled_by(2, _ => draw(edit rng, templates))
+  kinds.describe("[{features("i", 4_000, i => draw(edit rng, chosen).replace("@", "{i}"))}]")
+}
+
 fn main() {
   check_shared_terms()
   check_shared_text()
@@ -199,4 +238,5 @@ fn main() {
   for seed in 0..24 { check_drawn_override(seed) }
   check_fitting_sharings()
   check_fitting_halves()
+  for seed in 0..20 { check_drawn_fit(seed) }
 }
