@@ -40,9 +40,23 @@ data Step { owner: Size, feature: Text, source: Size, state: StepState = :waitin
 
 type StepState = waiting | left_out | placed(Size)
 
+// If the defaults all fit, the answer is to unify, which is far quicker than trying each in turn.
+pub fn apply(tree: Hierarchy, stated: [Node], defaults: [Node]) -> List<Node> {
+  proved require is_complete(tree, stated), is_closed(defaults)
+  claim adds_only(tree, defaults, stated, result)
+  claim fit.leaves_out_nothing(tree, defaults, result)
+
+  // This test only saves the time of unifying in vain.
+  if plainly_clash(tree, stated, root, defaults, root) { return apply_each(tree, stated, defaults) }
+
+  both = solver.unify(tree, stated, defaults) catch _ { return apply_each(tree, stated, defaults) }
+  proof fit.having_all_leaves_out_nothing(tree, defaults, both)
+  both
+}
+
 // Sharing comes first, so that a stated value spreads to the paths that share it by default before
 // they're given a default kind of their own.
-pub fn apply(tree: Hierarchy, stated: [Node], defaults: [Node]) -> List<Node> {
+fn apply_each(tree: Hierarchy, stated: [Node], defaults: [Node]) -> List<Node> {
   proved require is_complete(tree, stated), is_closed(defaults)
   claim adds_only(tree, defaults, stated, result)
   claim fit.leaves_out_nothing(tree, defaults, result)
@@ -259,7 +273,7 @@ fn Fitting.try_sharing(
 
   // This test only saves the time of solving the whole structure.
   one = @placements[placement].node
-  if plainly_clash(tree, @nodes, one, other) { return false }
+  if plainly_clash(tree, @nodes, one, @nodes, other) { return false }
 
   var draft = Draft.of(@nodes)
   draft.share(one, other)
@@ -310,22 +324,24 @@ fn Fitting.try_draft(edit self, tree: Hierarchy, draft: Draft) -> Bool {
   true
 }
 
-// Looks for one path that leads from two nodes to kinds that can't be combined. It may miss a
-// clash, but never reports a false one.
-fn plainly_clash(tree: Hierarchy, nodes: [Node], one: Size, other: Size) -> Bool {
-  claim if result { cannot_merge(tree, nodes, one, other) }
+// Looks for one path that leads from a node of each structure to kinds that can't be combined. It
+// may miss a clash, but never reports a false one.
+fn plainly_clash(tree: Hierarchy, nodes: [Node], one: Size, others: [Node], other: Size) -> Bool {
+  claim if result and identical(nodes, others) { cannot_merge(tree, nodes, one, other) }
 
   var twins = Map<Size, Size>.of_pairs([(one, other)])
   for next in 0..nodes.size {
     invariant every more: List<Node>, image: List<Size> {
-      if meaning.allows(tree, nodes, more, image) and image.get(one) == image.get(other) {
+      if identical(nodes, others)
+          and meaning.allows(tree, nodes, more, image)
+          and image.get(one) == image.get(other) {
         every left, right in twins { image.get(left) == image.get(right) }
       }
     }
 
     if next == twins.size { break }
     node = nodes[twins.key_at(next)]
-    twin = nodes[twins.value_at(next)]
+    twin = others[twins.value_at(next)]
     if not tree.are_compatible(node.kind, twin.kind) { return true }
     for feature, value in node.arcs {
       if not twins.has(value) and twin.arcs.get(feature) is some(twin_value) {

@@ -180,6 +180,12 @@ pub fn unify(tree: Hierarchy, one: [Node], other: [Node]) -> List<Node> fails Cl
     }
   }
 
+  claim every overlay: Overlay {
+    if succeeds and overlay.has_at(tree, root, one) and overlay.has_at(tree, root, other) {
+      overlay.has_at(tree, root, result)
+    }
+  }
+
   var draft = Draft.of(one)
   draft.add_structure(root, other)
   prove every to: List<Node> {

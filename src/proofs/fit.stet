@@ -25,6 +25,20 @@ pub proof fn fitting_defaults_are_kept(
   }
 }
 
+pub proof fn having_all_leaves_out_nothing(tree: Hierarchy, defaults: [Node], fitted: [Node]) {
+  require embeds(tree, defaults, fitted)
+  claim leaves_out_nothing(tree, defaults, fitted)
+
+  prove every more: List<Node>, route: Route {
+    lacks_nothing_at(tree, defaults, fitted, more, route)
+  } by {
+    embedding_keeps_stored_path(tree, defaults, fitted, route, route)
+    prove every other: Route { keeps_stored_path(tree, defaults, fitted, route, other) } by {
+      embedding_keeps_stored_path(tree, defaults, fitted, route, other)
+    }
+  }
+}
+
 spec fn keeps_stored_path(
   tree: Hierarchy,
   from: [Node],
