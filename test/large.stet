@@ -12,6 +12,17 @@ fn check<E>(what: Str, holds: fn() -> Bool fails E) {
   Console.print("{what}: {(Clock.monotonic() - start).ms()} ms")
 }
 
+// Defaults that wholly fit are just unified. Marking both sides differently has each one tried.
+fn marked(description: Description, mark: Str) -> Description {
+  description.with_facts([:text("mark", mark)])
+}
+
+fn check_each_default(what: Str, kinds: Kinds, defaults: Description) {
+  stated = marked(kinds.anything(), "a")
+  (misfit, expected) = (marked(defaults, "b"), marked(defaults, "a"))
+  check(what, () => stated.with_defaults(misfit).is_equivalent(expected))
+}
+
 fn chain(length: Int, end: Str) -> Text { "[next: ".repeat(length) + end + "]".repeat(length) }
 
 fn check_deep(kinds: Kinds) {
@@ -42,6 +53,7 @@ fn check_wide(kinds: Kinds) {
   check("wide: unify", () => apart.unify(apart).kind_at("f7.g7") == "red")
   check("wide: merge all", () => apart.unify(linked).features_at("f7")?.size == size)
   check("wide: defaults", () => kinds.anything().with_defaults(apart).is_equivalent(apart))
+  check_each_default("wide: defaults with a misfit", kinds, apart)
 }
 
 // It has 2^levels paths.
@@ -61,9 +73,10 @@ fn check_shared(kinds: Kinds) {
     shorter.shares(path + "left", path + "right") and shorter.features_at(path + "left")?.size == 0
   })
 
-  // Each sharing in the defaults takes a pass over the whole description.
+  // With a misfit, each sharing in the defaults takes a pass over the whole description.
   short = ladder(kinds, 2_000)
   check("shared: defaults", () => short.is_equivalent(kinds.anything().with_defaults(short)))
+  check_each_default("shared: defaults with a misfit", kinds, short)
 }
 
 fn check_lone_tag(kinds: Kinds) {
@@ -194,8 +207,8 @@ fn check_default_kinds(count: Int) {
     ("car [body: red]", "sport", "sport"),
     ("[verb: [number: plural]]", "sentence", "sentence"),
   ] {
-    order = numbered(kinds, count, _ => stated)
-    defaults = numbered(kinds, count, _ => default)
+    order = marked(numbered(kinds, count, _ => stated), "a")
+    defaults = marked(numbered(kinds, count, _ => default), "b")
     check("constraints: {stated} with the defaults {default}", () => {
       has_on_each_line(order.with_defaults(defaults), count, "", kind)
     })
@@ -205,8 +218,8 @@ fn check_default_kinds(count: Int) {
 // Each default kind merges two values, which takes a pass. README.md quotes its times.
 pub fn check_joining_constraints(count: Int) {
   kinds = Kinds.parse(catalog)
-  order = numbered(kinds, count, _ => "car [trim: red]")
-  defaults = numbered(kinds, count, _ => "sport")
+  order = marked(numbered(kinds, count, _ => "car [trim: red]"), "a")
+  defaults = marked(numbered(kinds, count, _ => "sport"), "b")
   check("{count} joining constraints: defaults", () => {
     has_on_each_line(order.with_defaults(defaults), count, ".body", "red")
   })
