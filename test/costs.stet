@@ -125,6 +125,19 @@ fn check_overridden_options() {
   })
 }
 
+// Each line states both of the values that its default kind would join.
+fn check_overridden_sharing() {
+  kinds = Kinds.parse(`color; red, white < color; sport [body: #p color, trim: #p, badge: "GT"];`)
+  defaults = order_of(kinds, 20_000, "sport")
+  time = like_unifying(order_of(kinds, 20_000, "[body: red, trim: red]"), defaults)
+  for trim in ["white", "text", "red [coat: white]", `red, badge: "RS"`] {
+    order = order_of(kinds, 20_000, "[body: red [coat: red], trim: {trim}]")
+    check("overriding with trim: {trim}", time, 250, () => {
+      order.with_defaults(defaults).is_equivalent(order)
+    })
+  }
+}
+
 // How a kind gives an option, and how a line overrides it.
 const ways_to_override: List<(Text, Text)> = [
   (`o@: "x"`, `o@: "y"`),
@@ -235,6 +248,7 @@ fn main() {
   check_chained_terms()
   for seed in 0..63 { check_drawn_terms(seed) }
   check_overridden_options()
+  check_overridden_sharing()
   for seed in 0..24 { check_drawn_override(seed) }
   check_fitting_sharings()
   check_fitting_halves()
