@@ -47,7 +47,9 @@ pub fn apply(tree: Hierarchy, stated: [Node], defaults: [Node]) -> List<Node> {
   claim fit.leaves_out_nothing(tree, defaults, result)
 
   // This test only saves the time of unifying in vain.
-  if plainly_clash(tree, stated, root, defaults, root) { return apply_each(tree, stated, defaults) }
+  if plainly_clash(tree, stated, defaults, Map.of_pairs([(root, root)])) {
+    return apply_each(tree, stated, defaults)
+  }
 
   both = solver.unify(tree, stated, defaults) catch _ { return apply_each(tree, stated, defaults) }
   proof fit.having_all_leaves_out_nothing(tree, defaults, both)
@@ -273,7 +275,7 @@ fn Fitting.try_sharing(
 
   // This test only saves the time of solving the whole structure.
   one = @placements[placement].node
-  if plainly_clash(tree, @nodes, one, @nodes, other) { return false }
+  if are_plainly_apart(tree, @nodes, one, other) { return false }
 
   var draft = Draft.of(@nodes)
   draft.share(one, other)
@@ -324,18 +326,25 @@ fn Fitting.try_draft(edit self, tree: Hierarchy, draft: Draft) -> Bool {
   true
 }
 
-// Looks for one path that leads from a node of each structure to kinds that can't be combined. It
-// may miss a clash, but never reports a false one.
-fn plainly_clash(tree: Hierarchy, nodes: [Node], one: Size, others: [Node], other: Size) -> Bool {
-  claim if result and identical(nodes, others) { cannot_merge(tree, nodes, one, other) }
+// `twins` pairs nodes of one structure with nodes of another. This looks for one path that leads
+// from a pair to kinds that can't be combined. It may miss a clash, but never reports a false one.
+fn plainly_clash(
+  tree: Hierarchy,
+  nodes: [Node],
+  others: [Node],
+  take twins: Map<Size, Size>,
+) -> Bool {
+  spec given = old twins
+  claim every overlay: Overlay, first: List<Size>, second: List<Size> {
+    if result and has_as_one(tree, overlay, nodes, first, others, second, given) {
+      overlay.has_conflict(tree)
+    }
+  }
 
-  var twins = Map<Size, Size>.of_pairs([(one, other)])
   for next in 0..nodes.size {
-    invariant every more: List<Node>, image: List<Size> {
-      if identical(nodes, others)
-          and meaning.allows(tree, nodes, more, image)
-          and image.get(one) == image.get(other) {
-        every left, right in twins { image.get(left) == image.get(right) }
+    invariant every overlay: Overlay, first: List<Size>, second: List<Size> {
+      if has_as_one(tree, overlay, nodes, first, others, second, given) {
+        graft.coincide(twins, second, first)
       }
     }
 
@@ -351,6 +360,42 @@ fn plainly_clash(tree: Hierarchy, nodes: [Node], one: Size, others: [Node], othe
   }
 
   false
+}
+
+fn are_plainly_apart(tree: Hierarchy, nodes: [Node], one: Size, other: Size) -> Bool {
+  claim if result { cannot_merge(tree, nodes, one, other) }
+
+  prove every more: List<Node>, image: List<Size> {
+    if meaning.allows(tree, nodes, more, image) {
+      (Overlay { nodes: more }).has_image(tree, nodes, image)
+        and not (Overlay { nodes: more }).has_conflict(tree)
+    }
+  }
+
+  plainly_clash(tree, nodes, nodes, Map.of_pairs([(one, other)]))
+}
+
+// Whether a node plainly clashes with a part, or two values do that the part would join.
+fn plainly_misfits(tree: Hierarchy, nodes: [Node], node: Size, part: [Node]) -> Bool {
+  proved require is_closed(nodes), is_closed(part), node < nodes.size
+  claim every overlay: Overlay {
+    if result and graft.has_both(tree, overlay, nodes, node, part) { overlay.has_conflict(tree) }
+  }
+
+  twins = graft.stored_twins(nodes, node, part)
+  var joined = Map<Size, Size>()
+  for source, owner in twins {
+    invariant are_joined_by(nodes, node, part, joined)
+
+    for feature, value in part[source].arcs {
+      invariant are_joined_by(nodes, node, part, joined)
+
+      stored = nodes[owner].arcs.get(feature) else continue
+      if stored != twins[value] { joined[stored] = twins[value] }
+    }
+  }
+
+  plainly_clash(tree, part, nodes, twins) or plainly_clash(tree, nodes, nodes, joined)
 }
 
 // Narrows a node to its default kind, or else to the nearest one above it that fits.
@@ -460,6 +505,7 @@ fn Fitting.try_constrained_kind(edit self, tree: Hierarchy, placement: Size, kin
       true
     }
     :clashes => false
+    :needs_merging if plainly_misfits(tree, @nodes, node, value) => false
     :needs_merging => {
       var draft = Draft.of(@nodes)
       draft.add_structure(node, value)

@@ -65,7 +65,7 @@ pub fn add_part(tree: Hierarchy, edit nodes: List<Node>, node: Size, part: [Node
 }
 
 // Finding these first means that no node is made for a value that one of its paths already has.
-fn stored_twins(nodes: [Node], node: Size, part: [Node]) -> Map<Size, Size> {
+pub fn stored_twins(nodes: [Node], node: Size, part: [Node]) -> Map<Size, Size> {
   proved require is_closed(nodes), is_closed(part), node < nodes.size
   claim are_twins(nodes, node, part, result)
 

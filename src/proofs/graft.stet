@@ -2,7 +2,7 @@
 part of graft
 
 // Whatever has both structures, with the part at `node`, has each pair of twins as one value.
-spec fn are_twins(nodes: [Node], node: Size, part: [Node], twins: Map<Size, Size>) -> Bool {
+pub spec fn are_twins(nodes: [Node], node: Size, part: [Node], twins: Map<Size, Size>) -> Bool {
   twins.get(root) == node
     and (every source, twin in twins { source < part.size and twin < nodes.size })
     and every to: List<Node>, first: List<Size>, second: List<Size> {
@@ -14,7 +14,7 @@ spec fn are_twins(nodes: [Node], node: Size, part: [Node], twins: Map<Size, Size
     }
 }
 
-spec fn coincide(twins: Map<Size, Size>, image: [Size], second: [Size]) -> Bool {
+pub spec fn coincide(twins: Map<Size, Size>, image: [Size], second: [Size]) -> Bool {
   every source, twin in twins { image.get(twin) == second.get(source) }
 }
 
