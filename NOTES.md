@@ -1,7 +1,11 @@
 # Notes
 
 ## Open questions about the spec
-None.
+1. Does "every answer is as before" cover which of several true clashes is reported, and which of its
+   two kinds comes first? Those go by the order in which values are stored, and I took them to be open.
+   Defaults that wholly fit now give `unify`'s order. So after `any` gets the defaults
+   `[b: white, a: red]`, sharing `a` with `b` says `white and red`, where it said `red and white`.
+   Rarely, a large description with large constraints differs in that way too.
 
 ## Rules that must always hold
 1. Unifying loses nothing: every fact and every sharing of both inputs is in the result.
@@ -30,6 +34,7 @@ None.
     other such paths.
 18. A text means the same whether the lines outside its quoted texts end in a line feed, a carriage
     return or both.
+19. Defaults that wholly fit cost about what unifying costs.
 
 ## Other rules
 - Any value may have any feature, declared or not, and a feature never implies a kind.

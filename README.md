@@ -167,7 +167,7 @@ is never left out if it still fits the result. But the cut may change which of t
 wins. NOTES.md has an example of such a cycle.
 
 ## Speed
-Nesting has no limit. The times below are from test/large.stet and slow/defaults.stet, with
+Nesting has no limit. The times below are mostly from the scripts in test/ and slow/, with
 `stet build`. They vary with the machine, so each range covers the two that they were measured on.
 
 Unifying takes time about in proportion to the two descriptions' sizes: about 0.2 s, on the faster
@@ -182,12 +182,23 @@ stored. With `k0 [name: "x"]; k1 [left: k0, right: k0];` and so on, each kind do
 billions of values. Declaring those kinds is quick. It's only slow if each also says something
 inside its two halves, since then the check that it's possible has to build them.
 
+A value that many owners share takes its memory once, even if their kind spells it out. But each owner
+is checked against it: for 50,000 lines that share 400 terms, reading, unifying, narrowing and taking
+back each take about 0.8 s. It's five times as quick to declare the terms as a kind of their own. Do
+that too if the owners only come to share the value through the constraint of a kind inside them, or of
+a parent kind by way of values that nobody has mentioned. **Reading those still takes its memory for
+each owner.**
+
 `take_back` takes time about in proportion to the description's size, for given kinds: about 0.35 s
 for an order of 200,000 `car [body: red]`, and 2 s if each car has constraints that bring three more
 values. A required value that's taken back gets its constraints afresh, so a `k30` that was only small
 because its halves were shared grows to its full size.
 
-`with_defaults` is usually about as fast as unifying. **If the defaults share a lot, it's slow.** A
+**Defaults that wholly fit take about the time and memory of unifying.** If even one doesn't fit,
+`with_defaults` tries each in turn. That's usually about as fast: 5,000 lines that each override one of
+a default kind's 400 options take 0.8 s. The rest of this section is about when it isn't.
+
+**If the defaults share a lot, it's slow,** and the sharings that their constraints add count. A
 path with a shared default is tried against each earlier path that has that default, until one fits.
 A try takes a pass over the whole description if it merges two values, and also if their clash only
 shows once they're merged. So the time is the number of those tries times the description's size.
@@ -202,10 +213,15 @@ chain of required features, or its value is a very large one that many stated pa
 is the number of those kinds times that length or size. A chain of 8,000 such links takes about 0.5 s
 on the faster machine, and one of 16,000 about 2 s.
 
+**Trying a default kind builds a whole value of it,** however much of that is shared. So overriding one
+of the 400 terms that 50,000 lines share takes about 4 s, and a default `k30` whose halves are shared
+uses up memory.
+
 **It's slow too where a default kind's constraints join values that were apart.** Each such try takes a
-pass over the whole description, whether or not it fits. With `sport < car [body: #p, trim: #p];`, the
-default `sport` for each of 1,000 `car [trim: red]` takes about 0.3 s on the faster machine, and for
-2,000 about 1.3 s. Other constraints are tried in place, and 50,000 of those take about 0.2 s.
+pass over the whole description, if it fits or its clash only shows once they're joined. With
+`sport < car [body: #p, trim: #p];`, the default `sport` for each of 1,000 `car [trim: red]` takes about
+0.3 s on the faster machine, and for 2,000 about 1.3 s. Other constraints are tried in place, and 50,000
+of those take about 0.2 s.
 
 **A cycle that's cut short takes longer with every declared kind, used or not,** since each raises the
 limit. Twice the kinds take eight times as long: about 1.5 s with 250, and 90 s with 1,000.
@@ -287,11 +303,14 @@ model too, by the answers of `kind_at`, `text_at` and `shares`.
   same declarations in any order pass `has_same_kinds`.
 - That declarations are refused as endless or impossible just when they are, and which kind is named.
 - That printing shows what constraints add, and no other feature that nobody mentioned.
-- That a text is refused for a lone tag just when it has one, and that the first is named.
+- That a text is refused for a lone tag or a gap after a `#` just when it has one, and where.
+- That comments and the kind of line end make no difference to what a text means.
 - Printing a description and reading it back, splitting a path into its features, and `at`.
 
 The notation, what makes a valid name, quoting, the error messages, `features_at` and cutting a cycle
 of defaults short have tests of their own. test/large.stet runs the main operations on very deep, wide
-and shared descriptions, and checks their answers but not their times. That no call hangs is only
-tested too. That two descriptions have the same kinds, that a tree's constraints are stored in the
-form that the proofs expect, and the indexes that the compiler doesn't prove, are checked at run time.
+and shared descriptions, and checks their answers but not their times. Time and memory are only tested,
+by test/costs.stet, for shared terms, overridden options and defaults that wholly fit. That no call
+hangs is only tested too. That two descriptions have the same kinds, that a tree's constraints are
+stored in the form that the proofs expect, and the indexes that the compiler doesn't prove, are checked
+at run time.

@@ -1,4 +1,5 @@
 # Reviews
+Each review is of the commit that it names. README.md says what's slow today.
 
 ## 2027-01-08, at 4194f0c
 I found no wrong answer. I found three inputs on which `with_defaults` takes minutes, or gigabytes.
