@@ -412,7 +412,6 @@ fn Fitting.add_kind(edit self, tree: Hierarchy, placement: Size) {
   // its kind is large, so the steps grow until one fits, and then halve.
   var low = 0, high = candidates.size
   while low < high {
-    invariant 0 <= low <= high <= candidates.size
     invariant @follows(tree, old self) and @routes == old @routes
     invariant every i in 0..low { is_kind_settled(tree, @nodes, route, candidates[i]) }
     invariant every i in high..candidates.size {

@@ -133,8 +133,6 @@ fn Expansion.share_first(edit self, tree: Hierarchy, node: Size, lineage: [Kind]
   claim @is_sound(tree) and @draft.follows_from(tree, old @draft)
 
   for kind in lineage {
-    invariant @is_sound(tree) and @draft.follows_from(tree, old @draft)
-
     value = @value_at(node)
     if @is_owed(tree, value, kind.id) and has_sharing(tree.pattern(kind.id)) {
       @add_sharings(tree, node, kind.id)
@@ -152,12 +150,8 @@ fn Expansion.add_sharings(edit self, tree: Hierarchy, node: Size, id: Size) {
   pattern = tree.pattern(id)
   twins = @find_twins(node, pattern)
   for source, found in twins {
-    invariant @is_sound(tree) and @draft.follows_from(tree, old @draft)
-
     owner = found else continue
     for feature, value in pattern[source].arcs {
-      invariant @is_sound(tree) and @draft.follows_from(tree, old @draft)
-
       twin = twins[value] else continue
       if @feature_of(owner, feature) is some(stored) and @are_one(stored, twin) { continue }
       spec before = @draft

@@ -22,9 +22,6 @@ fn Expansion.lay_out(edit self, id: Size, pattern: [Node], twins: [Size?]) -> La
   var layout = Layout {}
   for source, found in twins {
     invariant @only_read(old self) and layout.image.size == source
-    invariant every node: Size {
-      if @draft.are_twins(node, pattern, twins) { layout.is_for(@draft, node, pattern) }
-    }
 
     next: Size = @draft.nodes.size + layout.copied.size
     if source != root and found is some(twin) {
@@ -69,7 +66,6 @@ fn Expansion.find_twins(edit self, node: Size, pattern: [Node]) -> List<Size?> {
   var rest: List<(Size, Size)> = [(root, node)]
   twins[root] = node
   while rest.pop() is some((source, owner)) {
-    invariant @only_read(old self) and @draft.are_twins(node, pattern, twins)
     invariant every it in rest { @draft.is_twin(node, pattern, it.0, it.1) }
 
     for feature, value in pattern[source].arcs {
@@ -107,7 +103,6 @@ fn Expansion.missing_pairs(
     arcs = pattern[source].arcs
     for feature, value in arcs {
       invariant @only_read(old self) and @draft.are_called_for(node, pattern, image, pairs)
-      invariant every it in 0..source { @draft.is_paired(pattern[it], image[it], image, pairs) }
       invariant every name, it in arcs {
         _rest.has(name) or @draft.will_lead_to(at, name, image[it], pairs)
       }
@@ -124,10 +119,7 @@ fn new_nodes(pattern: [Node], layout: Layout) -> List<Node> {
   claim layout.has_copies(pattern, result)
 
   var nodes = List<Node>()
-  for count, source in layout.copied {
-    invariant nodes.size == count
-      and every i, it in nodes { layout.is_copy(pattern, layout.copied[i], it) }
-
+  for source in layout.copied {
     original = pattern[source]
     nodes.push(Node { kind: original.kind, arcs: redirected(original.arcs, layout.image) })
   }

@@ -129,7 +129,6 @@ proof fn pattern_stays(tree: Hierarchy, before: Draft, after: Draft, node: Size,
     }
   } by {
     extending_keeps_shape(before, after, overlay.nodes, image)
-    prove before.has_image(tree, overlay, image[..before.nodes.size])
   }
 }
 
@@ -251,6 +250,4 @@ proof fn drafted_pattern_is_planned(
     plan.has_image(tree, draft.nodes, image)
   require at < draft.nodes.size, tree.brings(draft.nodes[at].kind, id)
   claim plan.has_pattern(tree, image[at], tree.pattern_of(id))
-
-  prove draft.has_image(tree, plan, image) and draft.has_pattern(tree, at, id)
 }

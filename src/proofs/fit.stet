@@ -33,9 +33,6 @@ pub proof fn having_all_leaves_out_nothing(tree: Hierarchy, defaults: [Node], fi
     lacks_nothing_at(tree, defaults, fitted, more, route)
   } by {
     embedding_keeps_stored_path(tree, defaults, fitted, route, route)
-    prove every other: Route { keeps_stored_path(tree, defaults, fitted, route, other) } by {
-      embedding_keeps_stored_path(tree, defaults, fitted, route, other)
-    }
   }
 }
 

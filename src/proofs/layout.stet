@@ -178,14 +178,11 @@ proof fn laying_out_has_pattern(
 
   claim after.has_pattern(tree, node, id)
 
-  prove after.extends(before)
   prove every overlay: Overlay, image: List<Size> {
     if after.has_image(tree, overlay, image) { overlay.has_pattern(tree, image[node], pattern) }
   } by {
     extending_keeps_shape(before, after, overlay.nodes, image)
-    prove every at in layout.image { at < image.size }
     inner = layout.image.map(at => image[at])
-    prove agree(pairs, image)
     prove every source in 0..pattern.size {
       overlay.has_kind(tree, inner[source], pattern[source].kind)
         and inner[source] < overlay.nodes.size
@@ -194,12 +191,12 @@ proof fn laying_out_has_pattern(
       at = layout.image[source]
       if at < before.nodes.size {
         prove before.is_paired(pattern[source], at, layout.image, pairs)
-        prove carries(pattern[source].arcs, overlay.nodes[inner[source]].arcs, inner)
       } else {
         prove layout.is_copy(pattern, source, after.nodes[at])
       }
     }
 
+    // So going by the layout, and then by the draft's image, is an image of the pattern.
     prove overlay.has_image(tree, pattern, inner) and inner.get(root) == image[node]
   }
 }
@@ -224,7 +221,6 @@ proof fn laying_out_follows(
   prove every overlay: Overlay, first: List<Size>, top: Size {
     if before.maps_to(tree, overlay, first, top) { after.is_at(tree, overlay, top) }
   } by {
-    prove overlay.has_pattern(tree, first[node], pattern)
     prove before.has_shape(overlay.nodes, first)
     prove every second: List<Size> {
       if overlay.has_image(tree, pattern, second) and second.get(root) == first[node] {
@@ -233,14 +229,7 @@ proof fn laying_out_follows(
     } by {
       // Each copy goes where its original does.
       longer = first + layout.copied.map(source => second[source])
-      prove every source in 0..pattern.size {
-        longer.get(layout.image[source]) == second[source]
-      } by {
-        if layout.image[source] < first.size {
-          prove before.is_twin(node, pattern, source, layout.image[source])
-          prove first.get(layout.image[source]) == second.get(source)
-        }
-      }
+      prove every source in 0..pattern.size { longer.get(layout.image[source]) == second[source] }
 
       prove agree(pairs, longer)
       prove every i, it in added {
