@@ -3,9 +3,9 @@
 ## Open questions about the spec
 1. Does "every answer is as before" cover which of several true clashes is reported, and which of its
    two kinds comes first? Those go by the order in which values are stored, and I took them to be open.
-   Defaults that wholly fit now give `unify`'s order. So after `any` gets the defaults
-   `[b: white, a: red]`, sharing `a` with `b` says `white and red`, where it said `red and white`.
-   Rarely, a large description with large constraints differs in that way too.
+   Defaults that wholly fit, and have a sharing or a constraint, now give `unify`'s order. So after `any`
+   gets the defaults `[b: white, a: red, c: #1, d: #1]`, sharing `a` with `b` says `white and red`, where
+   it said `red and white`. Rarely, a large description with large constraints differs in that way too.
 
 ## Rules that must always hold
 1. Unifying loses nothing: every fact and every sharing of both inputs is in the result.

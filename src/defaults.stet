@@ -40,20 +40,30 @@ data Step { owner: Size, feature: Text, source: Size, state: StepState = :waitin
 
 type StepState = waiting | left_out | placed(Size)
 
-// If the defaults all fit, the answer is to unify, which is far quicker than trying each in turn.
+// If the defaults all fit, the answer is to unify, which can be far quicker than trying each in
+// turn.
 pub fn apply(tree: Hierarchy, stated: [Node], defaults: [Node]) -> List<Node> {
   proved require is_complete(tree, stated), is_closed(defaults)
   claim adds_only(tree, defaults, stated, result)
   claim fit.leaves_out_nothing(tree, defaults, result)
 
-  // This test only saves the time of unifying in vain.
-  if plainly_clash(tree, stated, defaults, Map.of_pairs([(root, root)])) {
+  // These tests only save time. Simple defaults are quicker to try than to unify.
+  if are_simple(tree, defaults)
+      or plainly_clash(tree, stated, defaults, Map.of_pairs([(root, root)])) {
     return apply_each(tree, stated, defaults)
   }
 
   both = solver.unify(tree, stated, defaults) catch _ { return apply_each(tree, stated, defaults) }
   proof fit.having_all_leaves_out_nothing(tree, defaults, both)
   both
+}
+
+fn are_simple(tree: Hierarchy, defaults: [Node]) -> Bool {
+  not structure.has_sharing(defaults) and not has_constraint(tree, defaults)
+}
+
+fn has_constraint(tree: Hierarchy, defaults: [Node]) -> Bool {
+  defaults.any(node => tree.is_constrained(node.kind.id))
 }
 
 // Sharing comes first, so that a stated value spreads to the paths that share it by default before
@@ -257,8 +267,7 @@ fn Fitting.place(
 fn may_never_end(tree: Hierarchy, defaults: [Node], source: Size) -> Bool {
   claim if result { fit.may_fit_forever(tree, defaults, source) }
 
-  defaults.any(node => tree.is_constrained(node.kind.id))
-    and structure.is_on_cycle(defaults, source)
+  has_constraint(tree, defaults) and structure.is_on_cycle(defaults, source)
 }
 
 fn Fitting.try_sharing(

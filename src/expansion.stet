@@ -134,14 +134,11 @@ fn Expansion.share_first(edit self, tree: Hierarchy, node: Size, lineage: [Kind]
 
   for kind in lineage {
     value = @value_at(node)
-    if @is_owed(tree, value, kind.id) and has_sharing(tree.pattern(kind.id)) {
+    if @is_owed(tree, value, kind.id) and structure.has_sharing(tree.pattern(kind.id)) {
       @add_sharings(tree, node, kind.id)
     }
   }
 }
-
-// Without one, each node but the root is the value of just one feature.
-fn has_sharing(pattern: [Node]) -> Bool { pattern.sum(it => it.arcs.size) >= pattern.size }
 
 fn Expansion.add_sharings(edit self, tree: Hierarchy, node: Size, id: Size) {
   proved require @is_sound(tree), node < @draft.nodes.size, tree.brings(@draft.nodes[node].kind, id)

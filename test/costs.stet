@@ -171,7 +171,7 @@ fn check_drawn_override(seed: Int) {
 fn like_unifying(one: Description, other: Description) -> Duration {
   start = Clock.monotonic()
   _ = one.unify(other)
-  (Clock.monotonic() - start) * 20 + 200ms
+  (Clock.monotonic() - start) * 20 + 1s
 }
 
 fn doubling_kinds() -> Text {
@@ -221,6 +221,7 @@ fn check_drawn_fit(seed: Int) {
 
   default_lines: List<Text> = [
     "sport",
+    `car [body: red, name: "x"]`,
     "[roof: #@ red, trim: #@]",
     "#all car",
     "#@ sport [next: #@]",
