@@ -435,6 +435,7 @@ fn Fitting.add_kind(edit self, tree: Hierarchy, placement: Size) {
   proof having_settles_kinds(tree, @nodes, route, @placements[placement].node)
 }
 
+// A kind that doesn't fit only changes `refused`, which then rules out every kind below it too.
 fn Fitting.try_kind(edit self, tree: Hierarchy, placement: Size, kind: Kind) -> Bool {
   proved require @is_sound(tree), placement < @placements.size
   proved require tree.is_within(@defaults[@placements[placement].source].kind, kind)
