@@ -1,12 +1,5 @@
 # Notes
 
-## Open questions about the spec
-1. Does "every answer is as before" cover which of several true clashes is reported, and which of its
-   two kinds comes first? Those go by the order in which values are stored, and I took them to be open.
-   Defaults that wholly fit, and have a sharing or a constraint, now give `unify`'s order. So after `any`
-   gets the defaults `[b: white, a: red, c: #1, d: #1]`, sharing `a` with `b` says `white and red`, where
-   it said `red and white`. Rarely, a large description with large constraints differs in that way too.
-
 ## Rules that must always hold
 1. Unifying loses nothing: every fact and every sharing of both inputs is in the result.
 2. Unifying invents nothing: the result is the least specific description that satisfies both, and
@@ -45,11 +38,14 @@
   description. As data, a kind at a path of one feature lists it, as `requires` does.
 - A kind that's named for a feature only has to narrow those that ancestors named for that feature. If
   it conflicts with anything else, or a text conflicts with what's inherited, the kind is impossible.
-- It makes no difference to a tree's declarations at which of a tag's places its value is spelled out.
+- A kind counts as named only for the feature where it's written, and not at its tag's other places. So
+  moving it can decide whether declarations are accepted: `b < a [g: color];` may follow
+  `a [f: #x red, g: #x];`, but not `a [f: #x, g: #x red];`. If both are accepted, they give the same tree.
 - Two values that are only alike aren't shared, even if they're the same text.
 - A clash's path is the shortest to the value that conflicts, and then the first in the alphabet. If
   that value is shared, it may not be the path that the caller named.
-- If there are several clashes, only one is reported, and the two orders may report different ones.
+- If there are several clashes, only one is reported. Which one, and which of its two kinds comes
+  first, isn't promised.
 - A feature that's written twice in a description has one value, which satisfies both.
 - A tag only has meaning within one text. Printing numbers the tags afresh, and sorts the features.
 - What counts is how often a tag is written, so twice on one value is fine. A `#` in a quoted text or
