@@ -1,21 +1,10 @@
 import ./src/names
+import ./tests/examples { cars }
 
 test "declarations are checked when they're read" {
   expect Kinds.parse("vehicle; car < vehicle;") succeeds
   expect Kinds.parse("car < vehicle;") fails BadDeclaration.unknown_kind("vehicle")
   expect Kinds.parse("car") fails ParseError { line: 1, column: 4, .. }
-}
-
-fn cars() -> Kinds {
-  Kinds.parse("""
-    color; red, black, white < color;
-    size; small, large < size;
-    engine [power: size];
-    electric < engine; combustion < engine [tank: size]; petrol, diesel < combustion;
-    car [engine: engine, body: color];
-    van < car; roadster < car [engine: petrol];
-    person [mother: person];
-    """)
 }
 
 fn describe(text: Str) -> Description { cars().describe(text) }
@@ -259,81 +248,6 @@ test relation {
   "[a: [body: #1], b: [body: #1]]", "[a: car, b: car]" => :unrelated
   "person", "#1 person [mother: #1]"                   => :more_general
   "#1 [n: [n: #1]]", "#1 [n: #1]"                      => :more_general
-}
-
-fn defaulted(stated: Str, defaults: Str) -> Text {
-  "{describe(stated).with_defaults(describe(defaults))}"
-}
-
-test "a default fills what's open, and leaves what's stated" {
-  expect defaulted("car [body: red]", "van [body: white, trim: black]")
-    == "van [body: red, trim: black]"
-  expect defaulted(`[a: "x"]`, `[a: "y", b: "y"]`) == `[a: "x", b: "y"]`
-}
-
-test "a default can't override a stated fact through sharing or a requirement" {
-  expect defaulted("[a: #1 red, b: #1]", "[b: black]") == "[a: #1 red, b: #1]"
-  expect defaulted("roadster", "[engine: diesel]") == "roadster [engine: petrol]"
-}
-
-test "a default kind that doesn't fit gives way to the nearest that does" {
-  expect defaulted("[engine: diesel]", "roadster") == "car [engine: diesel]"
-}
-
-test "a default kind that doesn't fit gives only the features that are spelled out" {
-  expect relation("roadster", "roadster [engine: petrol]") == :equivalent
-  expect defaulted("van", "roadster") == "van"
-  expect defaulted("van", "roadster [engine: petrol]") == "van [engine: petrol]"
-}
-
-test "a default feature goes with the kind that brings it in" {
-  standard = "petrol [power: small, tank: large]"
-  expect defaulted("electric", standard) == "electric [power: small]"
-  expect defaulted("diesel", standard) == "diesel [power: small, tank: large]"
-}
-
-test "a stated value spreads to the paths that share it by default, whichever has it" {
-  matching = "[a: #1 white, b: #1]"
-  expect defaulted(each("[a: red]", "[b: red]"), matching) == "[a: #1 red, b: #1]"
-}
-
-test "paths that can't share a default still each get what fits of it" {
-  expect defaulted("[a: van, b: roadster]", "[a: #1 car [body: red], b: #1, c: #1]")
-    == "[a: #1 van [body: #2 red], b: roadster [body: #2], c: #1]"
-
-  expect defaulted("[a: [x: red], b: [x: black]]", "[a: #1 [y: white], b: #1]")
-    == "[a: [x: red, y: #1 white], b: [x: black, y: #1]]"
-}
-
-test "a default sharing is left out even if its clash only shows once everything is merged" {
-  stated = "[a: [x: #1, y: #1], b: [x: red, y: black]]"
-  expect defaulted(stated, "[a: #1, b: #1]") == stated
-}
-
-test "of two defaults that compete, the shorter path wins, and then the first in the alphabet" {
-  expect defaulted("[a: [x: #1], b: #1]", "[a: [x: red], b: black]") == "[a: [x: #1 black], b: #1]"
-  expect defaulted("[a: #1, b: #1]", "[b: red, a: black]") == "[a: #1 black, b: #1]"
-}
-
-test "a default sharing wins over a default kind, even one whose features are spelled out" {
-  standard = "[engine: #1 petrol [tank: large], spec: [engine: #1]]"
-  expect defaulted(each("[engine: electric]", "[spec: [engine: electric]]"), standard)
-    == "[engine: #1 electric, spec: [engine: #1]]"
-}
-
-test "spelling out a default kind's features doesn't put it ahead of an earlier path" {
-  rear = each("petrol", "petrol [tank: size]", "petrol [tank: large]")
-  expect defaulted("[front: #1, rear: #1]", "[front: electric, rear: {rear}]")
-    == "[front: #1 electric, rear: #1]"
-
-  expect defaulted("[axle: [rear: #1], front: #1]", "[axle: [rear: {rear}], front: electric]")
-    == "[axle: [rear: #1 electric], front: #1]"
-}
-
-test "a cycle of defaults ends, even on kinds that require each other forever" {
-  kinds = Kinds.parse("day [next: night]; night [next: day];")
-  result = kinds.describe("day").with_defaults(kinds.describe("#1 [next: #1]"))
-  expect "{result}" == "#1 day [next: night [next: #1]]"
 }
 
 fn declaration_message(text: Str) -> Text {

@@ -1,5 +1,6 @@
 // Kinds that carry constraints, on examples.
 import unify { BadDeclaration, Clash, Constraint, Declaration, Description, Kinds }
+import ./examples { catalog }
 
 fn kind(name: Str, take constraints: List<Constraint>, parent: Str = "any") -> Declaration {
   Declaration { name, parent, constraints }
@@ -66,18 +67,7 @@ test "a kind that nothing can be is refused, with the clash" {
   expect data_message(torn) == `nothing can be torn: body.x can't be both "a" and "b"`
 }
 
-const declarations = """
-  number; singular, plural < number;
-  word [number: number]; noun, verb < word;
-  sentence [subject: noun [number: #n], verb: verb [number: #n]];
-  report < sentence [clause: sentence];
-  color; red, white < color; size; small, large < size;
-  engine [power: size]; car [body: color, engine: engine];
-  sport < car [body: #p, trim: #p, badge: "GT", engine: [power: large]];
-  garage [car: sport];
-  """
-
-fn describe(text: Str) -> Description { Kinds.parse(declarations).describe(text) }
+fn describe(text: Str) -> Description { Kinds.parse(catalog).describe(text) }
 
 test "a sentence's subject and verb agree, and agreeing doesn't make a sentence" {
   expect "{describe("sentence [subject: [number: plural]]")}"
@@ -137,7 +127,7 @@ test "a sharing between a line and its shared terms holds for every line" {
 
 // What a text prints as once some declarations are added, or why they're refused.
 fn with_added(added: Str, text: Str = "any") -> Text {
-  "{Kinds.parse("{declarations}\n{added}").describe(text)}" catch e { "{e}" }
+  "{Kinds.parse("{catalog}\n{added}").describe(text)}" catch e { "{e}" }
 }
 
 test "an impossible kind is named, and not one that's below it or leads to it" {
@@ -179,7 +169,7 @@ test "a constrained kind may lead to one that leads to itself, or to its own par
 
 test "empty brackets require a feature, and are no constraint" {
   expect with_added("link [next: link [], last: []];", "link") == "link"
-  kinds = Kinds.parse("{declarations} van < car [body: [], load: []];")
+  kinds = Kinds.parse("{catalog} van < car [body: [], load: []];")
   expect kinds.describe("van").kind_at("body") == "color"
   expect kinds.describe("van").kind_at("load") == "any"
 }
@@ -220,95 +210,4 @@ test "constraints count towards the same declarations, but not how they're writt
   texts = Kinds.parse("a [f: #x text, g: #x];")
   expect go_together(texts, Kinds.parse("a [g: #x text, f: #x];"))
   expect not go_together(texts, kinds)
-}
-
-fn defaulted(stated: Str, defaults: Str) -> Text {
-  "{describe(stated).with_defaults(describe(defaults))}"
-}
-
-test "a default kind brings its constraints" {
-  sport = `sport [badge: "GT", body: #1 red, engine: engine [power: large], trim: #1]`
-  expect defaulted("car [body: red]", "sport [body: white]") == sport
-  expect defaulted(each("car [trim: red]", "car [body: red, trim: red]"), "sport") == sport
-}
-
-test "each line gets a sharing of its own from its default kind" {
-  kinds = Kinds.parse("color; car [body: color, trim: color]; sport < car [body: #p, trim: #p];")
-  order = kinds.describe(`[i0: [name: "x"], i1: [name: "x"]]`)
-  expect "{order.with_defaults(kinds.describe("[i0: sport, i1: sport]"))}"
-    == `[i0: sport [body: #1 color, name: "x", trim: #1], i1: sport [body: #2 color, name: "x", trim: #2]]`
-}
-
-test "a default kind's halves stay shared" {
-  kinds = Kinds.parse(`k0 [name: "x"]; k1 [left: k0, right: k0]; k2 [left: k1, right: k1];`)
-  defaults = kinds.describe("k2 [left: #a [left: #b, right: #b], right: #a]")
-  expect "{kinds.anything().with_defaults(defaults)}"
-    == `k2 [left: #1 k1 [left: #2 k0 [name: "x"], right: #2], right: #1]`
-}
-
-test "a default kind whose constraints don't fit leaves only what the defaults spell out" {
-  expect defaulted("car [body: red, trim: white]", "sport")
-    == "car [body: red, engine: engine [power: large], trim: white]"
-
-  expect defaulted("[engine: [power: small]]", "sport")
-    == "car [body: color, engine: engine [power: small]]"
-}
-
-test "a constraint isn't given up for a default" {
-  stated = "[a: car [body: red, trim: white], b: sport]"
-  expect defaulted(stated, "[a: #s, b: #s]") == "{describe(stated)}"
-  expect defaulted("sport", `[badge: "RS", engine: [power: small]]`) == "{describe("sport")}"
-}
-
-test "a cycle of defaults ends, even if its constraints could go on fitting forever" {
-  kinds = Kinds.parse("head, tail [f: tail]; k [a: #x, next: [a: [f: #x]]];")
-  stated = kinds.describe("[a: head]")
-  result = stated.with_defaults(kinds.describe("#1 k [next: #1]"))
-  expect stated.covers(result) and kinds.describe("{result}").is_equivalent(result)
-
-  // There are two stated values and five kinds.
-  expect result.kind_at(List.filled(6, "next").join(".")) == "k"
-  expect result.kind_at(List.filled(7, "next").join(".")) == "any"
-}
-
-test "cutting a cycle short costs no default that stays clear of it" {
-  kinds = Kinds.parse("head, tail [f: tail]; k [a: #x, next: [a: [f: #x]]];")
-  stated = kinds.describe(`[loop: [a: head], name: "mine"]`)
-  defaults = kinds.describe(`[loop: #c k [next: #c], name: #n "other", note: "kept", title: #n]`)
-  result = stated.with_defaults(defaults)
-  expect result.kind_at("loop.next") == "k" and result.text_at("note") == "kept"
-  expect result.text_at("title") == "mine" and result.shares("title", "name")
-}
-
-test "a default that's clear of a cycle applies after the cut, even if the cycle leads to it too" {
-  kinds = Kinds.parse("head, tail [f: tail]; k [a: #x, next: [a: [f: #x]]];")
-  deep = "[z: ".repeat(20) + "[one: #n, other: #n]" + "]".repeat(20)
-  defaults = kinds.describe("[loop: #c k [next: #c, tag: #n [note: \"other\"]], z: {deep}]")
-  result = kinds.describe(`[loop: [a: head, tag: [note: "mine"]]]`).with_defaults(defaults)
-  path = "z.".repeat(21)
-  expect result.kind_at("loop" + ".next".repeat(20)) is none
-  expect result.text_at("{path}one.note") == "mine" and result.shares("{path}one", "{path}other")
-}
-
-test "cutting a cycle short may change which of two competing defaults wins" {
-  (unused, roof) = each(("", "white"), ("unused;", "red"))
-  links = List.filled_by(11, i => "next: [n: \"{i + 2}\", ").join("")
-  train = "train [e: #e, f: #e, n: \"1\", {links}paint: warm{"]".repeat(12)};"
-  kinds = Kinds.parse("warm, white; red < warm; {train} {unused}")
-  stated = kinds.describe(`[a: #s [paint: #p], b: #s, c: [roof: #p], name: "x"]`)
-  defaults = kinds.describe("[a: train, b: #c [next: #c, paint: white], c: [roof: red]]")
-  expect stated.with_defaults(defaults).kind_at("c.roof") == roof
-}
-
-test "a cycle of defaults with constraints can follow a stated list to its end" {
-  kinds = Kinds.parse("k [a: [f: #x], next: [a: #x]];")
-  list = List.filled_by(12, i => "\"{i}\" [f: ").join("") + `"end"` + "]".repeat(12)
-  result = kinds.describe("[a: {list}]").with_defaults(kinds.describe("#1 k [next: #1]"))
-  last = List.filled(12, "next").join(".")
-  expect result.text_at("{last}.a") == "end" and result.shares("{last}.next", "")
-}
-
-test "a sharing that a constraint added to the defaults takes its turn, and brings its kind" {
-  expect defaulted("[b: [c: [d: red]]]", "[a: #1 sport, b: [c: [d: #1]]]")
-    == `[a: sport [badge: "GT", body: #1 color, engine: engine [power: large], trim: #1], b: [c: [d: red]]]`
 }
