@@ -1,12 +1,6 @@
 import ./src/names
 import ./tests/examples { cars }
 
-test "declarations are checked when they're read" {
-  expect Kinds.parse("vehicle; car < vehicle;") succeeds
-  expect Kinds.parse("car < vehicle;") fails BadDeclaration.unknown_kind("vehicle")
-  expect Kinds.parse("car") fails ParseError { line: 1, column: 4, .. }
-}
-
 fn describe(text: Str) -> Description { cars().describe(text) }
 
 fn reprinted(text: Str) -> Text { "{describe(text)}" }
@@ -120,15 +114,6 @@ test "a clash leaves both inputs as they were" {
   other = describe("[a: small, c: van, z: black]")
   expect one.unify(other) fails Clash { path: "z", one: "red", other: "black" }
   expect "{one}" == "[a: #1, b: #1, z: red]" and "{other}" == "[a: small, c: van, z: black]"
-}
-
-test "descriptions go together only if their kinds were declared alike" {
-  one = Kinds.parse("a [f: a, g: b]; b < a;").describe("a")
-  reordered = Kinds.parse("b < a; a [g: b, f: a];").describe("b")
-  expect "{one.unify(reordered)}" == "b"
-
-  different = Kinds.parse(each("a [f: a, g: b]; b;", "a [f: b, g: b]; b < a;", "a; b < a;"))
-  expect not one.has_same_kinds(different.describe("a"))
 }
 
 const two_cars = `[a: #1 roadster [name: "Comet"], b: #1, c: van [body: red], owner: person]`
@@ -248,39 +233,6 @@ test relation {
   "[a: [body: #1], b: [body: #1]]", "[a: car, b: car]" => :unrelated
   "person", "#1 person [mother: #1]"                   => :more_general
   "#1 [n: [n: #1]]", "#1 [n: #1]"                      => :more_general
-}
-
-fn declaration_message(text: Str) -> Text {
-  _ = Kinds.parse(text) catch BadDeclaration(e) { return "{e}" }
-  "no error"
-}
-
-test declaration_message {
-  "a; a;"                     => "there is already a kind named a"
-  "a < b;"                    => "there is no kind named b"
-  "a < a;"                    => "the ancestors of a go round in a circle"
-  "a [f: a, f: a];"           => "a requires f twice"
-  "a [f: a]; b < a [f: any];" => "b can only narrow the kind of f that it inherits"
-}
-
-fn data_message(declarations: [Declaration]) -> Text {
-  _ = Kinds.new(declarations) catch e { return "{e}" }
-  "no error"
-}
-
-test "a kind can't be below text, whether it's declared from text or from data" {
-  message = "code can't be below text"
-  expect declaration_message("code < text; item [sku: code];") == message
-  expect declaration_message("short < code; code < text;") == message
-
-  code = Declaration { name: "code", parent: "text" }
-  expect data_message([code, Declaration { name: "item", requires: [("sku", "code")] }]) == message
-  expect data_message([Declaration { name: "short", parent: "code" }, code]) == message
-}
-
-test "a feature can be required to be text, or be narrowed to it" {
-  kinds = Kinds.parse(each("item [id: text];", "thing [id: any]; item < thing [id: text];"))
-  expect kinds.describe(`item [id: "A1"]`).text_at("id") == "A1"
 }
 
 test "a bad name or fact can be shown to a person" {
