@@ -1,6 +1,6 @@
 // Declaring kinds from text and from data, and the mistakes that are refused, on examples.
 import unify { BadDeclaration, Clash, Constraint, Declaration, Kinds, ParseError }
-import ./examples { catalog }
+import ./examples { catalog, orders }
 
 // Why some declarations are refused.
 fn refusal(declare: fn() -> Kinds fails BadDeclaration | ParseError) -> Text {
@@ -170,6 +170,13 @@ test "a feature is listed once, and a kind that's named for it has to narrow" {
     == "a can only narrow the kind of subject that it inherits"
 
   expect with_added("a [f: [g: blue]];") == "there is no kind named blue"
+}
+
+test "a kind is only named for the feature where it's written, and not at its tag's other places" {
+  kinds = Kinds.parse("{orders} a [f: #x red, g: #x]; b < a [g: color];")
+  expect "{kinds.describe("b")}" == "b [f: #1 red, g: #1]"
+  expect text_refusal("{orders} a [f: #x, g: #x red]; b < a [g: color];")
+    == "b can only narrow the kind of g that it inherits"
 }
 
 test "descriptions go together only if their kinds were declared alike" {

@@ -1,7 +1,7 @@
 // Defaults, on examples and against a slow version of the rules in NOTES.md.
 import random
 import unify { Kinds }
-import ./examples { cars, catalog }
+import ./examples { cars, catalog, orders }
 import ./model { Model, draw_crowded }
 import ./worlds { Origin, Statement, World, build, joined }
 
@@ -60,6 +60,14 @@ test "of two defaults that compete, the shorter path wins, and then the first in
   expect defaulted(cars(), "[a: #1, b: #1]", "[b: red, a: black]") == "[a: #1 black, b: #1]"
 }
 
+test "the alphabet that picks a default goes by bytes" {
+  kinds = Kinds.parse(orders)
+  expect defaulted(kinds, "[body: #p, Trim: #p]", "[body: red, Trim: white]")
+    == "[Trim: #1 white, body: #1]"
+
+  expect defaulted(kinds, "[i2: #p, i10: #p]", "[i2: red, i10: white]") == "[i10: #1 white, i2: #1]"
+}
+
 test "a default sharing wins over a default kind, even one whose features are spelled out" {
   standard = "[engine: #1 petrol [tank: large], spec: [engine: #1]]"
   expect defaulted(cars(), each("[engine: electric]", "[spec: [engine: electric]]"), standard)
@@ -91,6 +99,21 @@ test "each line gets a sharing of its own from its default kind" {
   kinds = Kinds.parse("color; car [body: color, trim: color]; sport < car [body: #p, trim: #p];")
   expect defaulted(kinds, `[i0: [name: "x"], i1: [name: "x"]]`, "[i0: sport, i1: sport]")
     == `[i0: sport [body: #1 color, name: "x", trim: #1], i1: sport [body: #2 color, name: "x", trim: #2]]`
+}
+
+test "a line that doesn't fit its default kind doesn't cost the others theirs" {
+  stated = `[i0: [name: "x"], i1: [body: red, trim: white], i2: [trim: red]]`
+  expect defaulted(Kinds.parse(orders), stated, "[i0: sport, i1: sport, i2: sport]")
+    == `[i0: sport [body: #1 color, name: "x", trim: #1], i1: car [body: red, trim: white], `
+      + "i2: sport [body: #2 red, trim: #2]]"
+}
+
+test "a default fills a choice that was taken back" {
+  kinds = Kinds.parse(orders)
+  chosen = kinds.describe("sport [body: red]")
+  defaults = kinds.describe("[trim: white]")
+  expect "{chosen.with_defaults(defaults)}" == "sport [body: #1 red, trim: #1]"
+  expect "{chosen.take_back("trim").with_defaults(defaults)}" == "sport [body: #1 white, trim: #1]"
 }
 
 test "a default kind's halves stay shared" {

@@ -25,3 +25,10 @@ pub const catalog = """
   sport < car [body: #p, trim: #p, badge: "GT", engine: [power: large]];
   garage [car: sport];
   """
+
+// What an order's lines may be. A line's terms are a constraint, so several lines can share them.
+pub const orders = """
+  color; red, white < color;
+  car [body: color, trim: color]; sport < car [body: #p, trim: #p];
+  line [terms: [days: "30"]];
+  """

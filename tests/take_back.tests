@@ -1,6 +1,7 @@
 // Taking a choice back, on examples and against the slow model.
 import random
 import unify { BadFact, Description, Kinds }
+import ./examples { orders }
 import ./model { Model, draw_crowded }
 import ./worlds { Origin, Statement, World, build, joined, split_last }
 
@@ -77,6 +78,13 @@ test "only the first time that a path reaches its value counts" {
   expect taken_back("#s car [next: #s]", "next") == "any"
 }
 
+test "a path may pass through a link to the whole description, and taking that back leaves nothing" {
+  order = Kinds.parse(orders).describe(`#o [car: car [body: red, order: #o], name: "x"]`)
+  expect "{order.take_back("car.order.name")}" == "#1 [car: car [body: red, order: #1]]"
+  expect "{order.take_back("car")}" == `[name: "x"]`
+  expect "{order.take_back("car.order")}" == "any"
+}
+
 fn constrained(text: Str, path: Str) -> Text {
   kinds = Kinds.parse("""
     {declarations}
@@ -100,6 +108,14 @@ test "what the constraints of the remaining values say can't be taken back" {
 test "a value's own constraints go with its kind" {
   expect constrained("[a: #s sport, b: #s]", "a") == "[a: #1, b: #1]"
   expect constrained("[a: sport [badge: #b], b: #b]", "a") == `[b: "GT"]`
+}
+
+test "shared terms lose what was stated of them if they're taken back, but not if a line is" {
+  order = Kinds.parse(orders).describe(`[i0: line [terms: #t [note: "n"]], i1: line [terms: #t]]`)
+  expect "{order.take_back("i1.terms")}"
+    == `[i0: line [terms: #1 [days: "30"]], i1: line [terms: #1]]`
+
+  expect "{order.take_back("i0")}" == `[i1: line [terms: [days: "30", note: "n"]]]`
 }
 
 // All that can be said without reaching the value at `taken`, and which features share that value.
