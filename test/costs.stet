@@ -1,54 +1,27 @@
 // Runs calls under limits on their time and memory. The limits leave room for a slow machine, so
 // they only catch work that grows faster than it should.
 import random
-import tasks
 import unify { Description, Kinds }
-
-data Wrong { what: Text }
-
-fn check<E: Copy>(
-  what: Str,
-  time: Duration,
-  megabytes: Int,
-  holds: concurrent fn() -> Bool fails E,
-) {
-  start = Clock.monotonic()
-  limits = tasks.Limits { cpu: :total(time), memory: megabytes << 20 }
-  is_right = tasks.isolated(limits: limits, () => holds()) catch tasks.StopReport(report) {
-    fail Wrong { what: "{what}: {report}" }
-  }
-
-  if not is_right { fail Wrong { what } }
-  Console.print("{what}: {(Clock.monotonic() - start).ms()} ms")
-}
-
-// Features such as `o0: "x", o1: "x"`.
-fn features(prefix: Str, count: Int, value: fn(Int) -> Text) -> Text {
-  List.filled_by(count, i => "{prefix}{i}: {value(i)}").join(", ")
-}
-
-fn order_of(kinds: Kinds, count: Int, line: Str) -> Description {
-  kinds.describe("[{features("i", count, _ => line)}]")
-}
+import ./helpers { check_within, features, order_of, shared_halves }
 
 fn check_shared_terms() {
-  kinds = Kinds.parse("line [terms: [{features("o", 400, _ => `"x"`)}]];")
-  check("shared terms: read", 20s, 250, () => {
-    order_of(kinds, 50_000, "line [terms: #t]").text_at("i49999.terms.o399") == "x"
+  kinds = Kinds.parse("line [terms: [{features(400, _ => `o@: "x"`)}]];")
+  check_within("shared terms: read", 20s, 250, () => {
+    order_of(kinds, 50_000, _ => "line [terms: #t]").text_at("i49999.terms.o399") == "x"
   })
 
-  order = order_of(kinds, 50_000, "line [terms: #t]")
-  check("shared terms: unify", 20s, 250, () => order.unify(order).is_equivalent(order))
-  check("shared terms: narrow", 20s, 250, () => {
+  order = order_of(kinds, 50_000, _ => "line [terms: #t]")
+  check_within("shared terms: unify", 20s, 250, () => order.unify(order).is_equivalent(order))
+  check_within("shared terms: narrow", 20s, 250, () => {
     order.narrow("i7.terms.note", "text").kind_at("i0.terms.note") == "text"
   })
 
-  check("shared terms: take back", 20s, 250, () => {
+  check_within("shared terms: take back", 20s, 250, () => {
     shorter = order.take_back("i7")
     shorter.kind_at("i7") is none and shorter.shares("i0.terms", "i8.terms")
   })
 
-  check("shared terms: clash", 20s, 250, () => {
+  check_within("shared terms: clash", 20s, 250, () => {
     _ = order.unify(kinds.describe(`[i7: [terms: [o399: "y"]]]`)) catch e {
       return "{e}" == `i0.terms.o399 can't be both "x" and "y"`
     }
@@ -59,25 +32,25 @@ fn check_shared_terms() {
 
 fn check_shared_text() {
   kinds = Kinds.parse("line [terms: \"{"x".repeat(100_000)}\"];")
-  check("shared text", 20s, 25, () => {
-    order_of(kinds, 2_000, "line [terms: #t]").text_at("i7.terms")?.size == 100_000
+  check_within("shared text", 20s, 25, () => {
+    order_of(kinds, 2_000, _ => "line [terms: #t]").text_at("i7.terms")?.size == 100_000
   })
 }
 
 // Each line is only tied to the next, and their terms are mentioned from the last to the first.
 fn check_chained_terms() {
-  terms = "plain [{features("o", 400, _ => `"x"`)}]"
+  terms = "plain [{features(400, _ => `o@: "x"`)}]"
   kinds = Kinds.parse("plain; line [terms: #t {terms}, rest: [terms: #t]];")
   text = "line [rest: ".repeat(2_000) + "any" + ", terms: [own: any]]".repeat(2_000)
-  check("chained terms", 20s, 25, () => kinds.describe(text).shares("terms", "rest.rest.terms"))
+  check_within(
+    "chained terms",
+    20s,
+    25,
+    () => kinds.describe(text).shares("terms", "rest.rest.terms"),
+  )
 }
 
 fn draw(edit rng: random.Rng, choices: List<Text>) -> Text { choices[rng.below(choices.size)] }
-
-// Some features that all follow one template, in which `@` stands for each one's number.
-fn repeated(template: Str, count: Int) -> Text {
-  List.filled_by(count, i => template.replace("@", "{i}")).join(", ")
-}
 
 // The ways for lines to come to share their terms: some declarations, and what each line says.
 const ways_to_share: List<(Text, Text)> = [
@@ -96,31 +69,36 @@ const ways_to_share: List<(Text, Text)> = [
 fn check_drawn_terms(seed: Int) {
   var rng = random.new(u64(seed))
   term = draw(edit rng, [`o@: "x"`, "o@: std", "o@: [a: [b: text]]", "o@: #@, p@: #@", "o@: #all"])
-  terms = "{draw(edit rng, ["", "plain", "std"])} [{repeated(term, 300)}]"
+  terms = "{draw(edit rng, ["", "plain", "std"])} [{features(300, _ => term)}]"
   (declarations, says) = ways_to_share[seed % ways_to_share.size]
   kinds = Kinds.parse(`plain; std [name: "x"];` + declarations.replace("TERMS", terms))
   sets = 1 + rng.below(3)
   stated = draw(edit rng, ["", `[note: "n"]`, "[o7: any]"])
-  lines = features("i", 2_000, i => "line [{says.replace("SET", "#{i % sets} {stated}")}]")
-  check("drawn terms {seed}", 20s, 25, () => {
+  lines = features(2_000, i => "i@: line [{says.replace("SET", "#{i % sets} {stated}")}]")
+  check_within("drawn terms {seed}", 20s, 25, () => {
     order = kinds.describe("[{lines}]")
     changed = order.narrow("i1.note", "text").take_back("i7")
     order.covers(changed.unify(order))
   })
 }
 
-fn models(options: Int) -> Kinds { Kinds.parse("model [{features("o", options, _ => `"x"`)}];") }
+fn models(options: Int) -> Kinds { Kinds.parse("model [{features(options, _ => `o@: "x"`)}];") }
 
 fn check_overridden_options() {
   kinds = models(400)
-  defaults = order_of(kinds, 5_000, "model")
+  defaults = order_of(kinds, 5_000, _ => "model")
   for option in ["o0", "o399"] {
-    order = order_of(kinds, 5_000, "[{option}: \"y\"]")
-    check("overriding {option}", 20s, 500, () => "{order.with_defaults(defaults)}" == "{order}")
+    order = order_of(kinds, 5_000, _ => "[{option}: \"y\"]")
+    check_within(
+      "overriding {option}",
+      20s,
+      500,
+      () => "{order.with_defaults(defaults)}" == "{order}",
+    )
   }
 
   wide = models(20_000)
-  check("overriding one of many options", 2s, 100, () => {
+  check_within("overriding one of many options", 2s, 100, () => {
     "{wide.describe(`[o0: "y"]`).with_defaults(wide.describe("model"))}" == `[o0: "y"]`
   })
 }
@@ -128,11 +106,11 @@ fn check_overridden_options() {
 // Each line states both of the values that its default kind would join.
 fn check_overridden_sharing() {
   kinds = Kinds.parse(`color; red, white < color; sport [body: #p color, trim: #p, badge: "GT"];`)
-  defaults = order_of(kinds, 20_000, "sport")
-  time = like_unifying(order_of(kinds, 20_000, "[body: red, trim: red]"), defaults)
+  defaults = order_of(kinds, 20_000, _ => "sport")
+  time = like_unifying(order_of(kinds, 20_000, _ => "[body: red, trim: red]"), defaults)
   for trim in ["white", "text", "red [coat: white]", `red, badge: "RS"`] {
-    order = order_of(kinds, 20_000, "[body: red [coat: red], trim: {trim}]")
-    check("overriding with trim: {trim}", time, 250, () => {
+    order = order_of(kinds, 20_000, _ => "[body: red [coat: red], trim: {trim}]")
+    check_within("overriding with trim: {trim}", time, 250, () => {
       order.with_defaults(defaults).is_equivalent(order)
     })
   }
@@ -152,18 +130,18 @@ fn check_drawn_override(seed: Int) {
   (option, override) = ways_to_override[seed % ways_to_override.size]
   depth = [1, 2, 5, 100][rng.below(4)]
   for level in 1..=depth {
-    options = repeated(option.replace("@", "{level}_@"), 1_000 / depth)
+    options = features(1_000 / depth, _ => option.replace("@", "{level}_@"))
     declarations.add("m{level} < m{level - 1} [{options}];")
   }
 
   kinds = Kinds.parse(declarations)
-  defaults = order_of(kinds, 20, "m{depth}")
+  defaults = order_of(kinds, 20, _ => "m{depth}")
   level = 1 + rng.below(depth)
   line = "[{override.replace("@", "{level}_{rng.below(1_000 / depth)}")}]"
-  expected = order_of(kinds, 20, "m{level - 1} {line}")
-  time = like_unifying(order_of(kinds, 20, "any"), defaults)
-  check("drawn override {seed}", time, 100, () => {
-    order_of(kinds, 20, line).with_defaults(defaults).is_equivalent(expected)
+  expected = order_of(kinds, 20, _ => "m{level - 1} {line}")
+  time = like_unifying(order_of(kinds, 20, _ => "any"), defaults)
+  check_within("drawn override {seed}", time, 100, () => {
+    order_of(kinds, 20, _ => line).with_defaults(defaults).is_equivalent(expected)
   })
 }
 
@@ -178,18 +156,11 @@ fn doubling_kinds() -> Text {
   `k0 [name: "x"];` + List.filled_by(30, i => "k{i + 1} [left: k{i}, right: k{i}];").join("")
 }
 
-// A value of one of those kinds, whose halves are shared at every level.
-fn shared_halves(levels: Int, tag: Str) -> Text {
-  var text = ""
-  for i in 0..levels { text = "[left: #{tag}{i} {text}, right: #{tag}{i}]" }
-  "k{levels} {text}"
-}
-
 fn check_fitting_sharings() {
   kinds = Kinds.parse("color; car [body: color, trim: color]; sport < car [body: #p, trim: #p];")
-  order = order_of(kinds, 20_000, `[name: "x"]`)
-  defaults = order_of(kinds, 20_000, "sport")
-  check("fitting sharings", 5s, 250, () => {
+  order = order_of(kinds, 20_000, _ => `[name: "x"]`)
+  defaults = order_of(kinds, 20_000, _ => "sport")
+  check_within("fitting sharings", 5s, 250, () => {
     result = order.with_defaults(defaults)
     result.shares("i19999.body", "i19999.trim") and not result.shares("i0.body", "i1.body")
   })
@@ -197,8 +168,8 @@ fn check_fitting_sharings() {
 
 fn check_fitting_halves() {
   kinds = Kinds.parse(doubling_kinds())
-  defaults = kinds.describe(shared_halves(30, "t"))
-  check("fitting halves", 1s, 25, () => {
+  defaults = kinds.describe("k30 {shared_halves(30)}")
+  check_within("fitting halves", 1s, 25, () => {
     kinds.anything().with_defaults(defaults).is_equivalent(defaults)
   })
 }
@@ -226,13 +197,13 @@ fn check_drawn_fit(seed: Int) {
     "#all car",
     "#@ sport [next: #@]",
     "[terms: #t [body: #c, trim: #c]]",
-    "[halves: {shared_halves(30, "@_")}]",
+    "[halves: k30 {shared_halves(30, "@_")}]",
   ]
 
   stated = drawn_order(kinds, edit rng, stated_lines)
   defaults = drawn_order(kinds, edit rng, default_lines)
   expected = "{stated.unify(defaults)}"
-  check("drawn fit {seed}", like_unifying(stated, defaults), 500, () => {
+  check_within("drawn fit {seed}", like_unifying(stated, defaults), 500, () => {
     "{stated.with_defaults(defaults)}" == expected
   })
 }
@@ -240,7 +211,7 @@ fn check_drawn_fit(seed: Int) {
 // Each line follows one of two templates, which are drawn from those given.
 fn drawn_order(kinds: Kinds, edit rng: random.Rng, templates: List<Text>) -> Description {
   chosen = List.filled_by(2, _ => draw(edit rng, templates))
-  kinds.describe("[{features("i", 4_000, i => draw(edit rng, chosen).replace("@", "{i}"))}]")
+  order_of(kinds, 4_000, _ => draw(edit rng, chosen))
 }
 
 fn main() {

@@ -1,16 +1,9 @@
 // Runs each operation on descriptions that are very deep, very wide or heavily shared, and prints
 // how long it took. Recursion would overflow the stack on these, and quadratic work would hang.
 import unify { Clash, Declaration, Description, Fact, Kinds, ParseError }
+import ./helpers { check, order_of, shared_halves }
 
 const size = 200_000
-
-data Wrong { what: Text }
-
-fn check<E>(what: Str, holds: fn() -> Bool fails E) {
-  start = Clock.monotonic()
-  if not holds() { fail Wrong { what } }
-  Console.print("{what}: {(Clock.monotonic() - start).ms()} ms")
-}
 
 // Defaults that wholly fit are just unified. Marking both sides differently has each one tried.
 fn marked(description: Description, mark: Str) -> Description {
@@ -56,16 +49,8 @@ fn check_wide(kinds: Kinds) {
   check_each_default("wide: defaults with a misfit", kinds, apart)
 }
 
-// It has 2^levels paths.
-fn ladder(kinds: Kinds, levels: Int) -> Description {
-  var text = ""
-  for i in 0..levels { text.add("[left: #{i} ") }
-  for i in reverse 0..levels { text.add(", right: #{i}]") }
-  kinds.describe(text)
-}
-
 fn check_shared(kinds: Kinds) {
-  tall = ladder(kinds, size)
+  tall = kinds.describe(shared_halves(size))
   check("shared: unify and cover", () => tall.covers(tall.unify(tall)))
   check("shared: take back", () => {
     path = "left.".repeat(size - 2)
@@ -74,7 +59,7 @@ fn check_shared(kinds: Kinds) {
   })
 
   // With a misfit, each sharing in the defaults takes a pass over the whole description.
-  short = ladder(kinds, 2_000)
+  short = kinds.describe(shared_halves(2_000))
   check("shared: defaults", () => short.is_equivalent(kinds.anything().with_defaults(short)))
   check_each_default("shared: defaults with a misfit", kinds, short)
 }
@@ -98,9 +83,9 @@ fn check_stubborn(kinds: Kinds) {
 // Each default sharing that's made takes a pass, so this is quadratic. README.md quotes its times.
 pub fn check_many_sharings(count: Int) {
   kinds = Kinds.parse("color; red, white < color; item [body: color];")
-  stated = numbered(kinds, count, i => "item [body: red, name: \"n{i}\"]")
-  defaults = numbered(kinds, count, i => "[body: #p{i} white, trim: #p{i}]")
-  expected = numbered(kinds, count, i => "item [body: #p{i} red, name: \"n{i}\", trim: #p{i}]")
+  stated = order_of(kinds, count, i => "item [body: red, name: \"n{i}\"]")
+  defaults = order_of(kinds, count, i => "[body: #p{i} white, trim: #p{i}]")
+  expected = order_of(kinds, count, i => "item [body: #p{i} red, name: \"n{i}\", trim: #p{i}]")
   check("{count} sharings: defaults", () => stated.with_defaults(defaults).is_equivalent(expected))
 }
 
@@ -108,11 +93,11 @@ pub fn check_many_sharings(count: Int) {
 // cubic. README.md quotes its times.
 pub fn check_hidden_clashes(count: Int) {
   kinds = Kinds.parse("")
-  stated = numbered(kinds, count, i => {
+  stated = order_of(kinds, count, i => {
     if i % 2 == 0 { "[x: \"a{i}\", y: \"b{i}\"]" } else { "[x: #a{i}, y: #a{i}, z: \"n{i}\"]" }
   })
 
-  as_one = numbered(kinds, count, _ => "#all")
+  as_one = order_of(kinds, count, _ => "#all")
   check(
     "{count} hidden clashes: defaults",
     () => stated.with_defaults(as_one).is_equivalent(stated),
@@ -129,10 +114,6 @@ pub fn check_distant_clashes(length: Int) {
     "{length} distant clashes: defaults",
     () => stated.with_defaults(defaults).is_equivalent(stated),
   )
-}
-
-fn numbered(kinds: Kinds, count: Int, value: fn(Int) -> Text) -> Description {
-  kinds.describe("[" + List.filled_by(count, i => "f{i}: {value(i)}").join(", ") + "]")
 }
 
 fn check_many_kinds() {
@@ -159,7 +140,7 @@ const catalog = """
   """
 
 fn has_on_each_line(order: Description, count: Int, path: Str, kind: Str) -> Bool {
-  List.filled_by(count, i => order.kind_at("f{i}{path}")).all(found => found == kind)
+  List.filled_by(count, i => order.kind_at("i{i}{path}")).all(found => found == kind)
 }
 
 fn check_constraints(count: Int) {
@@ -167,13 +148,13 @@ fn check_constraints(count: Int) {
   var order = kinds.anything()
   check("constraints: read and unify", () => {
     order =
-      numbered(kinds, count, _ => "car [trim: red]").unify(numbered(kinds, count, _ => "sport"))
+      order_of(kinds, count, _ => "car [trim: red]").unify(order_of(kinds, count, _ => "sport"))
     has_on_each_line(order, count, ".body", "red")
   })
 
   for default in [`[name: "x"]`, `sport [name: "x"]`] {
     check("constraints: defaults {default}", () => {
-      named = order.with_defaults(numbered(kinds, count, _ => default))
+      named = order.with_defaults(order_of(kinds, count, _ => default))
       has_on_each_line(named, count, ".name", "text")
     })
   }
@@ -186,15 +167,15 @@ fn check_constraints(count: Int) {
 }
 
 fn check_taking_back(car: Str) {
-  order = numbered(Kinds.parse(catalog), size, _ => "{car} [body: red]")
+  order = order_of(Kinds.parse(catalog), size, _ => "{car} [body: red]")
   var changed = order
   check("wide: take back the body of a {car}", () => {
-    changed = order.take_back("f7.body")
-    changed.kind_at("f7.body") == "color"
+    changed = order.take_back("i7.body")
+    changed.kind_at("i7.body") == "color"
   })
 
   check("wide: the others stay red", () => {
-    List.filled_by(size, i => changed.kind_at("f{i}.body")).count(it => it == "red") == size - 1
+    List.filled_by(size, i => changed.kind_at("i{i}.body")).count(it => it == "red") == size - 1
   })
 }
 
@@ -207,8 +188,8 @@ fn check_default_kinds(count: Int) {
     ("car [body: red]", "sport", "sport"),
     ("[verb: [number: plural]]", "sentence", "sentence"),
   ] {
-    order = marked(numbered(kinds, count, _ => stated), "a")
-    defaults = marked(numbered(kinds, count, _ => default), "b")
+    order = marked(order_of(kinds, count, _ => stated), "a")
+    defaults = marked(order_of(kinds, count, _ => default), "b")
     check("constraints: {stated} with the defaults {default}", () => {
       has_on_each_line(order.with_defaults(defaults), count, "", kind)
     })
@@ -218,8 +199,8 @@ fn check_default_kinds(count: Int) {
 // Each default kind merges two values, which takes a pass. README.md quotes its times.
 pub fn check_joining_constraints(count: Int) {
   kinds = Kinds.parse(catalog)
-  order = marked(numbered(kinds, count, _ => "car [trim: red]"), "a")
-  defaults = marked(numbered(kinds, count, _ => "sport"), "b")
+  order = marked(order_of(kinds, count, _ => "car [trim: red]"), "a")
+  defaults = marked(order_of(kinds, count, _ => "sport"), "b")
   check("{count} joining constraints: defaults", () => {
     has_on_each_line(order.with_defaults(defaults), count, ".body", "red")
   })
