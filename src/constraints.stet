@@ -1,10 +1,10 @@
 // Checks the constraints in some declarations, and turns them into the patterns of a tree of kinds.
 
 import graph { Graph }
-import ./hierarchy { BadDeclaration, Declaration, Hierarchy, Kind, Requirement, any_id, text_id }
+import ./hierarchy { BadDeclaration, Declaration, Hierarchy, Kind, Requirement, text_id }
 import ./names
 import ./solver { Clash, Draft }
-import ./structure { Node, Place, root }
+import ./structure { Node, root }
 
 // A declaration's constraints, before there's a tree to find their kinds in. `kinds` has the name
 // that each nested value was given. Those of its own features are in the declaration, and `unnamed`
@@ -156,5 +156,5 @@ fn standard_form(tree: Hierarchy, draft: Draft) -> List<Node> {
     Node { kind: node.kind, arcs: Map.of_pairs(structure.sorted_arcs(node)) }
   })
 
-  structure.part_at(sorted, Place { node: root, implied: [], kind: Kind { id: any_id } })
+  structure.part_from(sorted, root)
 }

@@ -7,7 +7,7 @@ import ./meaning {
   Route, embeds, follow, is_closed, is_complete, is_embedding, keeps_path, visits, walk,
 }
 import ./solver { Draft }
-import ./structure { Node, Place, root }
+import ./structure { Node, root }
 
 // Empties a value, and drops what could only be reached through it. Solving what's left gives the
 // value whatever its remaining owners require, and whatever their constraints say.
@@ -22,8 +22,7 @@ pub fn take_back(tree: Hierarchy, nodes: [Node], value: Size) -> List<Node> {
   }
 
   cut = emptied(nodes, value)
-  top = Place { node: root, implied: [], kind: Kind { id: any_id } }
-  rest = structure.part_at(cut, top)
+  rest = structure.part_from(cut, root)
   proof rest_is_all_but_value(tree, nodes, value, cut, rest)
   solver.complete(tree, Draft.of(rest)) catch _ {
     prove false  // So the call never gets here.

@@ -355,14 +355,27 @@ pub fn part_at(nodes: [Node], place: Place) -> List<Node> {
     any originals: List<Size> { is_part_at(nodes, place.node, originals, result) }
   }
 
-  if not place.implied.is_empty() { return [Node { kind: place.kind }] }
+  if place.implied.is_empty() { part_from(nodes, place.node) } else { [Node { kind: place.kind }] }
+}
+
+// The same for a stored node.
+pub fn part_from(nodes: [Node], top: Size) -> List<Node> {
+  claim every tree: Hierarchy {
+    if is_valid(tree, nodes) { is_valid(tree, result) }
+  }
+
+  claim every tree: Hierarchy {
+    if obeys_constraints(tree, nodes) { obeys_constraints(tree, result) }
+  }
+
+  claim any originals: List<Size> { is_part_at(nodes, top, originals, result) }
 
   // A node's position in `found` is its number in the part.
-  var found = Map<Size, Bool>.of_pairs([(place.node, true)]), part = List<Node>()
+  var found = Map<Size, Bool>.of_pairs([(top, true)]), part = List<Node>()
   while part.size < found.size {
     invariant found.size > 0 and part.size <= found.size
-    invariant found.keys()[root] == place.node
-    invariant every it in found.keys() { reaches(nodes, place.node, it) }
+    invariant found.keys()[root] == top
+    invariant every it in found.keys() { reaches(nodes, top, it) }
     invariant every at, node in part { is_renumbered(nodes, found.keys(), at, node) }
     invariant every at, node in part { has_all_features(nodes, found.keys(), at, node) }
 
@@ -373,9 +386,9 @@ pub fn part_at(nodes: [Node], place: Place) -> List<Node> {
       invariant before.is_prefix_of(found.keys())
         and is_renumbered(nodes, found.keys(), part.size, node)
       invariant every name, _ in original.arcs { _rest.has(name) or node.arcs.has(name) }
-      invariant every it in found.keys() { reaches(nodes, place.node, it) }
+      invariant every it in found.keys() { reaches(nodes, top, it) }
 
-      proof reaching_further(nodes, place.node, before[part.size], value)
+      proof reaching_further(nodes, top, before[part.size], value)
       node.arcs[feature] = found.position_or_insert(value, true)
     }
 
@@ -388,7 +401,7 @@ pub fn part_at(nodes: [Node], place: Place) -> List<Node> {
     part_obeys(tree, nodes, found.keys(), part)
   }
 
-  prove is_part_at(nodes, place.node, found.keys(), part)
+  prove is_part_at(nodes, top, found.keys(), part)
   part
 }
 
