@@ -275,8 +275,8 @@ pub fn Description.take_back(self, path: Str) -> Description fails BadFact {
   }
 
   proof meaning.growing_embeds(tree, @nodes, @nodes)
-  if not names.features_of(path).all(names.is_name) { fail :bad_path(path) }
-  place = @locate(path) else return self
+  features = names.parse_path(path) else fail :bad_path(path)
+  place = structure.locate(@kinds.tree.value, @nodes, features) else return self
 
   // A value that's only implied has nothing to lose.
   if not place.implied.is_empty() { return self }

@@ -38,8 +38,8 @@ pub fn sketches_of(declarations: [Declaration]) -> Map<Text, Sketch> fails BadDe
 }
 
 fn Sketch.reach(edit self, path: Str) -> Size fails BadDeclaration {
-  features = names.features_of(path)
-  if features.is_empty() or not features.all(names.is_name) { fail :bad_path(path) }
+  features = names.parse_path(path) else fail :bad_path(path)
+  if features.is_empty() { fail :bad_path(path) }
   var node = root
   for feature in features { node = @draft.value_of(node, feature) }
   node

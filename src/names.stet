@@ -23,6 +23,15 @@ pub fn features_of(path: Str) -> List<Str> {
   if path.is_empty() { [] } else { path.split('.').list() }
 }
 
+// The same, or none if the path is badly spelled.
+pub fn parse_path(path: Str) -> List<Str>? {
+  claim (result is not none) == is_path(path)
+  claim if result is some(features) { features == features_of(path) }
+
+  features = features_of(path)
+  if features.all(is_name) { features } else { none }
+}
+
 pub spec fn is_path(path: Str) -> Bool {
   every feature in features_of(path) { is_name(feature) }
 }

@@ -84,11 +84,11 @@ fn reach(tree: Hierarchy, edit draft: Draft, path: Str) -> Size fails BadFact {
     }
   }
 
+  parsed = names.parse_path(path) else fail :bad_path(path)
   var node = root
-  for done, feature in features_of(path) {
+  for done, feature in parsed {
     invariant done <= features.size and walk(draft.nodes, root, features[..done]) == node
 
-    if not names.is_name(feature) { fail :bad_path(path) }
     spec before = draft
     spec owner = node
     node = draft.value_of(node, feature)
