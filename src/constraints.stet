@@ -48,11 +48,10 @@ fn Sketch.reach(edit self, path: Str) -> Size fails BadDeclaration {
 pub fn declare(declarations: [Declaration], sketches: Map<Text, Sketch>) -> Hierarchy
     fails BadDeclaration {
   named = Hierarchy.new(declarations)
-  if sketches.is_empty() { named } else { with_constraints(named, sketches) }
+  if sketches.is_empty() { named } else { finish_tree(named, sketches) }
 }
 
-fn with_constraints(named: Hierarchy, sketches: Map<Text, Sketch>) -> Hierarchy
-    fails BadDeclaration {
+fn finish_tree(named: Hierarchy, sketches: Map<Text, Sketch>) -> Hierarchy fails BadDeclaration {
   claim never fails :below_text(_)
 
   var drafts = List.filled(named.size(), Draft.new()), unnamed = Map<Size, List<Text>>()

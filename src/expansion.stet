@@ -135,12 +135,12 @@ fn Expansion.share_first(edit self, tree: Hierarchy, node: Size, lineage: [Kind]
   for kind in lineage {
     value = @value_at(node)
     if @is_owed(tree, value, kind.id) and structure.has_sharing(tree.pattern(kind.id)) {
-      @add_sharings(tree, node, kind.id)
+      @link_twins(tree, node, kind.id)
     }
   }
 }
 
-fn Expansion.add_sharings(edit self, tree: Hierarchy, node: Size, id: Size) {
+fn Expansion.link_twins(edit self, tree: Hierarchy, node: Size, id: Size) {
   proved require @is_sound(tree), node < @draft.nodes.size, tree.brings(@draft.nodes[node].kind, id)
   claim @is_sound(tree) and @draft.follows_from(tree, old @draft)
 
