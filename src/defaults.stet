@@ -13,6 +13,7 @@ import ./meaning {
 import ./overlay {
   Overlay, plan_is_carried_out, requirement_is_met, structure_is_overlay, structure_obeys,
 }
+import ./shortcuts
 import ./solver { Draft, Solution }
 import ./structure { Node, root }
 
@@ -47,23 +48,13 @@ pub fn apply(tree: Hierarchy, stated: [Node], defaults: [Node]) -> List<Node> {
   claim adds_only(tree, defaults, stated, result)
   claim fit.leaves_out_nothing(tree, defaults, result)
 
-  // These tests only save time. Simple defaults are quicker to try than to unify.
-  if are_simple(tree, defaults)
-      or plainly_clash(tree, stated, defaults, Map.of_pairs([(root, root)])) {
+  if not shortcuts.is_worth_unifying(tree, stated, defaults) {
     return apply_each(tree, stated, defaults)
   }
 
   both = solver.unify(tree, stated, defaults) catch _ { return apply_each(tree, stated, defaults) }
   proof fit.having_all_leaves_out_nothing(tree, defaults, both)
   both
-}
-
-fn are_simple(tree: Hierarchy, defaults: [Node]) -> Bool {
-  not structure.has_sharing(defaults) and not has_constraint(tree, defaults)
-}
-
-fn has_constraint(tree: Hierarchy, defaults: [Node]) -> Bool {
-  defaults.any(node => tree.is_constrained(node.kind.id))
 }
 
 // Sharing comes first, so that a stated value spreads to the paths that share it by default before
@@ -267,7 +258,7 @@ fn Fitting.place(
 fn may_never_end(tree: Hierarchy, defaults: [Node], source: Size) -> Bool {
   claim if result { fit.may_fit_forever(tree, defaults, source) }
 
-  has_constraint(tree, defaults) and structure.is_on_cycle(defaults, source)
+  structure.has_constraint(tree, defaults) and structure.is_on_cycle(defaults, source)
 }
 
 fn Fitting.try_sharing(
@@ -282,9 +273,8 @@ fn Fitting.try_sharing(
   claim if result { @follows(tree, old self) } else { identical(self, old self) }
   claim is_sharing_settled(tree, @nodes, (old @routes)[placement], route, result)
 
-  // This test only saves the time of solving the whole structure.
   one = @placements[placement].node
-  if are_plainly_apart(tree, @nodes, one, other) { return false }
+  if shortcuts.are_plainly_apart(tree, @nodes, one, other) { return false }
 
   var draft = Draft.of(@nodes)
   draft.share(one, other)
@@ -333,78 +323,6 @@ fn Fitting.try_draft(edit self, tree: Hierarchy, draft: Draft) -> Bool {
   for edit it in @placements { it.node = solution.image[it.node] }
   @nodes = solution.nodes
   true
-}
-
-// `twins` pairs nodes of one structure with nodes of another. This looks for one path that leads
-// from a pair to kinds that can't be combined. It may miss a clash, but never reports a false one.
-fn plainly_clash(
-  tree: Hierarchy,
-  nodes: [Node],
-  others: [Node],
-  take twins: Map<Size, Size>,
-) -> Bool {
-  spec given = old twins
-  claim every overlay: Overlay, first: List<Size>, second: List<Size> {
-    if result and has_as_one(tree, overlay, nodes, first, others, second, given) {
-      overlay.has_conflict(tree)
-    }
-  }
-
-  for next in 0..nodes.size {
-    invariant every overlay: Overlay, first: List<Size>, second: List<Size> {
-      if has_as_one(tree, overlay, nodes, first, others, second, given) {
-        graft.coincide(twins, second, first)
-      }
-    }
-
-    if next == twins.size { break }
-    node = nodes[twins.key_at(next)]
-    twin = others[twins.value_at(next)]
-    if not tree.are_compatible(node.kind, twin.kind) { return true }
-    for feature, value in node.arcs {
-      if not twins.has(value) and twin.arcs.get(feature) is some(twin_value) {
-        twins[value] = twin_value
-      }
-    }
-  }
-
-  false
-}
-
-fn are_plainly_apart(tree: Hierarchy, nodes: [Node], one: Size, other: Size) -> Bool {
-  claim if result { cannot_merge(tree, nodes, one, other) }
-
-  prove every more: List<Node>, image: List<Size> {
-    if meaning.allows(tree, nodes, more, image) {
-      (Overlay { nodes: more }).has_image(tree, nodes, image)
-        and not (Overlay { nodes: more }).has_conflict(tree)
-    }
-  }
-
-  plainly_clash(tree, nodes, nodes, Map.of_pairs([(one, other)]))
-}
-
-// Whether a node plainly clashes with a part, or two values do that the part would join.
-fn plainly_misfits(tree: Hierarchy, nodes: [Node], node: Size, part: [Node]) -> Bool {
-  proved require is_closed(nodes), is_closed(part), node < nodes.size
-  claim every overlay: Overlay {
-    if result and graft.has_both(tree, overlay, nodes, node, part) { overlay.has_conflict(tree) }
-  }
-
-  twins = graft.stored_twins(nodes, node, part)
-  var joined = Map<Size, Size>()
-  for source, owner in twins {
-    invariant are_joined_by(nodes, node, part, joined)
-
-    for feature, value in part[source].arcs {
-      invariant are_joined_by(nodes, node, part, joined)
-
-      stored = nodes[owner].arcs.get(feature) else continue
-      if stored != twins[value] { joined[stored] = twins[value] }
-    }
-  }
-
-  plainly_clash(tree, part, nodes, twins) or plainly_clash(tree, nodes, nodes, joined)
 }
 
 // Narrows a node to its default kind, or else to the nearest one above it that fits.
@@ -514,7 +432,7 @@ fn Fitting.try_constrained_kind(edit self, tree: Hierarchy, placement: Size, kin
       true
     }
     :clashes => false
-    :needs_merging if plainly_misfits(tree, @nodes, node, value) => false
+    :needs_merging if shortcuts.plainly_misfits(tree, @nodes, node, value) => false
     :needs_merging => {
       var draft = Draft.of(@nodes)
       draft.add_structure(node, value)

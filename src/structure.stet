@@ -459,6 +459,10 @@ pub fn is_numbered_outward(nodes: [Node]) -> Bool {
 // If nothing is shared, each node but the root is the value of just one feature.
 pub fn has_sharing(nodes: [Node]) -> Bool { nodes.sum(node => node.arcs.size) >= nodes.size }
 
+pub fn has_constraint(tree: Hierarchy, nodes: [Node]) -> Bool {
+  nodes.any(node => tree.is_constrained(node.kind.id))
+}
+
 // Whether some features lead from a node back to itself.
 pub fn is_on_cycle(nodes: [Node], start: Size) -> Bool {
   claim if result { meaning.has_cycle_at(nodes, start) }

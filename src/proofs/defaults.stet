@@ -193,32 +193,6 @@ spec fn gives_kind(
     and overlay.has_kind(tree, image[node], kind)
 }
 
-// The overlay has both structures, and has each pair of twins as one value.
-spec fn has_as_one(
-  tree: Hierarchy,
-  overlay: Overlay,
-  nodes: [Node],
-  first: [Size],
-  others: [Node],
-  second: [Size],
-  twins: Map<Size, Size>,
-) -> Bool {
-  overlay.has_image(tree, nodes, first)
-    and overlay.has_image(tree, others, second)
-    and graft.coincide(twins, second, first)
-}
-
-// Whatever has both structures, with the part at `node`, has each pair of nodes as one value.
-spec fn are_joined_by(nodes: [Node], node: Size, part: [Node], pairs: Map<Size, Size>) -> Bool {
-  every to: List<Node>, first: List<Size>, second: List<Size> {
-    if meaning.keeps_arcs(nodes, to, first)
-        and meaning.keeps_arcs(part, to, second)
-        and first.get(node) == second.get(root) {
-      graft.coincide(pairs, first, first)
-    }
-  }
-}
-
 // A kind that isn't constrained only requires others that aren't.
 proof fn plain_narrowing_obeys(
   tree: Hierarchy,

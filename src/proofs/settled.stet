@@ -282,12 +282,6 @@ proof fn conflict_rules_out(tree: Hierarchy, nodes: [Node], route: Route, node: 
   }
 }
 
-spec fn cannot_merge(tree: Hierarchy, nodes: [Node], one: Size, other: Size) -> Bool {
-  every more: List<Node>, image: List<Size> {
-    if meaning.allows(tree, nodes, more, image) { image.get(one) != image.get(other) }
-  }
-}
-
 spec fn Fitting.has_every_feature(self, tree: Hierarchy, found: [Size]) -> Bool {
   @has_placed(tree, found, Route { path: [] }) and every it in found {
     it < @routes.size and @are_features_settled(tree, found, @routes[it])
