@@ -42,7 +42,8 @@ pub fn add_part(tree: Hierarchy, edit nodes: List<Node>, node: Size, part: [Node
   }
 
   size = nodes.size
-  var graft = Graft { twins: stored_twins(nodes, node, part) }
+  twins = stored_twins(tree, nodes, node, part) else return :clashes
+  var graft = Graft { twins }
   if not graft.add_arcs(tree, edit nodes, part) {
     graft.undo(edit nodes, size)
     return :needs_merging
@@ -65,19 +66,45 @@ pub fn add_part(tree: Hierarchy, edit nodes: List<Node>, node: Size, part: [Node
 }
 
 // Finding these first means that no node is made for a value that one of its paths already has.
-pub fn stored_twins(nodes: [Node], node: Size, part: [Node]) -> Map<Size, Size> {
+// Returns none if two twins' kinds can't be combined.
+pub fn stored_twins(tree: Hierarchy, nodes: [Node], node: Size, part: [Node]) -> Map<Size, Size>? {
   proved require is_closed(nodes), is_closed(part), node < nodes.size
-  claim are_twins(nodes, node, part, result)
+  claim if result is some(twins) { are_twins(nodes, node, part, twins) }
+  claim every overlay: Overlay {
+    if result is none and has_both(tree, overlay, nodes, node, part) { overlay.has_conflict(tree) }
+  }
 
-  var twins = Map<Size, Size>.of_pairs([(root, node)]), next = 0
+  var twins = Map<Size, Size>.of_pairs([(root, node)])
+  if pair_up(tree, part, nodes, edit twins) { twins } else { none }
+}
+
+// `twins` pairs nodes of one structure with nodes of another. This goes on from each pair by the
+// features that both have, and pairs their values too. It stops and returns false as soon as a
+// pair's kinds can't be combined.
+pub fn pair_up(
+  tree: Hierarchy,
+  nodes: [Node],
+  others: [Node],
+  edit twins: Map<Size, Size>,
+) -> Bool {
+  spec given = old twins
+  claim twins_follow(nodes, others, given, twins)
+  claim every overlay: Overlay, first: List<Size>, second: List<Size> {
+    if not result and has_as_one(tree, overlay, nodes, first, others, second, given) {
+      overlay.has_conflict(tree)
+    }
+  }
+
+  var next = 0
   while next < twins.size {
-    invariant are_twins(nodes, node, part, twins)
+    invariant twins_follow(nodes, others, given, twins)
 
-    twin = nodes[twins.value_at(next)]
-    spec source = twins.key_at(next)
-    spec at = twins.value_at(next)
-    for feature, value in part[twins.key_at(next)].arcs {
-      invariant are_twins(nodes, node, part, twins) and twins.get(source) == at
+    spec pair = (twins.key_at(next), twins.value_at(next))
+    node = nodes[twins.key_at(next)]
+    twin = others[twins.value_at(next)]
+    if not tree.are_compatible(node.kind, twin.kind) { return false }
+    for feature, value in node.arcs {
+      invariant twins_follow(nodes, others, given, twins) and twins.get(pair.0) == pair.1
 
       if not twins.has(value) and twin.arcs.get(feature) is some(twin_value) {
         twins[value] = twin_value
@@ -87,7 +114,7 @@ pub fn stored_twins(nodes: [Node], node: Size, part: [Node]) -> Map<Size, Size> 
     next += 1
   }
 
-  twins
+  true
 }
 
 // Returns false if a node of the part would have two twins.

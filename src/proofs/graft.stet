@@ -14,6 +14,43 @@ pub spec fn are_twins(nodes: [Node], node: Size, part: [Node], twins: Map<Size, 
     }
 }
 
+// The given pairs are still there, and whatever has each of those as one value has the others too.
+pub spec fn twins_follow(
+  nodes: [Node],
+  others: [Node],
+  given: Map<Size, Size>,
+  twins: Map<Size, Size>,
+) -> Bool {
+  (every at, twin in given { twins.get(at) == twin })
+    and (every at, twin in twins {
+      if is_closed(nodes) and is_closed(others) and not given.has(at) {
+        at < nodes.size and twin < others.size
+      }
+    })
+    and every to: List<Node>, first: List<Size>, second: List<Size> {
+      if meaning.keeps_arcs(nodes, to, first)
+          and meaning.keeps_arcs(others, to, second)
+          and coincide(given, second, first) {
+        coincide(twins, second, first)
+      }
+    }
+}
+
+// The overlay has both structures, and has each pair of twins as one value.
+pub spec fn has_as_one(
+  tree: Hierarchy,
+  overlay: Overlay,
+  nodes: [Node],
+  first: [Size],
+  others: [Node],
+  second: [Size],
+  twins: Map<Size, Size>,
+) -> Bool {
+  overlay.has_image(tree, nodes, first)
+    and overlay.has_image(tree, others, second)
+    and coincide(twins, second, first)
+}
+
 pub spec fn coincide(twins: Map<Size, Size>, image: [Size], second: [Size]) -> Bool {
   every source, twin in twins { image.get(twin) == second.get(source) }
 }
