@@ -361,82 +361,83 @@ fn Fitting.try_kind(edit self, tree: Hierarchy, placement: Size, kind: Kind) -> 
   claim if result {
     tree.is_within(@nodes[@placements[placement].node].kind, kind)
   } else {
-    rules_out(tree, @nodes, @routes[placement], kind)
+    identical(self, Fitting { ..old self, refused: @refused })
+      and rules_out(tree, @nodes, @routes[placement], kind)
   }
 
+  Placement { source, node } = @placements[placement]
+  spec route = @routes[placement]
   proof adding_nothing(tree, @defaults, @nodes)
+  proof default_kind_follows(tree, @defaults, @nodes, route.path, source, node, kind)
   if @refused.get(placement) is some(refused) and tree.is_a(kind, refused) { return false }
-  if @try_new_kind(tree, placement, kind) { return true }
+  if tree.is_a(@nodes[node].kind, kind) { return true }
+
+  // A constrained kind fits only if all that it says of its values does.
+  if tree.is_constrained(kind.id) and tree.is_a(kind, @nodes[node].kind) {
+    value = solver.most_general(tree, kind)
+    prove every overlay: Overlay, image: List<Size> {
+      if gives_kind(tree, overlay, @nodes, image, node, kind) {
+        graft.has_both(tree, overlay, @nodes, node, value)
+      }
+    }
+
+    if @try_part(tree, placement, value) { return true }
+    proof conflict_rules_out(tree, @nodes, route, node, kind)
+  } else if try_narrowing(tree, edit @nodes, node, kind) {
+    proof plain_narrowing_obeys(tree, old @nodes, @nodes, node, kind)
+    proof growing_stays_sound(tree, old self, self)
+    prove adds_only(tree, @defaults, old @nodes, @nodes)
+    return true
+  }
+
+  prove identical(self, old self) and rules_out(tree, @nodes, route, kind)
   @refused[placement] = kind
   false
 }
 
-fn Fitting.try_new_kind(edit self, tree: Hierarchy, placement: Size, kind: Kind) -> Bool {
-  proved require @is_sound(tree), placement < @placements.size
-  proved require tree.is_within(@defaults[@placements[placement].source].kind, kind)
-  claim @follows(tree, old self) and @routes == old @routes
-  claim if result {
-    tree.is_within(@nodes[@placements[placement].node].kind, kind)
-  } else {
-    identical(self, old self) and rules_out(tree, @nodes, @routes[placement], kind)
-  }
+fn try_narrowing(tree: Hierarchy, edit nodes: List<Node>, node: Size, kind: Kind) -> Bool {
+  proved require is_valid(tree, nodes)
 
-  Placement { source, node } = @placements[placement]
-  spec route = @routes[placement]
-  proof adding_nothing(tree, @defaults, @nodes)
-  proof default_kind_follows(tree, @defaults, @nodes, route.path, source, node, kind)
-  if tree.is_a(@nodes[node].kind, kind) { return true }
-  if tree.is_constrained(kind.id) and tree.is_a(kind, @nodes[node].kind) {
-    if @try_constrained_kind(tree, placement, kind) { return true }
-    proof conflict_rules_out(tree, @nodes, route, node, kind)
-    return false
-  }
-
-  structure.narrow(tree, edit @nodes, node, kind) catch _ { return false }
-  proof plain_narrowing_obeys(tree, old @nodes, @nodes, node, kind)
-  proof growing_stays_sound(tree, old self, self)
-  prove adds_only(tree, @defaults, old @nodes, @nodes)
+  structure.narrow(tree, edit nodes, node, kind) catch _ { return false }
   true
 }
 
-fn Fitting.try_constrained_kind(edit self, tree: Hierarchy, placement: Size, kind: Kind) -> Bool {
-  proved require @is_sound(tree), placement < @placements.size
-  proved require tree.is_within(@defaults[@placements[placement].source].kind, kind)
+// Gives a node everything in a structure that follows from the defaults, if that fits.
+fn Fitting.try_part(edit self, tree: Hierarchy, placement: Size, part: [Node]) -> Bool {
+  proved require @is_sound(tree), placement < @placements.size, is_complete(tree, part)
+  proved require every overlay: Overlay {
+    if overlay.has_at(tree, root, @defaults) and overlay.has_at(tree, root, @nodes) {
+      graft.has_both(tree, overlay, @nodes, @placements[placement].node, part)
+    }
+  }
+
   claim if result {
     @follows(tree, old self)
       and @routes == old @routes
-      and tree.is_within(@nodes[@placements[placement].node].kind, kind)
+      and tree.is_within(@nodes[@placements[placement].node].kind, part[root].kind)
   } else {
     identical(self, old self)
   }
 
-  claim every overlay: Overlay, image: List<Size> {
-    if gives_kind(tree, overlay, old @nodes, image, (old @placements)[placement].node, kind) {
+  claim every overlay: Overlay {
+    if graft.has_both(tree, overlay, old @nodes, (old @placements)[placement].node, part) {
       result or overlay.has_conflict(tree)
     }
   }
 
-  Placement { source, node } = @placements[placement]
+  node = @placements[placement].node
   spec route = @routes[placement]
-  value = solver.most_general(tree, kind)
-  proof default_kind_follows(tree, @defaults, @nodes, route.path, source, node, kind)
-  prove every overlay: Overlay, image: List<Size> {
-    if gives_kind(tree, overlay, @nodes, image, node, kind) {
-      graft.has_both(tree, overlay, @nodes, node, value)
-    }
-  }
-
-  match graft.add_part(tree, edit @nodes, node, value) {
+  match graft.add_part(tree, edit @nodes, node, part) {
     :fits => {
       proof meaning.growing_embeds(tree, old @nodes, @nodes)
       true
     }
     :clashes => false
-    :needs_merging if shortcuts.plainly_misfits(tree, @nodes, node, value) => false
+    :needs_merging if shortcuts.plainly_misfits(tree, @nodes, node, part) => false
     :needs_merging => {
       var draft = Draft.of(@nodes)
-      draft.add_structure(node, value)
-      proof drafting_a_part(tree, @nodes, route, node, value, draft)
+      draft.add_structure(node, part)
+      proof drafting_a_part(tree, @nodes, route, node, part, draft)
       @try_draft(tree, draft)
     }
   }
