@@ -93,14 +93,14 @@ fn Expansion.constrain(edit self, tree: Hierarchy, node: Size) {
 }
 
 // Patterns with no more features than this are quicker to copy than to look for in the draft.
-const few_features = 10
+pub const few_features = 10
 
 // A text of this length takes about as much memory as a feature and its value.
-const bytes_per_feature = 300
+pub const bytes_per_feature = 300
 
 // A draft with fewer nodes than this has little to save. Saving can change the order of a value's
 // features, and so which of two kinds a clash names first.
-const few_nodes = 200
+pub const few_nodes = 200
 
 // Whether it would cost too much to just copy the patterns that a node's value is still owed.
 fn Expansion.should_be_frugal(edit self, tree: Hierarchy, node: Size, lineage: [Kind]) -> Bool {

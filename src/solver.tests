@@ -1,3 +1,4 @@
+import ./constraints
 import ./notation
 import ./structure { root }
 
@@ -53,4 +54,20 @@ test "a clash can be shown to a person" {
   expect "{Clash { path: "a.b", one: "x", other: "y" }}" == "a.b can't be both x and y"
   expect "{Clash { path: "", one: "x", other: "y" }}"
     == "the whole description can't be both x and y"
+}
+
+// How often the terms of two lines that share them are spelled out, in a draft with some padding.
+fn copies_of_terms(terms: Str, padding: Int) -> Int {
+  declared = notation.read_declarations("line [terms: \"{terms}\"];")
+  tree = constraints.declare(declared.declarations, declared.sketches)
+  var draft = notation.read_description(tree, "[a: line [terms: #t], b: line [terms: #t]]")
+  for i in 0..padding { _ = draft.at("p{i}") }
+  draft.with_constraints(tree).nodes.count(node => node.kind.text is not none)
+}
+
+test "a shared value is spelled out just once if both its pattern and the draft are large" {
+  long_text = "x".repeat((few_features + 1) * bytes_per_feature)
+  expect copies_of_terms(long_text, padding: few_nodes) == 1
+  expect copies_of_terms(long_text, padding: 0) == 2
+  expect copies_of_terms("x", padding: few_nodes) == 2
 }

@@ -2,6 +2,7 @@
 // Where a test has several, each gets its own `Kinds`, which were declared in different orders.
 import random
 import unify { BadDeclaration, BadFact, Clash, Description, Kinds }
+import /src/solver { bytes_per_feature, few_features, few_nodes }
 import ./model { Model, draw_consistent }
 import ./worlds { Origin, Statement, World, build, joined }
 
@@ -148,9 +149,11 @@ test "building from facts gives just what follows from them, or a real clash" (s
 }
 
 // Only a large kind in a large description reuses what an earlier owner gave a value.
+// src/solver.tests checks that these sizes are enough.
 fn with_padding(take world: World) -> World {
+  long_text = "x".repeat((few_features + 1) * bytes_per_feature)
   for kind in Set.of(world.constraints.map(it => it.0)) {
-    world.constraints.push((kind, :kind("new", "\"{"x".repeat(4_000)}\"")))
+    world.constraints.push((kind, :kind("new", "\"{long_text}\"")))
   }
 
   world
@@ -160,7 +163,7 @@ test "owners of a large kind that share their values get just what follows" (see
   var rng = random.new(seed)
   world = World.new(:constrained, edit rng)
   kinds = with_padding(world).declare(edit rng)
-  padding = List.filled_by(200, i => Statement.kind("p{i}", "any"))
+  padding = List.filled_by(few_nodes, i => Statement.kind("p{i}", "any"))
   for (kind, _) in world.constraints {
     var statements = copy world.draw_statements(edit rng).first_items(1)
     for owner in world.paths.first_items(6)[1..] {
