@@ -4,13 +4,11 @@ part of solver
 // `merger` keeps up with the draft, so that a value gets each pattern once, however many nodes it
 // has. Otherwise a few kinds could give a small result an exponentially large draft. `done` pairs a
 // node of each such value with the kind whose pattern it was given.
-// `copies` has the draft's copies of the nodes inside the patterns, so that a value with many
-// owners isn't spelled out again for each.
 type Expansion {
   draft: Draft,
   merger: Merger,
   done: Set<(Size, Size)> = Set(),
-  copies: Map<Use, Size> = Map(),
+  copies: Copies = Copies {},
 }
 
 // Adds the patterns of each node's kind. That goes for the nodes that the patterns bring too, and
@@ -83,101 +81,20 @@ fn Expansion.constrain(edit self, tree: Hierarchy, node: Size) {
 
   if not tree.is_constrained(@draft.nodes[node].kind.id) { return }
   lineage = tree.lineage(@draft.nodes[node].kind)
-  is_frugal = @should_be_frugal(tree, node, lineage)
-  if is_frugal { @share_first(tree, node, lineage) }
+  if @is_worth_reusing(tree, node, lineage) {
+    @give_with_reuse(tree, node, lineage)
+    return
+  }
+
   for count, kind in lineage {
     invariant every it in lineage[..count] { @draft.has_pattern(tree, node, it.id) }
 
-    if tree.is_constrained(kind.id) { @give_pattern(tree, node, kind.id, is_frugal) }
+    if tree.is_constrained(kind.id) { @copy_whole(tree, node, kind.id) }
   }
 }
 
-// Patterns with no more features than this are quicker to copy than to look for in the draft.
-pub const few_features = 10
-
-// A text of this length takes about as much memory as a feature and its value.
-pub const bytes_per_feature = 300
-
-// A draft with fewer nodes than this has little to save. Saving can change the order of a value's
-// features, and so which of two kinds a clash names first.
-pub const few_nodes = 200
-
-// Whether it would cost too much to just copy the patterns that a node's value is still owed.
-fn Expansion.should_be_frugal(edit self, tree: Hierarchy, node: Size, lineage: [Kind]) -> Bool {
-  proved require @is_in_step()
-  claim @only_read(old self)
-
-  if @draft.nodes.size < few_nodes { return false }
-  value = @value_at(node)
-  var features = 0
-  for kind in lineage {
-    if not @is_owed(tree, value, kind.id) { continue }
-    for it in tree.pattern(kind.id) {
-      features += it.arcs.size + (it.kind.text?.size else 0) / bytes_per_feature
-      if features > few_features { return true }
-    }
-  }
-
-  false
-}
-
-fn Expansion.is_owed(self, tree: Hierarchy, value: Size, id: Size) -> Bool {
-  tree.is_constrained(id) and not @done.has((value, id))
-}
-
-// Adds the patterns' sharings between values that are already there. Otherwise a value could be
-// spelled out, and only then turn out to be one that another owner has spelled out.
-fn Expansion.share_first(edit self, tree: Hierarchy, node: Size, lineage: [Kind]) {
-  proved require @is_sound(tree), node < @draft.nodes.size
-  proved require every kind in lineage { tree.is_within(@draft.nodes[node].kind, kind) }
-  claim @is_sound(tree) and @draft.follows_from(tree, old @draft)
-
-  for kind in lineage {
-    value = @value_at(node)
-    if @is_owed(tree, value, kind.id) and structure.has_sharing(tree.pattern(kind.id)) {
-      @link_twins(tree, node, kind.id)
-    }
-  }
-}
-
-fn Expansion.link_twins(edit self, tree: Hierarchy, node: Size, id: Size) {
-  proved require @is_sound(tree), node < @draft.nodes.size, tree.brings(@draft.nodes[node].kind, id)
-  claim @is_sound(tree) and @draft.follows_from(tree, old @draft)
-
-  pattern = tree.pattern(id)
-  twins = @find_twins(node, pattern)
-  for source, found in twins {
-    owner = found else continue
-    for feature, value in pattern[source].arcs {
-      twin = twins[value] else continue
-      if @feature_of(owner, feature) is some(stored) and @are_one(stored, twin) { continue }
-      spec before = @draft
-      @add_arc(tree, owner, feature, twin)
-      proof arc_of_twins_is_due(tree, old @draft, before, node, id, source, owner, feature, twin)
-    }
-  }
-}
-
-// The draft's nodes never change, so the arc comes on a new one, which is merged with its owner.
-fn Expansion.add_arc(edit self, tree: Hierarchy, owner: Size, feature: Str, value: Size) {
-  spec before = old @draft
-  proved require @is_sound(tree), owner < @draft.nodes.size, value < @draft.nodes.size
-  claim @is_sound(tree)
-  claim if before.is_due_arc(tree, owner, feature, value) { @draft.follows_from(tree, before) }
-
-  var link = Node { kind: Kind { id: any_id } }
-  link.arcs[feature] = value
-  @add([link], [(owner, @draft.nodes.size)])
-  prove every overlay: Overlay, image: List<Size>, top: Size {
-    if before.is_due_arc(tree, owner, feature, value)
-        and before.maps_to(tree, overlay, image, top) {
-      @draft.maps_to(tree, overlay, image + [image[owner]], top)
-    }
-  }
-}
-
-// If it's frugal, it looks for earlier copies of the pattern's nodes.
-fn Expansion.give_pattern(edit self, tree: Hierarchy, node: Size, id: Size, is_frugal: Bool) {
+// Gives a node a new copy of a pattern, unless its value already has the pattern.
+fn Expansion.copy_whole(edit self, tree: Hierarchy, node: Size, id: Size) {
   proved require @is_sound(tree), node < @draft.nodes.size, tree.brings(@draft.nodes[node].kind, id)
   claim @is_sound(tree)
     and @draft.follows_from(tree, old @draft)
@@ -187,19 +104,9 @@ fn Expansion.give_pattern(edit self, tree: Hierarchy, node: Size, id: Size, is_f
   proof joined_nodes_share_patterns(tree, @draft, node, value, id)
   if not @done.add((value, id)) { return }
 
-  pattern = tree.pattern(id)
-  twins: List<Size?> = if is_frugal {
-    @find_twins(node, pattern)
-  } else {
-    List.filled(pattern.size, none)
-  }
-
-  layout = @lay_out(id, pattern, twins)
-  pairs = @missing_pairs(node, pattern, layout.image)
-  @add(new_nodes(pattern, layout), pairs)
-  spec added = @draft.nodes[old @draft.nodes.size..]
-  proof laying_out_has_pattern(tree, old @draft, node, id, layout, added, pairs, @draft)
-  proof laying_out_follows(tree, old @draft, node, id, layout, added, pairs, @draft)
+  offset = @draft.nodes.size
+  @add(tree.pattern(id).map(it => shifted(it, offset)), [(node, offset)])
+  proof copying_gives_pattern(tree, old @draft, node, id, @draft)
 }
 
 // Adds some nodes to the draft, and some pairs that have to become one.

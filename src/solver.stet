@@ -7,7 +7,7 @@
 //
 // Merging never calls for more constraints, since a merged node is of the kind of one of its parts.
 
-part expansion, layout, proofs/draft, proofs/expansion, proofs/layout, proofs/solver
+part expansion, reuse, proofs/draft, proofs/expansion, proofs/reuse, proofs/solver
 
 import graph { UnionFind }
 import ./hierarchy { Hierarchy, Kind, any_id }

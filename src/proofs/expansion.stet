@@ -154,6 +154,37 @@ proof fn joined_nodes_share_patterns(
   }
 }
 
+proof fn copying_gives_pattern(tree: Hierarchy, before: Draft, node: Size, id: Size, after: Draft) {
+  spec pattern = tree.pattern_of(id)
+  spec offset = before.nodes.size
+
+  require node < offset, tree.brings(before.nodes[node].kind, id)
+  require is_appended(before.nodes, pattern, after.nodes)
+  require after.shared == before.shared + [(node, offset)]
+
+  claim after.has_pattern(tree, node, id) and after.follows_from(tree, before)
+
+  prove every overlay: Overlay, image: List<Size> {
+    if after.has_image(tree, overlay, image) { overlay.has_pattern(tree, image[node], pattern) }
+  } by {
+    prove overlay.has_image(tree, pattern, image[offset..])
+  }
+
+  prove every overlay: Overlay, first: List<Size>, top: Size {
+    if before.maps_to(tree, overlay, first, top) { after.is_at(tree, overlay, top) }
+  } by {
+    prove overlay.has_pattern(tree, first[node], pattern)
+    prove every second: List<Size> {
+      if overlay.has_image(tree, pattern, second) and second.get(root) == first[node] {
+        after.is_at(tree, overlay, top)
+      }
+    } by {
+      splitting_in_overlay(tree, before.nodes, pattern, after.nodes, overlay, first + second)
+      prove after.maps_to(tree, overlay, first + second, top)
+    }
+  }
+}
+
 pub proof fn obeying_has_constraints(tree: Hierarchy, draft: Draft) {
   claim if obeys_constraints(tree, draft.nodes) { draft.has_constraints(tree) }
 
