@@ -15,6 +15,7 @@ import ./src/notation
 import ./src/overlay { Overlay }
 import ./src/paths
 import ./src/retraction
+import ./src/sketch { Sketch }
 import ./src/solver { Draft, is_clash_in }
 import ./src/structure { Node, Place, root }
 
@@ -39,14 +40,13 @@ pub fn Kinds.new(declarations: [Declaration]) -> Kinds fails BadDeclaration {
     any it in declarations { it.name == name and it.parent == "text" }
   }
 
-  Kinds.of(constraints.declare(declarations, constraints.sketches_of(declarations)))
+  Kinds.of(constraints.declare(declarations.map(it => Sketch.of(it))))
 }
 
 // Reads declarations such as `engine; car, van < vehicle [engine: engine];`. A feature's value may
 // be written as in a description, as in `sport < car [body: #paint, trim: #paint, badge: "GT"];`.
 pub fn Kinds.parse(text: Str) -> Kinds fails ParseError | BadDeclaration {
-  declared = notation.read_declarations(text)
-  Kinds.of(constraints.declare(declared.declarations, declared.sketches))
+  Kinds.of(constraints.declare(notation.read_declarations(text)))
 }
 
 fn Kinds.of(take tree: Hierarchy) -> Kinds {

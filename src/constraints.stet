@@ -1,72 +1,45 @@
 // Checks the constraints in some declarations, and turns them into the patterns of a tree of kinds.
 
 import graph { Graph }
-import ./hierarchy { BadDeclaration, Declaration, Hierarchy, Kind, Requirement, text_id }
-import ./names
+import ./hierarchy { BadDeclaration, Hierarchy, Kind, Requirement }
+import ./sketch { Constraints, Feature, Sketch }
 import ./solver { Clash, Draft }
 import ./structure { Node, root }
 
-// A declaration's constraints, before there's a tree to find their kinds in. `kinds` has the name
-// that each nested value was given. Those of its own features are in the declaration, and `unnamed`
-// has the features that its text lists with none.
-pub data Sketch {
-  draft: Draft = Draft.new(),
-  kinds: List<(Size, Text)> = [],
-  unnamed: List<Text> = [],
+pub fn declare(take sketches: List<Sketch>) -> Hierarchy fails BadDeclaration {
+  named = Hierarchy.new(sketches)
+  if sketches.all(only_names_kinds) { named } else { finish_tree(named, sketches) }
 }
 
-pub fn Sketch.is_empty(self) -> Bool { @draft.nodes[root].arcs.is_empty() and @unnamed.is_empty() }
-
-// The sketch of each declaration that has one, by its name.
-pub fn sketches_of(declarations: [Declaration]) -> Map<Text, Sketch> fails BadDeclaration {
-  claim never fails :below_text(_)
-
-  var sketches = Map<Text, Sketch>()
-  for Declaration { name, constraints, .. } in declarations {
-    for constraint in constraints {
-      edit sketch = sketches.get_or_insert_by(name, () => Sketch {})
-      match constraint {
-        :kind(path, _) if names.is_name(path) => {}
-        :kind(path, kind) => sketch.kinds.push((sketch.reach(path), kind))
-        :text(path, text) => sketch.draft.add_kind(sketch.reach(path), Kind { id: text_id, text })
-        :shared(path, other) => sketch.draft.share(sketch.reach(path), sketch.reach(other))
-      }
-    }
-  }
-
-  sketches
+fn only_names_kinds(sketch: Sketch) -> Bool {
+  sketch.features.all(feature => is_plain(sketch, feature))
 }
 
-fn Sketch.reach(edit self, path: Str) -> Size fails BadDeclaration {
-  features = names.parse_path(path) else fail :bad_path(path)
-  if features.is_empty() { fail :bad_path(path) }
-  var node = root
-  for feature in features { node = @draft.value_of(node, feature) }
-  node
+// Whether all that's said of a feature is the name of its kind.
+fn is_plain(sketch: Sketch, feature: Feature) -> Bool {
+  feature.kind is not none and not sketch.constrains(feature.name)
 }
 
-pub fn declare(declarations: [Declaration], sketches: Map<Text, Sketch>) -> Hierarchy
+// Adds what `named` lacks: the features that name no kind, and the constraints.
+fn finish_tree(take named: Hierarchy, take sketches: List<Sketch>) -> Hierarchy
     fails BadDeclaration {
-  named = Hierarchy.new(declarations)
-  if sketches.is_empty() { named } else { finish_tree(named, sketches) }
-}
-
-fn finish_tree(named: Hierarchy, sketches: Map<Text, Sketch>) -> Hierarchy fails BadDeclaration {
   claim never fails :below_text(_)
 
-  var drafts = List.filled(named.size(), Draft.new()), unnamed = Map<Size, List<Text>>()
-  for name, sketch in sketches {
-    id = (named.find(name) else panic("each sketch is of a declaration")).id
-    sketch.check_listed_once(named, id)
-    drafts[id] = sketch.resolve(named, id)
+  var drafts = List.filled(named.size(), Draft.new()), unnarrowed = Map<Size, List<Text>>()
+  for sketch in take sketches {
+    if only_names_kinds(sketch) { continue }
+    id = (named.find(sketch.name) else panic("the tree has each sketch's kind")).id
+    check_listed_once(named, id, sketch)
 
     // A constraint's kind is left to the pattern, so that `[f: #x red, g: #x]` gives the same tree
     // as `[f: #x, g: #x red]`.
-    unnamed[id] = sketch.unnamed + sketch.draft.nodes[root].arcs.keys()
+    unnarrowed[id] =
+      sketch.features.filter_map(it => if is_plain(sketch, it) { none } else { it.name })
+    if take sketch.constraints is some(own) { drafts[id] = resolve(named, id, own) }
   }
 
-  tree = named.with_unnamed(unnamed)
   constrained = constrained_kinds(named, drafts)
+  tree = named.with_unnarrowed(unnarrowed)
   if constrained.is_empty() { return tree }
 
   finished = tree.with_patterns(patterns_of(tree, drafts, constrained))
@@ -89,24 +62,25 @@ fn patterns_of(tree: Hierarchy, drafts: [Draft], constrained: Set<Size>) -> List
   patterns
 }
 
-fn Sketch.check_listed_once(self, named: Hierarchy, id: Size) fails BadDeclaration {
+// `named` has already been checked for a feature that names a kind twice.
+fn check_listed_once(named: Hierarchy, id: Size, sketch: Sketch) fails BadDeclaration {
   var listed = Set.of(named.own_requirements(id).keys())
-  for feature in @unnamed {
-    if not listed.add(feature) {
-      fail :required_twice(Requirement { kind: named.name(id), feature })
+  for feature in sketch.features {
+    if feature.kind is none and not listed.add(feature.name) {
+      fail :required_twice(Requirement { kind: sketch.name, feature: feature.name })
     }
   }
 }
 
 // The constraints of the kind `id`, with every kind that they name.
-fn Sketch.resolve(self, named: Hierarchy, id: Size) -> Draft fails BadDeclaration {
-  var draft = @draft
-  for (node, name) in @kinds {
+fn resolve(named: Hierarchy, id: Size, take own: Constraints) -> Draft fails BadDeclaration {
+  var draft = take own.draft
+  for (node, name) in own.kinds {
     kind = named.find(name) else fail :unknown_kind(name)
     draft.add_kind(node, kind)
   }
 
-  for feature, node in @draft.nodes[root].arcs {
+  for feature, node in copy draft.nodes[root].arcs {
     if named.own_requirements(id).get(feature) is some(value) {
       draft.add_kind(node, Kind { id: value })
     }

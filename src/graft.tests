@@ -2,8 +2,7 @@ import ./notation
 import ./solver
 
 fn cars() -> Hierarchy {
-  declared = notation.read_declarations("color; red, white < color; car [body: color];")
-  Hierarchy.new(declared.declarations)
+  Hierarchy.new(notation.read_declarations("color; red, white < color; car [body: color];"))
 }
 
 fn nodes_of(text: Str) -> List<Node> {

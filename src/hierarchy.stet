@@ -6,6 +6,7 @@ import json { Json }
 import sha256
 import ./meaning { is_closed, is_connected }
 import ./names
+import ./sketch { Sketch }
 import ./solver { Clash }
 import ./structure { Node, root }
 
@@ -80,57 +81,58 @@ pub type Hierarchy { entries: List<Entry>, ids: Map<Text, Size>, patterns: List<
   }
   claim patterns_are_consistent(@entries, @patterns)
 
-// The tree that the declarations would give if each entry only had the kind that it names.
-pub fn Hierarchy.new(declarations: [Declaration]) -> Hierarchy fails BadDeclaration {
-  claim if succeeds { declarations.all(it => it.parent != "text") }
+// A tree with no constraints, and only those features that name a kind.
+pub fn Hierarchy.new(sketches: [Sketch]) -> Hierarchy fails BadDeclaration {
+  claim if succeeds { sketches.all(it => it.parent != "text") }
   claim if fails :below_text(name) {
-    any it in declarations { it.name == name and it.parent == "text" }
+    any it in sketches { it.name == name and it.parent == "text" }
   }
 
-  check_names(declarations)
-  var entries = arrange(declarations), ids = Map<Text, Size>()
+  check_names(sketches)
+  var entries = arrange(sketches), ids = Map<Text, Size>()
   for id, entry in entries { ids[entry.name] = id }
-  for declaration in declarations {
-    entries[ids[declaration.name]].requires = resolve_requirements(declaration, ids)
+  for sketch in sketches {
+    if sketch.features.is_empty() { continue }
+    entries[ids[sketch.name]].requires = resolve_requirements(sketch, ids)
   }
 
   check_requirements(entries)
   Hierarchy { entries, ids }
 }
 
-fn check_names(declarations: [Declaration]) fails BadDeclaration {
+fn check_names(sketches: [Sketch]) fails BadDeclaration {
   claim never fails :below_text(_)
 
-  var declared = Set<Text>.of(["any", "text"])
-  for Declaration { name, requires, .. } in declarations {
+  var declared = Set<Str>.of(["any", "text"])
+  for Sketch { name, features, .. } in sketches {
     if not names.is_name(name) { fail :bad_name(name) }
     if not declared.add(name) { fail :declared_twice(name) }
-    for (feature, _) in requires {
-      if not names.is_name(feature) { fail :bad_name(feature) }
+    for feature in features {
+      if not names.is_name(feature.name) { fail :bad_name(feature.name) }
     }
   }
 
-  for declaration in declarations {
-    if not declared.has(declaration.parent) { fail :unknown_kind(declaration.parent) }
+  for sketch in sketches {
+    if not declared.has(sketch.parent) { fail :unknown_kind(sketch.parent) }
   }
 }
 
 // Numbers the kinds from the top down, so that they can be declared in any order.
-fn arrange(declarations: [Declaration]) -> List<Entry> fails BadDeclaration {
+fn arrange(sketches: [Sketch]) -> List<Entry> fails BadDeclaration {
   claim if succeeds { parents_come_first(result) }
   claim if succeeds { result.all(it => it.parent != text_id) }
-  claim if succeeds { declarations.all(it => it.parent != "text") }
+  claim if succeeds { sketches.all(it => it.parent != "text") }
   claim if fails :below_text(name) {
-    any it in declarations { it.name == name and it.parent == "text" }
+    any it in sketches { it.name == name and it.parent == "text" }
   }
 
-  var children = Map<Text, List<Text>>()
-  for done, declaration in declarations {
+  var children = Map<Str, List<Text>>()
+  for done, sketch in sketches {
     invariant not children.has("text")
-    invariant declarations[..done].all(it => it.parent != "text")
+    invariant sketches[..done].all(it => it.parent != "text")
 
-    if declaration.parent == "text" { fail :below_text(declaration.name) }
-    children.get_or_insert(declaration.parent, []).push(declaration.name)
+    if sketch.parent == "text" { fail :below_text(sketch.name) }
+    children.get_or_insert(sketch.parent, []).push(sketch.name)
   }
 
   var entries: List<Entry> = [
@@ -138,14 +140,15 @@ fn arrange(declarations: [Declaration]) -> List<Entry> fails BadDeclaration {
     Entry { name: "text", parent: any_id },
   ]
 
-  for parent in 0..declarations.size + 2 {
+  for parent in 0..sketches.size + 2 {
     invariant not children.has("text")
       and entries.size > text_id
       and entries[text_id].name == "text"
 
     if parent >= entries.size { break }
-    below = children.swap_remove(entries[parent].name) else continue
-    for name in below.sorted() { entries.push(Entry { name, parent }) }
+    var below = children.swap_remove(entries[parent].name) else continue
+    below.sort()
+    for name in take below { entries.push(Entry { name, parent }) }
   }
 
   // Every parent was declared, so only a circle can keep a kind from being reached.
@@ -153,18 +156,18 @@ fn arrange(declarations: [Declaration]) -> List<Entry> fails BadDeclaration {
   entries
 }
 
-fn resolve_requirements(declaration: Declaration, ids: Map<Text, Size>) -> Map<Text, Size>
+fn resolve_requirements(sketch: Sketch, ids: Map<Text, Size>) -> Map<Text, Size>
     fails BadDeclaration {
-  var named = declaration.requires, requires = Map<Text, Size>()
-  for constraint in declaration.constraints {
-    if constraint is :kind(path, kind) and names.is_name(path) { named.push((path, kind)) }
+  var named = List<(Str, Str)>(), requires = Map<Text, Size>()
+  for feature in sketch.features {
+    if feature.kind is some(kind) { named.push((feature.name, kind)) }
   }
 
   named.sort()
   for (feature, kind) in named {
     value = ids.get(kind) else fail :unknown_kind(kind)
     if requires.put(feature, value) is not none {
-      fail :required_twice(Requirement { kind: declaration.name, feature })
+      fail :required_twice(Requirement { kind: sketch.name, feature })
     }
   }
 
@@ -210,12 +213,13 @@ fn find_requirement(entries: [Entry], id: Size, feature: Str) -> Size? {
   none
 }
 
-// Has each kind require some features, with no kind for them but what it inherits.
-pub fn Hierarchy.with_unnamed(self, features: Map<Size, List<Text>>) -> Hierarchy
+// Has each kind require some features without narrowing them, whatever it named for them before.
+// Each is left as the kind that it inherits, or else `any`.
+pub fn Hierarchy.with_unnarrowed(take self, features: Map<Size, List<Text>>) -> Hierarchy
     fails BadDeclaration {
   claim never fails :below_text(_)
 
-  var entries = @entries
+  var entries = take @entries
   for id in features.keys().sorted() {
     var requires = copy entries[id].requires
     for feature in features[id] {

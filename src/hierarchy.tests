@@ -1,5 +1,5 @@
-fn kind(name: Str, parent: Str = "any", take requires: List<(Text, Text)> = []) -> Declaration {
-  Declaration { name, parent, requires }
+fn kind(name: Str, parent: Str = "any", take requires: List<(Text, Text)> = []) -> Sketch {
+  Sketch.of(Declaration { name, parent, requires })
 }
 
 // Children come before their parents here, and kinds are required before they're declared.

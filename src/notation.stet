@@ -1,9 +1,9 @@
 // The text form of declarations and of descriptions.
 
 import scan { ParseError, Scanner }
-import ./constraints { Sketch }
-import ./hierarchy { Declaration, Hierarchy, Kind, any_id, text_id }
+import ./hierarchy { Hierarchy, Kind, any_id, text_id }
 import ./names
+import ./sketch { Constraints, Feature, Sketch }
 import ./solver { Draft }
 import ./structure { Node, root }
 
@@ -36,76 +36,71 @@ fn read_name(edit input: Scanner, what: Str) -> Text fails ParseError {
   name
 }
 
-// Declarations, and the sketch of each that needs one, by its name. Constraints aren't read as
-// paths, since those would take quadratic space to say what's deeply nested.
-pub data Declared { declarations: List<Declaration> = [], sketches: Map<Text, Sketch> = Map() }
-
 // Reads declarations such as `car, van < vehicle [engine: engine, body: #paint, trim: #paint];`.
-pub fn read_declarations(text: Str) -> Declared fails ParseError {
-  var input = scan.new(text), declared = Declared {}, lone_tag: ParseError? = none
+pub fn read_declarations(text: Str) -> List<Sketch> fails ParseError {
+  var input = scan.new(text), sketches = List<Sketch>(), lone_tag: ParseError? = none
   while skip_gap(edit input) is not none {
-    var kinds: List<Text> = [read_name(edit input, "a kind")]
-    while eat_mark(edit input, ",") { kinds.push(read_name(edit input, "a kind")) }
-    parent: Text = if eat_mark(edit input, "<") { read_name(edit input, "a kind") } else { "any" }
-
-    var entries = Entries {}
-    if eat_mark(edit input, "[") { read_entries(edit input, edit entries) }
-    expect_mark(edit input, ";")
-    if lone_tag is none { lone_tag = lone_tag_error(input, entries.tags) }
-    for name in kinds {
-      if not entries.sketch.is_empty() { declared.sketches[name] = entries.sketch }
-      declared.declarations.push(Declaration { name, parent, requires: entries.requires })
+    var earlier = List<Text>(), last = read_name(edit input, "a kind")
+    while eat_mark(edit input, ",") {
+      earlier.push(last)
+      last = read_name(edit input, "a kind")
     }
+
+    parent: Text = if eat_mark(edit input, "<") { read_name(edit input, "a kind") } else { "any" }
+    var sketch = Sketch { name: last, parent }, tags = Map<Text, Tag>()
+    if eat_mark(edit input, "[") { read_entries(edit input, edit sketch, edit tags) }
+    expect_mark(edit input, ";")
+    if lone_tag is none { lone_tag = lone_tag_error(input, tags) }
+    for name in earlier { sketches.push(Sketch { ..sketch, name }) }
+    sketches.push(sketch)
   }
 
   // As in a description, any other ParseError comes first.
   if lone_tag is some(error) { fail error }
-  declared
+  sketches
 }
 
-// What's inside a declaration's brackets.
-type Entries {
-  requires: List<(Text, Text)> = [],
-  sketch: Sketch = Sketch {},
-  tags: Map<Text, Tag> = Map(),
-}
-
-fn read_entries(edit input: Scanner, edit entries: Entries) fails ParseError {
+// Reads what's inside a declaration's brackets.
+fn read_entries(edit input: Scanner, edit sketch: Sketch, edit tags: Map<Text, Tag>)
+    fails ParseError {
   while not eat_mark(edit input, "]") {
-    feature = read_feature(edit input)
-    name = read_plain_value(edit input) else read_constraint(edit input, edit entries, feature)
-    if name.is_empty() {
-      entries.sketch.unnamed.push(feature)
-    } else {
-      entries.requires.push((feature, name))
-    }
-
+    name = read_feature(edit input)
+    feature = read_plain_value(edit input, name)
+      else read_constraint(edit input, edit sketch, edit tags, name)
+    sketch.features.push(feature)
     read_separator(edit input)
   }
 }
 
-// Reads a value if it says no more than a kind's name, and returns that, which is empty for `[]`.
-fn read_plain_value(edit input: Scanner) -> Text? {
+// Reads the value of the feature `name`, unless it's a constraint. That leaves a kind's name, `[]`
+// or both.
+fn read_plain_value(edit input: Scanner, name: Str) -> Feature? {
   var ahead = input
   _ = skip_gap(edit ahead)
-  name: Text = ahead.eat_chars_while(names.is_name_char)
-  is_plain = if eat_mark(edit ahead, "[") { eat_mark(edit ahead, "]") } else { not name.is_empty() }
+  word = ahead.eat_chars_while(names.is_name_char)
+  kind: Text? = if word.is_empty() { none } else { word }
+  is_plain = if eat_mark(edit ahead, "[") { eat_mark(edit ahead, "]") } else { kind is not none }
   if not is_plain { return none }
   input = ahead
-  name
+  Feature { name, kind }
 }
 
-// Returns the name of the kind that the feature itself is given, which is empty if it has none.
-fn read_constraint(edit input: Scanner, edit entries: Entries, feature: Str) -> Text
-    fails ParseError {
-  top = entries.sketch.draft.value_of(root, feature)
-  var top_name = ""
-  read_value(edit input, edit entries.sketch.draft, edit entries.tags, top, (node, name) => {
-    if node == top { top_name = name } else { entries.sketch.kinds.push((node, name)) }
+// Reads any other value of the feature `name` into the sketch's constraints.
+fn read_constraint(
+  edit input: Scanner,
+  edit sketch: Sketch,
+  edit tags: Map<Text, Tag>,
+  name: Str,
+) -> Feature fails ParseError {
+  var own = sketch.constraints.take() else Constraints {}, feature = Feature { name }
+  top = own.draft.value_of(root, name)
+  read_value(edit input, edit own.draft, edit tags, top, (node, kind) => {
+    if node == top { feature.kind = kind } else { own.kinds.push((node, kind)) }
     Kind { id: any_id }
   })
 
-  top_name
+  sketch.constraints = own
+  feature
 }
 
 fn read_feature(edit input: Scanner) -> Text fails ParseError {

@@ -5,12 +5,15 @@ test "a declaration can name several kinds, a parent and required features" {
     vehicle [];
     """
 
-  requires: List<(Text, Text)> = [("engine", "engine"), ("name", "text")]
-  expect read_declarations(text).declarations == [
-    Declaration { name: "engine" },
-    Declaration { name: "car", parent: "vehicle", requires },
-    Declaration { name: "van", parent: "vehicle", requires },
-    Declaration { name: "vehicle" },
+  features: List<Feature> = [
+    Feature { name: "engine", kind: "engine" },
+    Feature { name: "name", kind: "text" },
+  ]
+  expect read_declarations(text) == [
+    Sketch { name: "engine", parent: "any" },
+    Sketch { name: "car", parent: "vehicle", features },
+    Sketch { name: "van", parent: "vehicle", features },
+    Sketch { name: "vehicle", parent: "any" },
   ]
 }
 

@@ -3,9 +3,7 @@ import ./notation
 import ./structure { root }
 
 fn numbers() -> Hierarchy {
-  Hierarchy.new(
-    notation.read_declarations("number; one, many < number; noun [number: number];").declarations
-  )
+  Hierarchy.new(notation.read_declarations("number; one, many < number; noun [number: number];"))
 }
 
 fn Draft.at(edit self, path: Str) -> Size {
@@ -58,8 +56,7 @@ test "a clash can be shown to a person" {
 
 // How often the terms of two lines that share them are spelled out, in a draft with some padding.
 fn copies_of_terms(terms: Str, padding: Int) -> Int {
-  declared = notation.read_declarations("line [terms: \"{terms}\"];")
-  tree = constraints.declare(declared.declarations, declared.sketches)
+  tree = constraints.declare(notation.read_declarations("line [terms: \"{terms}\"];"))
   var draft = notation.read_description(tree, "[a: line [terms: #t], b: line [terms: #t]]")
   for i in 0..padding { _ = draft.at("p{i}") }
   draft.with_constraints(tree).nodes.count(node => node.kind.text is not none)

@@ -1,13 +1,11 @@
 import ./notation
 
 fn vehicles() -> Hierarchy {
-  Hierarchy.new(
-    notation.read_declarations("""
-      fuel; petrol, diesel < fuel;
-      engine [fuel: fuel]; v8 < engine [fuel: petrol];
-      car [engine: engine]; roadster < car [engine: v8];
-      """).declarations
-  )
+  Hierarchy.new(notation.read_declarations("""
+    fuel; petrol, diesel < fuel;
+    engine [fuel: fuel]; v8 < engine [fuel: petrol];
+    car [engine: engine]; roadster < car [engine: v8];
+    """))
 }
 
 fn kind_named(name: Str) -> Kind { vehicles().find(name) else panic("the test declares {name}") }
