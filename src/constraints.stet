@@ -35,7 +35,7 @@ fn finish_tree(take named: Hierarchy, take sketches: List<Sketch>) -> Hierarchy
     // as `[f: #x, g: #x red]`.
     unnarrowed[id] =
       sketch.features.filter_map(it => if is_plain(sketch, it) { none } else { it.name })
-    if take sketch.constraints is some(own) { drafts[id] = resolve(named, id, own) }
+    if take sketch.constraints is some(own) { drafts[id] = resolve(named, id, own.value) }
   }
 
   constrained = constrained_kinds(named, drafts)

@@ -1,5 +1,7 @@
+import ./sketch { Feature }
+
 fn kind(name: Str, parent: Str = "any", take requires: List<(Text, Text)> = []) -> Sketch {
-  Sketch.of(Declaration { name, parent, requires })
+  Sketch { name, parent, features: requires.map(it => Feature { name: it.0, kind: it.1 }) }
 }
 
 // Children come before their parents here, and kinds are required before they're declared.

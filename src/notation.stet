@@ -29,7 +29,7 @@ fn expect_mark(edit input: Scanner, mark: Str) fails ParseError {
   input.expect_token(mark)
 }
 
-fn read_name(edit input: Scanner, what: Str) -> Text fails ParseError {
+fn read_name(edit input: Scanner, what: Str) -> Str fails ParseError {
   _ = skip_gap(edit input)
   name = input.eat_chars_while(names.is_name_char)
   if name.is_empty() { fail input.error("expected {what}") }
@@ -40,13 +40,13 @@ fn read_name(edit input: Scanner, what: Str) -> Text fails ParseError {
 pub fn read_declarations(text: Str) -> List<Sketch> fails ParseError {
   var input = scan.new(text), sketches = List<Sketch>(), lone_tag: ParseError? = none
   while skip_gap(edit input) is not none {
-    var earlier = List<Text>(), last = read_name(edit input, "a kind")
+    var earlier = List<Str>(), last = read_name(edit input, "a kind")
     while eat_mark(edit input, ",") {
       earlier.push(last)
       last = read_name(edit input, "a kind")
     }
 
-    parent: Text = if eat_mark(edit input, "<") { read_name(edit input, "a kind") } else { "any" }
+    parent: Str = if eat_mark(edit input, "<") { read_name(edit input, "a kind") } else { "any" }
     var sketch = Sketch { name: last, parent }, tags = Map<Text, Tag>()
     if eat_mark(edit input, "[") { read_entries(edit input, edit sketch, edit tags) }
     expect_mark(edit input, ";")
@@ -92,7 +92,7 @@ fn read_constraint(
   edit tags: Map<Text, Tag>,
   name: Str,
 ) -> Feature fails ParseError {
-  var own = sketch.constraints.take() else Constraints {}, feature = Feature { name }
+  var own = sketch.constraints.take() else Box.of(Constraints {}), feature = Feature { name }
   top = own.draft.value_of(root, name)
   read_value(edit input, edit own.draft, edit tags, top, (node, kind) => {
     if node == top { feature.kind = kind } else { own.kinds.push((node, kind)) }
@@ -103,7 +103,7 @@ fn read_constraint(
   feature
 }
 
-fn read_feature(edit input: Scanner) -> Text fails ParseError {
+fn read_feature(edit input: Scanner) -> Str fails ParseError {
   feature = read_name(edit input, "a feature or `]`")
   expect_mark(edit input, ":")
   feature

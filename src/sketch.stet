@@ -6,12 +6,13 @@ import ./names
 import ./solver { Draft }
 import ./structure { root }
 
-// `features` has every feature that the declaration itself requires. Most have no constraints.
+// `features` has every feature that the declaration itself requires. Most have no constraints, so
+// those are boxed to keep a long list of sketches small.
 pub data Sketch {
-  name: Text,
-  parent: Text,
+  name: Str,
+  parent: Str,
   features: List<Feature> = [],
-  constraints: Constraints? = none,
+  constraints: Box<Constraints>? = none,
 }
 
 // A feature, and the kind that's named for it, if there is one.
@@ -52,7 +53,7 @@ pub fn Sketch.of(declaration: Declaration) -> Sketch fails BadDeclaration {
     if not listed.has(feature) { features.push(Feature { name: feature }) }
   }
 
-  Sketch { name, parent, features, constraints: own }
+  Sketch { name, parent, features, constraints: Box.of(own) }
 }
 
 fn Constraints.reach(edit self, path: Str) -> Size fails BadDeclaration {
