@@ -200,8 +200,6 @@ fn Expansion.find_twins(edit self, node: Size, pattern: [Node]) -> List<Size?> {
   var rest: List<(Size, Size)> = [(root, node)]
   twins[root] = node
   while rest.pop() is some((source, owner)) {
-    invariant every it in rest { @draft.is_twin(node, pattern, it.0, it.1) }
-
     for feature, value in pattern[source].arcs {
       invariant @only_read(old self) and @draft.are_twins(node, pattern, twins)
       invariant every it in rest { @draft.is_twin(node, pattern, it.0, it.1) }

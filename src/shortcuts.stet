@@ -46,8 +46,6 @@ pub fn plainly_misfits(tree: Hierarchy, nodes: [Node], node: Size, part: [Node])
     invariant are_joined_by(nodes, node, part, joined)
 
     for feature, value in part[source].arcs {
-      invariant are_joined_by(nodes, node, part, joined)
-
       stored = nodes[owner].arcs.get(feature) else continue
       if stored != twins[value] { joined[stored] = twins[value] }
     }

@@ -180,7 +180,6 @@ proof fn copying_gives_pattern(tree: Hierarchy, before: Draft, node: Size, id: S
       }
     } by {
       splitting_in_overlay(tree, before.nodes, pattern, after.nodes, overlay, first + second)
-      prove after.maps_to(tree, overlay, first + second, top)
     }
   }
 }
