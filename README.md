@@ -1,11 +1,17 @@
 # unify
 
-A Stet package that combines partial descriptions (open, typed feature structures), as grammars and
-product configurators need. Unifying two descriptions gives the least specific one that satisfies
-both, or a path where they clash. It can also test whether one covers another, apply defaults, and take
-a choice back.
+This Stet package combines partial descriptions of a thing. A product configurator learns about a car
+a few features at a time: one rule says that its trim matches its body, and later the customer asks for
+a red trim. A grammar learns about a sentence in the same way. *Unifying* two such descriptions gives
+one that says all that both do and nothing more, or else names the place where they clash. The package
+can also fill in defaults, take a choice back, and test whether one description *covers* another, which
+means that the other says all that it does. Linguists call these descriptions open, typed feature
+structures.
 
-Add it to a program with `stet add DIR scope/unify`, where DIR is this folder.
+## Combining two descriptions
+Add the package to your program with `stet add DIR scope/unify`, where DIR is this folder. Then declare
+the kinds of things that you have, read some descriptions, and call `unify`. This is a whole program,
+and its comments show what it prints.
 
 ```stet
 import scope/unify { Clash, Kinds }
@@ -33,7 +39,23 @@ fn main() {
 }
 ```
 
-demo/main.stet is a longer example, with agreement in a grammar.
+In the declarations, `red, white < color` makes red and white kinds of color, and the brackets after
+`car` list the features that every car has. In a description, writing the tag `#paint` twice makes two
+features *share* one value, so whatever is learned about one is true of the other. demo/main.stet is a
+longer example, with agreement in a grammar.
+
+## What's proved, and what's only tested
+Stet's compiler proves these rules, for every call that doesn't panic, run forever or run out of memory:
+- Unifying loses nothing and invents nothing, and both orders fail or give equivalent results. It only
+  fails on a real clash. Adding facts loses nothing and invents nothing either.
+- `a.covers(b)` is true just when `b` has all of the facts and sharings of `a`.
+- A default never overrides a stated fact, and defaults that clash with nothing are all applied.
+- Taking a choice back adds nothing, and keeps every path that never reaches that value.
+- Every value has what its kind requires, and obeys its kind's constraints.
+
+The proofs are about descriptions as the package stores them. Reading kinds and descriptions, printing
+them and looking values up are only tested. So are which of two competing defaults wins, how long calls
+take, and that they end at all. The last two sections of this page give the full lists.
 
 ## Kinds
 `car, van < vehicle [engine: engine];` declares two kinds below `vehicle`, which each require an
@@ -48,6 +70,12 @@ required to be `text`, or be narrowed to it. Two kinds clash unless one is below
 A name is made of letters, digits, `_`, `-`, `+` and any characters outside ASCII but spaces, control
 characters and invisible formatting marks. Those are refused, even between words, apart from the two
 joiners that some scripts need (U+200C and U+200D).
+
+**A feature that looks right may still be a new one.** Full-width punctuation, the joiners and the
+invisible U+FE0F are all part of a name. So `car [body：red，trim: white]` states one feature, named
+`body：red，trim`, and its body isn't red. Names and texts are compared byte for byte, so `é` as one
+character differs from `é` as two. "Alphabetical" order goes by bytes too, which puts `Trim` before
+`body`, and `i10` before `i2`.
 
 ## Constraints
 In a declaration, a feature's value may be written as in a description, with nested features, texts
@@ -120,8 +148,13 @@ in `"engine.power"`, and `""` is the whole description.
 
 No call changes a description, so a failure leaves its inputs untouched. A conflict fails with
 `Clash { path, one, other }`, which has the two kinds, and bad input with a `ParseError`, a
-`BadDeclaration` or a `BadFact`. Combining or comparing descriptions whose kinds were declared
-differently panics. `a.has_same_kinds(b)` tests for that.
+`BadDeclaration` or a `BadFact`. Don't rely on which of several clashes is reported, or on which of its
+two kinds comes first.
+
+Combining or comparing descriptions whose kinds were declared differently panics. So **adding even an
+unused kind to a catalog makes its earlier descriptions panic** when they're combined with its new
+ones. `a.has_same_kinds(b)` tests for that. To bring an earlier description across, print it and read it
+with the new kinds, as in `new_kinds.describe("{earlier}")`.
 
 ## Taking a choice back
 With the kinds of the first example:
@@ -138,8 +171,12 @@ else `any`. Whatever was inside it goes, unless there's another way to reach tha
 then lead to the value, they still share it. If only one does, that feature goes too, as if nobody had
 mentioned it. If a path reaches its value more than once, only the first time counts.
 
-The empty path gives `any`, and one that the description doesn't have changes nothing. The only failure
-is a `BadFact`, for a badly spelled path.
+A path that the description doesn't have changes nothing. The only failure is a `BadFact`, for a badly
+spelled path.
+
+The empty path gives `any`, and **taking back a link to the whole description gives `any` too.** In
+`#o [car: car [body: red, order: #o], name: "x"]`, the path `car.order` leads to the whole order, so
+taking it back erases everything.
 
 **What a constraint says can't be taken back** while the value that has the constraint stays. So taking
 back the `subject` of a plural `sentence` leaves a `noun` that still shares the verb's plural number.
@@ -147,6 +184,11 @@ Take back `subject.number` to make both undecided. To learn whether nothing chan
 with `is_equivalent`.
 
 ## Defaults
+When two defaults fit alone but not together, a sharing wins over a kind, then a shorter path over a
+longer one, and then the first in the alphabet. **The alphabet goes by bytes, and that can pick the
+winner.** `[body: #p, trim: #p]` with the defaults `[body: red, trim: white]` is red, but it's white if
+the feature is spelled `Trim`. To choose the order yourself, apply the stronger defaults first.
+
 A default kind that doesn't fit gives only the features that the defaults spell out, so **equivalent
 defaults can give different results.** Add `van < car;` to the kinds above. A roadster requires a
 petrol engine, so these two defaults are equivalent, but only the second gives a van one:
@@ -167,68 +209,62 @@ is never left out if it still fits the result. But the cut may change which of t
 wins. NOTES.md has an example of such a cycle.
 
 ## Speed
-Nesting has no limit. The times below are mostly from the scripts in test/ and slow/, with
-`stet build`. They vary with the machine, so each range covers the two that they were measured on.
+The times here are for a program made with `stet build`. They're a rough guide, and your machine may
+take twice as long.
 
-Unifying takes time about in proportion to the two descriptions' sizes: about 0.2 s, on the faster
-machine, for two of 400,000 values each. A deep tree of kinds multiplies that by its depth, and at
-worst by the square of it, when a value is narrowed one level at a time. `narrow` and `share` copy the
-description, so add many facts with one `with_facts`.
+### What's fast
+For given kinds, reading, unifying, adding facts and taking back take time about in proportion to the
+size of the descriptions, with all that their constraints add. Nesting has no limit. Unifying two
+descriptions of 400,000 values takes about 0.2 s.
 
-For given kinds, reading and unifying with constraints take time about in proportion to the size of
-the result. Reading two orders of 50,000 cars and unifying them takes about 0.35 s, on the faster
-machine. But **a few kinds can force a very large description,** since all that constraints add is
-stored. With `k0 [name: "x"]; k1 [left: k0, right: k0];` and so on, each kind doubles it, and `k30` has
-billions of values. Declaring those kinds is quick. It's only slow if each also says something
-inside its two halves, since then the check that it's possible has to build them.
+Defaults that wholly fit take about the time and memory of unifying. If even one doesn't fit,
+`with_defaults` tries each in turn, which is usually about as fast.
 
-A value that many owners share takes its memory once, even if their kind spells it out. But each owner
-is checked against it: for 50,000 lines that share 400 terms, reading, unifying, narrowing and taking
-back each take about 0.8 s. It's five times as quick to declare the terms as a kind of their own. Do
-that too if the owners only come to share the value through the constraint of a kind inside them, or of
-a parent kind by way of values that nobody has mentioned. **Reading those still takes its memory for
-each owner.**
+### What's slow
+- **Each small call on a large description takes time with its size.** `narrow` and `share` copy it, so
+  add many facts with one `with_facts`. `a.covers(b)` takes time with the size of `b` however small `a`
+  is, so check many small rules against a part, such as `order.at("i7")`, or use `kind_at`.
+- **A deep tree of kinds multiplies the time by its depth,** or by the square of it if a value is
+  narrowed one level at a time. Keep the tree shallow.
+- **A few kinds can force a huge description,** since all that constraints add is stored. With
+  `k0 [name: "x"]; k1 [left: k0, right: k0];` and so on, `k30` has billions of values. One whose halves
+  are shared is small, but taking back a required value gives it its constraints afresh, so it grows to
+  its full size. Declaring such kinds is only slow if each also says something inside its halves. Avoid
+  long lines of kinds that each require the last one twice.
+- **A shared value is checked again for each owner whose kind spells it out.** With
+  `line [terms: [TERMS]];`, where TERMS is 400 features, each call on 50,000 `line [terms: #t]` takes
+  about 0.7 s. Declare the terms as a kind of their own, `std [TERMS]; line [terms: std];`, which is at
+  least five times as quick.
+- **Reading can take a shared value's memory once for each owner.** That happens in the two cases
+  below, where lines only come to share their terms because they share an order. Reading 5,000 such
+  lines takes over 600 MB. With `std` in place of `[TERMS]`, it takes under 20 MB.
 
-`take_back` takes time about in proportion to the description's size, for given kinds: about 0.35 s
-for an order of 200,000 `car [body: red]`, and 2 s if each car has constraints that bring three more
-values. A required value that's taken back gets its constraints afresh, so a `k30` that was only small
-because its halves were shared grows to its full size.
+  ```text
+  // The sharing comes from a kind inside the line. Each line is `line [deal: [order: #o]]`.
+  deal [terms: #t, order: [terms: #t]];
+  line [deal: deal [terms: [TERMS]]];
 
-**Defaults that wholly fit take about the time and memory of unifying.** If even one doesn't fit,
-`with_defaults` tries each in turn. That's usually about as fast: 5,000 lines that each override one of
-a default kind's 400 options take 0.8 s. The rest of this section is about when it isn't.
+  // It comes from the line's parent kind, by way of a value that nobody has mentioned. Each line is
+  // `line [order: #o]`, which doesn't mention `deal`. Writing `line [deal: [], order: #o]` cures it.
+  base [deal: [terms: #t], order: [terms: #t]];
+  line < base [deal: [terms: [TERMS]]];
+  ```
 
-**If the defaults share a lot, it's slow,** and the sharings that their constraints add count. A
-path with a shared default is tried against each earlier path that has that default, until one fits.
-A try takes a pass over the whole description if it merges two values, and also if their clash only
-shows once they're merged. So the time is the number of those tries times the description's size.
+### What's slow if a default doesn't fit
+One default that doesn't fit can make the whole call slow, in the cases below. So where items have
+nothing to do with each other, **apply each one's defaults before you put them together.**
 
-| Stated, for each of n paths | Default | Time | When n doubles |
+| Case | Why it's slow | Example | Twice as many take |
 |-|-|-|-|
-| `item [body: red, name: "n7"]` | `[body: #p7 white, trim: #p7]` for each | 1 to 2 s for 2,000, and 3.5 to 8 s for 4,000 | 4 times as long |
-| `[x: "a0", y: "b0"]` and `[x: #a1, y: #a1, z: "n1"]` in turn | One value for all the paths | 0.4 to 1 s for 200, and 3 to 8 s for 400 | 8 times as long |
+| The defaults share a lot, counting what their constraints share. | Each sharing that joins two values takes a pass over the whole description. | Giving each of 2,000 items a default such as `[body: #p7 white, trim: #p7]` takes 1 s. | 4 times as long |
+| Many paths that can't be one value have one shared default. | Each is tried against the earlier ones, and a try takes a pass if the clash only shows once they're joined. | It takes 0.4 s for 200 paths. | 8 times as long |
+| A cyclic default applies to every item of a long list. | It's the case above, since the list's tails all have one default. | `#l cons [first: car [body: red], rest: #l]` takes 4 s on a list of 1,000 cars that ends in `nil`. | 8 times as long |
+| A default kind's constraints join values that were apart. | Each try takes a pass, if it fits or its clash only shows once they're joined. | With `sport < car [body: #p, trim: #p];`, giving `sport` to each of 1,000 `car [trim: red]` takes 0.3 s. | 4 times as long |
+| Many default kinds each take long to refuse. | The clash is far down a chain of required features, or in a very large value that many stated paths share. | A chain of 8,000 links takes 0.6 s. | 4 times as long |
+| A default kind has a large value, even one that's mostly shared. | Each try builds a whole value of the kind. | Overriding one of the 400 terms that 50,000 lines share takes 3 s, and a default `k30` uses up memory. | twice as long, for the lines |
+| A cycle is cut short in a large catalog. | Every declared kind raises the limit, whether it's used or not, and so does every stated value. | It takes 1.5 s with 250 kinds, and 90 s with 1,000. | 8 times as long |
 
-It's also slow if many default kinds don't fit, and each takes long to refuse: its clash is far down a
-chain of required features, or its value is a very large one that many stated paths share. The time
-is the number of those kinds times that length or size. A chain of 8,000 such links takes about 0.5 s
-on the faster machine, and one of 16,000 about 2 s.
-
-**Trying a default kind builds a whole value of it,** however much of that is shared. So overriding one
-of the 400 terms that 50,000 lines share takes about 4 s, and a default `k30` whose halves are shared
-uses up memory.
-
-**It's slow too where a default kind's constraints join values that were apart.** Each such try takes a
-pass over the whole description, if it fits or its clash only shows once they're joined. With
-`sport < car [body: #p, trim: #p];`, the default `sport` for each of 1,000 `car [trim: red]` takes about
-0.3 s on the faster machine, and for 2,000 about 1.3 s. Other constraints are tried in place, and 50,000
-of those take about 0.2 s.
-
-**A cycle that's cut short takes longer with every declared kind, used or not,** since each raises the
-limit. Twice the kinds take eight times as long: about 1.5 s with 250, and 90 s with 1,000.
-
-Where items have nothing to do with each other, apply each one's defaults before you put them together.
-
-## What's proved
+## All that's proved
 These rules hold for every call that doesn't panic, run forever or run out of memory.
 
 They're about kinds and descriptions as the package stores them. **Getting those in and out is only
@@ -292,7 +328,7 @@ The claims are in unify.stet, proved.stet, src/hierarchy.stet and src/proofs/uni
 src/overlay.stet defines *follows*. They assume the claims of Stet's own libraries, and that two Maps
 with the same entries in the same order are the same.
 
-## What's only tested
+## All that's only tested
 These are tried on generated trees of up to nine kinds, with up to four features, a few constraints and
 paths of up to 14 steps, mostly against a slow model (tests/). The proved laws are compared with that
 model too, by the answers of `kind_at`, `text_at` and `shares`.
