@@ -1,4 +1,4 @@
-// Defaults, on examples and against a slow version of the rules in NOTES.md.
+// Defaults, on examples and against a slow version of the rules in README.md and NOTES.md.
 import random
 import unify { Kinds }
 import ./examples { cars, catalog, orders }
