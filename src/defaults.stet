@@ -375,7 +375,6 @@ fn Fitting.try_kind(edit self, tree: Hierarchy, placement: Size, kind: Kind) -> 
   // A constrained kind fits only if all that it says of its values does.
   if tree.is_constrained(kind.id) and tree.is_a(kind, @nodes[node].kind) {
     value = solver.most_general(tree, kind)
-
     if @try_part(tree, placement, value) { return true }
     proof conflict_rules_out(tree, @nodes, route, node, kind)
   } else if try_narrowing(tree, edit @nodes, node, kind) {
